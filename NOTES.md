@@ -1,0 +1,18 @@
+# Notes
+
+## Open questions
+SPEC.md is silent on these. Each has the answer that the package gives today.
+
+1. **Can a case that forfeited one edition be grandfathered on a later one?** No. "Returns only through an explicit reinstatement clause" is read strictly, so the case follows each new edition of that provision until it's reinstated. A case that moved by a sunset or an opt-in forfeited nothing, and keeps the edition that it moved to as any other case would.
+2. **What if an edition is replaced and has no transition clause?** Its cases keep it for good, since the trigger's date selects the edition. To move everyone at once, give it a sunset at its replacement.
+3. **Does a case opt in to the new edition, or to keeping the old one?** An opt-in takes the new one. An election to keep the old one is written as a sunset with an `unless` event.
+4. **Can a case adopt an edition before its effective date?** No. It can opt in ahead of time, and then moves on that date.
+5. **What governs before the trigger has happened?** No edition does.
+
+## Rules that must always hold
+1. At most one edition of a provision governs my case on any day.
+2. Once I've forfeited my grandfathered status, it returns only through an explicit reinstatement clause.
+3. An event never changes my answer for the days before it happened.
+4. I'm never held to an edition before it takes effect.
+5. I don't lose my edition unless a sunset, an opt-in or a forfeiture in its clause says so.
+6. My ruling, my timeline and the list of cases on old editions agree, in whatever order my history was written down.
