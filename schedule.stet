@@ -1,0 +1,72 @@
+// Checks a provision, and puts its editions in order.
+import time { Date }
+import ./rules { Edition, Provision }
+
+// Says why the rules were refused. Each flaw would leave some answer to a guess.
+pub data InvalidRules { provision: Text, flaw: Flaw }
+
+pub type Flaw =
+  | duplicate_provision
+  | no_editions
+  | duplicate_edition(Text)
+  | same_effective_date(Date)
+
+pub InvalidRules is Shown {
+  fn text(self) -> Text {
+    problem = match @flaw {
+      :duplicate_provision => "another provision has the same name"
+      :no_editions => "it has no editions"
+      :duplicate_edition(name) => "two editions are named {name}"
+      :same_effective_date(date) => "two editions take effect on {date}"
+    }
+
+    "{@provision}: {problem}"
+  }
+}
+
+// A provision that has been checked. Code refers to an edition by its position in `editions`.
+pub type Schedule {
+  pub readonly name: Text,
+  pub readonly trigger: Text,
+  pub readonly editions: List<Edition>,
+} where editions.size > 0
+  claim every i in 0..@editions.size {
+    every j in 0..i { @editions[j].effective < @editions[i].effective }
+  }
+
+pub fn Schedule.new(provision: Provision) -> Schedule {
+  editions = provision.editions.sorted_by(edition => edition.effective)
+  if editions.is_empty() {
+    fail InvalidRules { provision: provision.name, flaw: :no_editions }
+  }
+
+  if find_clash(editions) is some(flaw) { fail InvalidRules { provision: provision.name, flaw } }
+  Schedule { name: provision.name, trigger: provision.trigger, editions }
+}
+
+// Looks for two editions with the same name or date, in a list that's sorted by date.
+fn find_clash(editions: [Edition]) -> Flaw? {
+  var names = Set<Text>()
+  for at, edition in editions {
+    if names.has(edition.name) { return :duplicate_edition(edition.name) }
+    if at > 0 and editions[at - 1].effective == edition.effective {
+      return :same_effective_date(edition.effective)
+    }
+
+    names.add(edition.name)
+  }
+
+  none
+}
+
+// Returns the position of the newest edition that has taken effect by this day.
+pub fn Schedule.in_force(self, day: Date) -> Size? {
+  claim (result is none) == @editions.all(edition => day < edition.effective)
+  claim if result is some(at) {
+    at < @editions.size
+      and @editions[at].effective <= day
+      and every later in at + 1..@editions.size { day < @editions[later].effective }
+  }
+
+  @editions.find_last_where(edition => edition.effective <= day)
+}

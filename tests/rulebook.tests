@@ -1,0 +1,31 @@
+import editions { InvalidRules, Provision, Rulebook }
+import ./helpers { date, edition, price }
+
+fn refusal(provisions: [Provision]) -> Text {
+  _ = Rulebook.new(provisions) catch e { return "{e}" }
+  "accepted"
+}
+
+test "editions may be listed in any order" {
+  expect refusal([price([edition("B", "2024-01-01"), edition("A", "2020-01-01")])]) == "accepted"
+}
+
+test "a provision needs an edition" {
+  expect Rulebook.new([price([])]) fails InvalidRules { provision: "price", flaw: :no_editions }
+  expect refusal([price([])]) == "price: it has no editions"
+}
+
+test "two editions can't take effect on one day" {
+  tied = [edition("A", "2020-01-01"), edition("B", "2024-01-01"), edition("C", "2020-01-01")]
+  expect refusal([price(tied)]) == "price: two editions take effect on 2020-01-01"
+}
+
+test "two editions can't share a name" {
+  twins = [edition("A", "2020-01-01"), edition("B", "2024-01-01"), edition("A", "2026-01-01")]
+  expect refusal([price(twins)]) == "price: two editions are named A"
+}
+
+test "two provisions can't share a name" {
+  provision = price([edition("A", "2020-01-01")])
+  expect refusal([provision, provision]) == "price: another provision has the same name"
+}
