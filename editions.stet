@@ -4,13 +4,24 @@ pub module
 
 must only panic explicitly
 
+import time { Date }
+import ./history { History }
+import ./reason
 import ./rules
+import ./ruling
 import ./schedule { Schedule }
+import ./standing
 
 pub type Provision = rules.Provision
 pub type Edition = rules.Edition
 pub type InvalidRules = schedule.InvalidRules
 pub type Flaw = schedule.Flaw
+pub type Event = history.Event
+pub type Ruling = ruling.Ruling
+pub type Governing = ruling.Governing
+pub type Status = standing.Status
+pub type Reason = reason.Reason
+pub type Finding = reason.Finding
 
 // Provisions that have been checked. It keeps nothing about any case.
 pub type Rulebook { schedules: List<Schedule> }
@@ -27,4 +38,11 @@ pub fn Rulebook.new(provisions: [Provision]) -> Rulebook fails InvalidRules {
   }
 
   Rulebook { schedules }
+}
+
+// Returns a ruling for each provision on this day, in the rulebook's order. The events may be in
+// any order, and those after the day are left out of account.
+pub fn Rulebook.decide(self, events: [Event], day: Date) -> List<Ruling> {
+  known = History.new(events.filter(event => event.date <= day))
+  @schedules.map(each => ruling.rule(each, known, day))
 }

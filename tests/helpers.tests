@@ -1,4 +1,4 @@
-import editions { Edition, Provision }
+import editions { Edition, Event, Provision, Rulebook }
 import time { Date }
 
 pub fn date(text: Str) -> Date { Date.read(text) else panic("{text} isn't a date") }
@@ -9,4 +9,23 @@ pub fn edition(name: Str, effective: Str) -> Edition {
 
 pub fn price(editions: [Edition]) -> Provision {
   Provision { name: "price", trigger: "signed_up", editions }
+}
+
+// Reads events that are written as "2021-03-01 signed_up".
+pub fn events(lines: [Str]) -> List<Event> {
+  lines.map(line => {
+    (day, name) = line.cut(' ')
+    Event { name: name else panic("{line} has no name"), date: date(day) }
+  })
+}
+
+// Returns the ruling as its reader would see it.
+pub fn explained(provision: Provision, history: [Str], day: Str) -> Text {
+  "{Rulebook.new([provision]).decide(events(history), date(day))[0]}"
+}
+
+// Returns just the edition and the status, as in "A (grandfathered)".
+pub fn answer(provision: Provision, history: [Str], day: Str) -> Text {
+  rulings = Rulebook.new([provision]).decide(events(history), date(day))
+  "{rulings[0].governing else return "none"}"
 }

@@ -1,0 +1,24 @@
+// What has happened to a case.
+import time { Date }
+
+pub data Event { name: Text, date: Date }
+
+// A case's events, indexed for lookup. Their order makes no difference, and nor do exact repeats.
+pub type History { events: Set<Event>, first_dates: Map<Text, Date> }
+
+pub fn History.new(events: [Event]) -> History {
+  var first_dates = Map<Text, Date>()
+  for event in events {
+    edit first = first_dates.get_or_insert(event.name, event.date)
+    if event.date < first { first = event.date }
+  }
+
+  History { events: Set.of(events), first_dates }
+}
+
+pub fn History.has(self, name: Str, date: Date) -> Bool { @events.has(Event { name, date }) }
+
+pub fn History.first(self, name: Str) -> Date? { @first_dates.get(name) }
+
+// Returns the date of every event, in no particular order.
+pub fn History.dates(self) -> List<Date> { @events.map(event => event.date) }

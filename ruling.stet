@@ -1,0 +1,69 @@
+// The answer for one provision on one day.
+import time { Date }
+import ./history { History }
+import ./reason { Finding, Reason }
+import ./schedule { Schedule }
+import ./standing { Standing, Status }
+
+pub data Ruling {
+  provision: Text,
+  // This is none until the trigger has happened and the first edition has taken effect.
+  governing: Governing?,
+  // What led here, oldest first.
+  reasons: List<Reason>,
+}
+
+pub data Governing { edition: Text, status: Status }
+
+pub Governing is Shown {
+  fn text(self) -> Text { "{@edition} ({@status.name})" }
+}
+
+pub Ruling is Shown {
+  fn text(self) -> Text {
+    var text = match @governing {
+      some(governing) => "{@provision}: {governing}"
+      none => "{@provision}: no edition governs yet"
+    }
+
+    for reason in @reasons { text.add("\n  {reason}") }
+    text
+  }
+}
+
+// Follows the case from its trigger up to and including `last_day`.
+pub fn rule(schedule: Schedule, history: History, last_day: Date) -> Ruling {
+  var ruling = Ruling { provision: schedule.name, governing: none, reasons: [] }
+  triggered = history.first(schedule.trigger) else return ruling
+  start = max(triggered, schedule.editions[0].effective)
+  if triggered < start {
+    ruling.reasons.push(Reason { date: triggered, finding: :triggered_early(schedule.trigger) })
+  }
+
+  if last_day < start { return ruling }
+  var standing = Standing.new(schedule, start) else panic("the first edition has taken effect")
+  selection: Finding = if triggered < start {
+    :first_edition(standing.governing())
+  } else {
+    :selected(schedule.trigger, standing.governing())
+  }
+
+  ruling.reasons.push(Reason { date: start, finding: selection })
+  for day in days_to_visit(schedule, history, start, last_day) {
+    for finding in standing.advance(history, day) {
+      ruling.reasons.push(Reason { date: day, finding })
+    }
+  }
+
+  ruling.governing = Governing { edition: standing.governing(), status: standing.status() }
+  ruling
+}
+
+// Returns the days on which anything can change, in order.
+fn days_to_visit(schedule: Schedule, history: History, first: Date, last: Date) -> List<Date> {
+  var days = history.dates() + schedule.editions.map(edition => edition.effective)
+  days.retain(day => first <= day <= last)
+  days.sort()
+  days.dedup()
+  days
+}
