@@ -14,6 +14,10 @@ import ./standing
 
 pub type Provision = rules.Provision
 pub type Edition = rules.Edition
+pub type Transition = rules.Transition
+pub type Sunset = rules.Sunset
+pub type Deadline = rules.Deadline
+pub type Span = rules.Span
 pub type InvalidRules = schedule.InvalidRules
 pub type Flaw = schedule.Flaw
 pub type Event = history.Event

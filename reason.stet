@@ -1,5 +1,6 @@
 // The steps of the reasoning behind an answer, as data and in words.
 import time { Date }
+import ./rules { Span, Sunset }
 
 pub data Reason { date: Date, finding: Finding }
 
@@ -10,6 +11,8 @@ pub type Finding =
   | triggered_again(trigger: Text)
   | took_effect(edition: Text)
   | grandfathered(edition: Text)
+  | sunset(edition: Text, clause: Sunset, moved_to: Text)
+  | sunset_waived(edition: Text, event: Text)
 
 pub Reason is Shown {
   fn text(self) -> Text { "{@date}: {in_words(@finding)}" }
@@ -23,5 +26,25 @@ fn in_words(finding: Finding) -> Text {
     :triggered_again(trigger) => "{trigger} happens again, but only the first selects an edition"
     :took_effect(edition) => "{edition} takes effect"
     :grandfathered(edition) => "the case is grandfathered on {edition}"
+    :sunset(edition, clause, moved_to) =>
+      "{edition} sunsets {sunset_in_words(clause)}, so the case moves to {moved_to}"
+    :sunset_waived(edition, event) => "a sunset of {edition} is waived, since {event} came in time"
+  }
+}
+
+fn sunset_in_words(sunset: Sunset) -> Text {
+  timing: Text = match sunset.deadline {
+    :replacement => "on being replaced"
+    :on(date) => "by its deadline of {date}"
+    :after(event, span) => "by its deadline of {span_in_words(span)} after {event}"
+  }
+
+  if sunset.unless is some(event) { "{timing}, with no {event} before then" } else { timing }
+}
+
+fn span_in_words(span: Span) -> Text {
+  match span {
+    :days(count) => count.with_noun("day", "days")
+    :months(count) => count.with_noun("month", "months")
   }
 }

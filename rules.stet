@@ -11,4 +11,35 @@ pub data Provision {
 }
 
 // An edition is in force from its effective date until the next edition's, when it's replaced.
-pub data Edition { name: Text, effective: Date }
+pub data Edition { name: Text, effective: Date, transition: Transition = Transition {} }
+
+// Says how a case can lose an edition. With nothing listed, it keeps the edition for good.
+pub data Transition {
+  // The earliest one that applies moves the case to the edition that's then in force.
+  sunsets: List<Sunset> = [],
+}
+
+// The old edition stops governing on the deadline, or when it's replaced if that's later.
+pub data Sunset {
+  deadline: Deadline,
+  // The sunset doesn't apply to a case that had this event on any day before the deadline.
+  unless: Text? = none,
+}
+
+pub type Deadline =
+  // The day that the next edition takes effect.
+  | replacement
+  | on(Date)
+  // This counts from the event's first occurrence. Until there is one, there's no deadline.
+  | after(event: Text, span: Span)
+
+pub type Span = days(Size) | months(Size)
+
+// Returns none if the span runs past the year 9999, and so never ends. A month that's too short
+// gives its last day.
+pub fn Span.end_from(self, start: Date) -> Date? {
+  match self {
+    :days(count) => start.plus_days(count)
+    :months(count) => start.plus_months(count)
+  }
+}

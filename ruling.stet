@@ -4,11 +4,14 @@ import ./history { History }
 import ./reason { Finding, Reason }
 import ./schedule { Schedule }
 import ./standing { Standing, Status }
+import ./sunset { dated_sunsets }
 
 pub data Ruling {
   provision: Text,
   // This is none until the trigger has happened and the first edition has taken effect.
   governing: Governing?,
+  // The day that a grandfathered case is due to move, if nothing more happens to it.
+  sunset: Date?,
   // What led here, oldest first.
   reasons: List<Reason>,
 }
@@ -26,6 +29,7 @@ pub Ruling is Shown {
       none => "{@provision}: no edition governs yet"
     }
 
+    if @sunset is some(date) { text.add(", due to sunset on {date}") }
     for reason in @reasons { text.add("\n  {reason}") }
     text
   }
@@ -33,7 +37,7 @@ pub Ruling is Shown {
 
 // Follows the case from its trigger up to and including `last_day`.
 pub fn rule(schedule: Schedule, history: History, last_day: Date) -> Ruling {
-  var ruling = Ruling { provision: schedule.name, governing: none, reasons: [] }
+  var ruling = Ruling { provision: schedule.name, governing: none, sunset: none, reasons: [] }
   triggered = history.first(schedule.trigger) else return ruling
   start = max(triggered, schedule.editions[0].effective)
   if triggered < start {
@@ -56,12 +60,18 @@ pub fn rule(schedule: Schedule, history: History, last_day: Date) -> Ruling {
   }
 
   ruling.governing = Governing { edition: standing.governing(), status: standing.status() }
+  ruling.sunset = standing.next_sunset(history)
   ruling
 }
 
 // Returns the days on which anything can change, in order.
 fn days_to_visit(schedule: Schedule, history: History, first: Date, last: Date) -> List<Date> {
-  var days = history.dates() + schedule.editions.map(edition => edition.effective)
+  var days = history.dates()
+  for at, edition in schedule.editions {
+    days.push(edition.effective)
+    for sunset in dated_sunsets(schedule, at, history) { days.push(sunset.date) }
+  }
+
   days.retain(day => first <= day <= last)
   days.sort()
   days.dedup()

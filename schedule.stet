@@ -70,3 +70,6 @@ pub fn Schedule.in_force(self, day: Date) -> Size? {
 
   @editions.find_last_where(edition => edition.effective <= day)
 }
+
+// Returns the day that this edition is replaced, or none if it's the newest.
+pub fn Schedule.replaced(self, edition: Size) -> Date? { @editions.get(edition + 1)?.effective }

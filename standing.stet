@@ -3,6 +3,7 @@ import time { Date }
 import ./history { History }
 import ./reason { Finding }
 import ./schedule { Schedule }
+import ./sunset { dated_sunsets }
 
 pub type Status =
   // The edition in force governs.
@@ -30,12 +31,22 @@ pub fn Standing.status(self) -> Status {
 // Returns the name of the edition that governs.
 pub fn Standing.governing(self) -> Str { @schedule.editions[@held].name }
 
+// Returns the day that a grandfathered case is due to move, if nothing more happens to it.
+pub fn Standing.next_sunset(self, history: History) -> Date? {
+  if @status() is not :grandfathered { return none }
+  dated_sunsets(@schedule, @held, history)
+    .filter(each => each.waived_by is none)
+    .map(each => each.date)
+    .min()
+}
+
 // Applies one day, and returns what it found. Days must come in order, and one may be skipped only
 // if it has no event and nothing in the schedule falls on it.
 pub fn Standing.advance(edit self, history: History, day: Date) -> List<Finding> {
   var findings = List<Finding>()
   was = @status()
   @follow_editions(day, edit findings)
+  @apply_sunsets(history, day, edit findings)
 
   trigger = @schedule.trigger
   if history.has(trigger, day) and history.first(trigger) != day {
@@ -53,5 +64,19 @@ fn Standing.follow_editions(edit self, day: Date, edit findings: List<Finding>) 
   if @schedule.in_force(day) is some(newest) and newest > @current {
     @current = newest
     findings.push(:took_effect(@schedule.editions[newest].name))
+  }
+}
+
+fn Standing.apply_sunsets(edit self, history: History, day: Date, edit findings: List<Finding>) {
+  edition = @schedule.editions[@held].name
+  today = dated_sunsets(@schedule, @held, history).filter(each => each.date == day)
+  if today.first_where(each => each.waived_by is none) is some(due) {
+    @held = @current
+    findings.push(:sunset(edition, due.sunset, @schedule.editions[@held].name))
+    return
+  }
+
+  for each in today {
+    if each.waived_by is some(event) { findings.push(:sunset_waived(edition, event)) }
   }
 }

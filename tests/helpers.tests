@@ -1,4 +1,4 @@
-import editions { Edition, Event, Provision, Rulebook }
+import editions { Edition, Event, Provision, Rulebook, Transition }
 import time { Date }
 
 pub fn date(text: Str) -> Date { Date.read(text) else panic("{text} isn't a date") }
@@ -9,6 +9,15 @@ pub fn edition(name: Str, effective: Str) -> Edition {
 
 pub fn price(editions: [Edition]) -> Provision {
   Provision { name: "price", trigger: "signed_up", editions }
+}
+
+// Editions A, B and C take effect at the start of 2020, 2024 and 2026.
+pub fn price_with(a: Transition, b: Transition = Transition {}) -> Provision {
+  price([
+    Edition { ..edition("A", "2020-01-01"), transition: a },
+    Edition { ..edition("B", "2024-01-01"), transition: b },
+    edition("C", "2026-01-01"),
+  ])
 }
 
 // Reads events that are written as "2021-03-01 signed_up".

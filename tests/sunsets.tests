@@ -1,0 +1,96 @@
+import editions { Deadline, Provision, Sunset, Transition }
+import ./helpers { answer, date, explained, price_with }
+
+fn ending(deadline: Deadline, unless: Text? = none) -> Transition {
+  Transition { sunsets: [Sunset { deadline, unless }] }
+}
+
+const signed_up = "2021-03-01 signed_up"
+
+test "a sunset's date is the first day without the old edition" {
+  provision = price_with(ending(:on(date("2025-01-01"))))
+  expect explained(provision, [signed_up], "2024-12-31").lines()[0]
+    == "price: A (grandfathered), due to sunset on 2025-01-01"
+  expect explained(provision, [signed_up], "2025-01-01") == """
+    price: B (current)
+      2021-03-01: signed_up selects A, the edition in force
+      2024-01-01: B takes effect
+      2024-01-01: the case is grandfathered on A
+      2025-01-01: A sunsets by its deadline of 2025-01-01, so the case moves to B
+    """
+}
+
+test "a sunset at replacement grandfathers nobody, and the next edition's clause then applies" {
+  expect explained(price_with(ending(:replacement)), [signed_up], "2026-01-01") == """
+    price: B (grandfathered)
+      2021-03-01: signed_up selects A, the edition in force
+      2024-01-01: B takes effect
+      2024-01-01: A sunsets on being replaced, so the case moves to B
+      2026-01-01: C takes effect
+      2026-01-01: the case is grandfathered on B
+    """
+}
+
+test "a sunset moves the case to the edition in force, even one that began that day" {
+  provision = price_with(ending(:on(date("2026-01-01"))))
+  expect answer(provision, [signed_up], "2026-01-01") == "C (current)"
+}
+
+test "a deadline can count from an event, and a short month gives its last day" {
+  provision = price_with(ending(:after("permit", :months(6))))
+  history = [signed_up, "2024-08-31 permit", "2025-01-01 permit"]
+  expect answer(provision, history, "2025-02-27") == "A (grandfathered)"
+  expect explained(provision, history, "2025-02-28").lines().last()
+    == "  2025-02-28: A sunsets by its deadline of 6 months after permit, so the case moves to B"
+  expect answer(provision, [signed_up], "9999-12-31") == "A (grandfathered)"
+}
+
+test "a deadline that passes before the replacement waits for it" {
+  provision = price_with(ending(:after("signed_up", :days(1))))
+  expect answer(provision, [signed_up], "2023-12-31") == "A (current)"
+  expect answer(provision, [signed_up], "2024-01-01") == "B (current)"
+}
+
+test "a deadline beyond the calendar never comes" {
+  provision = price_with(ending(:after("signed_up", each(:days(1 << 48), :months(1 << 48)))))
+  expect answer(provision, [signed_up], "9999-12-31") == "A (grandfathered)"
+}
+
+// A case that elects to stay has until 2030, and any other has until April 2024.
+fn with_election() -> Provision {
+  price_with(Transition {
+    sunsets: [
+      Sunset { deadline: :on(date("2030-01-01")) },
+      Sunset { deadline: :on(date("2024-04-01")), unless: "elected" },
+    ],
+  })
+}
+
+test "an event before the deadline waives that sunset, and no other" {
+  history = [signed_up, "2024-03-31 elected"]
+  expect explained(with_election(), history, "2024-04-01") == """
+    price: A (grandfathered), due to sunset on 2030-01-01
+      2021-03-01: signed_up selects A, the edition in force
+      2024-01-01: B takes effect
+      2024-01-01: the case is grandfathered on A
+      2024-04-01: a sunset of A is waived, since elected came in time
+    """
+  expect answer(with_election(), history, "2030-01-01") == "C (current)"
+}
+
+test "an event on the deadline is too late" {
+  expect explained(with_election(), [signed_up, "2024-04-01 elected"], "2024-04-01").lines().last()
+    == "  2024-04-01: A sunsets by its deadline of 2024-04-01, with no elected before then, so the case moves to B"
+}
+
+test "a waiver has to beat the deadline, even if the replacement comes later" {
+  provision = price_with(ending(:on(date("2023-06-01")), "began_work"))
+  expect answer(provision, [signed_up, "2023-05-31 began_work"], "2024-01-01")
+    == "A (grandfathered)"
+  expect answer(provision, [signed_up, "2023-06-01 began_work"], "2024-01-01") == "B (current)"
+}
+
+test "a ruling's sunset date doesn't depend on a later event" {
+  expect explained(with_election(), [signed_up, "2024-03-01 elected"], "2024-02-29").lines()[0]
+    == "price: A (grandfathered), due to sunset on 2024-04-01"
+}
