@@ -18,6 +18,8 @@ pub type Transition = rules.Transition
 pub type Sunset = rules.Sunset
 pub type Deadline = rules.Deadline
 pub type Span = rules.Span
+pub type OptIn = rules.OptIn
+pub type Window = rules.Window
 pub type InvalidRules = schedule.InvalidRules
 pub type Flaw = schedule.Flaw
 pub type Event = history.Event

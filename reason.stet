@@ -13,6 +13,9 @@ pub type Finding =
   | grandfathered(edition: Text)
   | sunset(edition: Text, clause: Sunset, moved_to: Text)
   | sunset_waived(edition: Text, event: Text)
+  | opted_in(event: Text, moved_to: Text)
+  | opted_in_early(event: Text, edition: Text)
+  | outside_window(event: Text, edition: Text)
 
 pub Reason is Shown {
   fn text(self) -> Text { "{@date}: {in_words(@finding)}" }
@@ -29,6 +32,10 @@ fn in_words(finding: Finding) -> Text {
     :sunset(edition, clause, moved_to) =>
       "{edition} sunsets {sunset_in_words(clause)}, so the case moves to {moved_to}"
     :sunset_waived(edition, event) => "a sunset of {edition} is waived, since {event} came in time"
+    :opted_in(event, moved_to) => "the case moves to {moved_to}, having opted in by {event}"
+    :opted_in_early(event, edition) => "{event} opts in, with effect when {edition} is replaced"
+    :outside_window(event, edition) =>
+      "{event} doesn't count, being outside its window in {edition}"
   }
 }
 

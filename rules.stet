@@ -17,6 +17,7 @@ pub data Edition { name: Text, effective: Date, transition: Transition = Transit
 pub data Transition {
   // The earliest one that applies moves the case to the edition that's then in force.
   sunsets: List<Sunset> = [],
+  opt_ins: List<OptIn> = [],
 }
 
 // The old edition stops governing on the deadline, or when it's replaced if that's later.
@@ -34,6 +35,26 @@ pub type Deadline =
   | after(event: Text, span: Span)
 
 pub type Span = days(Size) | months(Size)
+
+// An event by which a case chooses to move to the edition in force. If it comes before the old
+// edition is replaced, the case moves when that happens.
+pub data OptIn { event: Text, window: Window = Window {} }
+
+// The days on which an event counts, including both ends. Without `from`, it opens on the day that
+// the edition is replaced, since until then there's no grandfathered status to give up.
+pub data Window { from: Date? = none, through: Date? = none }
+
+// Returns the window's first day, given the day that its edition is replaced.
+pub fn Window.opens(self, replaced: Date?) -> Date? { @from else replaced }
+
+pub fn Window.includes(self, day: Date, replaced: Date?) -> Bool {
+  @opens(replaced) is some(first) and first <= day and day <= (@through else day)
+}
+
+// Returns each event that counts only within a window, with that window.
+pub fn Transition.windows(self) -> List<(Text, Window)> {
+  @opt_ins.map(opt_in => (opt_in.event, opt_in.window))
+}
 
 // Returns none if the span runs past the year 9999, and so never ends. A month that's too short
 // gives its last day.

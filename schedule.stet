@@ -2,7 +2,8 @@
 import time { Date }
 import ./rules { Edition, Provision }
 
-// Says why the rules were refused. Each flaw would leave some answer to a guess.
+// Says why the rules were refused. Each flaw would leave an answer to a guess, or a clause
+// silently without effect.
 pub data InvalidRules { provision: Text, flaw: Flaw }
 
 pub type Flaw =
@@ -10,6 +11,7 @@ pub type Flaw =
   | no_editions
   | duplicate_edition(Text)
   | same_effective_date(Date)
+  | empty_window(edition: Text, event: Text)
 
 pub InvalidRules is Shown {
   fn text(self) -> Text {
@@ -18,6 +20,7 @@ pub InvalidRules is Shown {
       :no_editions => "it has no editions"
       :duplicate_edition(name) => "two editions are named {name}"
       :same_effective_date(date) => "two editions take effect on {date}"
+      :empty_window(edition, event) => "in {edition}, the window for {event} closes before it opens"
     }
 
     "{@provision}: {problem}"
@@ -41,7 +44,25 @@ pub fn Schedule.new(provision: Provision) -> Schedule {
   }
 
   if find_clash(editions) is some(flaw) { fail InvalidRules { provision: provision.name, flaw } }
-  Schedule { name: provision.name, trigger: provision.trigger, editions }
+  schedule = Schedule { name: provision.name, trigger: provision.trigger, editions }
+  for at, edition in schedule.editions {
+    if find_dead_clause(edition, schedule.replaced(at)) is some(flaw) {
+      fail InvalidRules { provision: provision.name, flaw }
+    }
+  }
+
+  schedule
+}
+
+// Looks for a part of an edition's transition that could never have any effect.
+fn find_dead_clause(edition: Edition, replaced: Date?) -> Flaw? {
+  for (event, window) in edition.transition.windows() {
+    if window.opens(replaced) is some(first) and window.through is some(last) and last < first {
+      return :empty_window(edition.name, event)
+    }
+  }
+
+  none
 }
 
 // Looks for two editions with the same name or date, in a list that's sorted by date.

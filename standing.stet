@@ -2,6 +2,7 @@
 import time { Date }
 import ./history { History }
 import ./reason { Finding }
+import ./rules { Window }
 import ./schedule { Schedule }
 import ./sunset { dated_sunsets }
 
@@ -17,6 +18,8 @@ pub type Standing {
   pub readonly current: Size,
   // The position of the edition that the case is entitled to.
   pub readonly held: Size,
+  // The event by which the case opted in, until there's a newer edition to move to.
+  opt_in: Text? = none,
 } where held <= current < schedule.editions.size
 
 pub fn Standing.new(schedule: Schedule, day: Date) -> Standing? {
@@ -46,7 +49,10 @@ pub fn Standing.advance(edit self, history: History, day: Date) -> List<Finding>
   var findings = List<Finding>()
   was = @status()
   @follow_editions(day, edit findings)
+  @complete_opt_in(edit findings)
   @apply_sunsets(history, day, edit findings)
+  @note_missed_windows(history, day, edit findings)
+  @apply_opt_ins(history, day, edit findings)
 
   trigger = @schedule.trigger
   if history.has(trigger, day) and history.first(trigger) != day {
@@ -78,5 +84,41 @@ fn Standing.apply_sunsets(edit self, history: History, day: Date, edit findings:
 
   for each in today {
     if each.waived_by is some(event) { findings.push(:sunset_waived(edition, event)) }
+  }
+}
+
+// Whether the event happened on this day, within a window of the edition that the case holds.
+fn Standing.counts(self, event: Str, window: Window, history: History, day: Date) -> Bool {
+  history.has(event, day) and window.includes(day, @schedule.replaced(@held))
+}
+
+// Explains an event that the clause names, but that came too early or too late.
+fn Standing.note_missed_windows(self, history: History, day: Date, edit findings: List<Finding>) {
+  edition = @schedule.editions[@held]
+  windows = edition.transition.windows()
+  for (event, _) in windows {
+    if not history.has(event, day) { continue }
+    if windows.any(((other, window)) => other == event and @counts(event, window, history, day)) {
+      continue
+    }
+
+    findings.push_unique(:outside_window(event, edition.name))
+  }
+}
+
+fn Standing.apply_opt_ins(edit self, history: History, day: Date, edit findings: List<Finding>) {
+  edition = @schedule.editions[@held]
+  chosen = edition.transition.opt_ins.first_where(
+    each => @counts(each.event, each.window, history, day)
+  ) else return
+  @opt_in = chosen.event
+  if @held == @current { findings.push(:opted_in_early(chosen.event, edition.name)) }
+  @complete_opt_in(edit findings)
+}
+
+fn Standing.complete_opt_in(edit self, edit findings: List<Finding>) {
+  if @held < @current and @opt_in.take() is some(event) {
+    @held = @current
+    findings.push(:opted_in(event, @schedule.editions[@held].name))
   }
 }

@@ -1,6 +1,9 @@
 import editions { Edition, Event, Provision, Rulebook, Transition }
 import time { Date }
 
+// This selects edition A of `price_with`.
+pub const signed_up = "2021-03-01 signed_up"
+
 pub fn date(text: Str) -> Date { Date.read(text) else panic("{text} isn't a date") }
 
 pub fn edition(name: Str, effective: Str) -> Edition {

@@ -1,11 +1,9 @@
 import editions { Deadline, Provision, Sunset, Transition }
-import ./helpers { answer, date, explained, price_with }
+import ./helpers { answer, date, explained, price_with, signed_up }
 
 fn ending(deadline: Deadline, unless: Text? = none) -> Transition {
   Transition { sunsets: [Sunset { deadline, unless }] }
 }
-
-const signed_up = "2021-03-01 signed_up"
 
 test "a sunset's date is the first day without the old edition" {
   provision = price_with(ending(:on(date("2025-01-01"))))
