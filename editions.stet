@@ -19,6 +19,7 @@ pub type Sunset = rules.Sunset
 pub type Deadline = rules.Deadline
 pub type Span = rules.Span
 pub type OptIn = rules.OptIn
+pub type Forfeiture = rules.Forfeiture
 pub type Window = rules.Window
 pub type InvalidRules = schedule.InvalidRules
 pub type Flaw = schedule.Flaw

@@ -15,6 +15,7 @@ pub type Finding =
   | sunset_waived(edition: Text, event: Text)
   | opted_in(event: Text, moved_to: Text)
   | opted_in_early(event: Text, edition: Text)
+  | forfeited(event: Text, edition: Text)
   | outside_window(event: Text, edition: Text)
 
 pub Reason is Shown {
@@ -30,10 +31,11 @@ fn in_words(finding: Finding) -> Text {
     :took_effect(edition) => "{edition} takes effect"
     :grandfathered(edition) => "the case is grandfathered on {edition}"
     :sunset(edition, clause, moved_to) =>
-      "{edition} sunsets {sunset_in_words(clause)}, so the case moves to {moved_to}"
+      "{edition} sunsets {sunset_in_words(clause)}, and gives way to {moved_to}"
     :sunset_waived(edition, event) => "a sunset of {edition} is waived, since {event} came in time"
-    :opted_in(event, moved_to) => "the case moves to {moved_to}, having opted in by {event}"
+    :opted_in(event, moved_to) => "{event} opts the case in to {moved_to}"
     :opted_in_early(event, edition) => "{event} opts in, with effect when {edition} is replaced"
+    :forfeited(event, edition) => "{event} forfeits the right to stay on {edition}"
     :outside_window(event, edition) =>
       "{event} doesn't count, being outside its window in {edition}"
   }

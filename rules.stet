@@ -18,6 +18,7 @@ pub data Transition {
   // The earliest one that applies moves the case to the edition that's then in force.
   sunsets: List<Sunset> = [],
   opt_ins: List<OptIn> = [],
+  forfeitures: List<Forfeiture> = [],
 }
 
 // The old edition stops governing on the deadline, or when it's replaced if that's later.
@@ -40,6 +41,10 @@ pub type Span = days(Size) | months(Size)
 // edition is replaced, the case moves when that happens.
 pub data OptIn { event: Text, window: Window = Window {} }
 
+// An event that ends a case's grandfathered status. From that day the edition in force governs,
+// and so does each later one as it takes effect.
+pub data Forfeiture { event: Text, window: Window = Window {} }
+
 // The days on which an event counts, including both ends. Without `from`, it opens on the day that
 // the edition is replaced, since until then there's no grandfathered status to give up.
 pub data Window { from: Date? = none, through: Date? = none }
@@ -54,6 +59,7 @@ pub fn Window.includes(self, day: Date, replaced: Date?) -> Bool {
 // Returns each event that counts only within a window, with that window.
 pub fn Transition.windows(self) -> List<(Text, Window)> {
   @opt_ins.map(opt_in => (opt_in.event, opt_in.window))
+    + @forfeitures.map(forfeiture => (forfeiture.event, forfeiture.window))
 }
 
 // Returns none if the span runs past the year 9999, and so never ends. A month that's too short

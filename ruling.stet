@@ -19,7 +19,13 @@ pub data Ruling {
 pub data Governing { edition: Text, status: Status }
 
 pub Governing is Shown {
-  fn text(self) -> Text { "{@edition} ({@status.name})" }
+  fn text(self) -> Text {
+    match @status {
+      :current => "{@edition} (current)"
+      :grandfathered => "{@edition} (grandfathered)"
+      :forfeited => "{@edition} (after forfeiture)"
+    }
+  }
 }
 
 pub Ruling is Shown {

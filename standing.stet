@@ -2,7 +2,7 @@
 import time { Date }
 import ./history { History }
 import ./reason { Finding }
-import ./rules { Window }
+import ./rules { Forfeiture, Window }
 import ./schedule { Schedule }
 import ./sunset { dated_sunsets }
 
@@ -11,15 +11,22 @@ pub type Status =
   | current
   // An edition that has been replaced governs.
   | grandfathered
+  // The edition in force governs, and the case has lost the right to keep any.
+  | forfeited
+
+// A forfeiture that has happened.
+data Forfeit { clause: Forfeiture, date: Date }
 
 pub type Standing {
   pub readonly schedule: read Schedule,
   // The position of the edition in force.
   pub readonly current: Size,
-  // The position of the edition that the case is entitled to.
+  // The position of the edition that the case is entitled to, forfeitures aside.
   pub readonly held: Size,
   // The event by which the case opted in, until there's a newer edition to move to.
   opt_in: Text? = none,
+  // This has the earliest for each clause, oldest first.
+  forfeits: List<Forfeit> = [],
 } where held <= current < schedule.editions.size
 
 pub fn Standing.new(schedule: Schedule, day: Date) -> Standing? {
@@ -28,11 +35,19 @@ pub fn Standing.new(schedule: Schedule, day: Date) -> Standing? {
 }
 
 pub fn Standing.status(self) -> Status {
-  if @held < @current { :grandfathered } else { :current }
+  if not @forfeits.is_empty() {
+    :forfeited
+  } else if @held < @current {
+    :grandfathered
+  } else {
+    :current
+  }
 }
 
 // Returns the name of the edition that governs.
-pub fn Standing.governing(self) -> Str { @schedule.editions[@held].name }
+pub fn Standing.governing(self) -> Str {
+  @schedule.editions[if @forfeits.is_empty() { @held } else { @current }].name
+}
 
 // Returns the day that a grandfathered case is due to move, if nothing more happens to it.
 pub fn Standing.next_sunset(self, history: History) -> Date? {
@@ -52,6 +67,9 @@ pub fn Standing.advance(edit self, history: History, day: Date) -> List<Finding>
   @complete_opt_in(edit findings)
   @apply_sunsets(history, day, edit findings)
   @note_missed_windows(history, day, edit findings)
+
+  // Forfeitures come first, or opting in on the same day would dodge one.
+  @apply_forfeitures(history, day, edit findings)
   @apply_opt_ins(history, day, edit findings)
 
   trigger = @schedule.trigger
@@ -103,6 +121,22 @@ fn Standing.note_missed_windows(self, history: History, day: Date, edit findings
     }
 
     findings.push_unique(:outside_window(event, edition.name))
+  }
+}
+
+fn Standing.apply_forfeitures(
+  edit self,
+  history: History,
+  day: Date,
+  edit findings: List<Finding>,
+) {
+  edition = @schedule.editions[@held]
+  for clause in edition.transition.forfeitures {
+    if not @counts(clause.event, clause.window, history, day) { continue }
+    findings.push_unique(:forfeited(clause.event, edition.name))
+    if not @forfeits.any(forfeit => forfeit.clause == clause) {
+      @forfeits.push(Forfeit { clause, date: day })
+    }
   }
 }
 

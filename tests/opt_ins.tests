@@ -45,7 +45,7 @@ test "an early opt-in waits for the new edition, and is used only once" {
       2021-03-01: signed_up selects A, the edition in force
       2023-11-15: accepted opts in, with effect when A is replaced
       2024-01-01: B takes effect
-      2024-01-01: the case moves to B, having opted in by accepted
+      2024-01-01: accepted opts the case in to B
       2026-01-01: C takes effect
       2026-01-01: the case is grandfathered on B
     """

@@ -14,7 +14,7 @@ test "a sunset's date is the first day without the old edition" {
       2021-03-01: signed_up selects A, the edition in force
       2024-01-01: B takes effect
       2024-01-01: the case is grandfathered on A
-      2025-01-01: A sunsets by its deadline of 2025-01-01, so the case moves to B
+      2025-01-01: A sunsets by its deadline of 2025-01-01, and gives way to B
     """
 }
 
@@ -23,7 +23,7 @@ test "a sunset at replacement grandfathers nobody, and the next edition's clause
     price: B (grandfathered)
       2021-03-01: signed_up selects A, the edition in force
       2024-01-01: B takes effect
-      2024-01-01: A sunsets on being replaced, so the case moves to B
+      2024-01-01: A sunsets on being replaced, and gives way to B
       2026-01-01: C takes effect
       2026-01-01: the case is grandfathered on B
     """
@@ -39,7 +39,7 @@ test "a deadline can count from an event, and a short month gives its last day" 
   history = [signed_up, "2024-08-31 permit", "2025-01-01 permit"]
   expect answer(provision, history, "2025-02-27") == "A (grandfathered)"
   expect explained(provision, history, "2025-02-28").lines().last()
-    == "  2025-02-28: A sunsets by its deadline of 6 months after permit, so the case moves to B"
+    == "  2025-02-28: A sunsets by its deadline of 6 months after permit, and gives way to B"
   expect answer(provision, [signed_up], "9999-12-31") == "A (grandfathered)"
 }
 
@@ -78,7 +78,7 @@ test "an event before the deadline waives that sunset, and no other" {
 
 test "an event on the deadline is too late" {
   expect explained(with_election(), [signed_up, "2024-04-01 elected"], "2024-04-01").lines().last()
-    == "  2024-04-01: A sunsets by its deadline of 2024-04-01, with no elected before then, so the case moves to B"
+    == "  2024-04-01: A sunsets by its deadline of 2024-04-01, with no elected before then, and gives way to B"
 }
 
 test "a waiver has to beat the deadline, even if the replacement comes later" {
