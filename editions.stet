@@ -20,6 +20,7 @@ pub type Deadline = rules.Deadline
 pub type Span = rules.Span
 pub type OptIn = rules.OptIn
 pub type Forfeiture = rules.Forfeiture
+pub type Reinstatement = rules.Reinstatement
 pub type Window = rules.Window
 pub type InvalidRules = schedule.InvalidRules
 pub type Flaw = schedule.Flaw

@@ -1,5 +1,6 @@
 // The steps of the reasoning behind an answer, as data and in words.
 import time { Date }
+import ./history { Event }
 import ./rules { Span, Sunset }
 
 pub data Reason { date: Date, finding: Finding }
@@ -16,6 +17,10 @@ pub type Finding =
   | opted_in(event: Text, moved_to: Text)
   | opted_in_early(event: Text, edition: Text)
   | forfeited(event: Text, edition: Text)
+  | cured(event: Text, forfeiture: Event)
+  | too_late_to_cure(event: Text, forfeiture: Event)
+  | still_forfeited(forfeiture: Event)
+  | reinstated
   | outside_window(event: Text, edition: Text)
 
 pub Reason is Shown {
@@ -36,10 +41,17 @@ fn in_words(finding: Finding) -> Text {
     :opted_in(event, moved_to) => "{event} opts the case in to {moved_to}"
     :opted_in_early(event, edition) => "{event} opts in, with effect when {edition} is replaced"
     :forfeited(event, edition) => "{event} forfeits the right to stay on {edition}"
+    :cured(event, forfeiture) => "{event} cures {forfeiture_in_words(forfeiture)}"
+    :too_late_to_cure(event, forfeiture) =>
+      "{event} is too late to cure {forfeiture_in_words(forfeiture)}"
+    :still_forfeited(forfeiture) => "{forfeiture_in_words(forfeiture)} still stands"
+    :reinstated => "the case is reinstated"
     :outside_window(event, edition) =>
       "{event} doesn't count, being outside its window in {edition}"
   }
 }
+
+fn forfeiture_in_words(event: Event) -> Text { "the forfeiture by {event.name} on {event.date}" }
 
 fn sunset_in_words(sunset: Sunset) -> Text {
   timing: Text = match sunset.deadline {

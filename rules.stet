@@ -43,7 +43,27 @@ pub data OptIn { event: Text, window: Window = Window {} }
 
 // An event that ends a case's grandfathered status. From that day the edition in force governs,
 // and so does each later one as it takes effect.
-pub data Forfeiture { event: Text, window: Window = Window {} }
+pub data Forfeiture {
+  event: Text,
+  window: Window = Window {},
+  // Any one of these cures it. With none, it's final.
+  reinstatements: List<Reinstatement> = [],
+}
+
+// An event that cures a forfeiture. Once every forfeiture is cured, the case stands from that day
+// on where it would have without them.
+pub data Reinstatement {
+  event: Text,
+  // How long after the forfeiture it may come, including the last day. By default, there's no
+  // limit.
+  within: Span? = none,
+}
+
+pub fn Reinstatement.is_in_time(self, forfeited: Date, day: Date) -> Bool {
+  limit = @within else return true
+  last_day = limit.end_from(forfeited) else return true
+  day <= last_day
+}
 
 // The days on which an event counts, including both ends. Without `from`, it opens on the day that
 // the edition is replaced, since until then there's no grandfathered status to give up.

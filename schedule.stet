@@ -12,6 +12,7 @@ pub type Flaw =
   | duplicate_edition(Text)
   | same_effective_date(Date)
   | empty_window(edition: Text, event: Text)
+  | cures_itself(edition: Text, event: Text)
 
 pub InvalidRules is Shown {
   fn text(self) -> Text {
@@ -21,6 +22,7 @@ pub InvalidRules is Shown {
       :duplicate_edition(name) => "two editions are named {name}"
       :same_effective_date(date) => "two editions take effect on {date}"
       :empty_window(edition, event) => "in {edition}, the window for {event} closes before it opens"
+      :cures_itself(edition, event) => "in {edition}, {event} cures the forfeiture that it causes"
     }
 
     "{@provision}: {problem}"
@@ -59,6 +61,12 @@ fn find_dead_clause(edition: Edition, replaced: Date?) -> Flaw? {
   for (event, window) in edition.transition.windows() {
     if window.opens(replaced) is some(first) and window.through is some(last) and last < first {
       return :empty_window(edition.name, event)
+    }
+  }
+
+  for forfeiture in edition.transition.forfeitures {
+    if forfeiture.reinstatements.any(each => each.event == forfeiture.event) {
+      return :cures_itself(edition.name, forfeiture.event)
     }
   }
 

@@ -1,6 +1,6 @@
 // Where one case stands under one provision, and how a day changes that.
 import time { Date }
-import ./history { History }
+import ./history { Event, History }
 import ./reason { Finding }
 import ./rules { Forfeiture, Window }
 import ./schedule { Schedule }
@@ -17,15 +17,26 @@ pub type Status =
 // A forfeiture that has happened.
 data Forfeit { clause: Forfeiture, date: Date }
 
+fn Forfeit.event(self) -> Event { Event { name: @clause.event, date: @date } }
+
+// Returns the event that cures it on this day, if there is one.
+fn Forfeit.cure(self, history: History, day: Date) -> Text? {
+  @clause.reinstatements.first_where(
+    each => history.has(each.event, day) and each.is_in_time(@date, day)
+  )?.event
+}
+
 pub type Standing {
   pub readonly schedule: read Schedule,
   // The position of the edition in force.
   pub readonly current: Size,
-  // The position of the edition that the case is entitled to, forfeitures aside.
+  // The position of the edition that the case is entitled to, forfeitures aside. Sunsets
+  // and opt-ins move it even while the case is forfeited, so that a reinstatement can't undo them.
   pub readonly held: Size,
   // The event by which the case opted in, until there's a newer edition to move to.
   opt_in: Text? = none,
-  // This has the earliest for each clause, oldest first.
+  // Those that haven't been cured, oldest first. Only a clause's earliest is kept, since whatever
+  // is in time to cure that is in time for the later ones too.
   forfeits: List<Forfeit> = [],
 } where held <= current < schedule.editions.size
 
@@ -71,6 +82,7 @@ pub fn Standing.advance(edit self, history: History, day: Date) -> List<Finding>
   // Forfeitures come first, or opting in on the same day would dodge one.
   @apply_forfeitures(history, day, edit findings)
   @apply_opt_ins(history, day, edit findings)
+  @apply_reinstatements(history, day, edit findings)
 
   trigger = @schedule.trigger
   if history.has(trigger, day) and history.first(trigger) != day {
@@ -154,5 +166,29 @@ fn Standing.complete_opt_in(edit self, edit findings: List<Finding>) {
   if @held < @current and @opt_in.take() is some(event) {
     @held = @current
     findings.push(:opted_in(event, @schedule.editions[@held].name))
+  }
+}
+
+fn Standing.apply_reinstatements(
+  edit self,
+  history: History,
+  day: Date,
+  edit findings: List<Finding>,
+) {
+  for forfeit in @forfeits {
+    if forfeit.cure(history, day) is some(event) {
+      findings.push_unique(:cured(event, forfeit.event()))
+    } else if forfeit.clause.reinstatements.first_where(each => history.has(each.event, day))
+        is some(late) {
+      findings.push_unique(:too_late_to_cure(late.event, forfeit.event()))
+    }
+  }
+
+  count_before = @forfeits.size
+  @forfeits.retain(forfeit => forfeit.cure(history, day) is none)
+  if @forfeits.size < count_before {
+    findings.push(
+      if @forfeits.first() is some(left) { :still_forfeited(left.event()) } else { :reinstated }
+    )
   }
 }

@@ -1,0 +1,84 @@
+import editions { Forfeiture, InvalidRules, OptIn, Reinstatement, Rulebook, Sunset, Transition }
+import ./helpers { answer, date, explained, price_with, signed_up }
+
+// A lapse is cured by paying within 30 days, or by an appeal at any time. A sale is final.
+fn clause() -> Transition {
+  cures = [Reinstatement { event: "paid", within: :days(30) }, Reinstatement { event: "appealed" }]
+  Transition {
+    forfeitures: [
+      Forfeiture { event: "lapsed", reinstatements: cures },
+      Forfeiture { event: "sold" },
+    ],
+    opt_ins: [OptIn { event: "accepted" }],
+  }
+}
+
+const lapsed = "2024-06-01 lapsed"
+
+fn outcome(history: [Str]) -> Text { answer(price_with(clause()), history, "2025-12-31") }
+
+test "a reinstatement restores the old edition from its own day, and not for the gap" {
+  history = [signed_up, lapsed, "2024-07-01 paid"]
+  expect answer(price_with(clause()), history, "2024-06-30") == "B (after forfeiture)"
+  expect explained(price_with(clause()), history, "2024-07-01") == """
+    price: A (grandfathered)
+      2021-03-01: signed_up selects A, the edition in force
+      2024-01-01: B takes effect
+      2024-01-01: the case is grandfathered on A
+      2024-06-01: lapsed forfeits the right to stay on A
+      2024-07-01: paid cures the forfeiture by lapsed on 2024-06-01
+      2024-07-01: the case is reinstated
+      2024-07-01: the case is grandfathered on A
+    """
+}
+
+test "a day past the limit is too late, though another clause may still cure it" {
+  history = [signed_up, lapsed, "2024-07-02 paid", "2025-06-01 appealed"]
+  expect answer(price_with(clause()), history, "2025-05-31") == "B (after forfeiture)"
+  expect explained(price_with(clause()), history, "2025-05-31").lines().last()
+    == "  2024-07-02: paid is too late to cure the forfeiture by lapsed on 2024-06-01"
+  expect outcome(history) == "A (grandfathered)"
+}
+
+test "a cure counts on the forfeiture's own day, but can't be banked" {
+  expect outcome([signed_up, "2024-06-01 paid", lapsed]) == "A (grandfathered)"
+  expect outcome([signed_up, "2024-05-31 paid", lapsed]) == "B (after forfeiture)"
+}
+
+test "a second lapse doesn't restart the limit" {
+  expect outcome([signed_up, lapsed, "2024-07-01 lapsed", "2024-07-10 paid"])
+    == "B (after forfeiture)"
+}
+
+test "a reinstated case can forfeit again, and has a new limit" {
+  again = [signed_up, lapsed, "2024-06-10 paid", "2025-01-01 lapsed"]
+  expect outcome(again) == "B (after forfeiture)"
+  expect outcome(again + ["2025-01-31 paid"]) == "A (grandfathered)"
+}
+
+test "curing one forfeiture leaves another, even one that came during it" {
+  history = [signed_up, lapsed, "2024-06-05 sold", "2024-06-10 paid"]
+  expect outcome(history) == "B (after forfeiture)"
+  expect explained(price_with(clause()), history, "2024-06-10").lines().last()
+    == "  2024-06-10: the forfeiture by sold on 2024-06-05 still stands"
+}
+
+test "a reinstatement doesn't undo an opt-in" {
+  expect outcome([signed_up, lapsed, "2024-06-05 accepted", "2024-06-10 paid"]) == "B (current)"
+}
+
+test "a reinstatement doesn't bring back an edition after its sunset" {
+  provision =
+    price_with(Transition { ..clause(), sunsets: [Sunset { deadline: :on(date("2024-06-05")) }] })
+  history = [signed_up, lapsed, "2024-06-10 paid"]
+  expect answer(provision, history, "2024-06-10") == "B (current)"
+  expect answer(provision, history, "2026-01-01") == "B (grandfathered)"
+}
+
+test "a forfeiture that cures itself is refused" {
+  circular = Forfeiture { event: "lapsed", reinstatements: [Reinstatement { event: "lapsed" }] }
+  expect Rulebook.new([price_with(Transition { forfeitures: [circular] })]) fails InvalidRules {
+    provision: "price",
+    flaw: :cures_itself("A", "lapsed"),
+  }
+}
