@@ -11,6 +11,7 @@ import ./rules
 import ./ruling
 import ./schedule { Schedule }
 import ./standing
+import ./timeline { lay_out }
 
 pub type Provision = rules.Provision
 pub type Edition = rules.Edition
@@ -26,8 +27,10 @@ pub type InvalidRules = schedule.InvalidRules
 pub type Flaw = schedule.Flaw
 pub type Event = history.Event
 pub type Ruling = ruling.Ruling
-pub type Governing = ruling.Governing
+pub type Governing = standing.Governing
 pub type Status = standing.Status
+pub type Timeline = timeline.Timeline
+pub type Period = timeline.Period
 pub type Reason = reason.Reason
 pub type Finding = reason.Finding
 
@@ -51,6 +54,13 @@ pub fn Rulebook.new(provisions: [Provision]) -> Rulebook fails InvalidRules {
 // Returns a ruling for each provision on this day, in the rulebook's order. The events may be in
 // any order, and those after the day are left out of account.
 pub fn Rulebook.decide(self, events: [Event], day: Date) -> List<Ruling> {
-  known = History.new(events.filter(event => event.date <= day))
-  @schedules.map(each => ruling.rule(each, known, day))
+  known = events.filter(event => event.date <= day)
+  @timelines(known).map(each => ruling.read_from(each, day))
+}
+
+// Returns the case's timeline under each provision, in the rulebook's order. After the last event,
+// it shows what's due to happen if there are no more.
+pub fn Rulebook.timelines(self, events: [Event]) -> List<Timeline> {
+  indexed = History.new(events)
+  @schedules.map(each => lay_out(each, indexed))
 }

@@ -14,6 +14,18 @@ pub type Status =
   // The edition in force governs, and the case has lost the right to keep any.
   | forfeited
 
+pub data Governing { edition: Text, status: Status }
+
+pub Governing is Shown {
+  fn text(self) -> Text {
+    match @status {
+      :current => "{@edition} (current)"
+      :grandfathered => "{@edition} (grandfathered)"
+      :forfeited => "{@edition} (after forfeiture)"
+    }
+  }
+}
+
 // A forfeiture that has happened.
 data Forfeit { clause: Forfeiture, date: Date }
 
@@ -27,12 +39,12 @@ fn Forfeit.cure(self, history: History, day: Date) -> Text? {
 }
 
 pub type Standing {
-  pub readonly schedule: read Schedule,
+  schedule: read Schedule,
   // The position of the edition in force.
-  pub readonly current: Size,
+  current: Size,
   // The position of the edition that the case is entitled to, forfeitures aside. Sunsets
   // and opt-ins move it even while the case is forfeited, so that a reinstatement can't undo them.
-  pub readonly held: Size,
+  held: Size,
   // The event by which the case opted in, until there's a newer edition to move to.
   opt_in: Text? = none,
   // Those that haven't been cured, oldest first. Only a clause's earliest is kept, since whatever
@@ -45,7 +57,7 @@ pub fn Standing.new(schedule: Schedule, day: Date) -> Standing? {
   Standing { schedule, current, held: current }
 }
 
-pub fn Standing.status(self) -> Status {
+fn Standing.status(self) -> Status {
   if not @forfeits.is_empty() {
     :forfeited
   } else if @held < @current {
@@ -55,18 +67,9 @@ pub fn Standing.status(self) -> Status {
   }
 }
 
-// Returns the name of the edition that governs.
-pub fn Standing.governing(self) -> Str {
-  @schedule.editions[if @forfeits.is_empty() { @held } else { @current }].name
-}
-
-// Returns the day that a grandfathered case is due to move, if nothing more happens to it.
-pub fn Standing.next_sunset(self, history: History) -> Date? {
-  if @status() is not :grandfathered { return none }
-  dated_sunsets(@schedule, @held, history)
-    .filter(each => each.waived_by is none)
-    .map(each => each.date)
-    .min()
+pub fn Standing.governing(self) -> Governing {
+  edition = @schedule.editions[if @forfeits.is_empty() { @held } else { @current }]
+  Governing { edition: edition.name, status: @status() }
 }
 
 // Applies one day, and returns what it found. Days must come in order, and one may be skipped only
@@ -90,7 +93,7 @@ pub fn Standing.advance(edit self, history: History, day: Date) -> List<Finding>
   }
 
   if @status() is :grandfathered and was is not :grandfathered {
-    findings.push(:grandfathered(@governing()))
+    findings.push(:grandfathered(@schedule.editions[@held].name))
   }
 
   findings

@@ -1,0 +1,94 @@
+// Lays out one case's whole course under one provision. Every other answer is read from this.
+import time { Date }
+import ./history { History }
+import ./reason { Reason }
+import ./schedule { Schedule }
+import ./standing { Governing, Standing }
+import ./sunset { dated_sunsets }
+
+// A run of days with the same answer. `until` is the first day after it, or none if it has no end.
+pub data Period { from: Date, until: Date?, governing: Governing }
+
+pub fn Period.includes(self, day: Date) -> Bool { @from <= day and not @has_ended(day) }
+
+fn Period.has_ended(self, day: Date) -> Bool { @until is some(end) and end <= day }
+
+pub type Timeline {
+  pub readonly provision: Text,
+  // These begin once the trigger has happened and the first edition has taken effect.
+  pub readonly periods: List<Period>,
+  // Oldest first.
+  pub readonly reasons: List<Reason>,
+}
+
+// Returns what governs on this day, or none if it's before the first period.
+pub fn Timeline.on(self, day: Date) -> Governing? {
+  @periods.first_where(period => period.includes(day))?.governing
+}
+
+pub Timeline is Shown {
+  fn text(self) -> Text {
+    var text = @provision, shown = 0
+    if @periods.is_empty() { text.add(": no edition governs yet") }
+
+    // Reasons that come before the first period go under it.
+    for period in @periods {
+      text.add("\n  from {period.from}: {period.governing}")
+      end = shown + @reasons[shown..].partition_point(reason => not period.has_ended(reason.date))
+      for reason in @reasons[shown..end] { text.add("\n    {reason}") }
+      shown = end
+    }
+
+    text
+  }
+}
+
+pub fn lay_out(schedule: Schedule, history: History) -> Timeline {
+  triggered = history.first(schedule.trigger)
+    else return Timeline { provision: schedule.name, periods: [], reasons: [] }
+  start = max(triggered, schedule.editions[0].effective)
+  var standing = Standing.new(schedule, start) else panic("the first edition has taken effect")
+  var reasons = opening_reasons(schedule.trigger, triggered, start, standing.governing().edition)
+  var periods = List<Period>()
+  for day in days_to_visit(schedule, history, start) {
+    for finding in standing.advance(history, day) { reasons.push(Reason { date: day, finding }) }
+    record(edit periods, day, standing.governing())
+  }
+
+  Timeline { provision: schedule.name, periods, reasons }
+}
+
+fn opening_reasons(trigger: Str, triggered: Date, start: Date, edition: Str) -> List<Reason> {
+  if triggered == start {
+    return [Reason { date: start, finding: :selected(trigger, edition) }]
+  }
+
+  [
+    Reason { date: triggered, finding: :triggered_early(trigger) },
+    Reason { date: start, finding: :first_edition(edition) },
+  ]
+}
+
+// Returns the days from `start` on which anything can change, in order.
+fn days_to_visit(schedule: Schedule, history: History, start: Date) -> List<Date> {
+  var days = history.dates()
+  for at, edition in schedule.editions {
+    days.push(edition.effective)
+    for sunset in dated_sunsets(schedule, at, history) { days.push(sunset.date) }
+  }
+
+  days.retain(day => start <= day)
+  days.sort()
+  days.dedup()
+  days
+}
+
+// Starts a new period on this day, unless the answer is the same as before.
+fn record(edit periods: List<Period>, day: Date, take governing: Governing) {
+  if edit periods.last() is some(last) {
+    if last.governing == governing { return }
+    last.until = day
+  }
+
+  periods.push(Period { from: day, until: none, governing })
+}
