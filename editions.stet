@@ -64,3 +64,39 @@ pub fn Rulebook.timelines(self, events: [Event]) -> List<Timeline> {
   indexed = History.new(events)
   @schedules.map(each => lay_out(each, indexed))
 }
+
+// A case that's governed by an edition that has been replaced.
+pub data Reliance {
+  case: Text,
+  provision: Text,
+  edition: Text,
+  // The day that the case is due to move, if nothing more happens to it.
+  sunset: Date?,
+}
+
+pub Reliance is Shown {
+  fn text(self) -> Text {
+    ending = if @sunset is some(date) { "due to sunset on {date}" } else { "with no sunset due" }
+    "{@case} relies on {@edition} of {@provision}, {ending}"
+  }
+}
+
+// Lists the cases that are grandfathered on this day, once for each such provision. `cases` maps
+// each case's id to its events, and the list follows its order.
+pub fn Rulebook.still_relying(self, cases: Map<Text, List<Event>>, day: Date) -> List<Reliance> {
+  var found = List<Reliance>()
+  for case, events in cases {
+    for each in @decide(events, day) {
+      if each.governing is some(governing) and governing.status is :grandfathered {
+        found.push(Reliance {
+          case,
+          provision: each.provision,
+          edition: governing.edition,
+          sunset: each.sunset,
+        })
+      }
+    }
+  }
+
+  found
+}
