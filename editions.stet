@@ -65,6 +65,14 @@ pub fn Rulebook.timelines(self, events: [Event]) -> List<Timeline> {
   @schedules.map(each => lay_out(each, indexed))
 }
 
+// Returns the names of those events that no provision mentions, once each. They have no effect, so
+// a name that's here by surprise is probably misspelled, in the history or in the rules.
+pub fn Rulebook.unknown_events(self, events: [Event]) -> List<Text> {
+  var known = Set<Text>()
+  for each in @schedules { known.add_all(each.event_names()) }
+  Set.of(events.map(event => event.name)).keys().filter(name => not known.has(name))
+}
+
 // A case that's governed by an edition that has been replaced.
 pub data Reliance {
   case: Text,

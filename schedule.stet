@@ -102,3 +102,23 @@ pub fn Schedule.in_force(self, day: Date) -> Size? {
 
 // Returns the day that this edition is replaced, or none if it's the newest.
 pub fn Schedule.replaced(self, edition: Size) -> Date? { @editions.get(edition + 1)?.effective }
+
+// Returns every event that the provision names.
+pub fn Schedule.event_names(self) -> Set<Text> {
+  var names = Set<Text>()
+  names.add(@trigger)
+  for edition in @editions {
+    for sunset in edition.transition.sunsets {
+      if sunset.deadline is :after(event, _) { names.add(event) }
+      if sunset.unless is some(event) { names.add(event) }
+    }
+
+    for opt_in in edition.transition.opt_ins { names.add(opt_in.event) }
+    for forfeiture in edition.transition.forfeitures {
+      names.add(forfeiture.event)
+      for reinstatement in forfeiture.reinstatements { names.add(reinstatement.event) }
+    }
+  }
+
+  names
+}

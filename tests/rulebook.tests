@@ -1,5 +1,7 @@
-import editions { InvalidRules, Provision, Rulebook }
-import ./helpers { date, edition, price }
+import editions {
+  Forfeiture, InvalidRules, OptIn, Provision, Reinstatement, Rulebook, Sunset, Transition,
+}
+import ./helpers { date, edition, events, price, price_with }
 
 fn refusal(provisions: [Provision]) -> Text {
   _ = Rulebook.new(provisions) catch e { return "{e}" }
@@ -28,4 +30,22 @@ test "two editions can't share a name" {
 test "two provisions can't share a name" {
   provision = price([edition("A", "2020-01-01")])
   expect refusal([provision, provision]) == "price: another provision has the same name"
+}
+
+test "an event that no clause mentions is reported" {
+  provision = price_with(
+    Transition {},
+    Transition {
+      sunsets: [Sunset { deadline: :after("permit", :days(9)), unless: "built" }],
+      opt_ins: [OptIn { event: "accepted" }],
+      forfeitures: [
+        Forfeiture { event: "lapsed", reinstatements: [Reinstatement { event: "paid" }] },
+      ],
+    },
+  )
+
+  names = ["signed_up", "permit", "built", "lasped", "accepted", "lapsed", "paid", "Paid", "lasped"]
+  lines = names.map(name => "2025-01-01 {name}")
+  expect Rulebook.new([provision]).unknown_events(events(lines.map(line => line[..])))
+    == ["lasped", "Paid"]
 }
