@@ -20,6 +20,15 @@ pub type Timeline {
   // Oldest first.
   pub readonly reasons: List<Reason>,
 }
+  claim is_unbroken(@periods)
+
+// Whether the periods follow one another with no overlap or gap, and the last has no end.
+spec fn is_unbroken(periods: [Period]) -> Bool {
+  every i in 0..periods.size {
+    periods[i].until == periods.get(i + 1)?.from
+      and every j in 0..i { periods[j].from < periods[i].from }
+  }
+}
 
 // Returns what governs on this day, or none if it's before the first period.
 pub fn Timeline.on(self, day: Date) -> Governing? {
@@ -50,7 +59,11 @@ pub fn lay_out(schedule: Schedule, history: History) -> Timeline {
   var standing = Standing.new(schedule, start) else panic("the first edition has taken effect")
   var reasons = opening_reasons(schedule.trigger, triggered, start, standing.governing().edition)
   var periods = List<Period>()
-  for day in days_to_visit(schedule, history, start) {
+  days = days_to_visit(schedule, history, start)
+  for at, day in days {
+    invariant is_unbroken(periods)
+    invariant every period in periods { at > 0 and period.from <= days[at - 1] }
+
     for finding in standing.advance(history, day) { reasons.push(Reason { date: day, finding }) }
     record(edit periods, day, standing.governing())
   }
@@ -71,6 +84,10 @@ fn opening_reasons(trigger: Str, triggered: Date, start: Date, edition: Str) -> 
 
 // Returns the days from `start` on which anything can change, in order.
 fn days_to_visit(schedule: Schedule, history: History, start: Date) -> List<Date> {
+  claim every i in 0..result.size {
+    start <= result[i] and every j in 0..i { result[j] < result[i] }
+  }
+
   var days = history.dates()
   for at, edition in schedule.editions {
     days.push(edition.effective)
