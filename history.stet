@@ -4,7 +4,7 @@ import time { Date }
 pub data Event { name: Text, date: Date }
 
 // A case's events, indexed for lookup. Their order makes no difference, and nor do exact repeats.
-pub type History { events: Set<Event>, first_dates: Map<Text, Date> }
+pub type History { pub readonly events: Set<Event>, first_dates: Map<Text, Date> }
 
 pub fn History.new(events: [Event]) -> History {
   var first_dates = Map<Text, Date>()

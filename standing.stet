@@ -5,6 +5,7 @@ import ./reason { Finding }
 import ./rules { Forfeiture, Window }
 import ./schedule { Schedule }
 import ./sunset { dated_sunsets }
+import ./terms { cures, is_reinstated_on }
 
 pub type Status =
   // The edition in force governs.
@@ -33,13 +34,17 @@ fn Forfeit.event(self) -> Event { Event { name: @clause.event, date: @date } }
 
 // Returns the event that cures it on this day, if there is one.
 fn Forfeit.cure(self, history: History, day: Date) -> Text? {
+  claim if result is not none and @date <= day {
+    any event in history.events { event.date == day and cures(@clause, @date, event) }
+  }
+
   @clause.reinstatements.first_where(
     each => history.has(each.event, day) and each.is_in_time(@date, day)
   )?.event
 }
 
 pub type Standing {
-  schedule: read Schedule,
+  pub readonly schedule: read Schedule,
   // The position of the edition in force.
   current: Size,
   // The position of the edition that the case is entitled to, forfeitures aside. Sunsets
@@ -57,7 +62,7 @@ pub fn Standing.new(schedule: Schedule, day: Date) -> Standing? {
   Standing { schedule, current, held: current }
 }
 
-fn Standing.status(self) -> Status {
+pub fn Standing.status(self) -> Status {
   if not @forfeits.is_empty() {
     :forfeited
   } else if @held < @current {
@@ -72,9 +77,27 @@ pub fn Standing.governing(self) -> Governing {
   Governing { edition: edition.name, status: @status() }
 }
 
+// Whether each forfeit is an event that has happened by this day, under a clause of the provision.
+pub spec fn Standing.has_real_forfeits(self, history: History, day: Date) -> Bool {
+  every forfeit in @forfeits {
+    forfeit.date <= day
+      and (any loss in history.events {
+        loss.name == forfeit.clause.event and loss.date == forfeit.date
+      })
+      and any edition in @schedule.editions { edition.transition.forfeitures.has(forfeit.clause) }
+  }
+}
+
 // Applies one day, and returns what it found. Days must come in order, and one may be skipped only
 // if it has no event and nothing in the schedule falls on it.
 pub fn Standing.advance(edit self, history: History, day: Date) -> List<Finding> {
+  proved require @has_real_forfeits(history, day)
+
+  claim identical(@schedule, old @schedule) and @has_real_forfeits(history, day)
+  claim if (old self).status() is :forfeited and @status() is not :forfeited {
+    is_reinstated_on(@schedule.editions, history.events, day)
+  }
+
   var findings = List<Finding>()
   was = @status()
   @follow_editions(day, edit findings)
@@ -145,6 +168,10 @@ fn Standing.apply_forfeitures(
   day: Date,
   edit findings: List<Finding>,
 ) {
+  claim identical(self, Standing { ..old self, forfeits: @forfeits })
+  claim every forfeit in old @forfeits { @forfeits.has(forfeit) }
+  claim if (old self).has_real_forfeits(history, day) { @has_real_forfeits(history, day) }
+
   edition = @schedule.editions[@held]
   for clause in edition.transition.forfeitures {
     if not @counts(clause.event, clause.window, history, day) { continue }
@@ -178,6 +205,9 @@ fn Standing.apply_reinstatements(
   day: Date,
   edit findings: List<Finding>,
 ) {
+  claim identical(self, Standing { ..old self, forfeits: @forfeits })
+  claim @forfeits == (old @forfeits).filter(forfeit => forfeit.cure(history, day) is none)
+
   for forfeit in @forfeits {
     if forfeit.cure(history, day) is some(event) {
       findings.push_unique(:cured(event, forfeit.event()))

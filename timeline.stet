@@ -1,10 +1,12 @@
 // Lays out one case's whole course under one provision. Every other answer is read from this.
 import time { Date }
-import ./history { History }
+import ./history { Event, History }
 import ./reason { Reason }
+import ./rules { Edition }
 import ./schedule { Schedule }
 import ./standing { Governing, Standing }
 import ./sunset { dated_sunsets }
+import ./terms { is_reinstated_on }
 
 // A run of days with the same answer. `until` is the first day after it, or none if it has no end.
 pub data Period { from: Date, until: Date?, governing: Governing }
@@ -27,6 +29,16 @@ spec fn is_unbroken(periods: [Period]) -> Bool {
   every i in 0..periods.size {
     periods[i].until == periods.get(i + 1)?.from
       and every j in 0..i { periods[j].from < periods[i].from }
+  }
+}
+
+// Whether each run of forfeited days lasts until a reinstatement.
+pub spec fn forfeitures_last(periods: [Period], editions: [Edition], events: Set<Event>) -> Bool {
+  every i in 1..periods.size {
+    if periods[i - 1].governing.status is :forfeited
+        and periods[i].governing.status is not :forfeited {
+      is_reinstated_on(editions, events, periods[i].from)
+    }
   }
 }
 
@@ -53,6 +65,8 @@ pub Timeline is Shown {
 }
 
 pub fn lay_out(schedule: Schedule, history: History) -> Timeline {
+  claim forfeitures_last(result.periods, schedule.editions, history.events)
+
   triggered = history.first(schedule.trigger)
     else return Timeline { provision: schedule.name, periods: [], reasons: [] }
   start = max(triggered, schedule.editions[0].effective)
@@ -63,6 +77,10 @@ pub fn lay_out(schedule: Schedule, history: History) -> Timeline {
   for at, day in days {
     invariant is_unbroken(periods)
     invariant every period in periods { at > 0 and period.from <= days[at - 1] }
+    invariant identical(standing.schedule, schedule)
+    invariant standing.has_real_forfeits(history, if at > 0 { days[at - 1] } else { start })
+    invariant if periods.last() is some(last) { last.governing == standing.governing() }
+    invariant forfeitures_last(periods, schedule.editions, history.events)
 
     for finding in standing.advance(history, day) { reasons.push(Reason { date: day, finding }) }
     record(edit periods, day, standing.governing())
