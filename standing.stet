@@ -2,10 +2,12 @@
 import time { Date }
 import ./history { Event, History }
 import ./reason { Finding }
-import ./rules { Forfeiture, Window }
+import ./rules { Forfeiture, Reinstatement, Window }
 import ./schedule { Schedule }
 import ./sunset { dated_sunsets }
-import ./terms { cures, is_reinstated_on }
+import ./terms {
+  cures, forfeits, is_allowed, is_cured_by, is_reinstated_on, is_replaced, is_within_limit,
+}
 
 pub type Status =
   // The edition in force governs.
@@ -77,22 +79,13 @@ pub fn Standing.governing(self) -> Governing {
   Governing { edition: edition.name, status: @status() }
 }
 
-// Whether each forfeit is an event that has happened by this day, under a clause of the provision.
-pub spec fn Standing.has_real_forfeits(self, history: History, day: Date) -> Bool {
-  every forfeit in @forfeits {
-    forfeit.date <= day
-      and (any loss in history.events {
-        loss.name == forfeit.clause.event and loss.date == forfeit.date
-      })
-      and any edition in @schedule.editions { edition.transition.forfeitures.has(forfeit.clause) }
-  }
-}
-
 // Applies one day, and returns what it found. Days must come in order, and one may be skipped only
 // if it has no event and nothing in the schedule falls on it.
 pub fn Standing.advance(edit self, history: History, day: Date) -> List<Finding> {
   proved require @has_real_forfeits(history, day)
+  proved require @has_begun(day) and @misses_nothing(history, day, false)
 
+  claim @is_up_to_date(day) and @misses_nothing(history, day, true)
   claim identical(@schedule, old @schedule) and @has_real_forfeits(history, day)
   claim if (old self).status() is :forfeited and @status() is not :forfeited {
     is_reinstated_on(@schedule.editions, history.events, day)
@@ -171,6 +164,10 @@ fn Standing.apply_forfeitures(
   claim identical(self, Standing { ..old self, forfeits: @forfeits })
   claim every forfeit in old @forfeits { @forfeits.has(forfeit) }
   claim if (old self).has_real_forfeits(history, day) { @has_real_forfeits(history, day) }
+  claim if (old self).has_real_forfeits(history, day)
+      and (old self).misses_nothing(history, day, false) {
+    @misses_nothing(history, day, true)
+  }
 
   edition = @schedule.editions[@held]
   for clause in edition.transition.forfeitures {
@@ -207,6 +204,10 @@ fn Standing.apply_reinstatements(
 ) {
   claim identical(self, Standing { ..old self, forfeits: @forfeits })
   claim @forfeits == (old @forfeits).filter(forfeit => forfeit.cure(history, day) is none)
+  claim if (old self).has_real_forfeits(history, day)
+      and (old self).misses_nothing(history, day, true) {
+    @misses_nothing(history, day, true)
+  }
 
   for forfeit in @forfeits {
     if forfeit.cure(history, day) is some(event) {
@@ -217,6 +218,21 @@ fn Standing.apply_reinstatements(
     }
   }
 
+  // Only a clause's earliest forfeit is kept, so its cure has to be good for the later ones too.
+  prove every forfeit in @forfeits {
+    every loss in history.events {
+      if forfeit.cure(history, day) is not none and forfeit.date <= loss.date <= day {
+        is_cured_by(day, forfeit.clause, loss.date, history.events)
+      }
+    }
+  } by {
+    prove every each in forfeit.clause.reinstatements {
+      if is_within_limit(each, forfeit.date, day) { is_within_limit(each, loss.date, day) }
+    } by {
+      later_loss_has_later_limit(each, forfeit.date, loss.date, day)
+    }
+  }
+
   count_before = @forfeits.size
   @forfeits.retain(forfeit => forfeit.cure(history, day) is none)
   if @forfeits.size < count_before {
@@ -224,4 +240,62 @@ fn Standing.apply_reinstatements(
       if @forfeits.first() is some(left) { :still_forfeited(left.event()) } else { :reinstated }
     )
   }
+}
+
+// The rest is only for proofs.
+
+// Whether each forfeit is an event that has happened by this day, under a clause of the provision.
+pub spec fn Standing.has_real_forfeits(self, history: History, day: Date) -> Bool {
+  every forfeit in @forfeits {
+    forfeit.date <= day
+      and (any loss in history.events {
+        loss.name == forfeit.clause.event and loss.date == forfeit.date
+      })
+      and any edition in @schedule.editions { edition.transition.forfeitures.has(forfeit.clause) }
+  }
+}
+
+// Whether `current` is the edition in force on this day.
+pub spec fn Standing.is_up_to_date(self, day: Date) -> Bool {
+  @has_begun(day) and not is_replaced(@schedule.editions, @current, day)
+}
+
+pub spec fn Standing.has_begun(self, day: Date) -> Bool {
+  @schedule.editions[@current].effective <= day
+}
+
+// Whether each forfeiture of the held edition before this day is either remembered or cured.
+// `through_today` says to include the day's own.
+pub spec fn Standing.misses_nothing(
+  self,
+  history: History,
+  day: Date,
+  through_today: Bool,
+) -> Bool {
+  every clause in @schedule.editions[@held].transition.forfeitures {
+    every loss in history.events {
+      if (loss.date < day or (through_today and loss.date == day))
+          and forfeits(@schedule.editions, @held, clause, loss) {
+        @forfeits.any(forfeit => forfeit.clause == clause and forfeit.date <= loss.date)
+          or is_cured_by(day, clause, loss.date, history.events)
+      }
+    }
+  }
+}
+
+pub proof fn answer_is_allowed(standing: Standing, history: History, day: Date) {
+  require standing.is_up_to_date(day), standing.misses_nothing(history, day, true)
+
+  claim is_allowed(standing.governing(), standing.schedule.editions, history.events, day)
+}
+
+proof fn later_loss_has_later_limit(
+  reinstatement: Reinstatement,
+  earlier: Date,
+  later: Date,
+  day: Date,
+) {
+  require earlier <= later, is_within_limit(reinstatement, earlier, day)
+
+  claim is_within_limit(reinstatement, later, day)
 }

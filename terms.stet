@@ -3,6 +3,7 @@
 import time { Date }
 import ./history { Event }
 import ./rules { Edition, Forfeiture, Reinstatement }
+import ./standing { Governing }
 
 // Whether `cure` is an event that the clause accepts for a forfeiture on the day `lost`.
 pub spec fn cures(clause: Forfeiture, lost: Date, cure: Event) -> Bool {
@@ -30,5 +31,49 @@ pub spec fn is_reinstated_on(editions: [Edition], events: Set<Event>, day: Date)
           and any cure in events { cure.date == day and cures(clause, loss.date, cure) }
       }
     }
+  }
+}
+
+// Whether the edition at this position has been replaced by this day.
+pub spec fn is_replaced(editions: [Edition], at: Int, day: Date) -> Bool {
+  0 <= at < editions.size - 1 and editions[at + 1].effective <= day
+}
+
+// Whether `loss` is the clause's event, within its window, and after its edition was replaced.
+pub spec fn forfeits(editions: [Edition], at: Int, clause: Forfeiture, loss: Event) -> Bool {
+  loss.name == clause.event
+    and is_replaced(editions, at, loss.date)
+    and not (clause.window.from is some(first) and loss.date < first)
+    and not (clause.window.through is some(last) and last < loss.date)
+}
+
+pub spec fn is_cured_by(day: Date, clause: Forfeiture, lost: Date, events: Set<Event>) -> Bool {
+  any cure in events { cure.date <= day and cures(clause, lost, cure) }
+}
+
+// Whether each forfeiture of this edition that has happened by this day has been cured by then.
+pub spec fn is_all_cured(editions: [Edition], at: Int, events: Set<Event>, day: Date) -> Bool {
+  0 <= at < editions.size and every clause in editions[at].transition.forfeitures {
+    every loss in events {
+      if loss.date <= day and forfeits(editions, at, clause, loss) {
+        is_cured_by(day, clause, loss.date, events)
+      }
+    }
+  }
+}
+
+// What may be said of a case on a day. Its edition has taken effect. It's called grandfathered
+// exactly if that edition has been replaced, and then it has no forfeiture that wasn't cured.
+pub spec fn is_allowed(
+  governing: Governing,
+  editions: [Edition],
+  events: Set<Event>,
+  day: Date,
+) -> Bool {
+  any at in 0..editions.size {
+    editions[at].name == governing.edition
+      and editions[at].effective <= day
+      and (governing.status is :grandfathered) == is_replaced(editions, at, day)
+      and (governing.status is not :grandfathered or is_all_cured(editions, at, events, day))
   }
 }

@@ -4,9 +4,9 @@ import ./history { Event, History }
 import ./reason { Reason }
 import ./rules { Edition }
 import ./schedule { Schedule }
-import ./standing { Governing, Standing }
+import ./standing { Governing, Standing, answer_is_allowed }
 import ./sunset { dated_sunsets }
-import ./terms { is_reinstated_on }
+import ./terms { is_allowed, is_reinstated_on }
 
 // A run of days with the same answer. `until` is the first day after it, or none if it has no end.
 pub data Period { from: Date, until: Date?, governing: Governing }
@@ -66,6 +66,13 @@ pub Timeline is Shown {
 
 pub fn lay_out(schedule: Schedule, history: History) -> Timeline {
   claim forfeitures_last(result.periods, schedule.editions, history.events)
+  claim every period in result.periods {
+    every day: Date {
+      if period.includes(day) {
+        is_allowed(period.governing, schedule.editions, history.events, day)
+      }
+    }
+  }
 
   triggered = history.first(schedule.trigger)
     else return Timeline { provision: schedule.name, periods: [], reasons: [] }
@@ -81,8 +88,27 @@ pub fn lay_out(schedule: Schedule, history: History) -> Timeline {
     invariant standing.has_real_forfeits(history, if at > 0 { days[at - 1] } else { start })
     invariant if periods.last() is some(last) { last.governing == standing.governing() }
     invariant forfeitures_last(periods, schedule.editions, history.events)
+    invariant if at < days.size {
+      standing.has_begun(days[at]) and standing.misses_nothing(history, days[at], false)
+    }
+
+    invariant every period in periods {
+      every past: Date {
+        if period.includes(past) and (at == days.size or past < days[at]) {
+          is_allowed(period.governing, schedule.editions, history.events, past)
+        }
+      }
+    }
 
     for finding in standing.advance(history, day) { reasons.push(Reason { date: day, finding }) }
+    prove every quiet: Date {
+      if day <= quiet and (at + 1 == days.size or quiet < days[at + 1]) {
+        is_allowed(standing.governing(), schedule.editions, history.events, quiet)
+      }
+    } by {
+      answer_is_allowed(standing, history, quiet)
+    }
+
     record(edit periods, day, standing.governing())
   }
 
@@ -104,6 +130,11 @@ fn opening_reasons(trigger: Str, triggered: Date, start: Date, edition: Str) -> 
 fn days_to_visit(schedule: Schedule, history: History, start: Date) -> List<Date> {
   claim every i in 0..result.size {
     start <= result[i] and every j in 0..i { result[j] < result[i] }
+  }
+
+  claim every event in history.events { event.date < start or result.has(event.date) }
+  claim every edition in schedule.editions {
+    edition.effective < start or result.has(edition.effective)
   }
 
   var days = history.dates()
