@@ -11,7 +11,8 @@ import ./rules
 import ./ruling
 import ./schedule { Schedule }
 import ./standing
-import ./timeline { lay_out }
+import ./terms { has_started, is_allowed }
+import ./timeline { is_sound, lay_out }
 
 pub type Provision = rules.Provision
 pub type Edition = rules.Edition
@@ -38,6 +39,13 @@ pub type Finding = reason.Finding
 pub type Rulebook { schedules: List<Schedule> }
 
 pub fn Rulebook.new(provisions: [Provision]) -> Rulebook fails InvalidRules {
+  claim if succeeds {
+    result.schedules.size == provisions.size and every i in 0..provisions.size {
+      result.schedules[i].is_made_from(provisions[i])
+        and every j in 0..i { provisions[j].name != provisions[i].name }
+    }
+  }
+
   var schedules = List<Schedule>(), names = Set<Text>()
   for provision in provisions {
     if names.has(provision.name) {
@@ -54,6 +62,17 @@ pub fn Rulebook.new(provisions: [Provision]) -> Rulebook fails InvalidRules {
 // Returns a ruling for each provision on this day, in the rulebook's order. The events may be in
 // any order, and those after the day are left out of account.
 pub fn Rulebook.decide(self, events: [Event], day: Date) -> List<Ruling> {
+  spec so_far = Set.of(events.filter(event => event.date <= day))
+
+  claim result.size == @schedules.size
+  claim every i, each in @schedules {
+    result[i].provision == each.name
+      and (result[i].governing is not none) == has_started(each.trigger, each.editions, so_far, day)
+      and if result[i].governing is some(governing) {
+        is_allowed(governing, each.editions, so_far, day)
+      }
+  }
+
   known = events.filter(event => event.date <= day)
   @timelines(known).map(each => ruling.read_from(each, day))
 }
@@ -61,6 +80,9 @@ pub fn Rulebook.decide(self, events: [Event], day: Date) -> List<Ruling> {
 // Returns the case's timeline under each provision, in the rulebook's order. After the last event,
 // it shows what's due to happen if there are no more.
 pub fn Rulebook.timelines(self, events: [Event]) -> List<Timeline> {
+  claim result.size == @schedules.size
+  claim every i, each in @schedules { is_sound(result[i], each, Set.of(events)) }
+
   indexed = History.new(events)
   @schedules.map(each => lay_out(each, indexed))
 }

@@ -30,7 +30,7 @@ pub Ruling is Shown {
 // Reads a day's ruling from a timeline. That must have no events after the day, or they could
 // change the sunset.
 pub fn read_from(timeline: Timeline, day: Date) -> Ruling {
-  period = timeline.periods.first_where(each => each.includes(day))
+  period = timeline.period_on(day)
   Ruling {
     provision: timeline.provision,
     governing: period?.governing,

@@ -36,10 +36,14 @@ pub type Schedule {
   pub readonly editions: List<Edition>,
 } where editions.size > 0
   claim every i in 0..@editions.size {
-    every j in 0..i { @editions[j].effective < @editions[i].effective }
+    every j in 0..i {
+      @editions[j].effective < @editions[i].effective and @editions[j].name != @editions[i].name
+    }
   }
 
 pub fn Schedule.new(provision: Provision) -> Schedule {
+  claim if succeeds { result.is_made_from(provision) }
+
   editions = provision.editions.sorted_by(edition => edition.effective)
   if editions.is_empty() {
     fail InvalidRules { provision: provision.name, flaw: :no_editions }
@@ -54,6 +58,12 @@ pub fn Schedule.new(provision: Provision) -> Schedule {
   }
 
   schedule
+}
+
+pub spec fn Schedule.is_made_from(self, provision: Provision) -> Bool {
+  @name == provision.name
+    and @trigger == provision.trigger
+    and is_permutation(@editions, provision.editions)
 }
 
 // Looks for a part of an edition's transition that could never have any effect.
@@ -75,8 +85,17 @@ fn find_dead_clause(edition: Edition, replaced: Date?) -> Flaw? {
 
 // Looks for two editions with the same name or date, in a list that's sorted by date.
 fn find_clash(editions: [Edition]) -> Flaw? {
+  claim if result is none {
+    every i in 0..editions.size {
+      (i == 0 or editions[i - 1].effective != editions[i].effective)
+        and every j in 0..i { editions[j].name != editions[i].name }
+    }
+  }
+
   var names = Set<Text>()
   for at, edition in editions {
+    invariant every j in 0..at { names.has(editions[j].name) }
+
     if names.has(edition.name) { return :duplicate_edition(edition.name) }
     if at > 0 and editions[at - 1].effective == edition.effective {
       return :same_effective_date(edition.effective)

@@ -77,3 +77,9 @@ pub spec fn is_allowed(
       and (governing.status is not :grandfathered or is_all_cured(editions, at, events, day))
   }
 }
+
+// Whether the trigger has happened by this day, and some edition has taken effect.
+pub spec fn has_started(trigger: Str, editions: [Edition], events: Set<Event>, day: Date) -> Bool {
+  (any event in events { event.name == trigger and event.date <= day })
+    and any edition in editions { edition.effective <= day }
+}

@@ -6,7 +6,7 @@ import ./rules { Edition }
 import ./schedule { Schedule }
 import ./standing { Governing, Standing, answer_is_allowed }
 import ./sunset { dated_sunsets }
-import ./terms { is_allowed, is_reinstated_on }
+import ./terms { has_started, is_allowed, is_reinstated_on }
 
 // A run of days with the same answer. `until` is the first day after it, or none if it has no end.
 pub data Period { from: Date, until: Date?, governing: Governing }
@@ -32,8 +32,23 @@ spec fn is_unbroken(periods: [Period]) -> Bool {
   }
 }
 
+// All that's promised of a timeline, beyond the claim on its type.
+pub spec fn is_sound(timeline: Timeline, schedule: Schedule, events: Set<Event>) -> Bool {
+  timeline.provision == schedule.name
+    and forfeitures_last(timeline.periods, schedule.editions, events)
+    and (every day: Date {
+      has_started(schedule.trigger, schedule.editions, events, day)
+        == (timeline.periods.size > 0 and timeline.periods[0].from <= day)
+    })
+    and every period in timeline.periods {
+      every day: Date {
+        if period.includes(day) { is_allowed(period.governing, schedule.editions, events, day) }
+      }
+    }
+}
+
 // Whether each run of forfeited days lasts until a reinstatement.
-pub spec fn forfeitures_last(periods: [Period], editions: [Edition], events: Set<Event>) -> Bool {
+spec fn forfeitures_last(periods: [Period], editions: [Edition], events: Set<Event>) -> Bool {
   every i in 1..periods.size {
     if periods[i - 1].governing.status is :forfeited
         and periods[i].governing.status is not :forfeited {
@@ -42,10 +57,16 @@ pub spec fn forfeitures_last(periods: [Period], editions: [Edition], events: Set
   }
 }
 
-// Returns what governs on this day, or none if it's before the first period.
-pub fn Timeline.on(self, day: Date) -> Governing? {
-  @periods.first_where(period => period.includes(day))?.governing
+// Returns the period that this day is in, or none if it's before the first.
+pub fn Timeline.period_on(self, day: Date) -> Period? {
+  claim (result is not none) == (@periods.size > 0 and @periods[0].from <= day)
+  claim if result is some(period) { @periods.has(period) and period.includes(day) }
+
+  @periods.last_where(period => period.from <= day)
 }
+
+// Returns what governs on this day, or none if it's before the first period.
+pub fn Timeline.on(self, day: Date) -> Governing? { @period_on(day)?.governing }
 
 pub Timeline is Shown {
   fn text(self) -> Text {
@@ -65,14 +86,7 @@ pub Timeline is Shown {
 }
 
 pub fn lay_out(schedule: Schedule, history: History) -> Timeline {
-  claim forfeitures_last(result.periods, schedule.editions, history.events)
-  claim every period in result.periods {
-    every day: Date {
-      if period.includes(day) {
-        is_allowed(period.governing, schedule.editions, history.events, day)
-      }
-    }
-  }
+  claim is_sound(result, schedule, history.events)
 
   triggered = history.first(schedule.trigger)
     else return Timeline { provision: schedule.name, periods: [], reasons: [] }
@@ -81,9 +95,12 @@ pub fn lay_out(schedule: Schedule, history: History) -> Timeline {
   var reasons = opening_reasons(schedule.trigger, triggered, start, standing.governing().edition)
   var periods = List<Period>()
   days = days_to_visit(schedule, history, start)
+  prove days.has(start)
+  prove days[0] == start
   for at, day in days {
     invariant is_unbroken(periods)
     invariant every period in periods { at > 0 and period.from <= days[at - 1] }
+    invariant if at > 0 { periods.size > 0 and periods[0].from == start }
     invariant identical(standing.schedule, schedule)
     invariant standing.has_real_forfeits(history, if at > 0 { days[at - 1] } else { start })
     invariant if periods.last() is some(last) { last.governing == standing.governing() }
