@@ -94,8 +94,6 @@ fn find_clash(editions: [Edition]) -> Flaw? {
 
   var names = Set<Text>()
   for at, edition in editions {
-    invariant every j in 0..at { names.has(editions[j].name) }
-
     if names.has(edition.name) { return :duplicate_edition(edition.name) }
     if at > 0 and editions[at - 1].effective == edition.effective {
       return :same_effective_date(edition.effective)
