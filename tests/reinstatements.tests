@@ -82,3 +82,8 @@ test "a forfeiture that cures itself is refused" {
     flaw: :cures_itself("A", "lapsed"),
   }
 }
+
+test "a limit that runs past the calendar never ends" {
+  history = [signed_up, "9999-12-30 lapsed", "9999-12-31 paid"]
+  expect answer(price_with(clause()), history, "9999-12-31") == "A (grandfathered)"
+}
