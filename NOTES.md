@@ -16,3 +16,18 @@ SPEC.md is silent on these. Each has the answer that the package gives today.
 4. I'm never held to an edition before it takes effect.
 5. I don't lose my edition unless a sunset, an opt-in or a forfeiture in its clause says so.
 6. My ruling, my timeline and the list of cases on old editions agree, in whatever order my history was written down.
+
+## Other rules
+- Only the earliest trigger selects. To have each repeat select again, name it as an opt-in too.
+- A case whose trigger is older than the provision gets the first edition, from its effective date. To exempt such cases, or to repeal a provision, add an edition that stands for "no rule".
+- A day goes in this order, however its events are listed: new editions, opt-ins made ahead of time, sunsets, forfeitures, opt-ins, reinstatements. So a forfeiture can be cured on its own day, and an edition can't be forfeited on the day of its sunset.
+- The same event twice on one day counts once.
+- Only the clause of the edition that a case holds applies to it. While it's forfeited, that's the edition that a reinstatement would give it.
+- An opt-in or a forfeiture doesn't count before the case has an edition. A sunset's `after` and `unless` events do, and both go by the event's first occurrence in the whole history.
+- A sunset whose deadline falls before the replacement takes effect at the replacement. Its `unless` event still has to come before the deadline.
+- A sunset's date is the first day without the old edition. A window's `through` and a reinstatement's `within` include their last day.
+- A span of months that ends in a short month ends on its last day. A span that runs past the year 9999 never ends.
+- Each forfeiture has its own time limit, so a second lapse doesn't extend the first one's.
+- A reinstatement doesn't undo a sunset or an opt-in, and doesn't change the days for which the case was forfeited.
+- A forfeited case isn't listed as relying on an old edition, even if it could still be reinstated.
+- Names are compared exactly, including case and spaces.

@@ -2,6 +2,7 @@
 import time { Date }
 import ./editions { Event, Rulebook, Timeline }
 
+// No day is in two periods, so at most one edition governs it.
 pub proof fn one_edition_a_day(timeline: Timeline, day: Date) {
   claim every i in 0..timeline.periods.size {
     every j in 0..i {
