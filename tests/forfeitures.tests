@@ -69,3 +69,9 @@ test "a forfeiture that could never count is refused" {
     price_with(lost_by_sale(Window { through: date("2023-12-31") })),
   ]) fails InvalidRules { provision: "price", flaw: :empty_window("A", "sold") }
 }
+
+test "the reasons name the case's own edition, when it's two editions behind" {
+  history = [signed_up, "2026-06-01 sold"]
+  expect explained(price_with(lost_by_sale()), history, "2026-06-01").lines().last()
+    == "  2026-06-01: sold forfeits the right to stay on A"
+}

@@ -72,3 +72,22 @@ test "a window may be one day long" {
   provision = offering(Window { through: date("2024-01-01") })
   expect answer(provision, [signed_up, "2024-01-01 accepted"], "2024-01-01") == "B (current)"
 }
+
+test "each of an edition's opt-ins counts, in its own window" {
+  provision = price_with(Transition {
+    opt_ins: [
+      OptIn { event: "accepted", window: Window { through: date("2024-03-31") } },
+      OptIn { event: "upgraded" },
+      OptIn { event: "accepted", window: Window { from: date("2025-01-01") } },
+    ],
+  })
+
+  choices = [
+    "2024-03-31 accepted",
+    "2024-04-01 accepted",
+    "2024-04-01 upgraded",
+    "2025-01-01 accepted",
+  ]
+  expect choices.map(choice => answer(provision, [signed_up, choice], "2025-06-01"))
+    == ["B (current)", "A (grandfathered)", "B (current)", "B (current)"]
+}

@@ -87,3 +87,48 @@ test "a limit that runs past the calendar never ends" {
   history = [signed_up, "9999-12-30 lapsed", "9999-12-31 paid"]
   expect answer(price_with(clause()), history, "9999-12-31") == "A (grandfathered)"
 }
+
+test "a case that's two editions behind is reinstated on its own edition" {
+  history = [signed_up, lapsed, "2026-06-01 appealed"]
+  expect explained(price_with(clause()), history, "2026-06-01").lines().last()
+    == "  2026-06-01: the case is grandfathered on A"
+}
+
+test "of several forfeitures that still stand, the reasons name the oldest" {
+  provision =
+    price_with(Transition { forfeitures: [Forfeiture { event: "moved" }] + clause().forfeitures })
+
+  history = [signed_up, lapsed, "2024-06-03 sold", "2024-06-05 moved", "2024-06-10 paid"]
+  expect explained(provision, history, "2024-06-10").lines().last()
+    == "  2024-06-10: the forfeiture by sold on 2024-06-03 still stands"
+}
+
+test "a cure of a forfeiture that's already cured doesn't end another" {
+  history = [signed_up, lapsed, "2024-06-02 paid", "2024-06-05 sold", "2024-06-10 paid"]
+  expect outcome(history) == "B (after forfeiture)"
+}
+
+test "a forfeited case that has been moved is reinstated only by the clause that it broke" {
+  waivable = Forfeiture { event: "lapsed", reinstatements: [Reinstatement { event: "excused" }] }
+  provision = price_with(
+    Transition { ..clause(), sunsets: [Sunset { deadline: :after("warned", :days(0)) }] },
+    Transition { forfeitures: [waivable] },
+  )
+
+  moved = "2024-06-05 {each("accepted", "warned")}"
+  expect answer(provision, [signed_up, lapsed, moved, "2024-06-10 excused"], "2026-01-01")
+    == "C (after forfeiture)"
+  expect answer(provision, [signed_up, lapsed, moved, "2024-06-10 paid"], "2026-01-01")
+    == "B (grandfathered)"
+}
+
+test "a limit of several years goes by the calendar" {
+  cure = Reinstatement { event: "paid", within: :months(60) }
+  provision =
+    price_with(Transition { forfeitures: [Forfeiture { event: "lapsed", reinstatements: [cure] }] })
+
+  expect answer(provision, [signed_up, lapsed, "2029-06-01 paid"], "2030-01-01")
+    == "A (grandfathered)"
+  expect answer(provision, [signed_up, lapsed, "2029-06-02 paid"], "2030-01-01")
+    == "C (after forfeiture)"
+}

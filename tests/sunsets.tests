@@ -1,4 +1,4 @@
-import editions { Deadline, Provision, Sunset, Transition }
+import editions { Deadline, Provision, Span, Sunset, Transition }
 import ./helpers { answer, date, explained, price_with, signed_up }
 
 fn ending(deadline: Deadline, unless: Text? = none) -> Transition {
@@ -91,4 +91,18 @@ test "a waiver has to beat the deadline, even if the replacement comes later" {
 test "a ruling's sunset date doesn't depend on a later event" {
   expect explained(with_election(), [signed_up, "2024-03-01 elected"], "2024-02-29").lines()[0]
     == "price: A (grandfathered), due to sunset on 2024-04-01"
+}
+
+test "a deadline that's years away goes by the calendar" {
+  (span, permit, due) = each(
+    (Span.months(25), "2024-01-31", "2026-02-28"),
+    (Span.months(48), "2024-02-29", "2028-02-29"),
+    (Span.months(120), "2024-02-29", "2034-02-28"),
+    (Span.months(1188), "2023-07-15", "2122-07-15"),
+    (Span.days(3650), "2024-01-01", "2033-12-29"),
+  )
+
+  provision = price_with(ending(:after("permit", span)))
+  expect explained(provision, [signed_up, "{permit} permit"], "2025-01-01").lines()[0]
+    == "price: A (grandfathered), due to sunset on {due}"
 }
