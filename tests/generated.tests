@@ -6,7 +6,7 @@ import editions {
 import random { Rng }
 import time { Date }
 import ./helpers { date }
-import ./model { model_answers }
+import ./model { model_course }
 
 data World { provision: Provision, rulebook: Rulebook, history: List<Event> }
 
@@ -86,16 +86,17 @@ fn some_world(seed: Int) -> World {
 
 const worlds = 1500
 
-test "rulings and timelines agree with the model on every day" {
+test "rulings and timelines agree with the model on every day, reasons and all" {
   set_time_limit(120s)
   for seed in 0..worlds {
     world = some_world(seed)
-    expected = model_answers(world.provision, world.history, calendar())
+    expected = model_course(world.provision, world.history, calendar())
     timeline = world.rulebook.timelines(world.history)[0]
+    expect (seed, timeline.reasons) == (seed, expected.reasons)
     for at, day in calendar() {
-      expect (seed, day, timeline.on(day)) == (seed, day, expected[at])
+      expect (seed, day, timeline.on(day)) == (seed, day, expected.answers[at])
       ruling = world.rulebook.decide(world.history, day)[0]
-      expect (seed, day, ruling.governing) == (seed, day, expected[at])
+      expect (seed, day, ruling.governing) == (seed, day, expected.answers[at])
 
       // The timeline knows the later events and the ruling doesn't, yet they reason alike.
       expect (seed, ruling.reasons) == (seed, timeline.reasons.filter(reason => reason.date <= day))
@@ -109,8 +110,8 @@ test "a sunset is the day that the model moves the case, if nothing more happens
     world = some_world(seed)
     now = 5 + seed % 20
     day = calendar()[now]
-    expected =
-      model_answers(world.provision, world.history.filter(event => event.date <= day), calendar())
+    known = world.history.filter(event => event.date <= day)
+    expected = model_course(world.provision, known, calendar()).answers
     is_grandfathered = expected[now]?.status == :grandfathered
     change = expected[now..].find_where(answer => answer != expected[now])
     sunset = if is_grandfathered { change.map(offset => calendar()[now + offset]) } else { none }

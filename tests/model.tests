@@ -1,89 +1,181 @@
 // A slow, plain reading of the rules. It lives through every day in turn, sees only the events so
 // far, remembers every forfeiture, and calls nothing of the package's.
-import editions { Edition, Event, Forfeiture, Governing, Provision, Span, Status, Window }
+import editions {
+  Edition, Event, Finding, Forfeiture, Governing, Provision, Reason, Span, Status, Sunset, Window,
+}
 import time { Date }
 
-// Returns what governs on each day. `days` has to be consecutive, and to cover the whole history.
-pub fn model_answers(provision: Provision, history: [Event], days: [Date]) -> List<Governing?> {
-  var answers = List<Governing?>(), entitled: Edition? = none, has_opted_in = false
-  var uncured = List<(Forfeiture, Date)>()
-  for day in days {
-    past = history.filter(event => event.date <= day)
-    today = past.filter(event => event.date == day).map(event => event.name)
-    is_triggered = past.any(event => event.name == provision.trigger)
-    offered = provision.editions.filter(each => is_triggered and each.effective <= day)
+// What governs on each day, and all the reasons.
+pub data Course { answers: List<Governing?> = [], reasons: List<Reason> = [] }
+
+data Loss { clause: Forfeiture, event: Event }
+
+data Case {
+  held: Edition,
+  // The first day on which there was a newer edition than `held`.
+  old_since: Date? = none,
+  opt_in: Text? = none,
+  uncured: List<Loss> = [],
+  status: Status = :current,
+  // What has been found today.
+  findings: List<Finding> = [],
+}
+
+// What's known on a day. `past` includes the day's own events, and `names` has only those.
+data Day { date: Date, newest: Edition, past: List<Event>, names: List<Text> }
+
+// `days` has to be consecutive, and to cover the whole history.
+pub fn model_course(provision: Provision, history: [Event], days: [Date]) -> Course {
+  var course = Course {}, so_far: Case? = none
+  trigger = provision.trigger
+  for date in days {
+    past = history.filter(event => event.date <= date)
+    triggered = first_date(past, trigger)
+    offered = provision.editions.filter(each => triggered is not none and each.effective <= date)
     newest = offered.max_by(each => each.effective) else {
-      answers.push(none)
+      if triggered == date {
+        course.reasons.push(Reason { date, finding: :triggered_early(trigger) })
+      }
+
+      course.answers.push(none)
       continue
     }
 
-    var held = entitled else newest
-    if held != newest and (has_opted_in or has_sunset(held, past, day)) {
-      held = newest
-      has_opted_in = false
+    var case = so_far else Case { held: newest }
+    if triggered == date {
+      case.findings.push(:selected(trigger, newest.name))
+    } else if so_far is none {
+      case.findings.push(:first_edition(newest.name))
+    } else if newest.effective == date {
+      case.findings.push(:took_effect(newest.name))
+      case.old_since = case.old_since else date
     }
 
-    is_old = held != newest
-    for forfeiture in held.transition.forfeitures {
-      if today.has(forfeiture.event) and is_open(forfeiture.window, day, is_old) {
-        uncured.push((forfeiture, day))
-      }
-    }
-
-    if held.transition.opt_ins.any(
-      each => today.has(each.event) and is_open(each.window, day, is_old)
-    ) {
-      held = newest
-      has_opted_in = not is_old
-    }
-
-    uncured.retain(((forfeiture, date)) => not is_cured(forfeiture, date, today, day))
-    status: Status = if uncured.size > 0 {
-      :forfeited
-    } else if held == newest {
-      :current
-    } else {
-      :grandfathered
-    }
-
-    answers.push(Governing {
-      edition: if status is :grandfathered { held.name } else { newest.name },
-      status,
-    })
-
-    entitled = held
+    names = past.filter(event => event.date == date).map(event => event.name)
+    day = Day { date, newest, past, names }
+    case.move_if_due(day)
+    case.face_events(day)
+    case.face_cures(day)
+    if names.has(trigger) and triggered != date { case.findings.push(:triggered_again(trigger)) }
+    course.answers.push(case.settle(day))
+    for finding in replace(edit case.findings, []) { course.reasons.push(Reason { date, finding }) }
+    so_far = case
   }
 
-  answers
+  course
 }
 
-// Whether a sunset has come for an edition that has been replaced.
-fn has_sunset(edition: Edition, past: [Event], day: Date) -> Bool {
-  edition.transition.sunsets.any(sunset => {
-    deadline = match sunset.deadline {
-      // The model moves a case as soon as it can, so a waiver is judged by the first such day.
-      :replacement => day
-      :on(date) => date
-      :after(name, span) => {
-        first =
-          past.filter(event => event.name == name).map(event => event.date).min() else return false
-        plus(first, span)
-      }
-    }
+fn Case.move_on(edit self, day: Day, take why: Finding) {
+  @findings.push(why)
+  @held = day.newest
+  @old_since = none
+  @opt_in = none
+}
 
-    deadline <= day and not past.any(event => sunset.unless == event.name and event.date < deadline)
-  })
+// Applies an opt-in that was made ahead of time, or else a sunset.
+fn Case.move_if_due(edit self, day: Day) {
+  old_since = @old_since else return
+  if @opt_in is some(event) { return @move_on(day, :opted_in(event, day.newest.name)) }
+
+  var waivers = List<Finding>()
+  for sunset in copy @held.transition.sunsets {
+    deadline = deadline_of(sunset, old_since, day.past) else continue
+    if day.date < deadline { continue }
+    waiver = day.past.first_where(event => sunset.unless == event.name and event.date < deadline)
+      else return @move_on(day, :sunset(@held.name, sunset, day.newest.name))
+    if day.date == deadline or day.date == old_since {
+      waivers.push(:sunset_waived(@held.name, waiver.name))
+    }
+  }
+
+  @findings += waivers
+}
+
+// Applies the day's forfeitures, and then its opt-ins.
+fn Case.face_events(edit self, day: Day) {
+  is_old = @old_since is not none
+  opt_ins = @held.transition.opt_ins.filter(each => day.names.has(each.event))
+  forfeitures = @held.transition.forfeitures.filter(each => day.names.has(each.event))
+  chosen = opt_ins.filter(each => is_open(each.window, day.date, is_old))
+  broken = forfeitures.filter(each => is_open(each.window, day.date, is_old))
+  counted = chosen.map(each => each.event) + broken.map(each => each.event)
+  for event in opt_ins.map(each => each.event) + forfeitures.map(each => each.event) {
+    if not counted.has(event) { @findings.push_unique(:outside_window(event, @held.name)) }
+  }
+
+  for clause in broken {
+    @uncured.push(Loss { clause, event: Event { name: clause.event, date: day.date } })
+    @findings.push_unique(:forfeited(clause.event, @held.name))
+  }
+
+  choice = chosen.first() else return
+  if is_old {
+    return @move_on(day, :opted_in(choice.event, day.newest.name))
+  }
+
+  @opt_in = choice.event
+  @findings.push(:opted_in_early(choice.event, @held.name))
+}
+
+fn Case.face_cures(edit self, day: Day) {
+  var left = List<Loss>(), seen = List<Forfeiture>(), has_cured = false
+  for loss in @uncured {
+    offers = loss.clause.reinstatements.filter(each => day.names.has(each.event))
+    cure = offers.first_where(
+      each => not (each.within is some(span) and day.date > plus(loss.event.date, span))
+    )
+
+    if cure is none { left.push(loss) }
+
+    // The reasons speak only of the earliest under each clause.
+    if seen.has(loss.clause) { continue }
+    seen.push(loss.clause)
+    if cure is some(timely) {
+      has_cured = true
+      @findings.push_unique(:cured(timely.event, loss.event))
+    } else if offers.first() is some(late) {
+      @findings.push_unique(:too_late_to_cure(late.event, loss.event))
+    }
+  }
+
+  if has_cured {
+    oldest = left.min_by(loss => loss.event.date)
+    @findings.push(if oldest is some(loss) { :still_forfeited(loss.event) } else { :reinstated })
+  }
+
+  @uncured = left
+}
+
+// Returns what governs at the end of the day.
+fn Case.settle(edit self, day: Day) -> Governing {
+  status: Status = if @uncured.size > 0 {
+    :forfeited
+  } else if @held == day.newest {
+    :current
+  } else {
+    :grandfathered
+  }
+
+  if status is :grandfathered and @status != status { @findings.push(:grandfathered(@held.name)) }
+  @status = status
+  Governing { edition: if status is :grandfathered { @held.name } else { day.newest.name }, status }
+}
+
+fn deadline_of(sunset: Sunset, replaced: Date, past: [Event]) -> Date? {
+  match sunset.deadline {
+    :replacement => replaced
+    :on(date) => date
+    :after(name, span) => plus(try first_date(past, name), span)
+  }
+}
+
+fn first_date(past: [Event], name: Str) -> Date? {
+  past.filter(event => event.name == name).map(event => event.date).min()
 }
 
 fn is_open(window: Window, day: Date, is_old: Bool) -> Bool {
   if window.through is some(last) and day > last { return false }
   if window.from is some(first) { day >= first } else { is_old }
-}
-
-fn is_cured(forfeiture: Forfeiture, date: Date, today: [Text], day: Date) -> Bool {
-  forfeiture.reinstatements.any(each => {
-    today.has(each.event) and not (each.within is some(span) and day > plus(date, span))
-  })
 }
 
 fn plus(date: Date, span: Span) -> Date {
@@ -92,5 +184,5 @@ fn plus(date: Date, span: Span) -> Date {
     :months(count) => date.plus_months(count)
   }
 
-  later else panic("the model's spans are short")
+  later else panic("the model's spans end within the calendar")
 }
