@@ -1,162 +1,119 @@
-// Tries random rules and histories. They use few names and days, so that clauses often collide.
-import editions {
-  Deadline, Edition, Event, Forfeiture, OptIn, Provision, Reinstatement, Rulebook, Span, Sunset,
-  Transition, Window,
-}
-import random { Rng }
+// Compares the package with the model, on random rules and histories.
+import editions { Event, Provision, Reliance, Rulebook }
+import random
 import time { Date }
-import ./helpers { date }
 import ./model { model_course }
+import ./worlds { Scale, World, some_world }
 
-data World { provision: Provision, rulebook: Rulebook, history: List<Event> }
-
-// Everything that a world schedules falls on these days.
-fn calendar() -> List<Date> { date("2024-01-20").through(date("2024-03-15")) }
-
-fn some_day(edit rng: Rng) -> Date { calendar()[rng.below(20)] }
-
-fn some_name(edit rng: Rng) -> Text { ["trigger", "p", "q", "r", "s"][rng.below(5)] }
-
-fn some_span(edit rng: Rng) -> Span {
-  if rng.below(4) == 0 { :months(rng.below(2)) } else { :days(rng.below(8)) }
+// The model lives through each day, so there are fewer of the worlds that last for years.
+table world_count(scale: Scale) -> Int {
+  :weeks => 1500
+  :years => 600
 }
-
-fn some_window(edit rng: Rng) -> Window {
-  Window {
-    from: if rng.below(3) == 0 { some_day(edit rng) } else { none },
-    through: if rng.below(6) == 0 { some_day(edit rng) } else { none },
-  }
-}
-
-fn some_sunset(edit rng: Rng) -> Sunset {
-  deadline: Deadline = match rng.below(5) {
-    0 => :replacement
-    1 | 2 => :on(some_day(edit rng))
-    else => :after(some_name(edit rng), some_span(edit rng))
-  }
-
-  Sunset { deadline, unless: if rng.below(2) == 0 { some_name(edit rng) } else { none } }
-}
-
-fn some_forfeiture(edit rng: Rng) -> Forfeiture {
-  event = some_name(edit rng)
-  reinstatements = List.filled_by(rng.below(3), _ => Reinstatement {
-    event: some_name(edit rng),
-    within: if rng.below(3) > 0 { some_span(edit rng) } else { none },
-  })
-
-  Forfeiture {
-    event,
-    window: some_window(edit rng),
-    reinstatements: reinstatements.filter(each => each.event != event),
-  }
-}
-
-fn some_transition(edit rng: Rng) -> Transition {
-  Transition {
-    sunsets: List.filled_by(rng.below(3), _ => some_sunset(edit rng)),
-    opt_ins: List.filled_by(rng.below(2), _ => OptIn {
-      event: some_name(edit rng),
-      window: some_window(edit rng),
-    }),
-    forfeitures: List.filled_by(rng.below(3), _ => some_forfeiture(edit rng)),
-  }
-}
-
-fn some_world(seed: Int) -> World {
-  var rng = random.new(u64(seed))
-  loop {
-    editions = List.filled_by(1 + rng.below(4), at => Edition {
-      name: "E{at}",
-      effective: some_day(edit rng),
-      transition: some_transition(edit rng),
-    })
-
-    // Ties and empty windows are refused, so those are drawn again.
-    provision = Provision { name: "price", trigger: "trigger", editions }
-    rulebook = Rulebook.new([provision]) catch _ { continue }
-    history = List.filled_by(rng.below(25), _ => Event {
-      name: some_name(edit rng),
-      date: some_day(edit rng),
-    })
-
-    return World { provision, rulebook, history }
-  }
-}
-
-const worlds = 1500
 
 test "rulings and timelines agree with the model on every day, reasons and all" {
   set_time_limit(120s)
-  for seed in 0..worlds {
-    world = some_world(seed)
-    expected = model_course(world.provision, world.history, calendar())
-    timeline = world.rulebook.timelines(world.history)[0]
-    expect (seed, timeline.reasons) == (seed, expected.reasons)
-    for at, day in calendar() {
-      expect (seed, day, timeline.on(day)) == (seed, day, expected.answers[at])
-      ruling = world.rulebook.decide(world.history, day)[0]
-      expect (seed, day, ruling.governing) == (seed, day, expected.answers[at])
+  scale = each(Scale.all)
+  for seed in 0..world_count(scale) {
+    world = some_world(scale, seed)
+    courses = world.provisions.map(each => model_course(each, world.history, world.calendar))
+    timelines = world.rulebook.timelines(world.history)
+    expect timelines.map(each => each.provision) == world.provisions.map(each => each.name)
+    for which, course in courses {
+      expect (seed, timelines[which].reasons) == (seed, course.reasons)
+      expect (seed, world.calendar.map(day => timelines[which].on(day))) == (seed, course.answers)
+    }
 
-      // The timeline knows the later events and the ruling doesn't, yet they reason alike.
-      expect (seed, ruling.reasons) == (seed, timeline.reasons.filter(reason => reason.date <= day))
+    for day in world.ruling_days {
+      rulings = world.rulebook.decide(world.history, day)
+      expect rulings.map(each => each.provision) == world.provisions.map(each => each.name)
+      for which, course in courses {
+        expect (seed, day, rulings[which].governing) == (seed, day, course.answers[world.find(day)])
+        expect (seed, day, rulings[which].reasons)
+          == (seed, day, course.reasons.filter(reason => reason.date <= day))
+      }
     }
   }
 }
 
+fn World.find(self, day: Date) -> Int { day.day_number() - @calendar[0].day_number() }
+
+// Returns the model's entry in the list of cases on old editions, if it has one.
+fn World.reliance(self, case: Str, provision: Provision, history: [Event], day: Date) -> Reliance? {
+  known = history.filter(event => event.date <= day)
+  answers = model_course(provision, known, @calendar).answers
+  now = @find(day)
+  governing = try answers[now]
+  if governing.status is not :grandfathered { return none }
+  change = answers[now..].find_where(answer => answer != governing)
+  sunset = change.map(offset => @calendar[now + offset])
+  Reliance { case, provision: provision.name, edition: governing.edition, sunset }
+}
+
 test "a sunset is the day that the model moves the case, if nothing more happens" {
   set_time_limit(120s)
-  for seed in 0..worlds {
-    world = some_world(seed)
-    now = 5 + seed % 20
-    day = calendar()[now]
-    known = world.history.filter(event => event.date <= day)
-    expected = model_course(world.provision, known, calendar()).answers
-    is_grandfathered = expected[now]?.status == :grandfathered
-    change = expected[now..].find_where(answer => answer != expected[now])
-    sunset = if is_grandfathered { change.map(offset => calendar()[now + offset]) } else { none }
-    expect (seed, world.rulebook.decide(world.history, day)[0].sunset) == (seed, sunset)
+  scale = each(Scale.all)
+  for seed in 0..world_count(scale) {
+    world = some_world(scale, seed)
+    day = world.ruling_days[(5 + seed % 20) % world.ruling_days.size]
+    cases: Map<Text, List<Event>> =
+      Map.of_pairs([("zoe", world.history), ("al", some_world(scale, seed + 1).history)])
+    var expected = List<Reliance>()
+    for case, history in cases {
+      entries = world.provisions.map(provision => world.reliance(case, provision, history, day))
+      expect (seed, world.rulebook.decide(history, day).map(ruling => ruling.sunset))
+        == (seed, entries.map(entry => entry?.sunset))
+      expected += entries.filter_map(entry => entry)
+    }
 
-    listed = world.rulebook.still_relying(Map.of_pairs([("case", world.history)]), day)
-    expect listed.size == if is_grandfathered { 1 } else { 0 }
-    expect listed.all(each => each.edition == expected[now]?.edition and each.sunset == sunset)
+    expect (seed, world.rulebook.still_relying(cases, day)) == (seed, expected)
   }
+}
+
+fn printed(rulebook: Rulebook, history: [Event]) -> Text {
+  rulebook.timelines(history).map(timeline => "{timeline}").join("\n")
 }
 
 test "the order of events and editions makes no difference, and nor do repeats" {
   set_time_limit(120s)
-  for seed in 0..worlds {
-    world = some_world(seed)
+  scale = each(Scale.all)
+  for seed in 0..world_count(scale) {
+    world = some_world(scale, seed)
     var history = world.history + world.history, rng = random.new(u64(seed))
     rng.shuffle(edit history)
     reversed =
-      Rulebook.new([Provision { ..world.provision, editions: world.provision.editions.reversed() }])
-    expect "{reversed.timelines(history)[0]}" == "{world.rulebook.timelines(world.history)[0]}"
+      world.provisions.map(each => Provision { ..each, editions: each.editions.reversed() })
+    expect printed(Rulebook.new(reversed), history) == printed(world.rulebook, world.history)
   }
 }
 
 test "each period differs from the last, and begins with a reason" {
   set_time_limit(120s)
-  for seed in 0..worlds {
-    world = some_world(seed)
-    timeline = world.rulebook.timelines(world.history)[0]
-    expect timeline.reasons.map(reason => reason.date).is_sorted()
-    for at, period in timeline.periods {
-      expect timeline.reasons.any(reason => reason.date == period.from)
-      expect at == 0 or timeline.periods[at - 1].governing != period.governing
+  scale = each(Scale.all)
+  for seed in 0..world_count(scale) {
+    world = some_world(scale, seed)
+    for timeline in world.rulebook.timelines(world.history) {
+      expect timeline.reasons.map(reason => reason.date).is_sorted()
+      for at, period in timeline.periods {
+        expect timeline.reasons.any(reason => reason.date == period.from)
+        expect at == 0 or timeline.periods[at - 1].governing != period.governing
+      }
     }
   }
 }
 
 test "the worlds reach the rare kinds of reason" {
   set_time_limit(120s)
+  scale = each(Scale.all)
   var text = ""
-  for seed in 0..worlds {
-    world = some_world(seed)
-    text.add("{world.rulebook.timelines(world.history)[0]}")
+  for seed in 0..world_count(scale) {
+    world = some_world(scale, seed)
+    text.add(printed(world.rulebook, world.history))
   }
 
-  for words in ["is waived", "with effect when", "too late", "still stands", "is reinstated"] {
+  for words in [
+    "is waived", "with effect when", "too late", "still stands", "is reinstated", "months after",
+  ] {
     expect (words, text.count(words) >= 20) == (words, true)
   }
 }

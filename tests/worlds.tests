@@ -1,0 +1,124 @@
+// Draws random rules and histories. They use few names and days, so that clauses often collide.
+import editions {
+  Deadline, Edition, Event, Forfeiture, OptIn, Provision, Reinstatement, Rulebook, Span, Sunset,
+  Transition, Window,
+}
+import random { Rng }
+import time { Date }
+import ./helpers { date }
+
+// How long a world lasts.
+pub type Scale = weeks | years
+
+pub data World {
+  provisions: List<Provision>,
+  rulebook: Rulebook,
+  history: List<Event>,
+  // Everything that the world schedules falls on these days, which are consecutive.
+  calendar: List<Date>,
+  // The days to ask for a ruling on.
+  ruling_days: List<Date>,
+}
+
+// The dates in rules and histories are drawn from `dates`.
+data Dice { rng: Rng, scale: Scale, dates: List<Date> }
+
+fn Dice.below(edit self, limit: Size) -> Size { @rng.below(limit) }
+
+fn Dice.day(edit self) -> Date { @dates[@below(@dates.size)] }
+
+fn Dice.name(edit self) -> Text { ["trigger", "p", "q", "r", "s"][@below(5)] }
+
+fn Dice.span(edit self) -> Span {
+  match @scale {
+    :weeks => if @below(4) == 0 { :months(@below(2)) } else { :days(@below(8)) }
+    :years => if @below(4) > 0 {
+      :months(6 * @below(11))
+    } else {
+      :days(365 * @below(5) + @below(3))
+    }
+  }
+}
+
+fn Dice.window(edit self) -> Window {
+  Window {
+    from: if @below(3) == 0 { @day() } else { none },
+    through: if @below(6) == 0 { @day() } else { none },
+  }
+}
+
+fn Dice.sunset(edit self) -> Sunset {
+  deadline: Deadline = match @below(5) {
+    0 => :replacement
+    1 | 2 => :on(@day())
+    else => :after(@name(), @span())
+  }
+
+  Sunset { deadline, unless: if @below(2) == 0 { @name() } else { none } }
+}
+
+fn Dice.forfeiture(edit self) -> Forfeiture {
+  event = @name()
+  reinstatements = List.filled_by(@below(4), _ => Reinstatement {
+    event: @name(),
+    within: if @below(3) > 0 { @span() } else { none },
+  })
+
+  Forfeiture {
+    event,
+    window: @window(),
+    reinstatements: reinstatements.filter(each => each.event != event),
+  }
+}
+
+// Opt-ins are the rarest clause, or few cases would stay on an old edition for long.
+fn Dice.transition(edit self) -> Transition {
+  opt_in_count = [0, 0, 0, 1, 1, 2, 3][@below(7)]
+  Transition {
+    sunsets: List.filled_by(@below(4), _ => @sunset()),
+    opt_ins: List.filled_by(opt_in_count, _ => OptIn { event: @name(), window: @window() }),
+    forfeitures: List.filled_by(@below(4), _ => @forfeiture()),
+  }
+}
+
+// Provisions share the names of their editions and events, so that a mix-up between them shows.
+fn Dice.provision(edit self, name: Str) -> Provision {
+  trigger: Text = if @below(3) > 0 { "trigger" } else { @name() }
+  edition_count = 1 + @below(4)
+  loop {
+    editions = List.filled_by(edition_count, at => Edition {
+      name: "E{at}",
+      effective: @day(),
+      transition: @transition(),
+    })
+
+    // Ties and empty windows are refused, so those are drawn again.
+    provision = Provision { name, trigger, editions }
+    _ = Rulebook.new([provision]) catch _ { continue }
+    return provision
+  }
+}
+
+// Over years, the dates are at the ends of February and August, so that spans often end on an
+// event's day or beside it, and in a short month.
+fn dates_for(scale: Scale) -> List<Date> {
+  if scale is :weeks { return date("2024-01-20").through(date("2024-02-08")) }
+  [2024, 2025, 2026, 2027, 2028].flat_map(year => {
+    date("{year}-02-28").through(date("{year}-03-01")) + [date("{year}-08-31")]
+  })
+}
+
+pub fn some_world(scale: Scale, seed: Int) -> World {
+  var dice = Dice { rng: random.new(u64(seed)), scale, dates: dates_for(scale) }
+  provisions = List.filled_by(1 + dice.below(3), at => dice.provision(["price", "area", "tax"][at]))
+  history = List.filled_by(dice.below(25), _ => Event { name: dice.name(), date: dice.day() })
+  calendar =
+    date("2024-01-20").through(date(if scale is :weeks { "2024-03-15" } else { "2033-09-30" }))
+  World {
+    provisions,
+    rulebook: Rulebook.new(provisions) catch e { panic("{e}") },
+    history,
+    calendar,
+    ruling_days: if scale is :weeks { calendar } else { dice.dates },
+  }
+}
