@@ -1,5 +1,6 @@
 // What has happened to a case.
 import time { Date }
+import ./terms { first_date }
 
 pub data Event { name: Text, date: Date }
 
@@ -34,7 +35,11 @@ pub fn History.new(events: [Event]) -> History {
 
 pub fn History.has(self, name: Str, date: Date) -> Bool { @events.has(Event { name, date }) }
 
-pub fn History.first(self, name: Str) -> Date? { @first_dates.get(name) }
+pub fn History.first(self, name: Str) -> Date? {
+  claim result == first_date(@events, name)
+
+  @first_dates.get(name)
+}
 
 // Returns the date of every event, in no particular order.
 pub fn History.dates(self) -> List<Date> { @events.map(event => event.date) }

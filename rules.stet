@@ -1,5 +1,6 @@
 // The rules as their author writes them. editions.stet gives these types to callers.
 import time { Date }
+import ./terms { span_end }
 
 // One thing that has had several editions, such as a price or a safety standard.
 pub data Provision {
@@ -85,6 +86,8 @@ pub fn Transition.windows(self) -> List<(Text, Window)> {
 // Returns none if the span runs past the year 9999, and so never ends. A month that's too short
 // gives its last day.
 pub fn Span.end_from(self, start: Date) -> Date? {
+  claim result == span_end(self, start)
+
   match self {
     :days(count) => start.plus_days(count)
     :months(count) => start.plus_months(count)

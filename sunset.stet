@@ -3,6 +3,7 @@ import time { Date }
 import ./history { History }
 import ./rules { Sunset }
 import ./schedule { Schedule }
+import ./terms { deadline, falls_on, is_waived, sunsets_on }
 
 pub data DatedSunset {
   sunset: Sunset,
@@ -16,17 +17,35 @@ pub data DatedSunset {
 pub fn dated_sunsets(schedule: Schedule, edition: Size, history: History) -> List<DatedSunset> {
   require edition < schedule.editions.size
 
-  replaced = schedule.replaced(edition) else return []
-  schedule.editions[edition].transition.sunsets.filter_map(sunset => {
-    deadline = try deadline_of(sunset, replaced, history)
-    is_waived =
-      sunset.unless is some(event) and history.first(event) is some(date) and date < deadline
-    DatedSunset {
-      sunset,
-      date: max(deadline, replaced),
-      waived_by: if is_waived { sunset.unless } else { none },
+  claim every each in result { each.is_right(schedule, edition, history) }
+  claim every day: Date {
+    if sunsets_on(schedule.editions, edition, history.events, day) {
+      any each in result { each.date == day and each.waived_by is none }
     }
-  })
+  }
+
+  replaced = schedule.replaced(edition) else return []
+  schedule.editions[edition].transition.sunsets.filter_map(
+    sunset => dated(sunset, replaced, history)
+  )
+}
+
+fn dated(sunset: Sunset, replaced: Date, history: History) -> DatedSunset? {
+  claim (result is none) == (deadline(sunset, replaced, history.events) is none)
+  claim if result is some(found) {
+    found.sunset == sunset
+      and falls_on(sunset, replaced, history.events, found.date)
+      and found.waived_by
+        == if is_waived(sunset, replaced, history.events) { sunset.unless } else { none }
+  }
+
+  due = try deadline_of(sunset, replaced, history)
+  is_spared = sunset.unless is some(event) and history.first(event) is some(date) and date < due
+  DatedSunset {
+    sunset,
+    date: max(due, replaced),
+    waived_by: if is_spared { sunset.unless } else { none },
+  }
 }
 
 fn deadline_of(sunset: Sunset, replaced: Date, history: History) -> Date? {
@@ -35,4 +54,19 @@ fn deadline_of(sunset: Sunset, replaced: Date, history: History) -> Date? {
     :on(date) => date
     :after(event, span) => span.end_from(try history.first(event))
   }
+}
+
+// Whether it's one of the edition's sunsets, with the date and the waiver that the history gives
+// it.
+pub spec fn DatedSunset.is_right(
+  self,
+  schedule: Schedule,
+  edition: Size,
+  history: History,
+) -> Bool {
+  replaced = schedule.editions.get(edition + 1)?.effective else return false
+  schedule.editions[edition].transition.sunsets.has(@sunset)
+    and falls_on(@sunset, replaced, history.events, @date)
+    and @waived_by
+      == if is_waived(@sunset, replaced, history.events) { @sunset.unless } else { none }
 }

@@ -2,7 +2,7 @@
 // that they judge, so that one slip can't change both.
 import time { Date }
 import ./history { Event }
-import ./rules { Edition, Forfeiture, Reinstatement }
+import ./rules { Edition, Forfeiture, Reinstatement, Span, Sunset }
 import ./standing { Governing }
 
 // Whether `cure` is an event that the clause accepts for a forfeiture on the day `lost`.
@@ -13,13 +13,62 @@ pub spec fn cures(clause: Forfeiture, lost: Date, cure: Event) -> Bool {
 }
 
 pub spec fn is_within_limit(reinstatement: Reinstatement, lost: Date, day: Date) -> Bool {
-  limit = match reinstatement.within {
-    some(:days(count)) => lost.plus_days(count)
-    some(:months(count)) => lost.plus_months(count)
-    none => none
+  not (reinstatement.within is some(span) and span_end(span, lost) is some(last) and last < day)
+}
+
+// Returns none if the span runs past the end of the calendar.
+pub spec fn span_end(span: Span, start: Date) -> Date? {
+  opaque
+
+  match span {
+    :days(count) => start.plus_days(count)
+    :months(count) => start.plus_months(count)
+  }
+}
+
+// The date of the earliest event with this name.
+pub spec fn first_date(events: Set<Event>, name: Str) -> Date? {
+  opaque
+
+  claim if result is some(date) {
+    any event in events { event.name == name and event.date == date }
   }
 
-  not (limit is some(last) and last < day)
+  claim every event in events {
+    if event.name == name { result is some(date) and date <= event.date }
+  }
+
+  events.keys().filter(event => event.name == name).min_by(event => event.date)?.date
+}
+
+// A sunset's deadline, given the day that its edition is replaced.
+pub spec fn deadline(sunset: Sunset, replaced: Date, events: Set<Event>) -> Date? {
+  match sunset.deadline {
+    :replacement => replaced
+    :on(date) => date
+    :after(name, span) => span_end(span, try first_date(events, name))
+  }
+}
+
+// Whether the sunset of an edition that's replaced on `replaced` falls on this day, waived or not.
+pub spec fn falls_on(sunset: Sunset, replaced: Date, events: Set<Event>, day: Date) -> Bool {
+  deadline(sunset, replaced, events) is some(due)
+    and day == if due < replaced { replaced } else { due }
+}
+
+pub spec fn is_waived(sunset: Sunset, replaced: Date, events: Set<Event>) -> Bool {
+  deadline(sunset, replaced, events) is some(due)
+    and any event in events { sunset.unless == event.name and event.date < due }
+}
+
+// Whether a sunset that wasn't waived ends the edition at this position on this day.
+pub spec fn sunsets_on(editions: [Edition], at: Int, events: Set<Event>, day: Date) -> Bool {
+  opaque
+
+  0 <= at < editions.size - 1 and any sunset in editions[at].transition.sunsets {
+    falls_on(sunset, editions[at + 1].effective, events, day)
+      and not is_waived(sunset, editions[at + 1].effective, events)
+  }
 }
 
 // Whether the history shows a forfeiture under some edition's clause, and its cure on this day.

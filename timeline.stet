@@ -6,7 +6,7 @@ import ./rules { Edition }
 import ./schedule { Schedule }
 import ./standing { Governing, Standing, answer_is_allowed }
 import ./sunset { dated_sunsets }
-import ./terms { has_started, is_allowed, is_reinstated_on }
+import ./terms { has_started, is_allowed, is_reinstated_on, sunsets_on }
 
 // A run of days with the same answer. `until` is the first day after it, or none if it has no end.
 pub data Period { from: Date, until: Date?, governing: Governing }
@@ -154,10 +154,43 @@ fn days_to_visit(schedule: Schedule, history: History, start: Date) -> List<Date
     edition.effective < start or result.has(edition.effective)
   }
 
-  var days = history.dates()
-  for at, edition in schedule.editions {
-    days.push(edition.effective)
-    for sunset in dated_sunsets(schedule, at, history) { days.push(sunset.date) }
+  claim every at in 0..schedule.editions.size {
+    every day: Date {
+      if start <= day and sunsets_on(schedule.editions, at, history.events, day) { result.has(day) }
+    }
+  }
+
+  var days = history.dates() + schedule.editions.map(edition => edition.effective)
+  for at in 0..schedule.editions.size {
+    invariant every event in history.events { days.has(event.date) }
+    invariant every edition in schedule.editions { days.has(edition.effective) }
+    invariant every done in 0..at {
+      every day: Date {
+        if sunsets_on(schedule.editions, done, history.events, day) { days.has(day) }
+      }
+    }
+
+    days += sunset_dates(schedule, at, history)
+  }
+
+  in_order_from(start, days)
+}
+
+fn sunset_dates(schedule: Schedule, edition: Size, history: History) -> List<Date> {
+  require edition < schedule.editions.size
+
+  claim every day: Date {
+    if sunsets_on(schedule.editions, edition, history.events, day) { result.has(day) }
+  }
+
+  dated_sunsets(schedule, edition, history).map(sunset => sunset.date)
+}
+
+// Returns those of the days that aren't before `start`, in order and once each.
+fn in_order_from(start: Date, take days: List<Date>) -> List<Date> {
+  claim every day in old days { day < start or result.has(day) }
+  claim every i in 0..result.size {
+    start <= result[i] and every j in 0..i { result[j] < result[i] }
   }
 
   days.retain(day => start <= day)
