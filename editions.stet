@@ -5,6 +5,7 @@ pub module
 must only panic explicitly
 
 import time { Date }
+import ./definition { Case }
 import ./history { History }
 import ./reason
 import ./rules
@@ -12,7 +13,7 @@ import ./ruling
 import ./schedule { Schedule }
 import ./standing
 import ./terms { has_started, is_allowed }
-import ./timeline { is_sound, lay_out }
+import ./timeline { is_exact, is_sound, lay_out }
 
 pub type Provision = rules.Provision
 pub type Edition = rules.Edition
@@ -81,6 +82,10 @@ pub fn Rulebook.decide(self, events: [Event], day: Date) -> List<Ruling> {
 // it shows what's due to happen if there are no more.
 pub fn Rulebook.timelines(self, events: [Event]) -> List<Timeline> {
   claim result.size == @schedules.size
+  claim every i, schedule in @schedules {
+    is_exact(result[i], Case { schedule, events: Set.of(events) })
+  }
+
   claim every i, each in @schedules { is_sound(result[i], each, Set.of(events)) }
 
   indexed = History.new(events)

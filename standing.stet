@@ -1,12 +1,15 @@
 // Where one case stands under one provision, and how a day changes that.
-import time { Date }
+part proofs/standing
+
+import time { Date, epoch_day }
+import ./definition { Case, Hold }
 import ./history { Event, History }
 import ./reason { Finding }
 import ./rules { Forfeiture, Reinstatement, Window }
 import ./schedule { Schedule }
 import ./sunset { dated_sunsets }
 import ./terms {
-  cures, forfeits, is_allowed, is_cured_by, is_reinstated_on, is_replaced, is_within_limit,
+  cures, day_before, is_cured_by, is_cured_on, is_quiet, is_within_limit, sunsets_on,
 }
 
 pub type Status =
@@ -36,8 +39,8 @@ fn Forfeit.event(self) -> Event { Event { name: @clause.event, date: @date } }
 
 // Returns the event that cures it on this day, if there is one.
 fn Forfeit.cure(self, history: History, day: Date) -> Text? {
-  claim if result is not none and @date <= day {
-    any event in history.events { event.date == day and cures(@clause, @date, event) }
+  claim if @date <= day {
+    (result is not none) == is_cured_on(day, @clause, @date, history.events)
   }
 
   @clause.reinstatements.first_where(
@@ -82,25 +85,25 @@ pub fn Standing.governing(self) -> Governing {
 // Applies one day, and returns what it found. Days must come in order, and one may be skipped only
 // if it has no event and nothing in the schedule falls on it.
 pub fn Standing.advance(edit self, history: History, day: Date) -> List<Finding> {
-  proved require @has_real_forfeits(history, day)
-  proved require @has_begun(day) and @misses_nothing(history, day, false)
+  spec case = (old self).case(history)
 
-  claim @is_up_to_date(day) and @misses_nothing(history, day, true)
-  claim identical(@schedule, old @schedule) and @has_real_forfeits(history, day)
-  claim if (old self).status() is :forfeited and @status() is not :forfeited {
-    is_reinstated_on(@schedule.editions, history.events, day)
-  }
+  proved require @is_ready_for(day, history)
+
+  claim identical(@schedule, old @schedule) and @is_done_with(day, history)
 
   var findings = List<Finding>()
   was = @status()
   @follow_editions(day, edit findings)
+  prove @current == case.in_force(day)
   @complete_opt_in(edit findings)
   @apply_sunsets(history, day, edit findings)
+  prove @hold() == case.morning(day)
   @note_missed_windows(history, day, edit findings)
 
   // Forfeitures come first, or opting in on the same day would dodge one.
   @apply_forfeitures(history, day, edit findings)
   @apply_opt_ins(history, day, edit findings)
+  prove @hold() == case.evening(day)
   @apply_reinstatements(history, day, edit findings)
 
   trigger = @schedule.trigger
@@ -123,6 +126,14 @@ fn Standing.follow_editions(edit self, day: Date, edit findings: List<Finding>) 
 }
 
 fn Standing.apply_sunsets(edit self, history: History, day: Date, edit findings: List<Finding>) {
+  claim identical(self, Standing { ..old self, held: @held })
+  claim @held
+    == if sunsets_on(@schedule.editions, old @held, history.events, day) {
+      @current
+    } else {
+      old @held
+    }
+
   edition = @schedule.editions[@held].name
   today = dated_sunsets(@schedule, @held, history).filter(each => each.date == day)
   if today.first_where(each => each.waived_by is none) is some(due) {
@@ -138,6 +149,8 @@ fn Standing.apply_sunsets(edit self, history: History, day: Date, edit findings:
 
 // Whether the event happened on this day, within a window of the edition that the case holds.
 fn Standing.counts(self, event: Str, window: Window, history: History, day: Date) -> Bool {
+  claim result == @case(history).counts(event, window, @held, day)
+
   history.has(event, day) and window.includes(day, @schedule.replaced(@held))
 }
 
@@ -161,25 +174,44 @@ fn Standing.apply_forfeitures(
   day: Date,
   edit findings: List<Finding>,
 ) {
+  spec case = (old self).case(history)
+
+  proved require case.has_started(day) and @hold() == case.morning(day)
+  proved require remembers(@forfeits, case, day, :morning)
+
   claim identical(self, Standing { ..old self, forfeits: @forfeits })
-  claim every forfeit in old @forfeits { @forfeits.has(forfeit) }
-  claim if (old self).has_real_forfeits(history, day) { @has_real_forfeits(history, day) }
-  claim if (old self).has_real_forfeits(history, day)
-      and (old self).misses_nothing(history, day, false) {
-    @misses_nothing(history, day, true)
-  }
+  claim remembers(@forfeits, case, day, :noon)
 
   edition = @schedule.editions[@held]
-  for clause in edition.transition.forfeitures {
+  spec before = @forfeits
+  for at, clause in edition.transition.forfeitures {
+    invariant identical(self, Standing { ..old self, forfeits: @forfeits })
+    invariant adds_breaches(before, @forfeits, case, day)
+    invariant every done in edition.transition.forfeitures[..at] {
+      if case.breaks(done, day) {
+        any forfeit in @forfeits { forfeit.clause == done }
+      }
+    }
+
+    prove case.breaks(clause, day) == case.counts(clause.event, clause.window, @held, day)
     if not @counts(clause.event, clause.window, history, day) { continue }
     findings.push_unique(:forfeited(clause.event, edition.name))
     if not @forfeits.any(forfeit => forfeit.clause == clause) {
       @forfeits.push(Forfeit { clause, date: day })
     }
   }
+
+  proof breaches_are_remembered(before, @forfeits, case, day)
 }
 
 fn Standing.apply_opt_ins(edit self, history: History, day: Date, edit findings: List<Finding>) {
+  spec case = (old self).case(history)
+
+  proved require @current == case.in_force(day)
+
+  claim identical(self, Standing { ..old self, held: @held, opt_in: @opt_in })
+  claim @hold() == case.after_opt_ins((old self).hold(), day)
+
   edition = @schedule.editions[@held]
   chosen = edition.transition.opt_ins.first_where(
     each => @counts(each.event, each.window, history, day)
@@ -202,12 +234,12 @@ fn Standing.apply_reinstatements(
   day: Date,
   edit findings: List<Finding>,
 ) {
+  spec case = (old self).case(history)
+
+  proved require remembers(@forfeits, case, day, :noon)
+
   claim identical(self, Standing { ..old self, forfeits: @forfeits })
-  claim @forfeits == (old @forfeits).filter(forfeit => forfeit.cure(history, day) is none)
-  claim if (old self).has_real_forfeits(history, day)
-      and (old self).misses_nothing(history, day, true) {
-    @misses_nothing(history, day, true)
-  }
+  claim remembers(@forfeits, case, day, :evening)
 
   for forfeit in @forfeits {
     if forfeit.cure(history, day) is some(event) {
@@ -218,23 +250,10 @@ fn Standing.apply_reinstatements(
     }
   }
 
-  // Only a clause's earliest forfeit is kept, so its cure has to be good for the later ones too.
-  prove every forfeit in @forfeits {
-    every loss in history.events {
-      if forfeit.cure(history, day) is not none and forfeit.date <= loss.date <= day {
-        is_cured_by(day, forfeit.clause, loss.date, history.events)
-      }
-    }
-  } by {
-    prove every each in forfeit.clause.reinstatements {
-      if is_within_limit(each, forfeit.date, day) { is_within_limit(each, loss.date, day) }
-    } by {
-      later_loss_has_later_limit(each, forfeit.date, loss.date, day)
-    }
-  }
-
+  spec before = @forfeits
   count_before = @forfeits.size
   @forfeits.retain(forfeit => forfeit.cure(history, day) is none)
+  proof cures_are_remembered(before, @forfeits, case, day)
   if @forfeits.size < count_before {
     findings.push(
       if @forfeits.first() is some(left) { :still_forfeited(left.event()) } else { :reinstated }
@@ -244,58 +263,59 @@ fn Standing.apply_reinstatements(
 
 // The rest is only for proofs.
 
-// Whether each forfeit is an event that has happened by this day, under a clause of the provision.
-pub spec fn Standing.has_real_forfeits(self, history: History, day: Date) -> Bool {
-  every forfeit in @forfeits {
-    forfeit.date <= day
-      and (any loss in history.events {
-        loss.name == forfeit.clause.event and loss.date == forfeit.date
-      })
-      and any edition in @schedule.editions { edition.transition.forfeitures.has(forfeit.clause) }
+pub spec fn Standing.case(self, history: History) -> Case {
+  Case { schedule: @schedule, events: history.events }
+}
+
+spec fn Standing.hold(self) -> Hold { Hold { edition: @held, has_opted_in: @opt_in is not none } }
+
+// Whether it's where the definition has the case as this day begins.
+pub spec fn Standing.is_ready_for(self, day: Date, history: History) -> Bool {
+  opaque
+
+  case = @case(history)
+  case.has_started(day)
+    and @current <= case.in_force(day)
+    and @hold() == case.overnight(day)
+    and remembers(@forfeits, case, day, :morning)
+}
+
+// Whether it's where the definition has the case at the end of this day.
+pub spec fn Standing.is_done_with(self, day: Date, history: History) -> Bool {
+  opaque
+
+  case = @case(history)
+  case.has_started(day)
+    and @current == case.in_force(day)
+    and @hold() == case.evening(day)
+    and remembers(@forfeits, case, day, :evening)
+}
+
+// A day's forfeitures come before noon, and its cures after.
+spec type Time = morning | noon | evening
+
+spec fn stands_at(case: Case, clause: Forfeiture, lost: Date, day: Date, time: Time) -> Bool {
+  stood = day_before(day) is some(yesterday) and case.stands(clause, lost, yesterday)
+  match time {
+    :morning => stood
+    :noon => stood or (lost == day and case.breaks(clause, day))
+    :evening => case.stands(clause, lost, day)
   }
 }
 
-// Whether `current` is the edition in force on this day.
-pub spec fn Standing.is_up_to_date(self, day: Date) -> Bool {
-  @has_begun(day) and not is_replaced(@schedule.editions, @current, day)
-}
+// Whether the list has only forfeitures that stand, oldest first, and the earliest of each clause.
+spec fn remembers(forfeits: [Forfeit], case: Case, day: Date, time: Time) -> Bool {
+  opaque
 
-pub spec fn Standing.has_begun(self, day: Date) -> Bool {
-  @schedule.editions[@current].effective <= day
-}
-
-// Whether each forfeiture of the held edition before this day is either remembered or cured.
-// `through_today` says to include the day's own.
-pub spec fn Standing.misses_nothing(
-  self,
-  history: History,
-  day: Date,
-  through_today: Bool,
-) -> Bool {
-  every clause in @schedule.editions[@held].transition.forfeitures {
-    every loss in history.events {
-      if (loss.date < day or (through_today and loss.date == day))
-          and forfeits(@schedule.editions, @held, clause, loss) {
-        @forfeits.any(forfeit => forfeit.clause == clause and forfeit.date <= loss.date)
-          or is_cured_by(day, clause, loss.date, history.events)
+  (every forfeit in forfeits { stands_at(case, forfeit.clause, forfeit.date, day, time) })
+    and (every i in 0..forfeits.size {
+      every j in 0..i { forfeits[j].date <= forfeits[i].date }
+    })
+    and every clause: Forfeiture {
+      every lost: Date {
+        if stands_at(case, clause, lost, day, time) {
+          any forfeit in forfeits { forfeit.clause == clause and forfeit.date <= lost }
+        }
       }
     }
-  }
-}
-
-pub proof fn answer_is_allowed(standing: Standing, history: History, day: Date) {
-  require standing.is_up_to_date(day), standing.misses_nothing(history, day, true)
-
-  claim is_allowed(standing.governing(), standing.schedule.editions, history.events, day)
-}
-
-proof fn later_loss_has_later_limit(
-  reinstatement: Reinstatement,
-  earlier: Date,
-  later: Date,
-  day: Date,
-) {
-  require earlier <= later, is_within_limit(reinstatement, earlier, day)
-
-  claim is_within_limit(reinstatement, later, day)
 }

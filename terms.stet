@@ -96,6 +96,10 @@ pub spec fn forfeits(editions: [Edition], at: Int, clause: Forfeiture, loss: Eve
     and not (clause.window.through is some(last) and last < loss.date)
 }
 
+pub spec fn is_cured_on(day: Date, clause: Forfeiture, lost: Date, events: Set<Event>) -> Bool {
+  any cure in events { cure.date == day and cures(clause, lost, cure) }
+}
+
 pub spec fn is_cured_by(day: Date, clause: Forfeiture, lost: Date, events: Set<Event>) -> Bool {
   any cure in events { cure.date <= day and cures(clause, lost, cure) }
 }
@@ -131,4 +135,25 @@ pub spec fn is_allowed(
 pub spec fn has_started(trigger: Str, editions: [Edition], events: Set<Event>, day: Date) -> Bool {
   (any event in events { event.name == trigger and event.date <= day })
     and any edition in editions { edition.effective <= day }
+}
+
+// Returns none for the calendar's first day.
+pub spec fn day_before(day: Date) -> Date? {
+  opaque
+
+  claim if result is some(yesterday) { yesterday < day }
+  claim every earlier: Date {
+    if earlier < day { result is some(yesterday) and earlier <= yesterday }
+  }
+
+  day.plus_days(-1)
+}
+
+// Whether no event, new edition or sunset falls on this day.
+pub spec fn is_quiet(editions: [Edition], events: Set<Event>, day: Date) -> Bool {
+  opaque
+
+  (every event in events { event.date != day }) and every at, edition in editions {
+    edition.effective != day and not sunsets_on(editions, at, events, day)
+  }
 }

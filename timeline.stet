@@ -1,12 +1,15 @@
 // Lays out one case's whole course under one provision. Every other answer is read from this.
+part proofs/timeline
+
 import time { Date }
+import ./definition { Case, answer_is_allowed, forfeiture_ends_by_reinstatement }
 import ./history { Event, History }
 import ./reason { Reason }
 import ./rules { Edition }
 import ./schedule { Schedule }
-import ./standing { Governing, Standing, answer_is_allowed }
+import ./standing { Governing, Standing, governs_as_defined, skips_quiet_days, starts_ready }
 import ./sunset { dated_sunsets }
-import ./terms { has_started, is_allowed, is_reinstated_on, sunsets_on }
+import ./terms { day_before, has_started, is_allowed, is_quiet, is_reinstated_on, sunsets_on }
 
 // A run of days with the same answer. `until` is the first day after it, or none if it has no end.
 pub data Period { from: Date, until: Date?, governing: Governing }
@@ -32,7 +35,20 @@ spec fn is_unbroken(periods: [Period]) -> Bool {
   }
 }
 
-// All that's promised of a timeline, beyond the claim on its type.
+// Whether it gives the definition's answer for every day.
+pub spec fn is_exact(timeline: Timeline, case: Case) -> Bool {
+  timeline.provision == case.schedule.name
+    and (every day: Date {
+      case.has_started(day) == (timeline.periods.size > 0 and timeline.periods[0].from <= day)
+    })
+    and every period in timeline.periods {
+      every day: Date {
+        if period.includes(day) { case.governing(day) == period.governing }
+      }
+    }
+}
+
+// What's promised of a timeline in terms that don't rest on the definition, and so check it.
 pub spec fn is_sound(timeline: Timeline, schedule: Schedule, events: Set<Event>) -> Bool {
   timeline.provision == schedule.name
     and forfeitures_last(timeline.periods, schedule.editions, events)
@@ -86,46 +102,53 @@ pub Timeline is Shown {
 }
 
 pub fn lay_out(schedule: Schedule, history: History) -> Timeline {
-  claim is_sound(result, schedule, history.events)
+  spec case = Case { schedule, events: history.events }
+
+  claim is_exact(result, case)
+  claim is_sound(result, schedule, history.events) by { exact_is_sound(result, case) }
 
   triggered = history.first(schedule.trigger)
     else return Timeline { provision: schedule.name, periods: [], reasons: [] }
   start = max(triggered, schedule.editions[0].effective)
+  prove every day: Date { case.has_started(day) == (start <= day) }
   var standing = Standing.new(schedule, start) else panic("the first edition has taken effect")
   var reasons = opening_reasons(schedule.trigger, triggered, start, standing.governing().edition)
   var periods = List<Period>()
   days = days_to_visit(schedule, history, start)
   prove days.has(start)
   prove days[0] == start
+  proof starts_ready(standing, history, start)
   for at, day in days {
     invariant is_unbroken(periods)
     invariant every period in periods { at > 0 and period.from <= days[at - 1] }
     invariant if at > 0 { periods.size > 0 and periods[0].from == start }
     invariant identical(standing.schedule, schedule)
-    invariant standing.has_real_forfeits(history, if at > 0 { days[at - 1] } else { start })
-    invariant if periods.last() is some(last) { last.governing == standing.governing() }
-    invariant forfeitures_last(periods, schedule.editions, history.events)
-    invariant if at < days.size {
-      standing.has_begun(days[at]) and standing.misses_nothing(history, days[at], false)
-    }
-
+    invariant if at < days.size { standing.is_ready_for(days[at], history) }
     invariant every period in periods {
       every past: Date {
         if period.includes(past) and (at == days.size or past < days[at]) {
-          is_allowed(period.governing, schedule.editions, history.events, past)
+          case.governing(past) == period.governing
         }
       }
     }
 
     for finding in standing.advance(history, day) { reasons.push(Reason { date: day, finding }) }
     prove every quiet: Date {
-      if day <= quiet and (at + 1 == days.size or quiet < days[at + 1]) {
-        is_allowed(standing.governing(), schedule.editions, history.events, quiet)
+      if day < quiet and (at + 1 == days.size or quiet < days[at + 1]) {
+        is_quiet(schedule.editions, history.events, quiet)
       }
-    } by {
-      answer_is_allowed(standing, history, quiet)
     }
 
+    prove every quiet: Date {
+      if day <= quiet and (at + 1 == days.size or quiet < days[at + 1]) {
+        case.governing(quiet) == standing.governing()
+      }
+    } by {
+      if day < quiet { skips_quiet_days(standing, history, day, quiet) }
+      governs_as_defined(standing, history, quiet)
+    }
+
+    proof if at + 1 < days.size { skips_quiet_days(standing, history, day, days[at + 1]) }
     record(edit periods, day, standing.governing())
   }
 

@@ -1,0 +1,132 @@
+// Defines what governs a case on a day, as README.md and NOTES.md describe it. The package's
+// answers are proved to be these. Like terms.stet, it's never compiled, and calls none of the code
+// that it judges.
+part proofs/definition
+
+import time { Date, epoch_day }
+import ./history { Event }
+import ./rules { Forfeiture, Window }
+import ./schedule { Schedule }
+import ./standing { Governing }
+import ./terms {
+  day_before, forfeits, has_started, is_all_cured, is_allowed, is_cured_by, is_reinstated_on,
+  is_replaced, sunsets_on,
+}
+
+// One case under one provision. An edition goes by its position in the schedule.
+pub spec data Case { schedule: Schedule, events: Set<Event> }
+
+// The edition that a case is entitled to, forfeitures aside, and whether it has opted in to the
+// next one ahead of time.
+pub spec data Hold { edition: Int, has_opted_in: Bool = false }
+
+pub spec fn Case.governing(self, day: Date) -> Governing? {
+  opaque
+
+  if not @has_started(day) { return none }
+  newest = @schedule.editions[@in_force(day)].name
+  held = @evening(day).edition
+  if @is_forfeited(day) {
+    Governing { edition: newest, status: :forfeited }
+  } else if held < @in_force(day) {
+    Governing { edition: @schedule.editions[held].name, status: :grandfathered }
+  } else {
+    Governing { edition: newest, status: :current }
+  }
+}
+
+pub spec fn Case.has_started(self, day: Date) -> Bool {
+  opaque
+
+  claim if result { 0 <= @in_force(day) }
+
+  has_started(@schedule.trigger, @schedule.editions, @events, day)
+}
+
+// The newest edition that has taken effect by this day, or -1 if none has.
+pub spec fn Case.in_force(self, day: Date) -> Int {
+  opaque
+
+  claim -1 <= result < @schedule.editions.size
+  claim every at, edition in @schedule.editions { (at <= result) == (edition.effective <= day) }
+
+  @schedule.editions.find_last_where(edition => edition.effective <= day) else -1
+}
+
+// What the case holds as the day begins. On its first day, that's the edition in force.
+pub spec fn Case.overnight(self, day: Date) -> Hold {
+  opaque
+
+  decreases epoch_day(day) - epoch_day(Date { year: 0, month: 1, day: 1 })
+  claim result.edition <= @in_force(day)
+  claim if @has_started(day) { 0 <= result.edition }
+
+  if day_before(day) is some(yesterday) and @has_started(yesterday) {
+    @after_opt_ins(@after_sunsets(@overnight(yesterday), yesterday), yesterday)
+  } else {
+    Hold { edition: @in_force(day) }
+  }
+}
+
+// What the case holds when the day's forfeitures and opt-ins are judged.
+pub spec fn Case.morning(self, day: Date) -> Hold { @after_sunsets(@overnight(day), day) }
+
+pub spec fn Case.evening(self, day: Date) -> Hold { @after_opt_ins(@morning(day), day) }
+
+// An opt-in that was made ahead of time moves the case at the same point as a sunset.
+pub spec fn Case.after_sunsets(self, hold: Hold, day: Date) -> Hold {
+  is_due = hold.has_opted_in or sunsets_on(@schedule.editions, hold.edition, @events, day)
+  if is_due and hold.edition < @in_force(day) { Hold { edition: @in_force(day) } } else { hold }
+}
+
+pub spec fn Case.after_opt_ins(self, hold: Hold, day: Date) -> Hold {
+  if not @opts_in(hold.edition, day) { return hold }
+  Hold { edition: @in_force(day), has_opted_in: hold.edition == @in_force(day) }
+}
+
+// Whether one of this edition's opt-ins counts on this day.
+pub spec fn Case.opts_in(self, at: Int, day: Date) -> Bool {
+  opaque
+
+  0 <= at < @schedule.editions.size and any each in @schedule.editions[at].transition.opt_ins {
+    @counts(each.event, each.window, at, day)
+  }
+}
+
+// Whether the event happened on this day, within a window of this edition.
+pub spec fn Case.counts(self, event: Str, window: Window, at: Int, day: Date) -> Bool {
+  is_open = if window.from is some(first) {
+    first <= day
+  } else {
+    is_replaced(@schedule.editions, at, day)
+  }
+
+  @has(event, day) and is_open and not (window.through is some(last) and last < day)
+}
+
+pub spec fn Case.has(self, name: Str, day: Date) -> Bool {
+  any event in @events { event.name == name and event.date == day }
+}
+
+pub spec fn Case.is_forfeited(self, day: Date) -> Bool {
+  opaque
+
+  any clause: Forfeiture {
+    any lost: Date { @stands(clause, lost, day) }
+  }
+}
+
+// Whether the case broke the clause on the day `lost`, and by this day hasn't cured that.
+pub spec fn Case.stands(self, clause: Forfeiture, lost: Date, day: Date) -> Bool {
+  lost <= day and @breaks(clause, lost) and not is_cured_by(day, clause, lost, @events)
+}
+
+// Whether the clause belongs to the edition that the case holds, and its event counts on this day.
+pub spec fn Case.breaks(self, clause: Forfeiture, day: Date) -> Bool {
+  opaque
+
+  held = @morning(day).edition
+  @has_started(day)
+    and @schedule.editions[held].transition.forfeitures.has(clause)
+    and @counts(clause.event, clause.window, held, day)
+}

@@ -1,0 +1,63 @@
+// Lemmas about the definition, from which the rules in proved.stet follow.
+part of definition
+
+// A case that holds a replaced edition has held it on every day since its replacement.
+proof fn held_since_replacement(case: Case, earlier: Date, day: Date) {
+  require case.has_started(day), earlier <= day
+  require is_replaced(case.schedule.editions, case.evening(day).edition, earlier)
+  decreases epoch_day(day) - epoch_day(earlier)
+
+  claim case.has_started(earlier) and case.morning(earlier).edition == case.evening(day).edition
+
+  prove case.evening(day).edition < case.in_force(day)
+  prove case.overnight(day).edition == case.evening(day).edition
+
+  if earlier < day and day_before(day) is some(yesterday) {
+    unfold case.overnight(day)
+    held_since_replacement(case, earlier, yesterday)
+  }
+}
+
+pub proof fn answer_is_allowed(case: Case, governing: Governing, day: Date) {
+  require case.governing(day) == governing
+
+  claim is_allowed(governing, case.schedule.editions, case.events, day)
+
+  unfold case.governing(day)
+  editions = case.schedule.editions
+  held = case.evening(day).edition
+  if governing.status is :grandfathered {
+    prove every clause in editions[held].transition.forfeitures {
+      every loss in case.events {
+        if loss.date <= day and forfeits(editions, held, clause, loss) {
+          is_cured_by(day, clause, loss.date, case.events)
+        }
+      }
+    } by {
+      held_since_replacement(case, loss.date, day)
+      prove case.breaks(clause, loss.date)
+      prove not case.stands(clause, loss.date, day)
+    }
+
+    prove is_all_cured(editions, held, case.events, day) and is_replaced(editions, held, day)
+  } else {
+    prove not is_replaced(editions, case.in_force(day), day)
+  }
+}
+
+pub proof fn forfeiture_ends_by_reinstatement(case: Case, yesterday: Date, day: Date) {
+  require day_before(day) == yesterday, case.is_forfeited(yesterday), not case.is_forfeited(day)
+
+  claim is_reinstated_on(case.schedule.editions, case.events, day)
+
+  prove every clause: Forfeiture {
+    every lost: Date {
+      if case.stands(clause, lost, yesterday) {
+        is_reinstated_on(case.schedule.editions, case.events, day)
+      }
+    }
+  } by {
+    prove not case.stands(clause, lost, day)
+    unfold case.breaks(clause, lost)
+  }
+}
