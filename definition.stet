@@ -1,16 +1,16 @@
 // Defines what governs a case on a day, as README.md and NOTES.md describe it. The package's
 // answers are proved to be these. Like terms.stet, it's never compiled, and calls none of the code
 // that it judges.
-part proofs/definition
+part proofs/definition, proofs/hindsight
 
 import time { Date, epoch_day }
 import ./history { Event }
-import ./rules { Forfeiture, Window }
+import ./rules { Forfeiture, Span, Window }
 import ./schedule { Schedule }
 import ./standing { Governing }
 import ./terms {
-  day_before, forfeits, has_started, is_all_cured, is_allowed, is_cured_by, is_reinstated_on,
-  is_replaced, sunsets_on,
+  agree_through, day_before, deadline, falls_on, first_date, span_end, forfeits, has_started,
+  is_all_cured, is_allowed, is_cured_by, is_reinstated_on, is_replaced, sunsets_on,
 }
 
 // One case under one provision. An edition goes by its position in the schedule.

@@ -60,6 +60,15 @@ pub fn Rulebook.new(provisions: [Provision]) -> Rulebook fails InvalidRules {
   Rulebook { schedules }
 }
 
+// For claims: the case that has these events, under the provision at this position.
+internal spec fn Rulebook.case(self, at: Int, events: [Event]) -> Case {
+  require 0 <= at < @size()
+
+  Case { schedule: @schedules[at], events: Set.of(events) }
+}
+
+internal spec fn Rulebook.size(self) -> Int { @schedules.size }
+
 // Returns a ruling for each provision on this day, in the rulebook's order. The events may be in
 // any order, and those after the day are left out of account.
 pub fn Rulebook.decide(self, events: [Event], day: Date) -> List<Ruling> {
@@ -82,6 +91,7 @@ pub fn Rulebook.decide(self, events: [Event], day: Date) -> List<Ruling> {
 // it shows what's due to happen if there are no more.
 pub fn Rulebook.timelines(self, events: [Event]) -> List<Timeline> {
   claim result.size == @schedules.size
+  claim Set.of(events) returns _
   claim every i, schedule in @schedules {
     is_exact(result[i], Case { schedule, events: Set.of(events) })
   }

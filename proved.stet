@@ -1,6 +1,8 @@
 // Laws about the package's calls. This file is only here for its proofs.
 import time { Date }
+import ./definition { same_answer }
 import ./editions { Event, Rulebook, Timeline }
+import ./timeline { reads_as_defined }
 
 // No day is in two periods, so at most one edition governs it.
 pub proof fn one_edition_a_day(timeline: Timeline, day: Date) {
@@ -25,4 +27,24 @@ pub proof fn later_events_change_nothing(
   require every event in added { day < event.date }
 
   claim rulebook.decide(longer, day) == rulebook.decide(shorter, day)
+}
+
+// A timeline's answer for a day depends only on which events had happened by then. So later events,
+// repeats and the order of the list make no difference to it.
+pub proof fn timelines_ignore_later_events(
+  rulebook: Rulebook,
+  a: [Event],
+  b: [Event],
+  at: Size,
+  day: Date,
+) {
+  require at < rulebook.size()
+  require every event in a { day < event.date or b.has(event) }
+  require every event in b { day < event.date or a.has(event) }
+
+  claim rulebook.timelines(a)[at].on(day) == rulebook.timelines(b)[at].on(day)
+
+  reads_as_defined(rulebook.timelines(a)[at], rulebook.case(at, a), day)
+  reads_as_defined(rulebook.timelines(b)[at], rulebook.case(at, b), day)
+  same_answer(rulebook.case(at, a), rulebook.case(at, b), day)
 }

@@ -157,3 +157,9 @@ pub spec fn is_quiet(editions: [Edition], events: Set<Event>, day: Date) -> Bool
     edition.effective != day and not sunsets_on(editions, at, events, day)
   }
 }
+
+// Whether two histories have the same events up to and including this day.
+pub spec fn agree_through(a: Set<Event>, b: Set<Event>, day: Date) -> Bool {
+  (every event in a { day < event.date or b.has(event) })
+    and every event in b { day < event.date or a.has(event) }
+}

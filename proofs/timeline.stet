@@ -32,3 +32,9 @@ proof fn exact_is_sound(timeline: Timeline, case: Case) {
     }
   }
 }
+
+pub proof fn reads_as_defined(timeline: Timeline, case: Case, day: Date) {
+  require is_exact(timeline, case)
+
+  claim timeline.on(day) == case.governing(day)
+}

@@ -1,0 +1,93 @@
+// Shows that the definition's answer for a day depends on no later event.
+part of definition
+
+// Whether two cases differ only in events after this day.
+pub spec fn Case.agrees_with(self, other: Case, day: Date) -> Bool {
+  identical(@schedule, other.schedule) and agree_through(@events, other.events, day)
+}
+
+pub proof fn same_answer(a: Case, b: Case, day: Date) {
+  require a.agrees_with(b, day)
+
+  claim a.governing(day) == b.governing(day)
+
+  same_day(a, b, day)
+  same_hold(a, b, day)
+  forfeited_in_both(a, b, day)
+  forfeited_in_both(b, a, day)
+  unfold a.governing(day)
+  unfold b.governing(day)
+}
+
+proof fn forfeited_in_both(a: Case, b: Case, day: Date) {
+  require a.agrees_with(b, day)
+
+  claim if a.is_forfeited(day) { b.is_forfeited(day) }
+
+  prove every clause: Forfeiture {
+    every lost: Date {
+      if a.stands(clause, lost, day) { b.stands(clause, lost, day) }
+    }
+  } by {
+    same_day(a, b, lost)
+    same_hold(a, b, lost)
+    unfold a.breaks(clause, lost)
+    unfold b.breaks(clause, lost)
+    prove b.breaks(clause, lost)
+  }
+}
+
+proof fn same_hold(a: Case, b: Case, day: Date) {
+  require a.agrees_with(b, day)
+  decreases epoch_day(day) - epoch_day(Date { year: 0, month: 1, day: 1 })
+
+  claim a.morning(day) == b.morning(day) and a.evening(day) == b.evening(day)
+
+  same_day(a, b, day)
+  if day_before(day) is some(yesterday) {
+    same_day(a, b, yesterday)
+    same_hold(a, b, yesterday)
+  }
+
+  unfold a.overnight(day)
+  unfold b.overnight(day)
+  prove a.overnight(day) == b.overnight(day)
+  sunsets_in_both(a, b, a.overnight(day).edition, day)
+  sunsets_in_both(b, a, a.overnight(day).edition, day)
+  prove a.morning(day) == b.morning(day)
+  prove a.opts_in(a.morning(day).edition, day) == b.opts_in(a.morning(day).edition, day)
+}
+
+proof fn same_day(a: Case, b: Case, day: Date) {
+  require a.agrees_with(b, day)
+
+  claim a.has_started(day) == b.has_started(day) and a.in_force(day) == b.in_force(day)
+}
+
+// A sunset looks at the whole history, but its deadline comes after each event that decides it.
+proof fn sunsets_in_both(a: Case, b: Case, at: Int, day: Date) {
+  require a.agrees_with(b, day)
+
+  claim if sunsets_on(a.schedule.editions, at, a.events, day) {
+    sunsets_on(b.schedule.editions, at, b.events, day)
+  }
+
+  editions = a.schedule.editions
+  if 0 <= at < editions.size - 1 {
+    replaced = editions[at + 1].effective
+    prove every sunset in editions[at].transition.sunsets {
+      if falls_on(sunset, replaced, a.events, day) {
+        deadline(sunset, replaced, a.events) == deadline(sunset, replaced, b.events)
+      }
+    } by {
+      if sunset.deadline is :after(name, span) and first_date(a.events, name) is some(first) {
+        span_runs_forward(span, first)
+        prove first_date(b.events, name) == first
+      }
+    }
+  }
+}
+
+proof fn span_runs_forward(span: Span, start: Date) {
+  claim if span_end(span, start) is some(end) { start <= end }
+}
