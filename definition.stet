@@ -35,6 +35,18 @@ pub spec fn Case.governing(self, day: Date) -> Governing? {
   }
 }
 
+// Whether the answer for this day stays the same until `end` and then changes, or with none, for
+// good.
+pub spec fn Case.lasts_until(self, day: Date, end: Date?) -> Bool {
+  opaque
+
+  (every later: Date {
+    if day <= later and not (end is some(last) and last <= later) {
+      @governing(later) == @governing(day)
+    }
+  }) and if end is some(change) { day < change and @governing(change) != @governing(day) }
+}
+
 pub spec fn Case.has_started(self, day: Date) -> Bool {
   opaque
 

@@ -9,7 +9,7 @@ import ./definition { Case }
 import ./history { History }
 import ./reason
 import ./rules
-import ./ruling
+import ./ruling { is_exact_ruling, reads_exact_ruling }
 import ./schedule { Schedule }
 import ./standing
 import ./terms { has_started, is_allowed }
@@ -74,7 +74,12 @@ internal spec fn Rulebook.size(self) -> Int { @schedules.size }
 pub fn Rulebook.decide(self, events: [Event], day: Date) -> List<Ruling> {
   spec so_far = Set.of(events.filter(event => event.date <= day))
 
+  claim Set.of(events.filter(event => event.date <= day)) returns _
   claim result.size == @schedules.size
+  claim every i, schedule in @schedules {
+    is_exact_ruling(result[i], Case { schedule, events: so_far }, day)
+  }
+
   claim every i, each in @schedules {
     result[i].provision == each.name
       and (result[i].governing is not none) == has_started(each.trigger, each.editions, so_far, day)
@@ -84,7 +89,15 @@ pub fn Rulebook.decide(self, events: [Event], day: Date) -> List<Ruling> {
   }
 
   known = events.filter(event => event.date <= day)
-  @timelines(known).map(each => ruling.read_from(each, day))
+  timelines = @timelines(known)
+  rulings = timelines.map(each => ruling.read_from(each, day))
+  prove every i, schedule in @schedules {
+    is_exact_ruling(rulings[i], Case { schedule, events: so_far }, day)
+  } by {
+    reads_exact_ruling(timelines[i], Case { schedule, events: so_far }, day, rulings[i])
+  }
+
+  rulings
 }
 
 // Returns the case's timeline under each provision, in the rulebook's order. After the last event,

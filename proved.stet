@@ -2,6 +2,7 @@
 import time { Date }
 import ./definition { same_answer }
 import ./editions { Event, Rulebook, Timeline }
+import ./ruling { is_exact_ruling }
 import ./timeline { reads_as_defined }
 
 // No day is in two periods, so at most one edition governs it.
@@ -27,6 +28,8 @@ pub proof fn later_events_change_nothing(
   require every event in added { day < event.date }
 
   claim rulebook.decide(longer, day) == rulebook.decide(shorter, day)
+
+  prove longer.filter(event => event.date <= day) == shorter.filter(event => event.date <= day)
 }
 
 // A timeline's answer for a day depends only on which events had happened by then. So later events,
@@ -47,4 +50,21 @@ pub proof fn timelines_ignore_later_events(
   reads_as_defined(rulebook.timelines(a)[at], rulebook.case(at, a), day)
   reads_as_defined(rulebook.timelines(b)[at], rulebook.case(at, b), day)
   same_answer(rulebook.case(at, a), rulebook.case(at, b), day)
+}
+
+// A ruling and a timeline give the same answer, though only the timeline sees the later events.
+pub proof fn rulings_agree_with_timelines(
+  rulebook: Rulebook,
+  events: [Event],
+  at: Size,
+  day: Date,
+) {
+  require at < rulebook.size()
+
+  claim rulebook.decide(events, day)[at].governing == rulebook.timelines(events)[at].on(day)
+
+  so_far = rulebook.case(at, events.filter(event => event.date <= day))
+  prove is_exact_ruling(rulebook.decide(events, day)[at], so_far, day)
+  reads_as_defined(rulebook.timelines(events)[at], rulebook.case(at, events), day)
+  same_answer(so_far, rulebook.case(at, events), day)
 }

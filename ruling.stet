@@ -1,8 +1,9 @@
 // The answer for one provision on one day.
 import time { Date }
+import ./definition { Case }
 import ./reason { Reason }
 import ./standing { Governing }
-import ./timeline { Timeline }
+import ./timeline { Timeline, is_exact, period_lasts_as_defined, reads_as_defined }
 
 pub data Ruling {
   provision: Text,
@@ -41,5 +42,30 @@ pub fn read_from(timeline: Timeline, day: Date) -> Ruling {
       none
     },
     reasons: timeline.reasons.filter(reason => reason.date <= day),
+  }
+}
+
+// Whether it's the definition's answer for this day. A grandfathered case's sunset is the first day
+// on which that answer changes, and no other case has one.
+pub spec fn is_exact_ruling(ruling: Ruling, case: Case, day: Date) -> Bool {
+  opaque
+
+  ruling.provision == case.schedule.name
+    and ruling.governing == case.governing(day)
+    and if ruling.governing?.status == :grandfathered {
+      case.lasts_until(day, ruling.sunset)
+    } else {
+      ruling.sunset is none
+    }
+}
+
+pub proof fn reads_exact_ruling(timeline: Timeline, case: Case, day: Date, ruling: Ruling) {
+  require is_exact(timeline, case), ruling == read_from(timeline, day)
+
+  claim is_exact_ruling(ruling, case, day)
+
+  reads_as_defined(timeline, case, day)
+  if timeline.period_on(day) is some(period) {
+    period_lasts_as_defined(timeline, case, period, day)
   }
 }

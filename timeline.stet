@@ -35,9 +35,11 @@ spec fn is_unbroken(periods: [Period]) -> Bool {
   }
 }
 
-// Whether it gives the definition's answer for every day.
+// Whether it gives the definition's answer for every day, with a new period only where that
+// changes.
 pub spec fn is_exact(timeline: Timeline, case: Case) -> Bool {
   timeline.provision == case.schedule.name
+    and has_no_repeats(timeline.periods)
     and (every day: Date {
       case.has_started(day) == (timeline.periods.size > 0 and timeline.periods[0].from <= day)
     })
@@ -46,6 +48,10 @@ pub spec fn is_exact(timeline: Timeline, case: Case) -> Bool {
         if period.includes(day) { case.governing(day) == period.governing }
       }
     }
+}
+
+spec fn has_no_repeats(periods: [Period]) -> Bool {
+  every i in 1..periods.size { periods[i - 1].governing != periods[i].governing }
 }
 
 // What's promised of a timeline in terms that don't rest on the definition, and so check it.
@@ -119,7 +125,7 @@ pub fn lay_out(schedule: Schedule, history: History) -> Timeline {
   prove days[0] == start
   proof starts_ready(standing, history, start)
   for at, day in days {
-    invariant is_unbroken(periods)
+    invariant is_unbroken(periods) and has_no_repeats(periods)
     invariant every period in periods { at > 0 and period.from <= days[at - 1] }
     invariant if at > 0 { periods.size > 0 and periods[0].from == start }
     invariant identical(standing.schedule, schedule)

@@ -38,3 +38,14 @@ pub proof fn reads_as_defined(timeline: Timeline, case: Case, day: Date) {
 
   claim timeline.on(day) == case.governing(day)
 }
+
+pub proof fn period_lasts_as_defined(timeline: Timeline, case: Case, period: Period, day: Date) {
+  require is_exact(timeline, case), timeline.periods.has(period), period.includes(day)
+
+  claim case.lasts_until(day, period.until)
+
+  if timeline.periods.find(period) is some(at) and timeline.periods.get(at + 1) is some(next) {
+    prove next.includes(next.from)
+    prove case.governing(next.from) == next.governing
+  }
+}
