@@ -38,6 +38,9 @@ pub type Finding = reason.Finding
 
 // Provisions that have been checked. It keeps nothing about any case.
 pub type Rulebook { schedules: List<Schedule> }
+  claim every i in 0..@schedules.size {
+    every j in 0..i { @schedules[j].name != @schedules[i].name }
+  }
 
 pub fn Rulebook.new(provisions: [Provision]) -> Rulebook fails InvalidRules {
   claim if succeeds {
@@ -142,9 +145,32 @@ pub Reliance is Shown {
 // Lists the cases that are grandfathered on this day, once for each such provision. `cases` maps
 // each case's id to its events, and the list follows its order.
 pub fn Rulebook.still_relying(self, cases: Map<Text, List<Event>>, day: Date) -> List<Reliance> {
+  // Each entry is a ruling's, and no grandfathered ruling is left out.
+  claim every entry in result {
+    cases.get(entry.case) is some(events)
+      and any each in @decide(events, day) { is_entry_for(entry, each) }
+  }
+
+  claim every case, events in cases {
+    every each in @decide(events, day) {
+      if each.governing?.status == :grandfathered {
+        any entry in result { entry.case == case and is_entry_for(entry, each) }
+      }
+    }
+  }
+
+  claim has_no_repeats(result)
+
   var found = List<Reliance>()
   for case, events in cases {
-    for each in @decide(events, day) {
+    invariant has_no_repeats(found) and every entry in found { not _rest.has(entry.case) }
+
+    for at, each in @decide(events, day) {
+      invariant has_no_repeats(found)
+      invariant every entry in found {
+        entry.case != case or any done in 0..at { entry.provision == @schedules[done].name }
+      }
+
       if each.governing is some(governing) and governing.status is :grandfathered {
         found.push(Reliance {
           case,
@@ -157,4 +183,18 @@ pub fn Rulebook.still_relying(self, cases: Map<Text, List<Event>>, day: Date) ->
   }
 
   found
+}
+
+spec fn is_entry_for(entry: Reliance, source: Ruling) -> Bool {
+  entry.provision == source.provision
+    and source.governing == Governing { edition: entry.edition, status: :grandfathered }
+    and entry.sunset == source.sunset
+}
+
+spec fn has_no_repeats(entries: [Reliance]) -> Bool {
+  every i in 0..entries.size {
+    every j in 0..i {
+      entries[i].case != entries[j].case or entries[i].provision != entries[j].provision
+    }
+  }
 }
