@@ -35,6 +35,14 @@ pub spec fn Case.governing(self, day: Date) -> Governing? {
   }
 }
 
+// Whether the answer for this day names the edition at this position, and isn't :forfeited.
+pub spec fn Case.is_entitled_to(self, at: Int, day: Date) -> Bool {
+  0 <= at < @schedule.editions.size
+    and @governing(day) is some(answer)
+    and answer.edition == @schedule.editions[at].name
+    and answer.status is not :forfeited
+}
+
 // Whether the answer for this day stays the same until `end` and then changes, or with none, for
 // good.
 pub spec fn Case.lasts_until(self, day: Date, end: Date?) -> Bool {

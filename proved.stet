@@ -1,8 +1,9 @@
 // Laws about the package's calls. This file is only here for its proofs.
 import time { Date }
-import ./definition { same_answer }
-import ./editions { Event, Rulebook, Timeline }
+import ./definition { Case, held_since_replacement, holds_what_governs, is_still_held, same_answer }
+import ./editions { Event, Forfeiture, Rulebook, Timeline }
 import ./ruling { is_exact_ruling }
+import ./terms { first_date, is_cured_by, is_replaced, sunsets_on }
 import ./timeline { reads_as_defined }
 
 // No day is in two periods, so at most one edition governs it.
@@ -67,4 +68,135 @@ pub proof fn rulings_agree_with_timelines(
   prove is_exact_ruling(rulebook.decide(events, day)[at], so_far, day)
   reads_as_defined(rulebook.timelines(events)[at], rulebook.case(at, events), day)
   same_answer(so_far, rulebook.case(at, events), day)
+}
+
+// The rest are about `Case.governing`, which is what rulings and timelines are proved to give. `at`
+// is an edition's position, in order of date.
+
+// On its first day, a case has the edition that was in force at its earliest trigger, or the first
+// edition if the trigger is older.
+pub proof fn trigger_selects_the_edition(case: Case, triggered: Date, at: Size) {
+  spec editions = case.schedule.editions
+
+  require first_date(case.events, case.schedule.trigger) == triggered, at < editions.size
+  require at == 0 or editions[at].effective <= triggered
+  require not is_replaced(editions, at, triggered)
+
+  claim case.governing(max(triggered, editions[at].effective))?.edition == editions[at].name
+
+  start = max(triggered, editions[at].effective)
+  prove case.has_started(start) and case.in_force(start) == at
+  unfold case.overnight(start)
+  prove case.evening(start).edition == at
+  unfold case.governing(start)
+}
+
+// A case keeps its edition unless a sunset, an opt-in or a forfeiture in that edition's clause says
+// otherwise.
+pub proof fn edition_is_kept(case: Case, at: Size, earlier: Date, day: Date) {
+  spec editions = case.schedule.editions
+
+  require case.is_entitled_to(at, earlier), earlier < day
+  require every other: Date {
+    if other <= day { not case.opts_in(at, other) }
+  }
+
+  require every other: Date {
+    if earlier < other <= day {
+      not sunsets_on(editions, at, case.events, other)
+        and every clause in editions[at].transition.forfeitures {
+          not case.counts(clause.event, clause.window, at, other)
+        }
+    }
+  }
+
+  claim case.is_entitled_to(at, day)
+
+  holds_what_governs(case, at, earlier)
+  is_still_held(case, at, earlier, day)
+  prove every clause: Forfeiture {
+    every lost: Date { not case.stands(clause, lost, day) }
+  } by {
+    if earlier < lost {
+      is_still_held(case, at, earlier, lost)
+      unfold case.breaks(clause, lost)
+    } else {
+      prove case.stands(clause, lost, earlier)
+    }
+  }
+
+  unfold case.governing(day)
+}
+
+// No case has an edition on or after the day of a sunset that it didn't waive, or of an opt-in that
+// came after the edition's replacement.
+pub proof fn sunset_or_opt_in_is_final(case: Case, at: Size, moved: Date, day: Date) {
+  spec editions = case.schedule.editions
+
+  require moved <= day
+  require sunsets_on(editions, at, case.events, moved)
+    or (is_replaced(editions, at, moved) and case.opts_in(at, moved))
+
+  claim case.governing(day)?.edition != editions[at].name
+
+  prove is_replaced(editions, at, moved)
+  prove at < case.in_force(moved) <= case.in_force(day)
+  if case.is_entitled_to(at, day) {
+    holds_what_governs(case, at, day)
+    held_since_replacement(case, moved, day)
+  }
+
+  unfold case.governing(day)
+}
+
+// A case that breaks a clause of its edition is forfeited until that very forfeiture is cured. No
+// later sunset, opt-in, new edition or other cure ends that.
+pub proof fn forfeiture_lasts_until_its_own_cure(
+  case: Case,
+  at: Size,
+  clause: Forfeiture,
+  earlier: Date,
+  lost: Date,
+  day: Date,
+) {
+  spec editions = case.schedule.editions
+
+  // The case had the edition, and nothing moved it before the day `lost`.
+  require case.is_entitled_to(at, earlier), earlier < lost <= day
+  require every other: Date {
+    if other < lost { not case.opts_in(at, other) }
+  }
+
+  require every other: Date {
+    if earlier < other <= lost { not sunsets_on(editions, at, case.events, other) }
+  }
+
+  require editions[at].transition.forfeitures.has(clause)
+  require case.counts(clause.event, clause.window, at, lost)
+  require not is_cured_by(day, clause, lost, case.events)
+
+  claim case.governing(day)?.status == :forfeited
+
+  holds_what_governs(case, at, earlier)
+  is_still_held(case, at, earlier, lost)
+  prove case.stands(clause, lost, day)
+  prove case.has_started(day) and case.is_forfeited(day)
+}
+
+// A case is called forfeited only while a forfeiting event is uncured, so a timely reinstatement is
+// never refused.
+pub proof fn forfeited_only_while_uncured(case: Case, day: Date) {
+  require case.governing(day)?.status == :forfeited
+
+  claim any edition in case.schedule.editions {
+    any clause in edition.transition.forfeitures {
+      any loss in case.events {
+        loss.name == clause.event
+          and loss.date <= day
+          and not is_cured_by(day, clause, loss.date, case.events)
+      }
+    }
+  }
+
+  prove case.is_forfeited(day)
 }

@@ -2,12 +2,13 @@
 part of definition
 
 // A case that holds a replaced edition has held it on every day since its replacement.
-proof fn held_since_replacement(case: Case, earlier: Date, day: Date) {
+pub proof fn held_since_replacement(case: Case, earlier: Date, day: Date) {
   require case.has_started(day), earlier <= day
   require is_replaced(case.schedule.editions, case.evening(day).edition, earlier)
   decreases epoch_day(day) - epoch_day(earlier)
 
   claim case.has_started(earlier) and case.morning(earlier).edition == case.evening(day).edition
+  claim case.evening(earlier).edition == case.evening(day).edition
 
   prove case.evening(day).edition < case.in_force(day)
   prove case.overnight(day).edition == case.evening(day).edition
@@ -59,5 +60,53 @@ pub proof fn forfeiture_ends_by_reinstatement(case: Case, yesterday: Date, day: 
   } by {
     prove not case.stands(clause, lost, day)
     unfold case.breaks(clause, lost)
+  }
+}
+
+// Unless it's forfeited, a case holds the edition that its answer names.
+pub proof fn holds_what_governs(case: Case, at: Int, day: Date) {
+  require case.is_entitled_to(at, day)
+
+  claim case.has_started(day) and case.evening(day).edition == at and not case.is_forfeited(day)
+
+  unfold case.governing(day)
+}
+
+// A case has opted in ahead of time only if an opt-in of the edition that it holds has counted.
+proof fn opt_in_has_a_cause(case: Case, day: Date) {
+  require case.evening(day).has_opted_in
+  decreases epoch_day(day) - epoch_day(Date { year: 0, month: 1, day: 1 })
+
+  claim any chosen: Date {
+    chosen <= day and case.opts_in(case.evening(day).edition, chosen)
+  }
+
+  if not case.opts_in(case.morning(day).edition, day) {
+    unfold case.overnight(day)
+    if day_before(day) is some(yesterday) { opt_in_has_a_cause(case, yesterday) }
+  }
+}
+
+pub proof fn is_still_held(case: Case, at: Int, earlier: Date, day: Date) {
+  require case.has_started(earlier), case.evening(earlier).edition == at, earlier < day
+  require every other: Date {
+    if other < day { not case.opts_in(at, other) }
+  }
+
+  require every other: Date {
+    if earlier < other <= day {
+      not sunsets_on(case.schedule.editions, at, case.events, other)
+    }
+  }
+
+  decreases epoch_day(day) - epoch_day(earlier)
+
+  claim case.has_started(day) and case.morning(day).edition == at
+
+  if day_before(day) is some(yesterday) {
+    if earlier < yesterday { is_still_held(case, at, earlier, yesterday) }
+    prove case.has_started(yesterday) and case.evening(yesterday).edition == at
+    if case.evening(yesterday).has_opted_in { opt_in_has_a_cause(case, yesterday) }
+    unfold case.overnight(day)
   }
 }
