@@ -4,6 +4,7 @@ import ./definition { Case }
 import ./reason { Reason }
 import ./standing { Governing }
 import ./timeline { Timeline, is_exact, period_lasts_as_defined, reads_as_defined }
+import ./truth { is_true }
 
 pub data Ruling {
   provision: Text,
@@ -45,13 +46,16 @@ pub fn read_from(timeline: Timeline, day: Date) -> Ruling {
   }
 }
 
-// Whether it's the definition's answer for this day. A grandfathered case's sunset is the first day
-// on which that answer changes, and no other case has one.
+// Whether it's the definition's answer for this day, with true reasons. A grandfathered case's
+// sunset is the first day on which that answer changes, and no other case has one.
 pub spec fn is_exact_ruling(ruling: Ruling, case: Case, day: Date) -> Bool {
   opaque
 
   ruling.provision == case.schedule.name
     and ruling.governing == case.governing(day)
+    and (every reason in ruling.reasons {
+      reason.date <= day and is_true(reason.finding, case, reason.date)
+    })
     and if ruling.governing?.status == :grandfathered {
       case.lasts_until(day, ruling.sunset)
     } else {

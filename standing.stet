@@ -11,6 +11,7 @@ import ./sunset { dated_sunsets }
 import ./terms {
   cures, day_before, is_cured_by, is_cured_on, is_quiet, is_within_limit, sunsets_on,
 }
+import ./truth { all_true, has_opted_in_by, is_true, opts_in_by }
 
 pub type Status =
   // The edition in force governs.
@@ -39,6 +40,11 @@ fn Forfeit.event(self) -> Event { Event { name: @clause.event, date: @date } }
 
 // Returns the event that cures it on this day, if there is one.
 fn Forfeit.cure(self, history: History, day: Date) -> Text? {
+  claim if result is some(name) and @date <= day {
+    history.events.has(Event { name, date: day })
+      and cures(@clause, @date, Event { name, date: day })
+  }
+
   claim if @date <= day {
     (result is not none) == is_cured_on(day, @clause, @date, history.events)
   }
@@ -90,12 +96,14 @@ pub fn Standing.advance(edit self, history: History, day: Date) -> List<Finding>
   proved require @is_ready_for(day, history)
 
   claim identical(@schedule, old @schedule) and @is_done_with(day, history)
+  claim all_true(result, case, day)
 
   var findings = List<Finding>()
   was = @status()
   @follow_editions(day, edit findings)
-  prove @current == case.in_force(day)
+  prove @current == case.in_force(day) and all_true(findings, case, day)
   @complete_opt_in(edit findings)
+  prove all_true(findings, case, day)
   @apply_sunsets(history, day, edit findings)
   prove @hold() == case.morning(day)
   @note_missed_windows(history, day, edit findings)
@@ -106,6 +114,8 @@ pub fn Standing.advance(edit self, history: History, day: Date) -> List<Finding>
   prove @hold() == case.evening(day)
   @apply_reinstatements(history, day, edit findings)
 
+  prove @is_done_with(day, history)
+  proof governs_as_defined(self, history, day)
   trigger = @schedule.trigger
   if history.has(trigger, day) and history.first(trigger) != day {
     findings.push(:triggered_again(trigger))
@@ -126,6 +136,12 @@ fn Standing.follow_editions(edit self, day: Date, edit findings: List<Finding>) 
 }
 
 fn Standing.apply_sunsets(edit self, history: History, day: Date, edit findings: List<Finding>) {
+  spec case = (old self).case(history)
+
+  proved require @current == case.in_force(day)
+  proved require @held == @current or (@hold() == case.overnight(day) and @opt_in is none)
+
+  claim if all_true(old findings, case, day) { all_true(findings, case, day) }
   claim identical(self, Standing { ..old self, held: @held })
   claim @held
     == if sunsets_on(@schedule.editions, old @held, history.events, day) {
@@ -142,7 +158,11 @@ fn Standing.apply_sunsets(edit self, history: History, day: Date, edit findings:
     return
   }
 
+  prove @held == case.morning(day).edition or today.is_empty()
   for each in today {
+    invariant if all_true(old findings, case, day) { all_true(findings, case, day) }
+
+    prove if each.waived_by is some(waiver) { is_true(:sunset_waived(edition, waiver), case, day) }
     if each.waived_by is some(event) { findings.push(:sunset_waived(edition, event)) }
   }
 }
@@ -156,6 +176,12 @@ fn Standing.counts(self, event: Str, window: Window, history: History, day: Date
 
 // Explains an event that the clause names, but that came too early or too late.
 fn Standing.note_missed_windows(self, history: History, day: Date, edit findings: List<Finding>) {
+  spec case = @case(history)
+
+  proved require @held == case.morning(day).edition
+
+  claim if all_true(old findings, case, day) { all_true(findings, case, day) }
+
   edition = @schedule.editions[@held]
   windows = edition.transition.windows()
   for (event, _) in windows {
@@ -181,6 +207,7 @@ fn Standing.apply_forfeitures(
 
   claim identical(self, Standing { ..old self, forfeits: @forfeits })
   claim remembers(@forfeits, case, day, :noon)
+  claim if all_true(old findings, case, day) { all_true(findings, case, day) }
 
   edition = @schedule.editions[@held]
   spec before = @forfeits
@@ -207,10 +234,12 @@ fn Standing.apply_forfeitures(
 fn Standing.apply_opt_ins(edit self, history: History, day: Date, edit findings: List<Finding>) {
   spec case = (old self).case(history)
 
-  proved require @current == case.in_force(day)
+  proved require @current == case.in_force(day) and @hold() == case.morning(day)
+  proved require @has_real_opt_in(history, day)
 
   claim identical(self, Standing { ..old self, held: @held, opt_in: @opt_in })
-  claim @hold() == case.after_opt_ins((old self).hold(), day)
+  claim @hold() == case.evening(day) and @has_real_opt_in(history, day)
+  claim if all_true(old findings, case, day) { all_true(findings, case, day) }
 
   edition = @schedule.editions[@held]
   chosen = edition.transition.opt_ins.first_where(
@@ -240,12 +269,18 @@ fn Standing.apply_reinstatements(
 
   claim identical(self, Standing { ..old self, forfeits: @forfeits })
   claim remembers(@forfeits, case, day, :evening)
+  claim if all_true(old findings, case, day) { all_true(findings, case, day) }
 
   for forfeit in @forfeits {
+    invariant if all_true(old findings, case, day) { all_true(findings, case, day) }
+
+    proof forfeit_is_real(@forfeits, forfeit, case, day)
     if forfeit.cure(history, day) is some(event) {
+      prove is_true(:cured(event, forfeit.event()), case, day)
       findings.push_unique(:cured(event, forfeit.event()))
     } else if forfeit.clause.reinstatements.first_where(each => history.has(each.event, day))
         is some(late) {
+      prove is_true(:too_late_to_cure(late.event, forfeit.event()), case, day)
       findings.push_unique(:too_late_to_cure(late.event, forfeit.event()))
     }
   }
@@ -255,6 +290,7 @@ fn Standing.apply_reinstatements(
   @forfeits.retain(forfeit => forfeit.cure(history, day) is none)
   proof cures_are_remembered(before, @forfeits, case, day)
   if @forfeits.size < count_before {
+    proof outcome_is_explained(before, @forfeits, case, day)
     findings.push(
       if @forfeits.first() is some(left) { :still_forfeited(left.event()) } else { :reinstated }
     )
@@ -269,6 +305,10 @@ pub spec fn Standing.case(self, history: History) -> Case {
 
 spec fn Standing.hold(self) -> Hold { Hold { edition: @held, has_opted_in: @opt_in is not none } }
 
+spec fn Standing.has_real_opt_in(self, history: History, day: Date) -> Bool {
+  if @opt_in is some(event) { has_opted_in_by(@case(history), event, @held, day) } else { true }
+}
+
 // Whether it's where the definition has the case as this day begins.
 pub spec fn Standing.is_ready_for(self, day: Date, history: History) -> Bool {
   opaque
@@ -276,7 +316,9 @@ pub spec fn Standing.is_ready_for(self, day: Date, history: History) -> Bool {
   case = @case(history)
   case.has_started(day)
     and @current <= case.in_force(day)
+    and (@current == case.in_force(day) or @schedule.editions[case.in_force(day)].effective == day)
     and @hold() == case.overnight(day)
+    and @has_real_opt_in(history, day)
     and remembers(@forfeits, case, day, :morning)
 }
 
@@ -288,6 +330,7 @@ pub spec fn Standing.is_done_with(self, day: Date, history: History) -> Bool {
   case.has_started(day)
     and @current == case.in_force(day)
     and @hold() == case.evening(day)
+    and @has_real_opt_in(history, day)
     and remembers(@forfeits, case, day, :evening)
 }
 

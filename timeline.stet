@@ -10,6 +10,7 @@ import ./schedule { Schedule }
 import ./standing { Governing, Standing, governs_as_defined, skips_quiet_days, starts_ready }
 import ./sunset { dated_sunsets }
 import ./terms { day_before, has_started, is_allowed, is_quiet, is_reinstated_on, sunsets_on }
+import ./truth { is_true }
 
 // A run of days with the same answer. `until` is the first day after it, or none if it has no end.
 pub data Period { from: Date, until: Date?, governing: Governing }
@@ -35,11 +36,12 @@ spec fn is_unbroken(periods: [Period]) -> Bool {
   }
 }
 
-// Whether it gives the definition's answer for every day, with a new period only where that
-// changes.
+// Whether its reasons are true, and it gives the definition's answer for every day, with a new
+// period only where that changes.
 pub spec fn is_exact(timeline: Timeline, case: Case) -> Bool {
   timeline.provision == case.schedule.name
     and has_no_repeats(timeline.periods)
+    and (every reason in timeline.reasons { is_true(reason.finding, case, reason.date) })
     and (every day: Date {
       case.has_started(day) == (timeline.periods.size > 0 and timeline.periods[0].from <= day)
     })
@@ -128,6 +130,7 @@ pub fn lay_out(schedule: Schedule, history: History) -> Timeline {
     invariant is_unbroken(periods) and has_no_repeats(periods)
     invariant every period in periods { at > 0 and period.from <= days[at - 1] }
     invariant if at > 0 { periods.size > 0 and periods[0].from == start }
+    invariant every reason in reasons { is_true(reason.finding, case, reason.date) }
     invariant identical(standing.schedule, schedule)
     invariant if at < days.size { standing.is_ready_for(days[at], history) }
     invariant every period in periods {

@@ -55,6 +55,32 @@ proof fn cures_are_remembered(before: [Forfeit], after: [Forfeit], case: Case, d
   }
 }
 
+proof fn forfeit_is_real(forfeits: [Forfeit], forfeit: Forfeit, case: Case, day: Date) {
+  require remembers(forfeits, case, day, :noon), forfeits.has(forfeit)
+
+  claim forfeit.date <= day and case.breaks(forfeit.clause, forfeit.date)
+  claim is_cured_on(day, forfeit.clause, forfeit.date, case.events)
+    or case.stands(forfeit.clause, forfeit.date, day)
+
+  prove stands_at(case, forfeit.clause, forfeit.date, day, :noon)
+}
+
+proof fn outcome_is_explained(before: [Forfeit], after: [Forfeit], case: Case, day: Date) {
+  require remembers(before, case, day, :noon), remembers(after, case, day, :evening)
+  require any each in before { is_cured_on(day, each.clause, each.date, case.events) }
+
+  claim if after.first() is some(left) {
+    is_true(:still_forfeited(left.event()), case, day)
+  } else {
+    is_true(:reinstated, case, day)
+  }
+
+  unfold remembers(after, case, day, :evening)
+  prove every each in before { case.breaks(each.clause, each.date) } by {
+    forfeit_is_real(before, each, case, day)
+  }
+}
+
 proof fn cure_covers_later_loss(
   clause: Forfeiture,
   earlier: Date,

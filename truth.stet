@@ -1,0 +1,124 @@
+// Says what each kind of reason asserts, in the definition's terms. It's only for claims.
+import time { Date }
+import ./definition { Case }
+import ./history { Event }
+import ./reason { Finding }
+import ./rules { Forfeiture, Sunset }
+import ./terms { cures, falls_on, first_date, is_cured_on, is_waived }
+
+pub spec fn all_true(findings: [Finding], case: Case, day: Date) -> Bool {
+  every finding in findings { is_true(finding, case, day) }
+}
+
+pub spec fn is_true(finding: Finding, case: Case, day: Date) -> Bool {
+  opaque
+
+  triggered = first_date(case.events, case.schedule.trigger)
+  newest = case.in_force(day)
+  was_held = case.overnight(day).edition
+  held = case.morning(day).edition
+  match finding {
+    :selected(trigger, edition) =>
+      trigger == case.schedule.trigger and triggered == day and is_named(case, newest, edition)
+    :triggered_early(trigger) =>
+      trigger == case.schedule.trigger and triggered == day and newest < 0
+    :first_edition(edition) =>
+      takes_effect(case, 0, edition, day) and triggered is some(date) and date < day
+    :triggered_again(trigger) =>
+      trigger == case.schedule.trigger and case.has(trigger, day) and triggered != day
+    :took_effect(edition) => takes_effect(case, newest, edition, day)
+    :grandfathered(edition) => case.governing(day) is some(answer)
+      and answer.edition == edition
+      and answer.status is :grandfathered
+    :sunset(edition, clause, moved_to) => is_named(case, was_held, edition)
+      and is_due(case, was_held, clause, day, false)
+      and held == newest
+      and is_named(case, newest, moved_to)
+    :sunset_waived(edition, event) => is_named(case, held, edition)
+      and any clause in case.schedule.editions[held].transition.sunsets {
+        clause.unless == event and is_due(case, held, clause, day, true)
+      }
+    :opted_in(event, moved_to) => was_held < newest
+      and case.evening(day).edition == newest
+      and is_named(case, newest, moved_to)
+      and has_opted_in_by(case, event, was_held, day)
+    :opted_in_early(event, edition) =>
+      held == newest and is_named(case, held, edition) and opts_in_by(case, event, held, day)
+    :forfeited(event, edition) => is_named(case, held, edition)
+      and any clause: Forfeiture { clause.event == event and case.breaks(clause, day) }
+    :cured(event, loss) => case.has(event, day) and any clause: Forfeiture {
+      clause.event == loss.name
+        and case.breaks(clause, loss.date)
+        and cures(clause, loss.date, Event { name: event, date: day })
+    }
+    :too_late_to_cure(event, loss) => case.has(event, day) and any clause: Forfeiture {
+      clause.event == loss.name
+        and case.stands(clause, loss.date, day)
+        and any each in clause.reinstatements { each.event == event }
+    }
+    :still_forfeited(loss) => is_oldest_standing(case, loss, day)
+    :reinstated => not case.is_forfeited(day) and any clause: Forfeiture {
+      any lost: Date {
+        case.breaks(clause, lost) and is_cured_on(day, clause, lost, case.events)
+      }
+    }
+    :outside_window(event, edition) => case.has(event, day)
+      and is_named(case, held, edition)
+      and misses_its_windows(case, event, held, day)
+  }
+}
+
+spec fn is_named(case: Case, at: Int, name: Str) -> Bool {
+  0 <= at < case.schedule.editions.size and case.schedule.editions[at].name == name
+}
+
+spec fn takes_effect(case: Case, at: Int, name: Str, day: Date) -> Bool {
+  is_named(case, at, name) and case.schedule.editions[at].effective == day
+}
+
+// Whether this is a sunset of the edition that falls on this day, and is waived or not as `waived`
+// says.
+spec fn is_due(case: Case, at: Int, clause: Sunset, day: Date, waived: Bool) -> Bool {
+  editions = case.schedule.editions
+  0 <= at < editions.size - 1
+    and editions[at].transition.sunsets.has(clause)
+    and falls_on(clause, editions[at + 1].effective, case.events, day)
+    and is_waived(clause, editions[at + 1].effective, case.events) == waived
+}
+
+pub spec fn opts_in_by(case: Case, event: Str, at: Int, day: Date) -> Bool {
+  opaque
+
+  0 <= at < case.schedule.editions.size
+    and any each in case.schedule.editions[at].transition.opt_ins {
+      each.event == event and case.counts(event, each.window, at, day)
+    }
+}
+
+pub spec fn has_opted_in_by(case: Case, event: Str, at: Int, day: Date) -> Bool {
+  any chosen: Date { chosen <= day and opts_in_by(case, event, at, chosen) }
+}
+
+spec fn is_oldest_standing(case: Case, loss: Event, day: Date) -> Bool {
+  (any clause: Forfeiture {
+    clause.event == loss.name and case.stands(clause, loss.date, day)
+  })
+    and every clause: Forfeiture {
+      every lost: Date {
+        if case.stands(clause, lost, day) { loss.date <= lost }
+      }
+    }
+}
+
+// Whether the edition names the event as an opt-in or a forfeiture, but it counts as neither.
+spec fn misses_its_windows(case: Case, event: Str, at: Int, day: Date) -> Bool {
+  clauses = case.schedule.editions.get(at)?.transition else return false
+  (clauses.opt_ins.any(each => each.event == event)
+      or clauses.forfeitures.any(each => each.event == event))
+    and (every each in clauses.opt_ins {
+      each.event != event or not case.counts(event, each.window, at, day)
+    })
+    and every each in clauses.forfeitures {
+      each.event != event or not case.counts(event, each.window, at, day)
+    }
+}
