@@ -2,8 +2,8 @@
 import editions { Event, Provision, Reliance, Rulebook }
 import random
 import time { Date }
-import ./model { model_course }
-import ./worlds { Scale, World, some_world }
+import ./model { model_course, model_flaws, model_mentions }
+import ./worlds { Scale, World, some_draft, some_world }
 
 // The model lives through each day, so there are fewer of the worlds that last for years.
 table world_count(scale: Scale) -> Int {
@@ -99,6 +99,37 @@ test "each period differs from the last, and begins with a reason" {
         expect at == 0 or timeline.periods[at - 1].governing != period.governing
       }
     }
+  }
+}
+
+test "rules are refused exactly when they have a flaw, and the refusal names one" {
+  scale = each(Scale.all)
+  for seed in 0..world_count(scale) {
+    draft = some_draft(scale, seed)
+    flaws = model_flaws(draft)
+    _ = Rulebook.new([draft]) catch e {
+      expect (seed, e.provision, flaws.has(e.flaw)) == (seed, "price", true)
+      continue
+    }
+
+    expect (seed, flaws) == (seed, [])
+  }
+}
+
+test "the unknown events are those that no provision mentions, and they have no effect" {
+  set_time_limit(120s)
+  for seed in 0..world_count(:weeks) {
+    world = some_world(:weeks, seed)
+    var unknown = List<Text>()
+    for event in world.history {
+      if not world.provisions.any(each => model_mentions(each, event.name)) {
+        unknown.push_unique(event.name)
+      }
+    }
+
+    expect (seed, world.rulebook.unknown_events(world.history)) == (seed, unknown)
+    known = world.history.filter(event => not unknown.has(event.name))
+    expect printed(world.rulebook, known) == printed(world.rulebook, world.history)
   }
 }
 

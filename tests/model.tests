@@ -1,7 +1,8 @@
 // A slow, plain reading of the rules. It lives through every day in turn, sees only the events so
 // far, remembers every forfeiture, and calls nothing of the package's.
 import editions {
-  Edition, Event, Finding, Forfeiture, Governing, Provision, Reason, Span, Status, Sunset, Window,
+  Edition, Event, Finding, Flaw, Forfeiture, Governing, Provision, Reason, Span, Status, Sunset,
+  Window,
 }
 import time { Date }
 
@@ -185,4 +186,49 @@ fn plus(date: Date, span: Span) -> Date {
   }
 
   later else panic("the model's spans end within the calendar")
+}
+
+// Returns everything for which the provision could be refused.
+pub fn model_flaws(provision: Provision) -> List<Flaw> {
+  editions = provision.editions
+  var flaws: List<Flaw> = if editions.is_empty() { [:no_editions] } else { [] }
+  for edition in editions {
+    (name, effective, clauses) = (edition.name, edition.effective, edition.transition)
+    if editions.count(other => other.name == name) > 1 { flaws.push(:duplicate_edition(name)) }
+    if editions.count(other => other.effective == effective) > 1 {
+      flaws.push(:same_effective_date(effective))
+    }
+
+    replaced = editions.map(other => other.effective).filter(date => date > effective).min()
+    for each in clauses.opt_ins {
+      if is_empty(each.window, replaced) { flaws.push(:empty_window(name, each.event)) }
+    }
+
+    for each in clauses.forfeitures {
+      if is_empty(each.window, replaced) { flaws.push(:empty_window(name, each.event)) }
+      if each.reinstatements.any(cure => cure.event == each.event) {
+        flaws.push(:cures_itself(name, each.event))
+      }
+    }
+  }
+
+  flaws
+}
+
+fn is_empty(window: Window, replaced: Date?) -> Bool {
+  first = (window.from else replaced) else return false
+  window.through is some(last) and last < first
+}
+
+pub fn model_mentions(provision: Provision, name: Str) -> Bool {
+  provision.trigger == name or provision.editions.any(edition => {
+    clauses = edition.transition
+    clauses.sunsets.any(
+      each => each.unless == name or (each.deadline is :after(event, _) and event == name)
+    )
+      or clauses.opt_ins.any(each => each.event == name)
+      or clauses.forfeitures.any(
+        each => each.event == name or each.reinstatements.any(cure => cure.event == name)
+      )
+  })
 }

@@ -1,5 +1,5 @@
 import editions {
-  Forfeiture, InvalidRules, OptIn, Provision, Reinstatement, Rulebook, Sunset, Transition,
+  Forfeiture, InvalidRules, OptIn, Provision, Reinstatement, Rulebook, Sunset, Transition, Window,
 }
 import ./helpers { date, edition, events, price, price_with }
 
@@ -30,6 +30,16 @@ test "two editions can't share a name" {
 test "two provisions can't share a name" {
   provision = price([edition("A", "2020-01-01")])
   expect refusal([provision, provision]) == "price: another provision has the same name"
+}
+
+test "the refusal of a clause names its edition and its event" {
+  closed = OptIn { event: "accepted", window: Window { through: date("2023-12-31") } }
+  expect refusal([price_with(Transition { opt_ins: [closed] })])
+    == "price: in A, the window for accepted closes before it opens"
+
+  circular = Forfeiture { event: "lapsed", reinstatements: [Reinstatement { event: "lapsed" }] }
+  expect refusal([price_with(Transition {}, Transition { forfeitures: [circular] })])
+    == "price: in B, lapsed cures the forfeiture that it causes"
 }
 
 test "an event that no clause mentions is reported" {

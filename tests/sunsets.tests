@@ -106,3 +106,11 @@ test "a deadline that's years away goes by the calendar" {
   expect explained(provision, [signed_up, "{permit} permit"], "2025-01-01").lines()[0]
     == "price: A (grandfathered), due to sunset on {due}"
 }
+
+test "a reason gives a span in its own unit" {
+  (span, words) =
+    each((Span.days(1), "1 day"), (Span.days(90), "90 days"), (Span.months(1), "1 month"))
+  provision = price_with(ending(:after("signed_up", span)))
+  expect explained(provision, [signed_up], "2024-01-01").lines().last()
+    == "  2024-01-01: A sunsets by its deadline of {words} after signed_up, and gives way to B"
+}

@@ -6,6 +6,7 @@ import editions {
 import random { Rng }
 import time { Date }
 import ./helpers { date }
+import ./model { model_flaws }
 
 // How long a world lasts.
 pub type Scale = weeks | years
@@ -59,6 +60,7 @@ fn Dice.sunset(edit self) -> Sunset {
 
 fn Dice.forfeiture(edit self) -> Forfeiture {
   event = @name()
+  is_careless = @below(10) == 0
   reinstatements = List.filled_by(@below(4), _ => Reinstatement {
     event: @name(),
     within: if @below(3) > 0 { @span() } else { none },
@@ -67,7 +69,7 @@ fn Dice.forfeiture(edit self) -> Forfeiture {
   Forfeiture {
     event,
     window: @window(),
-    reinstatements: reinstatements.filter(each => each.event != event),
+    reinstatements: reinstatements.filter(each => each.event != event or is_careless),
   }
 }
 
@@ -82,21 +84,29 @@ fn Dice.transition(edit self) -> Transition {
 }
 
 // Provisions share the names of their editions and events, so that a mix-up between them shows.
-fn Dice.provision(edit self, name: Str) -> Provision {
+// A draft may have any flaw.
+fn Dice.draft(edit self, name: Str, edition_count: Size) -> Provision {
   trigger: Text = if @below(3) > 0 { "trigger" } else { @name() }
+  editions = List.filled_by(edition_count, at => Edition {
+    name: "E{if @below(20) == 0 { 0 } else { at }}",
+    effective: @day(),
+    transition: @transition(),
+  })
+
+  Provision { name, trigger, editions }
+}
+
+// The model says which drafts to draw again, so that a wrong refusal can't hide a kind of rule.
+fn Dice.provision(edit self, name: Str) -> Provision {
   edition_count = 1 + @below(4)
   loop {
-    editions = List.filled_by(edition_count, at => Edition {
-      name: "E{at}",
-      effective: @day(),
-      transition: @transition(),
-    })
-
-    // Ties and empty windows are refused, so those are drawn again.
-    provision = Provision { name, trigger, editions }
-    _ = Rulebook.new([provision]) catch _ { continue }
-    return provision
+    draft = @draft(name, edition_count)
+    if model_flaws(draft).is_empty() { return draft }
   }
+}
+
+fn Dice.new(scale: Scale, seed: Int) -> Dice {
+  Dice { rng: random.new(u64(seed)), scale, dates: dates_for(scale) }
 }
 
 // Over years, the dates are at the ends of February and August, so that spans often end on an
@@ -108,8 +118,13 @@ fn dates_for(scale: Scale) -> List<Date> {
   })
 }
 
+pub fn some_draft(scale: Scale, seed: Int) -> Provision {
+  var dice = Dice.new(scale, seed)
+  dice.draft("price", seed % 5)
+}
+
 pub fn some_world(scale: Scale, seed: Int) -> World {
-  var dice = Dice { rng: random.new(u64(seed)), scale, dates: dates_for(scale) }
+  var dice = Dice.new(scale, seed)
   provisions = List.filled_by(1 + dice.below(3), at => dice.provision(["price", "area", "tax"][at]))
   history = List.filled_by(dice.below(25), _ => Event { name: dice.name(), date: dice.day() })
   calendar =
