@@ -5,12 +5,12 @@ part proofs/definition, proofs/hindsight
 
 import time { Date, epoch_day }
 import ./history { Event }
-import ./rules { Forfeiture, Span, Window }
+import ./rules { Forfeiture, Window }
 import ./schedule { Schedule }
 import ./standing { Governing }
 import ./terms {
-  agree_through, day_before, deadline, falls_on, first_date, span_end, forfeits, has_started,
-  is_all_cured, is_allowed, is_cured_by, is_reinstated_on, is_replaced, sunsets_on,
+  agree_through, day_before, deadline, falls_on, forfeits, has_started, is_allowed, is_cured_by,
+  is_reinstated_on, is_replaced, sunsets_on,
 }
 
 // One case under one provision. An edition goes by its position in the schedule.

@@ -166,7 +166,6 @@ pub fn Rulebook.still_relying(self, cases: Map<Text, List<Event>>, day: Date) ->
     invariant has_no_repeats(found) and every entry in found { not _rest.has(entry.case) }
 
     for at, each in @decide(events, day) {
-      invariant has_no_repeats(found)
       invariant every entry in found {
         entry.case != case or any done in 0..at { entry.provision == @schedules[done].name }
       }

@@ -49,6 +49,8 @@ pub proof fn timelines_ignore_later_events(
   claim rulebook.timelines(a)[at].on(day) == rulebook.timelines(b)[at].on(day)
 
   reads_as_defined(rulebook.timelines(a)[at], rulebook.case(at, a), day)
+
+  // The second timeline follows the definition too, which gives both cases the same answer.
   reads_as_defined(rulebook.timelines(b)[at], rulebook.case(at, b), day)
   same_answer(rulebook.case(at, a), rulebook.case(at, b), day)
 }
@@ -86,9 +88,6 @@ pub proof fn trigger_selects_the_edition(case: Case, triggered: Date, at: Size) 
 
   start = max(triggered, editions[at].effective)
   prove case.has_started(start) and case.in_force(start) == at
-  unfold case.overnight(start)
-  prove case.evening(start).edition == at
-  unfold case.governing(start)
 }
 
 // A case keeps its edition unless a sunset, an opt-in or a forfeiture in that edition's clause says
@@ -117,15 +116,8 @@ pub proof fn edition_is_kept(case: Case, at: Size, earlier: Date, day: Date) {
   prove every clause: Forfeiture {
     every lost: Date { not case.stands(clause, lost, day) }
   } by {
-    if earlier < lost {
-      is_still_held(case, at, earlier, lost)
-      unfold case.breaks(clause, lost)
-    } else {
-      prove case.stands(clause, lost, earlier)
-    }
+    if earlier < lost { is_still_held(case, at, earlier, lost) }
   }
-
-  unfold case.governing(day)
 }
 
 // No case has an edition on or after the day of a sunset that it didn't waive, or of an opt-in that
@@ -139,14 +131,7 @@ pub proof fn sunset_or_opt_in_is_final(case: Case, at: Size, moved: Date, day: D
 
   claim case.governing(day)?.edition != editions[at].name
 
-  prove is_replaced(editions, at, moved)
-  prove at < case.in_force(moved) <= case.in_force(day)
-  if case.is_entitled_to(at, day) {
-    holds_what_governs(case, at, day)
-    held_since_replacement(case, moved, day)
-  }
-
-  unfold case.governing(day)
+  if case.is_entitled_to(at, day) { held_since_replacement(case, moved, day) }
 }
 
 // A case that breaks a clause of its edition is forfeited until that very forfeiture is cured. No
@@ -177,10 +162,8 @@ pub proof fn forfeiture_lasts_until_its_own_cure(
 
   claim case.governing(day)?.status == :forfeited
 
-  holds_what_governs(case, at, earlier)
   is_still_held(case, at, earlier, lost)
   prove case.stands(clause, lost, day)
-  prove case.has_started(day) and case.is_forfeited(day)
 }
 
 // A case is called forfeited only while a forfeiting event is uncured, so a timely reinstatement is
@@ -197,6 +180,4 @@ pub proof fn forfeited_only_while_uncured(case: Case, day: Date) {
       }
     }
   }
-
-  prove case.is_forfeited(day)
 }

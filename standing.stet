@@ -8,10 +8,8 @@ import ./reason { Finding }
 import ./rules { Forfeiture, Reinstatement, Window }
 import ./schedule { Schedule }
 import ./sunset { dated_sunsets }
-import ./terms {
-  cures, day_before, is_cured_by, is_cured_on, is_quiet, is_within_limit, sunsets_on,
-}
-import ./truth { all_true, has_opted_in_by, is_true, opts_in_by }
+import ./terms { cures, day_before, is_cured_on, is_quiet, is_within_limit, sunsets_on }
+import ./truth { all_true, has_opted_in_by, is_true }
 
 pub type Status =
   // The edition in force governs.
@@ -105,16 +103,13 @@ pub fn Standing.advance(edit self, history: History, day: Date) -> List<Finding>
   @complete_opt_in(edit findings)
   prove all_true(findings, case, day)
   @apply_sunsets(history, day, edit findings)
-  prove @hold() == case.morning(day)
   @note_missed_windows(history, day, edit findings)
 
   // Forfeitures come first, or opting in on the same day would dodge one.
   @apply_forfeitures(history, day, edit findings)
   @apply_opt_ins(history, day, edit findings)
-  prove @hold() == case.evening(day)
   @apply_reinstatements(history, day, edit findings)
 
-  prove @is_done_with(day, history)
   proof governs_as_defined(self, history, day)
   trigger = @schedule.trigger
   if history.has(trigger, day) and history.first(trigger) != day {
@@ -160,8 +155,6 @@ fn Standing.apply_sunsets(edit self, history: History, day: Date, edit findings:
 
   prove @held == case.morning(day).edition or today.is_empty()
   for each in today {
-    invariant if all_true(old findings, case, day) { all_true(findings, case, day) }
-
     prove if each.waived_by is some(waiver) { is_true(:sunset_waived(edition, waiver), case, day) }
     if each.waived_by is some(event) { findings.push(:sunset_waived(edition, event)) }
   }
@@ -212,7 +205,7 @@ fn Standing.apply_forfeitures(
   edition = @schedule.editions[@held]
   spec before = @forfeits
   for at, clause in edition.transition.forfeitures {
-    invariant identical(self, Standing { ..old self, forfeits: @forfeits })
+    // The list gains only today's breaches, and misses none under the clauses so far.
     invariant adds_breaches(before, @forfeits, case, day)
     invariant every done in edition.transition.forfeitures[..at] {
       if case.breaks(done, day) {

@@ -118,7 +118,6 @@ pub fn lay_out(schedule: Schedule, history: History) -> Timeline {
   triggered = history.first(schedule.trigger)
     else return Timeline { provision: schedule.name, periods: [], reasons: [] }
   start = max(triggered, schedule.editions[0].effective)
-  prove every day: Date { case.has_started(day) == (start <= day) }
   var standing = Standing.new(schedule, start) else panic("the first edition has taken effect")
   var reasons = opening_reasons(schedule.trigger, triggered, start, standing.governing().edition)
   var periods = List<Period>()
@@ -132,6 +131,8 @@ pub fn lay_out(schedule: Schedule, history: History) -> Timeline {
     invariant if at > 0 { periods.size > 0 and periods[0].from == start }
     invariant every reason in reasons { is_true(reason.finding, case, reason.date) }
     invariant identical(standing.schedule, schedule)
+
+    // Though quiet days are skipped, each day begins where the definition has the case.
     invariant if at < days.size { standing.is_ready_for(days[at], history) }
     invariant every period in periods {
       every past: Date {
@@ -194,8 +195,6 @@ fn days_to_visit(schedule: Schedule, history: History, start: Date) -> List<Date
 
   var days = history.dates() + schedule.editions.map(edition => edition.effective)
   for at in 0..schedule.editions.size {
-    invariant every event in history.events { days.has(event.date) }
-    invariant every edition in schedule.editions { days.has(edition.effective) }
     invariant every done in 0..at {
       every day: Date {
         if sunsets_on(schedule.editions, done, history.events, day) { days.has(day) }

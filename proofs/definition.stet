@@ -10,11 +10,7 @@ pub proof fn held_since_replacement(case: Case, earlier: Date, day: Date) {
   claim case.has_started(earlier) and case.morning(earlier).edition == case.evening(day).edition
   claim case.evening(earlier).edition == case.evening(day).edition
 
-  prove case.evening(day).edition < case.in_force(day)
-  prove case.overnight(day).edition == case.evening(day).edition
-
   if earlier < day and day_before(day) is some(yesterday) {
-    unfold case.overnight(day)
     held_since_replacement(case, earlier, yesterday)
   }
 }
@@ -24,7 +20,6 @@ pub proof fn answer_is_allowed(case: Case, governing: Governing, day: Date) {
 
   claim is_allowed(governing, case.schedule.editions, case.events, day)
 
-  unfold case.governing(day)
   editions = case.schedule.editions
   held = case.evening(day).edition
   if governing.status is :grandfathered {
@@ -37,12 +32,7 @@ pub proof fn answer_is_allowed(case: Case, governing: Governing, day: Date) {
     } by {
       held_since_replacement(case, loss.date, day)
       prove case.breaks(clause, loss.date)
-      prove not case.stands(clause, loss.date, day)
     }
-
-    prove is_all_cured(editions, held, case.events, day) and is_replaced(editions, held, day)
-  } else {
-    prove not is_replaced(editions, case.in_force(day), day)
   }
 }
 
@@ -57,9 +47,6 @@ pub proof fn forfeiture_ends_by_reinstatement(case: Case, yesterday: Date, day: 
         is_reinstated_on(case.schedule.editions, case.events, day)
       }
     }
-  } by {
-    prove not case.stands(clause, lost, day)
-    unfold case.breaks(clause, lost)
   }
 }
 
@@ -68,8 +55,6 @@ pub proof fn holds_what_governs(case: Case, at: Int, day: Date) {
   require case.is_entitled_to(at, day)
 
   claim case.has_started(day) and case.evening(day).edition == at and not case.is_forfeited(day)
-
-  unfold case.governing(day)
 }
 
 // A case has opted in ahead of time only if an opt-in of the edition that it holds has counted.
@@ -82,7 +67,6 @@ proof fn opt_in_has_a_cause(case: Case, day: Date) {
   }
 
   if not case.opts_in(case.morning(day).edition, day) {
-    unfold case.overnight(day)
     if day_before(day) is some(yesterday) { opt_in_has_a_cause(case, yesterday) }
   }
 }
@@ -105,8 +89,6 @@ pub proof fn is_still_held(case: Case, at: Int, earlier: Date, day: Date) {
 
   if day_before(day) is some(yesterday) {
     if earlier < yesterday { is_still_held(case, at, earlier, yesterday) }
-    prove case.has_started(yesterday) and case.evening(yesterday).edition == at
     if case.evening(yesterday).has_opted_in { opt_in_has_a_cause(case, yesterday) }
-    unfold case.overnight(day)
   }
 }

@@ -13,10 +13,10 @@ pub proof fn same_answer(a: Case, b: Case, day: Date) {
 
   same_day(a, b, day)
   same_hold(a, b, day)
+
+  // A forfeiture that stands in either case stands in the other.
   forfeited_in_both(a, b, day)
   forfeited_in_both(b, a, day)
-  unfold a.governing(day)
-  unfold b.governing(day)
 }
 
 proof fn forfeited_in_both(a: Case, b: Case, day: Date) {
@@ -31,9 +31,6 @@ proof fn forfeited_in_both(a: Case, b: Case, day: Date) {
   } by {
     same_day(a, b, lost)
     same_hold(a, b, lost)
-    unfold a.breaks(clause, lost)
-    unfold b.breaks(clause, lost)
-    prove b.breaks(clause, lost)
   }
 }
 
@@ -79,15 +76,6 @@ proof fn sunsets_in_both(a: Case, b: Case, at: Int, day: Date) {
       if falls_on(sunset, replaced, a.events, day) {
         deadline(sunset, replaced, a.events) == deadline(sunset, replaced, b.events)
       }
-    } by {
-      if sunset.deadline is :after(name, span) and first_date(a.events, name) is some(first) {
-        span_runs_forward(span, first)
-        prove first_date(b.events, name) == first
-      }
     }
   }
-}
-
-proof fn span_runs_forward(span: Span, start: Date) {
-  claim if span_end(span, start) is some(end) { start <= end }
 }

@@ -21,10 +21,6 @@ proof fn breaches_are_remembered(before: [Forfeit], after: [Forfeit], case: Case
   }
 
   claim remembers(after, case, day, :noon)
-
-  unfold remembers(before, case, day, :morning)
-  prove every forfeit in after { forfeit.date <= day }
-  prove every at, forfeit in before { after[at] == forfeit }
 }
 
 proof fn cures_are_remembered(before: [Forfeit], after: [Forfeit], case: Case, day: Date) {
@@ -33,7 +29,6 @@ proof fn cures_are_remembered(before: [Forfeit], after: [Forfeit], case: Case, d
 
   claim remembers(after, case, day, :evening)
 
-  unfold remembers(before, case, day, :noon)
   prove every clause: Forfeiture {
     every lost: Date {
       case.stands(clause, lost, day)
@@ -61,8 +56,6 @@ proof fn forfeit_is_real(forfeits: [Forfeit], forfeit: Forfeit, case: Case, day:
   claim forfeit.date <= day and case.breaks(forfeit.clause, forfeit.date)
   claim is_cured_on(day, forfeit.clause, forfeit.date, case.events)
     or case.stands(forfeit.clause, forfeit.date, day)
-
-  prove stands_at(case, forfeit.clause, forfeit.date, day, :noon)
 }
 
 proof fn outcome_is_explained(before: [Forfeit], after: [Forfeit], case: Case, day: Date) {
@@ -75,10 +68,7 @@ proof fn outcome_is_explained(before: [Forfeit], after: [Forfeit], case: Case, d
     is_true(:reinstated, case, day)
   }
 
-  unfold remembers(after, case, day, :evening)
-  prove every each in before { case.breaks(each.clause, each.date) } by {
-    forfeit_is_real(before, each, case, day)
-  }
+  prove every each in before { case.breaks(each.clause, each.date) }
 }
 
 proof fn cure_covers_later_loss(

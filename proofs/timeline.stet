@@ -23,10 +23,8 @@ proof fn exact_is_sound(timeline: Timeline, case: Case) {
     }
   } by {
     day = periods[i].from
-    prove periods[i - 1].from < day and periods[i].includes(day)
     if day_before(day) is some(yesterday) {
       prove periods[i - 1].includes(yesterday)
-      prove case.governing(yesterday) == periods[i - 1].governing
       prove case.governing(day) == periods[i].governing
       forfeiture_ends_by_reinstatement(case, yesterday, day)
     }
@@ -43,9 +41,4 @@ pub proof fn period_lasts_as_defined(timeline: Timeline, case: Case, period: Per
   require is_exact(timeline, case), timeline.periods.has(period), period.includes(day)
 
   claim case.lasts_until(day, period.until)
-
-  if timeline.periods.find(period) is some(at) and timeline.periods.get(at + 1) is some(next) {
-    prove next.includes(next.from)
-    prove case.governing(next.from) == next.governing
-  }
 }
