@@ -9,7 +9,7 @@ import ./rules { Forfeiture, Reinstatement, Window }
 import ./schedule { Schedule }
 import ./sunset { dated_sunsets }
 import ./terms { cures, day_before, is_cured_on, is_quiet, is_within_limit, sunsets_on }
-import ./truth { all_true, has_opted_in_by, is_true }
+import ./truth { all_true, has_opted_in_by, is_true, was_uncured }
 
 pub type Status =
   // The edition in force governs.

@@ -4,7 +4,7 @@ import ./definition { Case }
 import ./history { Event }
 import ./reason { Finding }
 import ./rules { Forfeiture, Sunset }
-import ./terms { cures, falls_on, first_date, is_cured_on, is_waived }
+import ./terms { cures, day_before, falls_on, first_date, is_cured_by, is_cured_on, is_waived }
 
 pub spec fn all_true(findings: [Finding], case: Case, day: Date) -> Bool {
   every finding in findings { is_true(finding, case, day) }
@@ -48,7 +48,7 @@ pub spec fn is_true(finding: Finding, case: Case, day: Date) -> Bool {
       and any clause: Forfeiture { clause.event == event and case.breaks(clause, day) }
     :cured(event, loss) => case.has(event, day) and any clause: Forfeiture {
       clause.event == loss.name
-        and case.breaks(clause, loss.date)
+        and was_uncured(case, clause, loss.date, day)
         and cures(clause, loss.date, Event { name: event, date: day })
     }
     :too_late_to_cure(event, loss) => case.has(event, day) and any clause: Forfeiture {
@@ -59,7 +59,7 @@ pub spec fn is_true(finding: Finding, case: Case, day: Date) -> Bool {
     :still_forfeited(loss) => is_oldest_standing(case, loss, day)
     :reinstated => not case.is_forfeited(day) and any clause: Forfeiture {
       any lost: Date {
-        case.breaks(clause, lost) and is_cured_on(day, clause, lost, case.events)
+        was_uncured(case, clause, lost, day) and is_cured_on(day, clause, lost, case.events)
       }
     }
     :outside_window(event, edition) => case.has(event, day)
@@ -97,6 +97,13 @@ pub spec fn opts_in_by(case: Case, event: Str, at: Int, day: Date) -> Bool {
 
 pub spec fn has_opted_in_by(case: Case, event: Str, at: Int, day: Date) -> Bool {
   any chosen: Date { chosen <= day and opts_in_by(case, event, at, chosen) }
+}
+
+// Whether the case broke the clause on the day `lost`, and hadn't cured that before this day.
+pub spec fn was_uncured(case: Case, clause: Forfeiture, lost: Date, day: Date) -> Bool {
+  case.breaks(clause, lost)
+    and not (day_before(day) is some(yesterday)
+      and is_cured_by(yesterday, clause, lost, case.events))
 }
 
 spec fn is_oldest_standing(case: Case, loss: Event, day: Date) -> Bool {

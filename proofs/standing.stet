@@ -53,7 +53,7 @@ proof fn cures_are_remembered(before: [Forfeit], after: [Forfeit], case: Case, d
 proof fn forfeit_is_real(forfeits: [Forfeit], forfeit: Forfeit, case: Case, day: Date) {
   require remembers(forfeits, case, day, :noon), forfeits.has(forfeit)
 
-  claim forfeit.date <= day and case.breaks(forfeit.clause, forfeit.date)
+  claim forfeit.date <= day and was_uncured(case, forfeit.clause, forfeit.date, day)
   claim is_cured_on(day, forfeit.clause, forfeit.date, case.events)
     or case.stands(forfeit.clause, forfeit.date, day)
 }
@@ -68,7 +68,7 @@ proof fn outcome_is_explained(before: [Forfeit], after: [Forfeit], case: Case, d
     is_true(:reinstated, case, day)
   }
 
-  prove every each in before { case.breaks(each.clause, each.date) }
+  prove every each in before { was_uncured(case, each.clause, each.date, day) }
 }
 
 proof fn cure_covers_later_loss(
