@@ -78,21 +78,32 @@ NOTES.md has the finer rules, such as how events on one day are ordered.
 
 ## What's proved
 
-For all rules and histories:
+definition.stet says what governs a case on a day, by living through one day after another. It calls none of the package's code. For all rules that `Rulebook.new` accepts, and all histories:
+
+- Rulings and timelines give the definition's edition and status, for every provision on every day. So they agree with each other.
+- A ruling's `sunset` is the first day on which a grandfathered case's answer would change if nothing more happened. It's none if there's no such day, or the case isn't grandfathered.
+- `still_relying` lists each grandfathered ruling exactly once, with its edition and sunset, and nothing else.
+- Each reason that's given is true of the case on its date, including the editions and events that it names. truth.stet says what each kind asserts.
+
+A definition can be wrong too, so these rules are proved as well:
 
 - At most one edition of a provision governs a case on any day. A timeline's periods have no overlap and no gap, and there's an answer exactly when the trigger has happened and some edition has taken effect.
-- A case isn't grandfathered on an edition if, since that edition was replaced, it has had one of its forfeiting events within the window, and no reinstatement that the clause names has followed in time. This holds of rulings and of timelines.
-- A timeline goes from forfeited to any other status only on the day of a reinstating event, which is in time for an earlier forfeiting event under one of the provision's clauses.
-- Adding events to a history leaves the rulings for earlier days exactly as they were, reasons and all.
+- An event never changes the edition or the status for days before it happened, in a timeline or a ruling. Nor do repeats, or the order of the events. Adding later events leaves a ruling exactly as it was, reasons and all.
+- A case starts on the edition that was in force at its earliest trigger, or on the first edition if the trigger is older.
+- It keeps an edition until one of that edition's own sunsets, opt-ins or forfeitures applies. It never has it on or after the day of a sunset that it didn't waive, or of an opt-in since the edition was replaced.
+- A case that breaks a forfeiture clause of its edition, within the window, is `:forfeited` until a reinstatement in that clause cures that very forfeiture in time. No sunset, opt-in, new edition or cure of something else ends that. And a case is `:forfeited` only while some forfeiting event is uncured.
 - No edition governs before it takes effect, and a case is called grandfathered exactly when its edition has been replaced.
+
+The proofs stop at the values that the calls return, and don't cover their printed text. They take adding days or months to a date from Stet's `time` module. They don't say that a call returns, or that `Rulebook.new` accepts any particular rules.
 
 ## What's only tested
 
-These are tested by examples, and on 1,500 random rules and histories, where the answers are compared with a plain model that lives through every day:
+These are tested on 2,100 random sets of rules and histories, each with up to three provisions. 1,500 last for weeks, and 600 for years. The results are compared with a plain model that lives through every day, and which checks the proved answers again too.
 
-- Which edition the trigger selects, and that a case loses it when a sunset, an opt-in or a forfeiture says so, and at no other time. So is the sunset date that a ruling gives.
-- That a forfeiture counts in a window that opens before the replacement, that a forfeited case has the status `:forfeited`, and that a timely reinstatement is granted.
-- That timelines, rulings and `still_relying` agree, and so that an event doesn't change a timeline's earlier days either.
-- That the order of events and editions makes no difference.
+- That no reason is left out, and the order of the reasons. So it's only tested that a later event leaves a *timeline's* earlier reasons as they were.
+- That the order of the editions makes no difference, and that the order of the events makes none to the reasons.
+- That `still_relying` follows the order of the cases, and then of the provisions.
+- That a provision is refused exactly when it has a flaw, and that the refusal names one (on as many drafts).
+- That `unknown_events` lists just the names that no provision mentions, and that those have no effect (on the 1,500).
 
-The reasons' wording, the refusal of bad rules and `unknown_events` are tested by examples. test/large.stet runs 200,000 events, 10,000 editions and 50,000 cases, in a second or two altogether.
+The printed text is tested by examples, and so is the refusal of two provisions with one name. test/large.stet runs 200,000 events, 10,000 editions and 50,000 cases, in a second or two altogether.
