@@ -75,3 +75,18 @@ test "the reasons name the case's own edition, when it's two editions behind" {
   expect explained(price_with(lost_by_sale()), history, "2026-06-01").lines().last()
     == "  2026-06-01: sold forfeits the right to stay on A"
 }
+
+test "a sale that's too late to forfeit can still start a sunset, and the reasons allow for that" {
+  provision = price_with(Transition {
+    ..lost_by_sale(Window { through: date("2024-12-31") }),
+    sunsets: [Sunset { deadline: :after("sold", :days(90)) }],
+  })
+
+  expect explained(provision, [signed_up, "2025-03-01 sold"], "2025-03-01") == """
+    price: A (grandfathered), due to sunset on 2025-05-30
+      2021-03-01: signed_up selects A, the edition in force
+      2024-01-01: B takes effect
+      2024-01-01: the case is grandfathered on A
+      2025-03-01: sold doesn't count as an opt-in or a forfeiture, being outside its window in A
+    """
+}

@@ -56,6 +56,19 @@ test "naming the trigger as an opt-in makes each repeat select again" {
   expect answer(provision, [signed_up, "2025-03-01 signed_up"], "2025-03-01") == "B (current)"
 }
 
+test "a trigger that's also an opt-in is dismissed only in the role that it didn't play" {
+  provision = price_with(Transition { opt_ins: [OptIn { event: "signed_up" }] })
+  expect explained(provision, [signed_up, "2025-03-01 signed_up"], "2025-03-01") == """
+    price: B (current)
+      2021-03-01: signed_up selects A, the edition in force
+      2021-03-01: signed_up doesn't count as an opt-in or a forfeiture, being outside its window in A
+      2024-01-01: B takes effect
+      2024-01-01: the case is grandfathered on A
+      2025-03-01: signed_up opts the case in to B
+      2025-03-01: signed_up happens again, but only the first counts as the trigger
+    """
+}
+
 test "a window that closes before it opens is refused" {
   window = each(
     Window { from: date("2024-03-02"), through: date("2024-03-01") },
