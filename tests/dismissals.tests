@@ -1,0 +1,64 @@
+// The proofs and the model stop at a reason's data. This checks its words where they could say more
+// than the data does: one event can have several roles, and may miss one but play another.
+import editions { Event, Period, Provision, Reason, Rulebook }
+import ./worlds { some_world }
+
+const roles: List<Text> = ["trigger", "sunset", "opt-in", "forfeiture", "reinstatement"]
+
+// Gives each role its own events, such as "sold/sunset" and "sold/forfeiture".
+fn split_by_role(take provision: Provision) -> Provision {
+  provision.trigger.add("/trigger")
+  for edit edition in provision.editions {
+    for edit sunset in edition.transition.sunsets {
+      if edit sunset.deadline is :after(event, _) { event.add("/sunset") }
+      if edit sunset.unless is some(event) { event.add("/sunset") }
+    }
+
+    for edit opt_in in edition.transition.opt_ins { opt_in.event.add("/opt-in") }
+    for edit forfeiture in edition.transition.forfeitures {
+      forfeiture.event.add("/forfeiture")
+      for edit cure in forfeiture.reinstatements { cure.event.add("/reinstatement") }
+    }
+  }
+
+  provision
+}
+
+fn in_roles(event: Event, some_roles: [Text]) -> List<Event> {
+  some_roles.map(role => Event { name: "{event.name}/{role}", date: event.date })
+}
+
+// Returns what a reader would take to have had no effect: the event in each role that the line
+// names, or in every role if it names none.
+fn dismissed_by(reason: Reason) -> List<Event> {
+  name = match reason.finding {
+    :outside_window(event, _) | :triggered_again(event) => event
+    else => return []
+  }
+
+  line = "{reason}"
+  words = line.strip_prefix("{reason.date}: {name} ") else panic("{line} starts with its event")
+  named = roles.filter(role => words.contains(role))
+  in_roles(Event { name, date: reason.date }, if named.is_empty() { roles } else { named })
+}
+
+fn periods(provision: Provision, history: [Event]) -> List<Period> {
+  Rulebook.new([provision]).timelines(history)[0].periods
+}
+
+test "whatever a reason says had no effect can be left out, and every answer stays the same" {
+  set_time_limit(120s)
+  for seed in 0..1500 {
+    world = some_world(:weeks, seed)
+    history = world.history.flat_map(event => in_roles(event, roles))
+    for which, timeline in world.rulebook.timelines(world.history) {
+      provision = split_by_role(world.provisions[which])
+      for reason in timeline.reasons {
+        dismissed = dismissed_by(reason)
+        if dismissed.is_empty() { continue }
+        rest = history.filter(event => not dismissed.has(event))
+        expect (seed, "{reason}", periods(provision, rest)) == (seed, "{reason}", timeline.periods)
+      }
+    }
+  }
+}
