@@ -27,12 +27,13 @@ pub Reason is Shown {
   fn text(self) -> Text { "{@date}: {in_words(@finding)}" }
 }
 
+// An event can have several roles, so a line that dismisses one says in which role.
 fn in_words(finding: Finding) -> Text {
   match finding {
     :selected(trigger, edition) => "{trigger} selects {edition}, the edition in force"
     :triggered_early(trigger) => "{trigger} comes before any edition is in force"
     :first_edition(edition) => "{edition} takes effect, and applies as the first edition"
-    :triggered_again(trigger) => "{trigger} happens again, but only the first selects an edition"
+    :triggered_again(trigger) => "{trigger} happens again, but only the first counts as the trigger"
     :took_effect(edition) => "{edition} takes effect"
     :grandfathered(edition) => "the case is grandfathered on {edition}"
     :sunset(edition, clause, moved_to) =>
@@ -47,7 +48,7 @@ fn in_words(finding: Finding) -> Text {
     :still_forfeited(forfeiture) => "{forfeiture_in_words(forfeiture)} still stands"
     :reinstated => "the case is reinstated"
     :outside_window(event, edition) =>
-      "{event} doesn't count, being outside its window in {edition}"
+      "{event} doesn't count as an opt-in or a forfeiture, being outside its window in {edition}"
   }
 }
 

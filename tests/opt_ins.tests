@@ -21,7 +21,7 @@ test "by default, the window opens when the edition is replaced" {
   expect explained(offering(), [signed_up, "2023-12-31 accepted"], "2024-01-01") == """
     price: A (grandfathered)
       2021-03-01: signed_up selects A, the edition in force
-      2023-12-31: accepted doesn't count, being outside its window in A
+      2023-12-31: accepted doesn't count as an opt-in or a forfeiture, being outside its window in A
       2024-01-01: B takes effect
       2024-01-01: the case is grandfathered on A
     """

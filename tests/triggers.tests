@@ -48,7 +48,7 @@ test "only the earliest trigger selects, wherever it's listed" {
       2021-03-01: signed_up selects A, the edition in force
       2024-01-01: B takes effect
       2024-01-01: the case is grandfathered on A
-      2024-05-01: signed_up happens again, but only the first selects an edition
+      2024-05-01: signed_up happens again, but only the first counts as the trigger
     """
 }
 
