@@ -1,4 +1,6 @@
-import editions { Forfeiture, InvalidRules, OptIn, Reinstatement, Rulebook, Sunset, Transition }
+import editions {
+  Forfeiture, InvalidRules, OptIn, Reinstatement, Rulebook, Sunset, Transition, Window,
+}
 import ./helpers { answer, date, explained, price_with, signed_up }
 
 // A lapse is cured by paying within 30 days, or by an appeal at any time. A sale is final.
@@ -131,4 +133,29 @@ test "a limit of several years goes by the calendar" {
     == "A (grandfathered)"
   expect answer(provision, [signed_up, lapsed, "2029-06-02 paid"], "2030-01-01")
     == "C (after forfeiture)"
+}
+
+test "a lapse that breaks two clauses isn't called cured until both are" {
+  // From 2025, a case that lapses has to reapply as well as pay.
+  stricter = Forfeiture {
+    event: "lapsed",
+    window: Window { from: date("2025-01-01") },
+    reinstatements: [Reinstatement { event: "reapplied" }],
+  }
+
+  provision = price_with(Transition { forfeitures: clause().forfeitures + [stricter] })
+  history = [signed_up, "2025-03-01 lapsed", "2025-03-10 paid", "2025-04-01 reapplied"]
+  expect answer(provision, history, "2025-03-31") == "B (after forfeiture)"
+  expect explained(provision, history, "2025-04-01") == """
+    price: A (grandfathered)
+      2021-03-01: signed_up selects A, the edition in force
+      2024-01-01: B takes effect
+      2024-01-01: the case is grandfathered on A
+      2025-03-01: lapsed forfeits the right to stay on A
+      2025-03-10: paid cures the forfeiture by lapsed on 2025-03-01 under one clause, but lapsed broke another too
+      2025-03-10: the forfeiture by lapsed on 2025-03-01 still stands
+      2025-04-01: reapplied cures the forfeiture by lapsed on 2025-03-01
+      2025-04-01: the case is reinstated
+      2025-04-01: the case is grandfathered on A
+    """
 }
