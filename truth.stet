@@ -46,11 +46,15 @@ pub spec fn is_true(finding: Finding, case: Case, day: Date) -> Bool {
       held == newest and is_named(case, held, edition) and opts_in_by(case, event, held, day)
     :forfeited(event, edition) => is_named(case, held, edition)
       and any clause: Forfeiture { clause.event == event and case.breaks(clause, day) }
-    :cured(event, loss) => case.has(event, day) and any clause: Forfeiture {
-      clause.event == loss.name
-        and was_uncured(case, clause, loss.date, day)
-        and cures(clause, loss.date, Event { name: event, date: day })
-    }
+    :cured(event, loss) => case.has(event, day)
+      and any clause: Forfeiture {
+        clause.event == loss.name
+          and was_uncured(case, clause, loss.date, day)
+          and cures(clause, loss.date, Event { name: event, date: day })
+      }
+      and every clause: Forfeiture {
+        clause.event != loss.name or not case.stands(clause, loss.date, day)
+      }
     :too_late_to_cure(event, loss) => case.has(event, day) and any clause: Forfeiture {
       clause.event == loss.name
         and case.stands(clause, loss.date, day)
