@@ -29,6 +29,7 @@ SPEC.md is silent on these. Each has the answer that the package gives today.
 - A span of months that ends in a short month ends on its last day. A span that runs past the year 9999 never ends.
 - Each forfeiture has its own time limit, so a second lapse doesn't extend the first one's.
 - While a clause has several uncured forfeitures, the reasons about cures speak only of the earliest. When a cure leaves others standing, they name the oldest.
+- An event that breaks several clauses has to be cured under each. The reasons say that a cure is only "under one clause" while that event, or an earlier one with its name, stands under another.
 - A reinstatement doesn't undo a sunset or an opt-in, and doesn't change the days for which the case was forfeited.
 - A forfeited case isn't listed as relying on an old edition, even if it could still be reinstated.
 - Names are compared exactly, including case and spaces.

@@ -18,6 +18,8 @@ pub type Finding =
   | opted_in_early(event: Text, edition: Text)
   | forfeited(event: Text, edition: Text)
   | cured(event: Text, forfeiture: Event)
+  // The forfeiting event also broke another clause, then or earlier, and that isn't cured.
+  | cured_under_one_clause(event: Text, forfeiture: Event)
   | too_late_to_cure(event: Text, forfeiture: Event)
   | still_forfeited(forfeiture: Event)
   | reinstated
@@ -43,6 +45,9 @@ fn in_words(finding: Finding) -> Text {
     :opted_in_early(event, edition) => "{event} opts in, with effect when {edition} is replaced"
     :forfeited(event, edition) => "{event} forfeits the right to stay on {edition}"
     :cured(event, forfeiture) => "{event} cures {forfeiture_in_words(forfeiture)}"
+    :cured_under_one_clause(event, forfeiture) =>
+      "{event} cures {forfeiture_in_words(forfeiture)} under one clause, "
+        + "but {forfeiture.name} broke another too"
     :too_late_to_cure(event, forfeiture) =>
       "{event} is too late to cure {forfeiture_in_words(forfeiture)}"
     :still_forfeited(forfeiture) => "{forfeiture_in_words(forfeiture)} still stands"

@@ -9,7 +9,7 @@ import ./rules { Forfeiture, Reinstatement, Window }
 import ./schedule { Schedule }
 import ./sunset { dated_sunsets }
 import ./terms { cures, day_before, is_cured_on, is_quiet, is_within_limit, sunsets_on }
-import ./truth { all_true, has_opted_in_by, is_true, was_uncured }
+import ./truth { all_true, has_opted_in_by, is_cure, is_true, was_uncured }
 
 pub type Status =
   // The edition in force governs.
@@ -269,8 +269,7 @@ fn Standing.apply_reinstatements(
 
     proof forfeit_is_real(@forfeits, forfeit, case, day)
     if forfeit.cure(history, day) is some(event) {
-      prove is_true(:cured(event, forfeit.event()), case, day)
-      findings.push_unique(:cured(event, forfeit.event()))
+      findings.push_unique(@explain_cure(forfeit, event, history, day))
     } else if forfeit.clause.reinstatements.first_where(each => history.has(each.event, day))
         is some(late) {
       prove is_true(:too_late_to_cure(late.event, forfeit.event()), case, day)
@@ -287,6 +286,40 @@ fn Standing.apply_reinstatements(
     findings.push(
       if @forfeits.first() is some(left) { :still_forfeited(left.event()) } else { :reinstated }
     )
+  }
+}
+
+// A reason names a forfeiture by its event, which may have broken several clauses. Each clause's
+// earliest forfeit stands for its later ones, so an earlier one has to be looked at too.
+fn Standing.explain_cure(self, cured: Forfeit, event: Str, history: History, day: Date) -> Finding {
+  spec case = @case(history)
+
+  proved require remembers(@forfeits, case, day, :noon), @forfeits.has(cured)
+  proved require cured.cure(history, day) == event
+
+  claim is_true(result, case, day)
+
+  proof forfeit_is_real(@forfeits, cured, case, day)
+  prove is_cure(case, event, cured.event(), cured.clause, day)
+  another = @forfeits.first_where(
+    other => other.clause.event == cured.clause.event
+      and other.clause != cured.clause
+      and other.date <= cured.date
+      and other.cure(history, day) is none
+  )
+
+  if another is some(other) {
+    proof forfeit_is_real(@forfeits, other, case, day)
+    prove case.stands(other.clause, other.date, day)
+    :cured_under_one_clause(event, cured.event())
+  } else {
+    prove every clause: Forfeiture {
+      clause.event != cured.clause.event or not case.stands(clause, cured.date, day)
+    } by {
+      standing_loss_is_covered(@forfeits, clause, cured.date, case, day)
+    }
+
+    :cured(event, cured.event())
   }
 }
 

@@ -46,15 +46,17 @@ pub spec fn is_true(finding: Finding, case: Case, day: Date) -> Bool {
       held == newest and is_named(case, held, edition) and opts_in_by(case, event, held, day)
     :forfeited(event, edition) => is_named(case, held, edition)
       and any clause: Forfeiture { clause.event == event and case.breaks(clause, day) }
-    :cured(event, loss) => case.has(event, day)
-      and any clause: Forfeiture {
-        clause.event == loss.name
-          and was_uncured(case, clause, loss.date, day)
-          and cures(clause, loss.date, Event { name: event, date: day })
-      }
+    :cured(event, loss) => (any clause: Forfeiture { is_cure(case, event, loss, clause, day) })
       and every clause: Forfeiture {
         clause.event != loss.name or not case.stands(clause, loss.date, day)
       }
+    :cured_under_one_clause(event, loss) => any clause: Forfeiture {
+      is_cure(case, event, loss, clause, day) and any other: Forfeiture {
+        other != clause
+          and other.event == loss.name
+          and any lost: Date { lost <= loss.date and case.stands(other, lost, day) }
+      }
+    }
     :too_late_to_cure(event, loss) => case.has(event, day) and any clause: Forfeiture {
       clause.event == loss.name
         and case.stands(clause, loss.date, day)
@@ -108,6 +110,14 @@ pub spec fn was_uncured(case: Case, clause: Forfeiture, lost: Date, day: Date) -
   case.breaks(clause, lost)
     and not (day_before(day) is some(yesterday)
       and is_cured_by(yesterday, clause, lost, case.events))
+}
+
+// Whether `loss` broke the clause, and the event cures that on this day.
+pub spec fn is_cure(case: Case, event: Str, loss: Event, clause: Forfeiture, day: Date) -> Bool {
+  case.has(event, day)
+    and clause.event == loss.name
+    and was_uncured(case, clause, loss.date, day)
+    and cures(clause, loss.date, Event { name: event, date: day })
 }
 
 spec fn is_oldest_standing(case: Case, loss: Event, day: Date) -> Bool {

@@ -58,6 +58,36 @@ proof fn forfeit_is_real(forfeits: [Forfeit], forfeit: Forfeit, case: Case, day:
     or case.stands(forfeit.clause, forfeit.date, day)
 }
 
+// If a forfeiture outlasts the day, so does the forfeit that's kept for its clause.
+proof fn standing_loss_is_covered(
+  forfeits: [Forfeit],
+  clause: Forfeiture,
+  lost: Date,
+  case: Case,
+  day: Date,
+) {
+  require remembers(forfeits, case, day, :noon)
+
+  claim if case.stands(clause, lost, day) {
+    any kept in forfeits {
+      kept.clause == clause
+        and kept.date <= lost
+        and not is_cured_on(day, clause, kept.date, case.events)
+    }
+  }
+
+  if case.stands(clause, lost, day) {
+    prove stands_at(case, clause, lost, day, :noon)
+    prove every earlier: Date {
+      earlier > lost or not is_cured_on(day, clause, earlier, case.events)
+    } by {
+      if earlier <= lost and is_cured_on(day, clause, earlier, case.events) {
+        cure_covers_later_loss(clause, earlier, lost, case, day)
+      }
+    }
+  }
+}
+
 proof fn outcome_is_explained(before: [Forfeit], after: [Forfeit], case: Case, day: Date) {
   require remembers(before, case, day, :noon), remembers(after, case, day, :evening)
   require any each in before { is_cured_on(day, each.clause, each.date, case.events) }

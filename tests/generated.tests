@@ -144,6 +144,7 @@ test "the worlds reach the rare kinds of reason" {
 
   for words in [
     "is waived", "with effect when", "too late", "still stands", "is reinstated", "months after",
+    "under one clause",
   ] {
     expect (words, text.count(words) >= 20) == (words, true)
   }

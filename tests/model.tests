@@ -1,8 +1,8 @@
 // A slow, plain reading of the rules. It lives through every day in turn, sees only the events so
 // far, remembers every forfeiture, and calls nothing of the package's.
 import editions {
-  Edition, Event, Finding, Flaw, Forfeiture, Governing, Provision, Reason, Span, Status, Sunset,
-  Window,
+  Edition, Event, Finding, Flaw, Forfeiture, Governing, Provision, Reason, Reinstatement, Span,
+  Status, Sunset, Window,
 }
 import time { Date }
 
@@ -118,23 +118,33 @@ fn Case.face_events(edit self, day: Day) {
   @findings.push(:opted_in_early(choice.event, @held.name))
 }
 
+fn Loss.offers(self, day: Day) -> List<Reinstatement> {
+  @clause.reinstatements.filter(each => day.names.has(each.event))
+}
+
+fn Loss.cure(self, day: Day) -> Text? {
+  @offers(day)
+    .first_where(
+      each => not (each.within is some(span) and day.date > plus(@event.date, span))
+    )?.event
+}
+
 fn Case.face_cures(edit self, day: Day) {
-  var left = List<Loss>(), seen = List<Forfeiture>(), has_cured = false
+  left = @uncured.filter(loss => loss.cure(day) is none)
+  var seen = List<Forfeiture>(), has_cured = false
   for loss in @uncured {
-    offers = loss.clause.reinstatements.filter(each => day.names.has(each.event))
-    cure = offers.first_where(
-      each => not (each.within is some(span) and day.date > plus(loss.event.date, span))
-    )
-
-    if cure is none { left.push(loss) }
-
     // The reasons speak only of the earliest under each clause.
     if seen.has(loss.clause) { continue }
     seen.push(loss.clause)
-    if cure is some(timely) {
+    if loss.cure(day) is some(cure) {
       has_cured = true
-      @findings.push_unique(:cured(timely.event, loss.event))
-    } else if offers.first() is some(late) {
+      alike = left.filter(other => other.event.name == loss.event.name)
+      if alike.all(other => other.event.date > loss.event.date) {
+        @findings.push_unique(:cured(cure, loss.event))
+      } else {
+        @findings.push_unique(:cured_under_one_clause(cure, loss.event))
+      }
+    } else if loss.offers(day).first() is some(late) {
       @findings.push_unique(:too_late_to_cure(late.event, loss.event))
     }
   }
