@@ -1,20 +1,26 @@
-// Runs each call on a large input, and checks its answer.
+// Runs each call on a large input, and checks its answer and its time.
 import editions {
-  Edition, Event, Forfeiture, Provision, Reinstatement, Rulebook, Sunset, Transition,
+  Edition, Event, Forfeiture, OptIn, Provision, Reinstatement, Rulebook, Sunset, Timeline,
+  Transition, Window,
 }
 import time { Date }
 
 data WrongAnswer { job: Text, found: Int, expected: Int }
+data TooSlow { job: Text, took: Duration }
+
+// Each job needs about a second, and would need far longer than this if its time grew with the
+// square of its input.
+const time_limit = 20s
 
 fn day(number: Int) -> Date {
   Date { year: 2000, month: 1, day: 1 }.plus_days(number) else panic("the day is in the calendar")
 }
 
-// An edition takes effect every 100 days, starting on day 0.
-fn provision(name: Str, edition_count: Size, transition: Transition) -> Provision {
+// An edition takes effect every `gap` days, starting on day 0.
+fn provision(name: Str, edition_count: Size, transition: Transition, gap: Size = 100) -> Provision {
   editions = List.filled_by(edition_count, at => Edition {
     name: "E{at}",
-    effective: day(at * 100),
+    effective: day(at * gap),
     transition,
   })
 
@@ -27,21 +33,40 @@ fn lost_by_lapse() -> Transition {
 }
 
 // The case lapses and pays on alternate days, so each event starts a period.
-fn long_history() -> Int {
+fn long_timeline() -> Timeline {
   var events: List<Event> = [Event { name: "signed_up", date: day(0) }]
-  for at in reverse 0..200_000 {
+  for at in reverse 0..400_000 {
     events.push(Event { name: if at % 2 == 0 { "lapsed" } else { "paid" }, date: day(200 + at) })
   }
 
-  timeline = Rulebook.new([provision("price", 2, lost_by_lapse())]).timelines(events)[0]
-  "{timeline}".count("\n  from ")
+  Rulebook.new([provision("price", 2, lost_by_lapse())]).timelines(events)[0]
+}
+
+fn long_history() -> Int { "{long_timeline()}".count("\n  from ") }
+
+fn many_lookups() -> Int {
+  timeline = long_timeline()
+  timeline.periods.count(period => timeline.on(period.from) == period.governing)
 }
 
 // Each edition sunsets when it's replaced, so the case passes through them all.
 fn many_editions() -> Int {
   transition = Transition { sunsets: [Sunset { deadline: :replacement }] }
-  rulebook = Rulebook.new([provision("price", 10_000, transition)])
+  rulebook = Rulebook.new([provision("price", 400_000, transition, gap: 1)])
   rulebook.timelines([Event { name: "signed_up", date: day(0) }])[0].periods.size
+}
+
+// The case asks on each of 1,000 days, and only the last is in any of the windows.
+fn many_windows() -> Int {
+  opt_ins = List.filled_by(2_000, at => OptIn {
+    event: "asked",
+    window: Window { from: day(1_000 + at * 2), through: day(1_000 + at * 2) },
+  })
+
+  events = List.filled_by(1_000, at => Event { name: "asked", date: day(1 + at) })
+    + [Event { name: "signed_up", date: day(0) }]
+  timeline = Rulebook.new([provision("price", 2, Transition { opt_ins })]).timelines(events)[0]
+  timeline.reasons.count(reason => reason.finding is :outside_window(_, _))
 }
 
 // Every case lapses, and every other one pays in time. Each has ten other events too.
@@ -62,12 +87,16 @@ fn many_cases() -> Int {
 fn run(job: Str, expected: Int, count: fn() -> Int fails editions.InvalidRules) {
   start = Clock.monotonic()
   found = count()
-  Console.print("{job}: {Clock.monotonic() - start}")
+  took = Clock.monotonic() - start
+  Console.print("{job}: {took}")
   if found != expected { fail WrongAnswer { job, found, expected } }
+  if took > time_limit { fail TooSlow { job, took } }
 }
 
 fn main() {
-  run("a history of 200,000 events", 200_002, long_history)
-  run("10,000 editions", 10_000, many_editions)
+  run("a history of 400,000 events", 400_002, long_history)
+  run("looking up each of its periods", 400_002, many_lookups)
+  run("400,000 editions", 400_000, many_editions)
+  run("2,000 windows", 999, many_windows)
   run("50,000 cases under 5 provisions", 125_000, many_cases)
 }
