@@ -106,4 +106,4 @@ These are tested on 2,100 random sets of rules and histories, each with up to th
 - That a provision is refused exactly when it has a flaw, and that the refusal names one (on as many drafts).
 - That `unknown_events` lists just the names that no provision mentions, and that those have no effect (on the 1,500).
 
-The printed text is tested by examples, and so is the refusal of two provisions with one name. test/large.stet runs 200,000 events, 10,000 editions and 50,000 cases, in a second or two altogether.
+The printed text is tested by examples, and so is the refusal of two provisions with one name. test/large.stet runs 400,000 events, 400,000 editions, 2,000 windows and 50,000 cases, each in about a second or less. Each provision visits every day that has an event, an edition or a sunset, and looks at all the clauses of the case's edition then, so a long history under thousands of clauses or provisions is slow.

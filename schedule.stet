@@ -114,7 +114,7 @@ pub fn Schedule.in_force(self, day: Date) -> Size? {
       and every later in at + 1..@editions.size { day < @editions[later].effective }
   }
 
-  @editions.find_last_where(edition => edition.effective <= day)
+  Size.of(@editions.partition_point(edition => edition.effective <= day) - 1)
 }
 
 // Returns the day that this edition is replaced, or none if it's the newest.

@@ -177,13 +177,29 @@ fn Standing.note_missed_windows(self, history: History, day: Date, edit findings
 
   edition = @schedule.editions[@held]
   windows = edition.transition.windows()
-  for (event, _) in windows {
-    if not history.has(event, day) { continue }
-    if windows.any(((other, window)) => other == event and @counts(event, window, history, day)) {
-      continue
+  var counted = Set<Text>()
+  for at, (event, window) in windows {
+    invariant every done in windows[..at] {
+      counted.has(done.0) or not case.counts(done.0, done.1, @held, day)
     }
 
-    findings.push_unique(:outside_window(event, edition.name))
+    if @counts(event, window, history, day) { counted.add(event) }
+  }
+
+  prove every each in edition.transition.opt_ins {
+    counted.has(each.event) or not case.counts(each.event, each.window, @held, day)
+  }
+
+  prove every each in edition.transition.forfeitures {
+    counted.has(each.event) or not case.counts(each.event, each.window, @held, day)
+  }
+
+  for (event, _) in windows {
+    invariant if all_true(old findings, case, day) { all_true(findings, case, day) }
+
+    if history.has(event, day) and not counted.has(event) {
+      findings.push_unique(:outside_window(event, edition.name))
+    }
   }
 }
 

@@ -86,7 +86,7 @@ pub fn Timeline.period_on(self, day: Date) -> Period? {
   claim (result is not none) == (@periods.size > 0 and @periods[0].from <= day)
   claim if result is some(period) { @periods.has(period) and period.includes(day) }
 
-  @periods.last_where(period => period.from <= day)
+  @periods.get(@periods.partition_point(period => period.from <= day) - 1)
 }
 
 // Returns what governs on this day, or none if it's before the first period.
