@@ -90,8 +90,8 @@ A definition can be wrong too, so these rules are proved as well:
 - At most one edition of a provision governs a case on any day. A timeline's periods have no overlap and no gap, and there's an answer exactly when the trigger has happened and some edition has taken effect.
 - An event never changes the edition or the status for days before it happened, in a timeline or a ruling. Nor do repeats, or the order of the events. Adding later events leaves a ruling exactly as it was, reasons and all.
 - A case starts on the edition that was in force at its earliest trigger, or on the first edition if the trigger is older.
-- It keeps an edition until one of that edition's own sunsets, opt-ins or forfeitures applies. It never has it on or after the day of a sunset that it didn't waive, or of an opt-in that came within its window once the edition was replaced.
-- A case that breaks a forfeiture clause of its edition, within the window, is `:forfeited` until a reinstatement in that clause cures that very forfeiture in time. No sunset, opt-in, new edition or cure of something else ends that. And a case is `:forfeited` only while some forfeiting event is uncured.
+- It keeps an edition until one of that edition's own sunsets, opt-ins or forfeitures applies. An opt-in from before the case had any edition doesn't move it. It never has it on or after the day of a sunset that it didn't waive, or of an opt-in that came within its window once the edition was replaced.
+- A case that breaks a forfeiture clause, within the window, of the edition that it starts on or has kept from an earlier day, is `:forfeited` until a reinstatement in that clause cures that very forfeiture in time. No sunset, opt-in, new edition or cure of something else ends that. And a case is `:forfeited` only while a forfeiting event that counted under its own edition is uncured.
 - No edition governs before it takes effect, and a case is called grandfathered exactly when its edition has been replaced.
 
 The proofs stop at the values that the calls return, and don't cover their printed text. They take adding days or months to a date from Stet's `time` module. They don't say that a call returns, or that `Rulebook.new` accepts any particular rules.

@@ -97,7 +97,7 @@ pub proof fn edition_is_kept(case: Case, at: Size, earlier: Date, day: Date) {
 
   require case.is_entitled_to(at, earlier), earlier < day
   require every other: Date {
-    if other <= day { not case.opts_in(at, other) }
+    if other <= day and case.has_started(other) { not case.opts_in(at, other) }
   }
 
   require every other: Date {
@@ -149,7 +149,7 @@ pub proof fn forfeiture_lasts_until_its_own_cure(
   // The case had the edition, and nothing moved it before the day `lost`.
   require case.is_entitled_to(at, earlier), earlier < lost <= day
   require every other: Date {
-    if other < lost { not case.opts_in(at, other) }
+    if other < lost and case.has_started(other) { not case.opts_in(at, other) }
   }
 
   require every other: Date {
@@ -166,8 +166,23 @@ pub proof fn forfeiture_lasts_until_its_own_cure(
   prove case.stands(clause, lost, day)
 }
 
-// A case is called forfeited only while a forfeiting event is uncured, so a timely reinstatement is
-// never refused.
+// The same goes for a forfeiture on the case's first day, under the edition that's then in force.
+pub proof fn first_day_forfeiture_lasts(case: Case, clause: Forfeiture, lost: Date, day: Date) {
+  spec at = case.in_force(lost)
+
+  require case.has_started(lost), lost <= day
+  require every earlier: Date { lost <= earlier or not case.has_started(earlier) }
+  require case.schedule.editions[at].transition.forfeitures.has(clause)
+  require case.counts(clause.event, clause.window, at, lost)
+  require not is_cured_by(day, clause, lost, case.events)
+
+  claim case.governing(day)?.status == :forfeited
+
+  prove case.morning(lost).edition == at
+  prove case.stands(clause, lost, day)
+}
+
+// A case is called forfeited only while a forfeiting event is uncured.
 pub proof fn forfeited_only_while_uncured(case: Case, day: Date) {
   require case.governing(day)?.status == :forfeited
 
@@ -178,6 +193,16 @@ pub proof fn forfeited_only_while_uncured(case: Case, day: Date) {
           and loss.date <= day
           and not is_cured_by(day, clause, loss.date, case.events)
       }
+    }
+  }
+
+  // It came within a window of the case's own edition, so one that never counted can't be to blame.
+  claim any lost: Date {
+    lost <= day and case.has_started(lost) and any clause: Forfeiture {
+      held = case.morning(lost).edition
+      case.schedule.editions[held].transition.forfeitures.has(clause)
+        and case.counts(clause.event, clause.window, held, lost)
+        and not is_cured_by(day, clause, lost, case.events)
     }
   }
 }

@@ -59,11 +59,11 @@ pub proof fn holds_what_governs(case: Case, at: Int, day: Date) {
 
 // A case has opted in ahead of time only if an opt-in of the edition that it holds has counted.
 proof fn opt_in_has_a_cause(case: Case, day: Date) {
-  require case.evening(day).has_opted_in
+  require case.has_started(day), case.evening(day).has_opted_in
   decreases epoch_day(day) - epoch_day(Date { year: 0, month: 1, day: 1 })
 
   claim any chosen: Date {
-    chosen <= day and case.opts_in(case.evening(day).edition, chosen)
+    chosen <= day and case.has_started(chosen) and case.opts_in(case.evening(day).edition, chosen)
   }
 
   if not case.opts_in(case.morning(day).edition, day) {
@@ -74,7 +74,7 @@ proof fn opt_in_has_a_cause(case: Case, day: Date) {
 pub proof fn is_still_held(case: Case, at: Int, earlier: Date, day: Date) {
   require case.has_started(earlier), case.evening(earlier).edition == at, earlier < day
   require every other: Date {
-    if other < day { not case.opts_in(at, other) }
+    if other < day and case.has_started(other) { not case.opts_in(at, other) }
   }
 
   require every other: Date {
