@@ -94,7 +94,9 @@ A definition can be wrong too, so these rules are proved as well:
 - A case that breaks a forfeiture clause, within the window, of the edition that it starts on or has kept from an earlier day, is `:forfeited` until a reinstatement in that clause cures that very forfeiture in time. No sunset, opt-in, new edition or cure of something else ends that. And a case is `:forfeited` only while a forfeiting event that counted under its own edition is uncured.
 - No edition governs before it takes effect, and a case is called grandfathered exactly when its edition has been replaced.
 
-The proofs stop at the values that the calls return, and don't cover their printed text. They take adding days or months to a date from Stet's `time` module. They don't say that a call returns, or that `Rulebook.new` accepts any particular rules.
+Each of the five calls is also proved to end, and not to panic, given enough memory.
+
+The proofs stop at the values that the calls return, and don't cover their printed text. They take adding days or months to a date from Stet's `time` module. They don't say that `Rulebook.new` accepts any particular rules.
 
 ## What's only tested
 

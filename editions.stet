@@ -43,6 +43,8 @@ pub type Rulebook { schedules: List<Schedule> }
   }
 
 pub fn Rulebook.new(provisions: [Provision]) -> Rulebook fails InvalidRules {
+  claim never panics
+  claim terminates
   claim if succeeds {
     result.schedules.size == provisions.size and every i in 0..provisions.size {
       result.schedules[i].is_made_from(provisions[i])
@@ -77,6 +79,8 @@ internal spec fn Rulebook.size(self) -> Int { @schedules.size }
 pub fn Rulebook.decide(self, events: [Event], day: Date) -> List<Ruling> {
   spec so_far = Set.of(events.filter(event => event.date <= day))
 
+  claim never panics
+  claim terminates
   claim Set.of(events.filter(event => event.date <= day)) returns _
   claim result.size == @schedules.size
   claim every i, schedule in @schedules {
@@ -106,6 +110,8 @@ pub fn Rulebook.decide(self, events: [Event], day: Date) -> List<Ruling> {
 // Returns the case's timeline under each provision, in the rulebook's order. After the last event,
 // it shows what's due to happen if there are no more.
 pub fn Rulebook.timelines(self, events: [Event]) -> List<Timeline> {
+  claim never panics
+  claim terminates
   claim result.size == @schedules.size
   claim Set.of(events) returns _
   claim every i, schedule in @schedules {
@@ -121,6 +127,9 @@ pub fn Rulebook.timelines(self, events: [Event]) -> List<Timeline> {
 // Returns the names of those events that no provision mentions, once each. They have no effect, so
 // a name that's here by surprise is probably misspelled, in the history or in the rules.
 pub fn Rulebook.unknown_events(self, events: [Event]) -> List<Text> {
+  claim never panics
+  claim terminates
+
   var known = Set<Text>()
   for each in @schedules { known.add_all(each.event_names()) }
   Set.of(events.map(event => event.name)).keys().filter(name => not known.has(name))
@@ -145,6 +154,9 @@ pub Reliance is Shown {
 // Lists the cases that are grandfathered on this day, once for each such provision. `cases` maps
 // each case's id to its events, and the list follows its order.
 pub fn Rulebook.still_relying(self, cases: Map<Text, List<Event>>, day: Date) -> List<Reliance> {
+  claim never panics
+  claim terminates
+
   // Each entry is a ruling's, and no grandfathered ruling is left out.
   claim every entry in result {
     cases.get(entry.case) is some(events)
