@@ -94,9 +94,9 @@ A definition can be wrong too, so these rules are proved as well:
 - A case that breaks a forfeiture clause, within the window, of the edition that it starts on or has kept from an earlier day, is `:forfeited` until a reinstatement in that clause cures that very forfeiture in time. No sunset, opt-in, new edition or cure of something else ends that. And a case is `:forfeited` only while a forfeiting event that counted under its own edition is uncured.
 - No edition governs before it takes effect, and a case is called grandfathered exactly when its edition has been replaced.
 
-Each of the five calls is also proved to end, and not to panic, given enough memory.
+It's also proved that `Rulebook.new` refuses only rules that have one of the flaws listed above, and that each of the five calls ends without a panic, given enough memory.
 
-The proofs stop at the values that the calls return, and don't cover their printed text. They take adding days or months to a date from Stet's `time` module. They don't say that `Rulebook.new` accepts any particular rules.
+The proofs stop at the values that the calls return, and don't cover their printed text. They take adding days or months to a date from Stet's `time` module.
 
 ## What's only tested
 
@@ -105,7 +105,7 @@ These are tested on 2,100 random sets of rules and histories, each with up to th
 - That no reason is left out, and the order of the reasons. So it's only tested that a later event leaves a *timeline's* earlier reasons as they were.
 - That the order of the editions makes no difference, and that the order of the events makes none to the reasons.
 - That `still_relying` follows the order of the cases, and then of the provisions.
-- That a provision is refused exactly when it has a flaw, and that the refusal names one (on as many drafts).
+- That every provision with a flaw is refused, and that the refusal names one that it has (on as many drafts).
 - That `unknown_events` lists just the names that no provision mentions, and that those have no effect (on the 1,500).
 
 The printed text is tested by examples, and so is the refusal of two provisions with one name. test/large.stet runs 400,000 events, 400,000 editions, 2,000 windows and 50,000 cases, each in about a second or less. Each provision visits every day that has an event, an edition or a sunset, and looks at all the clauses of the case's edition then, so a long history under thousands of clauses or provisions is slow.

@@ -12,7 +12,7 @@ import ./rules
 import ./ruling { is_exact_ruling, reads_exact_ruling }
 import ./schedule { Schedule }
 import ./standing
-import ./terms { has_started, is_allowed }
+import ./terms { has_flaw, has_started, is_allowed }
 import ./timeline { is_exact, is_sound, lay_out }
 
 pub type Provision = rules.Provision
@@ -52,8 +52,19 @@ pub fn Rulebook.new(provisions: [Provision]) -> Rulebook fails InvalidRules {
     }
   }
 
+  // Rules are refused only for a flaw.
+  claim if fails {
+    any i in 0..provisions.size {
+      has_flaw(provisions[i]) or any j in 0..i { provisions[j].name == provisions[i].name }
+    }
+  }
+
   var schedules = List<Schedule>(), names = Set<Text>()
-  for provision in provisions {
+  for at, provision in provisions {
+    invariant every name in names {
+      any done in 0..at { provisions[done].name == name }
+    }
+
     if names.has(provision.name) {
       fail InvalidRules { provision: provision.name, flaw: :duplicate_provision }
     }

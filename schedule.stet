@@ -1,6 +1,7 @@
 // Checks a provision, and puts its editions in order.
 import time { Date }
 import ./rules { Edition, Provision }
+import ./terms { has_clash, has_dead_clause, has_flaw }
 
 // Says why the rules were refused. Each flaw would leave an answer to a guess, or a clause
 // silently without effect.
@@ -42,17 +43,28 @@ pub type Schedule {
   }
 
 pub fn Schedule.new(provision: Provision) -> Schedule {
-  claim if succeeds { result.is_made_from(provision) }
+  claim if succeeds { result.is_made_from(provision) } else { has_flaw(provision) }
 
   editions = provision.editions.sorted_by(edition => edition.effective)
   if editions.is_empty() {
     fail InvalidRules { provision: provision.name, flaw: :no_editions }
   }
 
-  if find_clash(editions) is some(flaw) { fail InvalidRules { provision: provision.name, flaw } }
+  if find_clash(editions) is some(flaw) {
+    proof permutation_all_pairs(
+      editions,
+      provision.editions,
+      (a, b) => a.name != b.name and a.effective != b.effective,
+    )
+
+    fail InvalidRules { provision: provision.name, flaw }
+  }
+
   schedule = Schedule { name: provision.name, trigger: provision.trigger, editions }
   for at, edition in schedule.editions {
     if find_dead_clause(edition, schedule.replaced(at)) is some(flaw) {
+      prove has_dead_clause(edition, schedule.editions)
+      prove has_dead_clause(edition, provision.editions)
       fail InvalidRules { provision: provision.name, flaw }
     }
   }
@@ -92,8 +104,14 @@ fn find_clash(editions: [Edition]) -> Flaw? {
     }
   }
 
+  claim result is none or has_clash(editions)
+
   var names = Set<Text>()
   for at, edition in editions {
+    invariant every name in names {
+      any done in 0..at { editions[done].name == name }
+    }
+
     if names.has(edition.name) { return :duplicate_edition(edition.name) }
     if at > 0 and editions[at - 1].effective == edition.effective {
       return :same_effective_date(edition.effective)

@@ -2,8 +2,41 @@
 // that they judge, so that one slip can't change both.
 import time { Date }
 import ./history { Event }
-import ./rules { Edition, Forfeiture, Reinstatement, Span, Sunset }
+import ./rules { Edition, Forfeiture, Provision, Reinstatement, Span, Sunset, Window }
 import ./standing { Governing }
+
+// Whether the provision has one of the flaws that README.md lists.
+pub spec fn has_flaw(provision: Provision) -> Bool {
+  editions = provision.editions
+  editions.size == 0
+    or has_clash(editions)
+    or any edition in editions { has_dead_clause(edition, editions) }
+}
+
+pub spec fn has_clash(editions: [Edition]) -> Bool {
+  any i in 0..editions.size {
+    any j in 0..i {
+      editions[j].name == editions[i].name or editions[j].effective == editions[i].effective
+    }
+  }
+}
+
+pub spec fn has_dead_clause(edition: Edition, editions: [Edition]) -> Bool {
+  (any each in edition.transition.opt_ins { never_opens(each.window, edition, editions) })
+    or any each in edition.transition.forfeitures {
+      never_opens(each.window, edition, editions)
+        or any cure in each.reinstatements { cure.event == each.event }
+    }
+}
+
+// Whether the window closes before its `from`, or if it has none, before the edition is replaced.
+spec fn never_opens(window: Window, edition: Edition, editions: [Edition]) -> Bool {
+  last = window.through else return false
+  if window.from is some(first) { return last < first }
+  (any other in editions { edition.effective < other.effective }) and every other in editions {
+    other.effective <= edition.effective or last < other.effective
+  }
+}
 
 // Whether `cure` is an event that the clause accepts for a forfeiture on the day `lost`.
 pub spec fn cures(clause: Forfeiture, lost: Date, cure: Event) -> Bool {
