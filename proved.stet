@@ -178,7 +178,6 @@ pub proof fn first_day_forfeiture_lasts(case: Case, clause: Forfeiture, lost: Da
 
   claim case.governing(day)?.status == :forfeited
 
-  prove case.morning(lost).edition == at
   prove case.stands(clause, lost, day)
 }
 

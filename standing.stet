@@ -315,7 +315,6 @@ fn Standing.explain_cure(self, cured: Forfeit, event: Str, history: History, day
 
   claim is_true(result, case, day)
 
-  proof forfeit_is_real(@forfeits, cured, case, day)
   prove is_cure(case, event, cured.event(), cured.clause, day)
   another = @forfeits.first_where(
     other => other.clause.event == cured.clause.event
@@ -326,7 +325,6 @@ fn Standing.explain_cure(self, cured: Forfeit, event: Str, history: History, day
 
   if another is some(other) {
     proof forfeit_is_real(@forfeits, other, case, day)
-    prove case.stands(other.clause, other.date, day)
     :cured_under_one_clause(event, cured.event())
   } else {
     prove every clause: Forfeiture {

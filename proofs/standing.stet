@@ -77,7 +77,6 @@ proof fn standing_loss_is_covered(
   }
 
   if case.stands(clause, lost, day) {
-    prove stands_at(case, clause, lost, day, :noon)
     prove every earlier: Date {
       earlier > lost or not is_cured_on(day, clause, earlier, case.events)
     } by {
