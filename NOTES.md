@@ -8,6 +8,9 @@ SPEC.md is silent on these. Each has the answer that the package gives today.
 3. **Does a case opt in to the new edition, or to keeping the old one?** An opt-in takes the new one. An election to keep the old one is written as a sunset with an `unless` event.
 4. **Can a case adopt an edition before its effective date?** No. It can opt in ahead of time, and then moves on that date.
 5. **What governs before the trigger has happened?** No edition does.
+6. **Should an event that served one edition's sunset serve the next one's too?** It does, since `after` and `unless` go by the event's first occurrence in the whole history. If A and B each end 90 days after "notice", a notice about A in 2024 ends B on the day that it's replaced in 2026, with no new notice. Likewise, an election to keep A waives a sunset of B. To avoid that, give each edition's event its own name. The alternative is to count only events since the case got the edition, which would leave out a permit that came before the trigger.
+7. **Should the reasons explain every event that changed nothing?** They explain a missed window, a late cure and a repeated trigger. They're silent on an event that came before the case had an edition, one that only another edition's clause names (such as a sale on the day of the sunset), and a repeat of a sunset's event. The alternative is a line for each, which would lengthen every ruling.
+8. **Should every clause that can never apply be refused?** Only an empty window and a forfeiture that cures itself are. A window that closes before its edition takes effect is accepted, and so is a sunset whose `unless` is its own `after` event, which waives it whenever the span isn't zero. The alternative is to refuse those too, which would stop some rules that load today.
 
 ## Rules that must always hold
 1. At most one edition of a provision governs my case on any day.
@@ -23,7 +26,7 @@ SPEC.md is silent on these. Each has the answer that the package gives today.
 - A day goes in this order, however its events are listed: new editions, opt-ins made ahead of time, sunsets, forfeitures, opt-ins, reinstatements. So a forfeiture can be cured on its own day, and an edition can't be forfeited on the day of its sunset.
 - The same event twice on one day counts once.
 - Only the clause of the edition that a case holds applies to it. While it's forfeited, that's the edition that a reinstatement would give it.
-- An opt-in or a forfeiture doesn't count before the case has an edition. A sunset's `after` and `unless` events do, and both go by the event's first occurrence in the whole history.
+- An opt-in or a forfeiture doesn't count before the case has an edition. A sunset's `after` and `unless` events do.
 - A sunset whose deadline falls before the replacement takes effect at the replacement. Its `unless` event still has to come before the deadline.
 - A sunset's date is the first day without the old edition. A window's `through` and a reinstatement's `within` include their last day.
 - A span of months that ends in a short month ends on its last day. A span that runs past the year 9999 never ends.

@@ -90,8 +90,8 @@ A definition can be wrong too, so these rules are proved as well:
 - At most one edition of a provision governs a case on any day. A timeline's periods have no overlap and no gap, and there's an answer exactly when the trigger has happened and some edition has taken effect.
 - An event never changes the edition or the status for days before it happened, in a timeline or a ruling. Nor do repeats, or the order of the events. Adding later events leaves a ruling exactly as it was, reasons and all.
 - A case starts on the edition that was in force at its earliest trigger, or on the first edition if the trigger is older.
-- It keeps an edition until one of that edition's own sunsets, opt-ins or forfeitures applies. An opt-in from before the case had any edition doesn't move it. It never has it on or after the day of a sunset that it didn't waive, or of an opt-in that came within its window once the edition was replaced.
-- A case that breaks a forfeiture clause, within the window, of the edition that it starts on or has kept from an earlier day, is `:forfeited` until a reinstatement in that clause cures that very forfeiture in time. No sunset, opt-in, new edition or cure of something else ends that. And a case is `:forfeited` only while a forfeiting event that counted under its own edition is uncured.
+- It keeps an edition while that edition has had no sunset, and no opt-in or forfeiture within a window since the case first had an edition. It never has it on or after the day of a sunset that it didn't waive, or of an opt-in that came within its window once the edition was replaced.
+- Take an edition that a case starts on, or has kept from an earlier day with no opt-in. If the case breaks one of its forfeiture clauses, within the window, it's `:forfeited` until a reinstatement in that clause cures that very forfeiture in time. No sunset, opt-in, new edition or cure of something else ends that. And a case is `:forfeited` only while a forfeiting event that counted under its own edition is uncured.
 - No edition governs before it takes effect, and a case is called grandfathered exactly when its edition has been replaced.
 
 It's also proved that `Rulebook.new` refuses only rules that have one of the flaws listed above, and that each of the five calls ends without a panic, given enough memory.
@@ -102,10 +102,11 @@ The proofs stop at the values that the calls return, and don't cover their print
 
 These are tested on 2,100 random sets of rules and histories, each with up to three provisions. 1,500 last for weeks, and 600 for years. The results are compared with a plain model that lives through every day, and which checks the proved answers again too.
 
-- That no reason is left out, and the order of the reasons. So it's only tested that a later event leaves a *timeline's* earlier reasons as they were.
+- That the reasons are all those that the model gives, in its order. The proofs would allow any to be left out, and some events that change nothing get none (NOTES.md, question 7). It's also only tested that a later event leaves a *timeline's* earlier reasons as they were.
 - That the order of the editions makes no difference, and that the order of the events makes none to the reasons.
 - That `still_relying` follows the order of the cases, and then of the provisions.
 - That every provision with a flaw is refused, and that the refusal names one that it has (on as many drafts).
 - That `unknown_events` lists just the names that no provision mentions, and that those have no effect (on the 1,500).
+- That when a line says that an event didn't count in some role, leaving it out of that role changes no answer (on the 1,500).
 
-The printed text is tested by examples, and so is the refusal of two provisions with one name. test/large.stet runs 400,000 events, 400,000 editions, 2,000 windows and 50,000 cases, each in about a second or less. Each provision visits every day that has an event, an edition or a sunset, and looks at all the clauses of the case's edition then, so a long history under thousands of clauses or provisions is slow.
+The rest of the printed text is tested by examples, and so is the refusal of two provisions with one name. test/large.stet runs 400,000 events, 400,000 editions, 2,000 windows and 50,000 cases, each in about a second or less. Each provision visits every day that has an event, an edition or a sunset, and looks at all the clauses of the case's edition then, so a long history under thousands of clauses or provisions is slow.
