@@ -47,7 +47,7 @@ demo/main.stet goes on to opt-ins, reinstatement, timelines and the list of case
 
 | Call | What it returns |
 |-|-|
-| `Rulebook.new(provisions)` | The checked rules. It fails with `InvalidRules` for a provision with no editions, a repeated name, two editions with one date, a window that closes before it opens, or a forfeiture that cures itself. |
+| `Rulebook.new(provisions)` | The checked rules. It fails with `InvalidRules` for a provision with no editions, a repeated name, two editions with one date, a window that closes before it opens, a forfeiture that cures itself, or a sunset whose `unless` is its own `after` event. |
 | `decide(events, day)` | A `Ruling` for each provision, with `governing` (an `edition` and a `status`), the `sunset` that's due, and the `reasons`. |
 | `timelines(events)` | A `Timeline` for each provision, with `periods`, `reasons` and `on(day)`. Past the last event, it shows what's due if nothing more happens. |
 | `still_relying(cases, day)` | A `Reliance` for each case and provision that's grandfathered on that day. `cases` is a Map from a case's id to its events. |

@@ -25,7 +25,8 @@ pub data Transition {
 // The old edition stops governing on the deadline, or when it's replaced if that's later.
 pub data Sunset {
   deadline: Deadline,
-  // The sunset doesn't apply to a case that had this event on any day before the deadline.
+  // The sunset doesn't apply to a case that had this event on any day before the deadline. It
+  // can't be the event that the deadline counts from.
   unless: Text? = none,
 }
 

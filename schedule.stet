@@ -14,6 +14,7 @@ pub type Flaw =
   | same_effective_date(Date)
   | empty_window(edition: Text, event: Text)
   | cures_itself(edition: Text, event: Text)
+  | waives_itself(edition: Text, event: Text)
 
 pub InvalidRules is Shown {
   fn text(self) -> Text {
@@ -24,6 +25,7 @@ pub InvalidRules is Shown {
       :same_effective_date(date) => "two editions take effect on {date}"
       :empty_window(edition, event) => "in {edition}, the window for {event} closes before it opens"
       :cures_itself(edition, event) => "in {edition}, {event} cures the forfeiture that it causes"
+      :waives_itself(edition, event) => "in {edition}, {event} waives the sunset that it starts"
     }
 
     "{@provision}: {problem}"
@@ -89,6 +91,12 @@ fn find_dead_clause(edition: Edition, replaced: Date?) -> Flaw? {
   for forfeiture in edition.transition.forfeitures {
     if forfeiture.reinstatements.any(each => each.event == forfeiture.event) {
       return :cures_itself(edition.name, forfeiture.event)
+    }
+  }
+
+  for sunset in edition.transition.sunsets {
+    if sunset.deadline is :after(event, _) and sunset.unless == event {
+      return :waives_itself(edition.name, event)
     }
   }
 

@@ -23,10 +23,15 @@ pub spec fn has_clash(editions: [Edition]) -> Bool {
 
 pub spec fn has_dead_clause(edition: Edition, editions: [Edition]) -> Bool {
   (any each in edition.transition.opt_ins { never_opens(each.window, edition, editions) })
-    or any each in edition.transition.forfeitures {
+    or (any each in edition.transition.forfeitures {
       never_opens(each.window, edition, editions)
         or any cure in each.reinstatements { cure.event == each.event }
-    }
+    })
+    or any each in edition.transition.sunsets { waives_itself(each) }
+}
+
+pub spec fn waives_itself(sunset: Sunset) -> Bool {
+  sunset.deadline is :after(event, _) and sunset.unless == event
 }
 
 // Whether the window closes before its `from`, or if it has none, before the edition is replaced.

@@ -220,6 +220,12 @@ pub fn model_flaws(provision: Provision) -> List<Flaw> {
         flaws.push(:cures_itself(name, each.event))
       }
     }
+
+    for each in clauses.sunsets {
+      if each.unless is some(waiver) and each.deadline is :after(start, _) and start == waiver {
+        flaws.push(:waives_itself(name, waiver))
+      }
+    }
   }
 
   flaws

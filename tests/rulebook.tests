@@ -1,5 +1,6 @@
 import editions {
-  Forfeiture, InvalidRules, OptIn, Provision, Reinstatement, Rulebook, Sunset, Transition, Window,
+  Forfeiture, InvalidRules, OptIn, Provision, Reinstatement, Rulebook, Span, Sunset, Transition,
+  Window,
 }
 import ./helpers { date, edition, events, price, price_with }
 
@@ -40,6 +41,27 @@ test "the refusal of a clause names its edition and its event" {
   circular = Forfeiture { event: "lapsed", reinstatements: [Reinstatement { event: "lapsed" }] }
   expect refusal([price_with(Transition {}, Transition { forfeitures: [circular] })])
     == "price: in B, lapsed cures the forfeiture that it causes"
+}
+
+test "a sunset can't be waived by the event that starts it, whatever its span" {
+  span = each(Span.days(180), Span.days(0), Span.months(6))
+  circular = Sunset { deadline: :after("inspection", span), unless: "inspection" }
+  provision = price_with(Transition {}, Transition { sunsets: [circular] })
+  expect Rulebook.new([provision]) fails InvalidRules {
+    provision: "price",
+    flaw: :waives_itself("B", "inspection"),
+  }
+
+  expect refusal([provision]) == "price: in B, inspection waives the sunset that it starts"
+}
+
+test "an event may start one sunset and waive another" {
+  sunsets: List<Sunset> = [
+    Sunset { deadline: :after("inspection", :days(180)), unless: "repair" },
+    Sunset { deadline: :on(date("2025-01-01")), unless: "inspection" },
+  ]
+
+  expect refusal([price_with(Transition { sunsets })]) == "accepted"
 }
 
 test "an event that no clause mentions is reported" {

@@ -55,7 +55,10 @@ fn Dice.sunset(edit self) -> Sunset {
     else => :after(@name(), @span())
   }
 
-  Sunset { deadline, unless: if @below(2) == 0 { @name() } else { none } }
+  var unless: Text? = if @below(2) == 0 { @name() } else { none }
+  is_careless = @below(4) == 0
+  if deadline is :after(event, _) and unless == event and not is_careless { unless = none }
+  Sunset { deadline, unless }
 }
 
 fn Dice.forfeiture(edit self) -> Forfeiture {
