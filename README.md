@@ -100,7 +100,7 @@ The proofs stop at the values that the calls return, and don't cover their print
 
 ## What's only tested
 
-These are tested on 2,100 random sets of rules and histories, each with up to three provisions. 1,500 last for weeks, and 600 for years. The results are compared with a plain model that lives through every day, and which checks the proved answers again too.
+These are tested on 2,500 random sets of rules and histories, each with up to three provisions. 1,500 last for weeks, and 1,000 for years. The results are compared with a plain model that lives through every day, and which checks the proved answers again too.
 
 - That the reasons are all those that the model gives, in its order. The proofs would allow any to be left out, and some events that change nothing get none (NOTES.md, under Reasons). It's also only tested that a later event leaves a *timeline's* earlier reasons as they were.
 - That the order of the editions makes no difference, and that the order of the events makes none to the reasons.

@@ -5,32 +5,23 @@ import ./terms { first_date }
 pub data Event { name: Text, date: Date }
 
 // A case's events, indexed for lookup. Their order makes no difference, and nor do exact repeats.
-pub type History { pub readonly events: Set<Event>, first_dates: Map<Text, Date> }
-  claim every name, date in @first_dates {
-    any event in @events { event.name == name and event.date == date }
+pub type History { pub readonly events: Set<Event>, dates_by_name: Map<Text, List<Date>> }
+  claim every name, dates in @dates_by_name {
+    dates.is_sorted() and every date in dates {
+      any event in @events { event.name == name and event.date == date }
+    }
   }
   claim every event in @events {
-    @first_dates.get(event.name) is some(first) and first <= event.date
+    @dates_by_name.get(event.name) is some(dates) and dates.has(event.date)
   }
 
 pub fn History.new(events: [Event]) -> History {
   claim identical(result.events, Set.of(events))
 
-  var first_dates = Map<Text, Date>()
-  for at, event in events {
-    invariant every name, date in first_dates {
-      any done in events[..at] { done.name == name and done.date == date }
-    }
-
-    invariant every done in events[..at] {
-      first_dates.get(done.name) is some(date) and date <= done.date
-    }
-
-    edit first = first_dates.get_or_insert(event.name, event.date)
-    if event.date < first { first = event.date }
-  }
-
-  History { events: Set.of(events), first_dates }
+  var dates_by_name = Map<Text, List<Date>>()
+  for event in events { dates_by_name.get_or_insert(event.name, []).push(event.date) }
+  for _, edit dates in dates_by_name { dates.sort() }
+  History { events: Set.of(events), dates_by_name }
 }
 
 pub fn History.has(self, name: Str, date: Date) -> Bool { @events.has(Event { name, date }) }
@@ -38,7 +29,13 @@ pub fn History.has(self, name: Str, date: Date) -> Bool { @events.has(Event { na
 pub fn History.first(self, name: Str) -> Date? {
   claim result == first_date(@events, name)
 
-  @first_dates.get(name)
+  (try @dates_by_name.get(name)).first()
+}
+
+// Returns the event's first date on or after `start`.
+pub fn History.first_from(self, name: Str, start: Date) -> Date? {
+  dates = try @dates_by_name.get(name)
+  dates.get(dates.partition_point(date => date < start))
 }
 
 // Returns the date of every event, in no particular order.

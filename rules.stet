@@ -28,13 +28,17 @@ pub data Sunset {
   // The sunset doesn't apply to a case that had this event on any day before the deadline. It
   // can't be the event that the deadline counts from.
   unless: Text? = none,
+  // The days on which the deadline's event and the `unless` event count. The sunset itself may fall
+  // later. With no window, they count throughout the history.
+  window: Window? = none,
 }
 
 pub type Deadline =
   // The day that the next edition takes effect.
   | replacement
   | on(Date)
-  // This counts from the event's first occurrence. Until there is one, there's no deadline.
+  // This counts from the event's first occurrence, within the sunset's window if it has one. Until
+  // there is one, there's no deadline.
   | after(event: Text, span: Span)
 
 pub type Span = days(Size) | months(Size)

@@ -3,7 +3,7 @@ import time { Date }
 import ./history { History }
 import ./rules { Sunset }
 import ./schedule { Schedule }
-import ./terms { deadline, falls_on, is_waived, sunsets_on }
+import ./terms { deadline, falls_on, first_heeded, is_waived, sunsets_on }
 
 pub data DatedSunset {
   sunset: Sunset,
@@ -40,7 +40,9 @@ fn dated(sunset: Sunset, replaced: Date, history: History) -> DatedSunset? {
   }
 
   due = try deadline_of(sunset, replaced, history)
-  is_spared = sunset.unless is some(event) and history.first(event) is some(date) and date < due
+  is_spared = sunset.unless is some(event)
+    and first_counted(sunset, event, replaced, history) is some(date)
+    and date < due
   DatedSunset {
     sunset,
     date: max(due, replaced),
@@ -52,8 +54,17 @@ fn deadline_of(sunset: Sunset, replaced: Date, history: History) -> Date? {
   match sunset.deadline {
     :replacement => replaced
     :on(date) => date
-    :after(event, span) => span.end_from(try history.first(event))
+    :after(event, span) => span.end_from(try first_counted(sunset, event, replaced, history))
   }
+}
+
+// Returns the first day on which the event counts for the sunset.
+fn first_counted(sunset: Sunset, event: Str, replaced: Date, history: History) -> Date? {
+  claim result == first_heeded(sunset, replaced, history.events, event)
+
+  window = sunset.window else return history.first(event)
+  first = try history.first_from(event, try window.opens(replaced))
+  if window.includes(first, replaced) { first } else { none }
 }
 
 // Whether it's one of the edition's sunsets, with the date and the waiver that the history gives

@@ -79,12 +79,40 @@ pub spec fn first_date(events: Set<Event>, name: Str) -> Date? {
   events.keys().filter(event => event.name == name).min_by(event => event.date)?.date
 }
 
+// Whether an event on this day counts for the sunset of an edition that's replaced on `replaced`,
+// or with none, of the newest.
+pub spec fn heeds(sunset: Sunset, replaced: Date?, day: Date) -> Bool {
+  window = sunset.window else return true
+  first = (window.from else replaced) else return false
+  first <= day and not (window.through is some(last) and last < day)
+}
+
+// The date of the earliest event with this name that counts for the sunset.
+pub spec fn first_heeded(sunset: Sunset, replaced: Date, events: Set<Event>, name: Str) -> Date? {
+  opaque
+
+  claim if result is some(date) {
+    heeds(sunset, replaced, date)
+      and any event in events { event.name == name and event.date == date }
+  }
+
+  claim every event in events {
+    if event.name == name and heeds(sunset, replaced, event.date) {
+      result is some(date) and date <= event.date
+    }
+  }
+
+  events.keys()
+    .filter(event => event.name == name and heeds(sunset, replaced, event.date))
+    .min_by(event => event.date)?.date
+}
+
 // A sunset's deadline, given the day that its edition is replaced.
 pub spec fn deadline(sunset: Sunset, replaced: Date, events: Set<Event>) -> Date? {
   match sunset.deadline {
     :replacement => replaced
     :on(date) => date
-    :after(name, span) => span_end(span, try first_date(events, name))
+    :after(name, span) => span_end(span, try first_heeded(sunset, replaced, events, name))
   }
 }
 
@@ -95,8 +123,9 @@ pub spec fn falls_on(sunset: Sunset, replaced: Date, events: Set<Event>, day: Da
 }
 
 pub spec fn is_waived(sunset: Sunset, replaced: Date, events: Set<Event>) -> Bool {
-  deadline(sunset, replaced, events) is some(due)
-    and any event in events { sunset.unless == event.name and event.date < due }
+  deadline(sunset, replaced, events) is some(due) and any event in events {
+    sunset.unless == event.name and heeds(sunset, replaced, event.date) and event.date < due
+  }
 }
 
 // Whether a sunset that wasn't waived ends the edition at this position on this day.

@@ -8,7 +8,7 @@ import ./worlds { Scale, World, some_draft, some_world }
 // The model lives through each day, so there are fewer of the worlds that last for years.
 table world_count(scale: Scale) -> Int {
   :weeks => 1500
-  :years => 600
+  :years => 1000
 }
 
 test "rulings and timelines agree with the model on every day, reasons and all" {

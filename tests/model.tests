@@ -80,9 +80,10 @@ fn Case.move_if_due(edit self, day: Day) {
 
   var waivers = List<Finding>()
   for sunset in copy @held.transition.sunsets {
-    deadline = deadline_of(sunset, old_since, day.past) else continue
+    seen = day.past.filter(event => sees(sunset, event.date, event.date >= old_since))
+    deadline = deadline_of(sunset, old_since, seen) else continue
     if day.date < deadline { continue }
-    waiver = day.past.first_where(event => sunset.unless == event.name and event.date < deadline)
+    waiver = seen.first_where(event => sunset.unless == event.name and event.date < deadline)
       else return @move_on(day, :sunset(@held.name, sunset, day.newest.name))
     if day.date == deadline or day.date == old_since {
       waivers.push(:sunset_waived(@held.name, waiver.name))
@@ -182,6 +183,10 @@ fn deadline_of(sunset: Sunset, replaced: Date, past: [Event]) -> Date? {
 
 fn first_date(past: [Event], name: Str) -> Date? {
   past.filter(event => event.name == name).map(event => event.date).min()
+}
+
+fn sees(sunset: Sunset, day: Date, is_old: Bool) -> Bool {
+  if sunset.window is some(window) { is_open(window, day, is_old) } else { true }
 }
 
 fn is_open(window: Window, day: Date, is_old: Bool) -> Bool {

@@ -58,7 +58,7 @@ fn Dice.sunset(edit self) -> Sunset {
   var unless: Text? = if @below(2) == 0 { @name() } else { none }
   is_careless = @below(4) == 0
   if deadline is :after(event, _) and unless == event and not is_careless { unless = none }
-  Sunset { deadline, unless }
+  Sunset { deadline, unless, window: if @below(2) == 0 { @window() } else { none } }
 }
 
 fn Dice.forfeiture(edit self) -> Forfeiture {

@@ -1,0 +1,111 @@
+import editions {
+  Event, Forfeiture, Provision, Reinstatement, Rulebook, Sunset, Transition, Window,
+}
+import ./helpers { date, events, explained, price_with, signed_up }
+
+const notice_of_a = "2024-02-01 notice"
+
+fn after_notice(window: Window? = Window {}) -> Transition {
+  Transition { sunsets: [Sunset { deadline: :after("notice", :days(90)), window }] }
+}
+
+// A and B each last until 90 days after a notice that comes once they're replaced.
+fn with_notices() -> Provision { price_with(after_notice(), after_notice()) }
+
+fn with_election() -> Provision {
+  sunset = Sunset { deadline: :on(date("2026-07-01")), unless: "elected", window: Window {} }
+  price_with(after_notice(), Transition { sunsets: [sunset] })
+}
+
+fn periods(provision: Provision, history: [Str]) -> List<Text> {
+  timeline = Rulebook.new([provision]).timelines(events(history))[0]
+  timeline.periods.map(period => "{period.from} {period.governing}")
+}
+
+// The periods of a case that has had notice of A, up to C's effective date.
+const through_2025: List<Text> = [
+  "2021-03-01 A (current)",
+  "2024-01-01 A (grandfathered)",
+  "2024-05-01 B (current)",
+]
+
+const keeps_b: List<Text> = through_2025 + ["2026-01-01 B (grandfathered)"]
+
+test "with a window, an old notice doesn't end the next edition" {
+  expect periods(with_notices(), [signed_up, notice_of_a]) == keeps_b
+
+  cases: Map<Text, List<Event>> = Map.of_pairs([("Ann", events([signed_up, notice_of_a]))])
+  relying = Rulebook.new([with_notices()]).still_relying(cases, date("2026-06-01"))
+  expect relying.map(each => "{each}") == ["Ann relies on B of price, with no sunset due"]
+}
+
+test "with no window, one event counts for every edition" {
+  expect periods(price_with(after_notice(none), after_notice(none)), [signed_up, notice_of_a])
+    == through_2025 + ["2026-01-01 C (current)"]
+}
+
+test "the deadline counts from the first notice within the window" {
+  (day, ruling) = each(
+    ("2026-02-28", "price: B (grandfathered)"),
+    ("2026-03-01", "price: B (grandfathered), due to sunset on 2026-05-30"),
+    ("2026-05-29", "price: B (grandfathered), due to sunset on 2026-05-30"),
+    ("2026-05-30", "price: C (current)"),
+  )
+
+  history = [signed_up, notice_of_a, "2026-04-01 notice", "2026-03-01 notice"]
+  expect explained(with_notices(), history, day).lines()[0] == ruling
+}
+
+test "a window opens on the day that its edition is replaced" {
+  expect periods(with_notices(), [signed_up, notice_of_a, "2025-12-31 notice"]) == keeps_b
+  expect periods(with_notices(), [signed_up, notice_of_a, "2026-01-01 notice"])
+    == keeps_b + ["2026-04-01 C (current)"]
+}
+
+test "a window includes both its ends, and the sunset may fall after it has closed" {
+  autumn = Window { from: date("2025-09-01"), through: date("2025-12-31") }
+  provision = price_with(after_notice(), after_notice(autumn))
+  expect periods(provision, [signed_up, notice_of_a, "2025-08-31 notice"]) == keeps_b
+  expect periods(provision, [signed_up, notice_of_a, "2025-09-01 notice"])
+    == through_2025 + ["2026-01-01 C (current)"]
+  expect periods(provision, [signed_up, notice_of_a, "2025-12-31 notice"])
+    == keeps_b + ["2026-03-31 C (current)"]
+  expect periods(provision, [signed_up, notice_of_a, "2026-01-01 notice"]) == keeps_b
+}
+
+test "a waiver has to be within the window, and before the deadline" {
+  early = "2025-01-15 elected"
+  moves = keeps_b + ["2026-07-01 C (current)"]
+  expect periods(with_election(), [signed_up, notice_of_a, early]) == moves
+  expect periods(with_election(), [signed_up, notice_of_a, early, "2026-06-30 elected"]) == keeps_b
+  expect periods(with_election(), [signed_up, notice_of_a, early, "2026-07-01 elected"]) == moves
+}
+
+test "an event within the window counts even if the case had no edition yet" {
+  provision = price_with(after_notice(Window { from: date("2023-10-01") }), after_notice())
+  expect periods(provision, ["2023-12-01 notice", "2023-12-15 signed_up"]) == [
+    "2023-12-15 A (current)",
+    "2024-01-01 A (grandfathered)",
+    "2024-02-29 B (current)",
+    "2026-01-01 B (grandfathered)",
+  ]
+}
+
+test "a notice to a forfeited case ends only the edition that it was for" {
+  lapse = Forfeiture { event: "lapsed", reinstatements: [Reinstatement { event: "paid" }] }
+  provision = price_with(Transition { ..after_notice(), forfeitures: [lapse] }, after_notice())
+  expect periods(provision, [signed_up, notice_of_a, "2024-01-10 lapsed", "2026-02-01 paid"]) == [
+    "2021-03-01 A (current)",
+    "2024-01-01 A (grandfathered)",
+    "2024-01-10 B (after forfeiture)",
+    "2026-01-01 C (after forfeiture)",
+    "2026-02-01 B (grandfathered)",
+  ]
+}
+
+test "a window may close on the day that it opens" {
+  provision = price_with(after_notice(), after_notice(Window { through: date("2026-01-01") }))
+  expect periods(provision, [signed_up, notice_of_a]) == keeps_b
+  expect periods(provision, [signed_up, notice_of_a, "2026-01-01 notice"])
+    == keeps_b + ["2026-04-01 C (current)"]
+}
