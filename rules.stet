@@ -33,6 +33,14 @@ pub data Sunset {
   window: Window? = none,
 }
 
+// Returns the events that it names: the deadline's, and then the `unless` event.
+pub fn Sunset.events(self) -> List<Text> {
+  var names = List<Text>()
+  if @deadline is :after(event, _) { names.push(event) }
+  if @unless is some(event) { names.push(event) }
+  names
+}
+
 pub type Deadline =
   // The day that the next edition takes effect.
   | replacement
@@ -82,7 +90,12 @@ pub fn Window.includes(self, day: Date, replaced: Date?) -> Bool {
   @opens(replaced) is some(first) and first <= day and day <= (@through else day)
 }
 
-// Returns each event that counts only within a window, with that window.
+// Whether it closes before it opens.
+pub fn Window.is_empty(self, replaced: Date?) -> Bool {
+  @opens(replaced) is some(first) and @through is some(last) and last < first
+}
+
+// Returns the event of each opt-in and forfeiture, with its window.
 pub fn Transition.windows(self) -> List<(Text, Window)> {
   @opt_ins.map(opt_in => (opt_in.event, opt_in.window))
     + @forfeitures.map(forfeiture => (forfeiture.event, forfeiture.window))

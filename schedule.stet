@@ -13,6 +13,8 @@ pub type Flaw =
   | duplicate_edition(Text)
   | same_effective_date(Date)
   | empty_window(edition: Text, event: Text)
+  // The same, for a sunset that names no event.
+  | empty_sunset_window(edition: Text)
   | cures_itself(edition: Text, event: Text)
   | waives_itself(edition: Text, event: Text)
 
@@ -24,6 +26,7 @@ pub InvalidRules is Shown {
       :duplicate_edition(name) => "two editions are named {name}"
       :same_effective_date(date) => "two editions take effect on {date}"
       :empty_window(edition, event) => "in {edition}, the window for {event} closes before it opens"
+      :empty_sunset_window(edition) => "in {edition}, a sunset's window closes before it opens"
       :cures_itself(edition, event) => "in {edition}, {event} cures the forfeiture that it causes"
       :waives_itself(edition, event) => "in {edition}, {event} waives the sunset that it starts"
     }
@@ -83,9 +86,7 @@ pub spec fn Schedule.is_made_from(self, provision: Provision) -> Bool {
 // Looks for a part of an edition's transition that could never have any effect.
 fn find_dead_clause(edition: Edition, replaced: Date?) -> Flaw? {
   for (event, window) in edition.transition.windows() {
-    if window.opens(replaced) is some(first) and window.through is some(last) and last < first {
-      return :empty_window(edition.name, event)
-    }
+    if window.is_empty(replaced) { return :empty_window(edition.name, event) }
   }
 
   for forfeiture in edition.transition.forfeitures {
@@ -97,6 +98,11 @@ fn find_dead_clause(edition: Edition, replaced: Date?) -> Flaw? {
   for sunset in edition.transition.sunsets {
     if sunset.deadline is :after(event, _) and sunset.unless == event {
       return :waives_itself(edition.name, event)
+    }
+
+    if sunset.window is some(window) and window.is_empty(replaced) {
+      if sunset.events().first() is some(event) { return :empty_window(edition.name, event) }
+      return :empty_sunset_window(edition.name)
     }
   }
 
@@ -151,11 +157,7 @@ pub fn Schedule.event_names(self) -> Set<Text> {
   var names = Set<Text>()
   names.add(@trigger)
   for edition in @editions {
-    for sunset in edition.transition.sunsets {
-      if sunset.deadline is :after(event, _) { names.add(event) }
-      if sunset.unless is some(event) { names.add(event) }
-    }
-
+    for sunset in edition.transition.sunsets { names.extend(sunset.events()) }
     for opt_in in edition.transition.opt_ins { names.add(opt_in.event) }
     for forfeiture in edition.transition.forfeitures {
       names.add(forfeiture.event)

@@ -27,7 +27,10 @@ pub spec fn has_dead_clause(edition: Edition, editions: [Edition]) -> Bool {
       never_opens(each.window, edition, editions)
         or any cure in each.reinstatements { cure.event == each.event }
     })
-    or any each in edition.transition.sunsets { waives_itself(each) }
+    or any each in edition.transition.sunsets {
+      waives_itself(each)
+        or (each.window is some(window) and never_opens(window, edition, editions))
+    }
 }
 
 pub spec fn waives_itself(sunset: Sunset) -> Bool {

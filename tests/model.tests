@@ -185,6 +185,11 @@ fn first_date(past: [Event], name: Str) -> Date? {
   past.filter(event => event.name == name).map(event => event.date).min()
 }
 
+fn named_by(sunset: Sunset) -> List<Text> {
+  start: Text? = if sunset.deadline is :after(event, _) { event } else { none }
+  [start, sunset.unless].filter_map(name => name)
+}
+
 fn sees(sunset: Sunset, day: Date, is_old: Bool) -> Bool {
   if sunset.window is some(window) { is_open(window, day, is_old) } else { true }
 }
@@ -229,6 +234,13 @@ pub fn model_flaws(provision: Provision) -> List<Flaw> {
     for each in clauses.sunsets {
       if each.unless is some(waiver) and each.deadline is :after(start, _) and start == waiver {
         flaws.push(:waives_itself(name, waiver))
+      }
+
+      if each.window is some(window) and is_empty(window, replaced) {
+        flaws.push(match named_by(each).first() {
+          some(event) => :empty_window(name, event)
+          none => :empty_sunset_window(name)
+        })
       }
     }
   }

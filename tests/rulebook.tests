@@ -43,9 +43,10 @@ test "the refusal of a clause names its edition and its event" {
     == "price: in B, lapsed cures the forfeiture that it causes"
 }
 
-test "a sunset can't be waived by the event that starts it, whatever its span" {
+test "a sunset can't be waived by the event that starts it, whatever its span or window" {
   span = each(Span.days(180), Span.days(0), Span.months(6))
-  circular = Sunset { deadline: :after("inspection", span), unless: "inspection" }
+  window: Window? = each(none, Window {}, Window { through: date("2025-12-31") })
+  circular = Sunset { deadline: :after("inspection", span), unless: "inspection", window }
   provision = price_with(Transition {}, Transition { sunsets: [circular] })
   expect Rulebook.new([provision]) fails InvalidRules {
     provision: "price",
@@ -53,6 +54,37 @@ test "a sunset can't be waived by the event that starts it, whatever its span" {
   }
 
   expect refusal([provision]) == "price: in B, inspection waives the sunset that it starts"
+}
+
+fn refusal_in_b(sunset: Sunset) -> Text {
+  refusal([price_with(Transition {}, Transition { sunsets: [sunset] })])
+}
+
+test "a sunset's window can't close before it opens" {
+  window = each(
+    Window { through: date("2025-12-31") },
+    Window { from: date("2027-01-02"), through: date("2027-01-01") },
+  )
+
+  expect refusal_in_b(Sunset { deadline: :after("notice", :days(90)), window })
+    == "price: in B, the window for notice closes before it opens"
+  expect refusal_in_b(Sunset { deadline: :on(date("2028-01-01")), unless: "elected", window })
+    == "price: in B, the window for elected closes before it opens"
+  expect refusal_in_b(Sunset { deadline: :replacement, window })
+    == "price: in B, a sunset's window closes before it opens"
+}
+
+test "a sunset whose window is only idle is accepted" {
+  sunset = each(
+    Sunset { deadline: :replacement, window: Window {} },
+    Sunset { deadline: :replacement, unless: "elected", window: Window {} },
+    Sunset {
+      deadline: :after("notice", :days(90)),
+      window: Window { from: date("2019-01-01"), through: date("2019-01-01") },
+    },
+  )
+
+  expect refusal_in_b(sunset) == "accepted"
 }
 
 test "an event may start one sunset and waive another" {
