@@ -24,6 +24,7 @@ pub type Finding =
   | still_forfeited(forfeiture: Event)
   | reinstated
   | outside_window(event: Text, edition: Text)
+  | outside_sunset_window(event: Text, edition: Text)
 
 pub Reason is Shown {
   fn text(self) -> Text { "{@date}: {in_words(@finding)}" }
@@ -54,6 +55,8 @@ fn in_words(finding: Finding) -> Text {
     :reinstated => "the case is reinstated"
     :outside_window(event, edition) =>
       "{event} doesn't count as an opt-in or a forfeiture, being outside its window in {edition}"
+    :outside_sunset_window(event, edition) =>
+      "{event} doesn't count for a sunset of {edition}, being outside its window"
   }
 }
 

@@ -41,6 +41,12 @@ pub fn Sunset.events(self) -> List<Text> {
   names
 }
 
+// Whether its events count on this day, given the day that its edition is replaced.
+pub fn Sunset.is_open(self, day: Date, replaced: Date?) -> Bool {
+  window = @window else return true
+  window.includes(day, replaced)
+}
+
 pub type Deadline =
   // The day that the next edition takes effect.
   | replacement

@@ -7,7 +7,7 @@ import ./history { Event, History }
 import ./reason { Finding }
 import ./rules { Forfeiture, Reinstatement, Window }
 import ./schedule { Schedule }
-import ./sunset { dated_sunsets }
+import ./sunset { dated_sunsets, missed_events }
 import ./terms { cures, day_before, is_cured_on, is_quiet, is_within_limit, sunsets_on }
 import ./truth { all_true, has_opted_in_by, is_cure, is_true, was_uncured }
 
@@ -103,6 +103,7 @@ pub fn Standing.advance(edit self, history: History, day: Date) -> List<Finding>
   @complete_opt_in(edit findings)
   prove all_true(findings, case, day)
   @apply_sunsets(history, day, edit findings)
+  @note_missed_sunset_windows(history, day, edit findings)
   @note_missed_windows(history, day, edit findings)
 
   // Forfeitures come first, or opting in on the same day would dodge one.
@@ -160,6 +161,25 @@ fn Standing.apply_sunsets(edit self, history: History, day: Date, edit findings:
   }
 }
 
+// Explains an event that the edition's sunsets name, but that counts for none of them.
+fn Standing.note_missed_sunset_windows(
+  self,
+  history: History,
+  day: Date,
+  edit findings: List<Finding>,
+) {
+  spec case = @case(history)
+
+  proved require @held == case.morning(day).edition
+
+  claim if all_true(old findings, case, day) { all_true(findings, case, day) }
+
+  edition = @schedule.editions[@held]
+  for event in missed_events(edition.transition.sunsets, @schedule.replaced(@held), history, day) {
+    findings.push(:outside_sunset_window(event, edition.name))
+  }
+}
+
 // Whether the event happened on this day, within a window of the edition that the case holds.
 fn Standing.counts(self, event: Str, window: Window, history: History, day: Date) -> Bool {
   claim result == @case(history).counts(event, window, @held, day)
@@ -167,7 +187,7 @@ fn Standing.counts(self, event: Str, window: Window, history: History, day: Date
   history.has(event, day) and window.includes(day, @schedule.replaced(@held))
 }
 
-// Explains an event that the clause names, but that came too early or too late.
+// Explains an event that an opt-in or a forfeiture names, but that came too early or too late.
 fn Standing.note_missed_windows(self, history: History, day: Date, edit findings: List<Finding>) {
   spec case = @case(history)
 

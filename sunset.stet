@@ -1,9 +1,9 @@
 // Works out when an edition's sunsets fall for one case.
 import time { Date }
-import ./history { History }
+import ./history { Event, History }
 import ./rules { Sunset }
 import ./schedule { Schedule }
-import ./terms { deadline, falls_on, first_heeded, is_waived, sunsets_on }
+import ./terms { deadline, falls_on, first_heeded, is_unheeded, is_waived, sunsets_on }
 
 pub data DatedSunset {
   sunset: Sunset,
@@ -65,6 +65,31 @@ fn first_counted(sunset: Sunset, event: Str, replaced: Date, history: History) -
   window = sunset.window else return history.first(event)
   first = try history.first_from(event, try window.opens(replaced))
   if window.includes(first, replaced) { first } else { none }
+}
+
+// Returns the day's events that some of the sunsets name, but that are outside the window of each.
+pub fn missed_events(
+  sunsets: [Sunset],
+  replaced: Date?,
+  history: History,
+  day: Date,
+) -> List<Text> {
+  claim every event in result {
+    history.events.has(Event { name: event, date: day })
+      and is_unheeded(sunsets, replaced, event, day)
+  }
+
+  var missed = Set<Text>()
+  for sunset in sunsets {
+    if not sunset.is_open(day, replaced) {
+      missed.extend(sunset.events().filter(event => history.has(event, day)))
+    }
+  }
+
+  if missed.is_empty() { return [] }
+  counted =
+    Set.of(sunsets.filter(each => each.is_open(day, replaced)).flat_map(each => each.events()))
+  missed.keys().filter(event => not counted.has(event))
 }
 
 // Whether it's one of the edition's sunsets, with the date and the waiver that the history gives

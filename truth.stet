@@ -4,7 +4,9 @@ import ./definition { Case }
 import ./history { Event }
 import ./reason { Finding }
 import ./rules { Forfeiture, Sunset }
-import ./terms { cures, day_before, falls_on, first_date, is_cured_by, is_cured_on, is_waived }
+import ./terms {
+  cures, day_before, falls_on, first_date, is_cured_by, is_cured_on, is_unheeded, is_waived,
+}
 
 pub spec fn all_true(findings: [Finding], case: Case, day: Date) -> Bool {
   every finding in findings { is_true(finding, case, day) }
@@ -71,6 +73,9 @@ pub spec fn is_true(finding: Finding, case: Case, day: Date) -> Bool {
     :outside_window(event, edition) => case.has(event, day)
       and is_named(case, held, edition)
       and misses_its_windows(case, event, held, day)
+    :outside_sunset_window(event, edition) => case.has(event, day)
+      and is_named(case, held, edition)
+      and misses_its_sunsets(case, event, held, day)
   }
 }
 
@@ -142,4 +147,11 @@ spec fn misses_its_windows(case: Case, event: Str, at: Int, day: Date) -> Bool {
     and every each in clauses.forfeitures {
       each.event != event or not case.counts(event, each.window, at, day)
     }
+}
+
+// Whether the edition's sunsets name the event, but it's outside the window of each that does.
+spec fn misses_its_sunsets(case: Case, event: Str, at: Int, day: Date) -> Bool {
+  editions = case.schedule.editions
+  clauses = editions.get(at)?.transition else return false
+  is_unheeded(clauses.sunsets, editions.get(at + 1)?.effective, event, day)
 }

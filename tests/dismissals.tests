@@ -3,15 +3,18 @@
 import editions { Event, Period, Provision, Reason, Rulebook }
 import ./worlds { some_world }
 
-const roles: List<Text> = ["trigger", "sunset", "opt-in", "forfeiture", "reinstatement"]
+// An event can miss one edition's sunset and still count for another's, so each is a role.
+const roles: List<Text> =
+  ["trigger", "opt-in", "forfeiture", "reinstatement"] + List.filled_by(4, at => "sunset of E{at}")
 
-// Gives each role its own events, such as "sold/sunset" and "sold/forfeiture".
+// Gives each role its own events, such as "sold/opt-in" and "sold/forfeiture".
 fn split_by_role(take provision: Provision) -> Provision {
   provision.trigger.add("/trigger")
   for edit edition in provision.editions {
+    sunset_role = "/sunset of {edition.name}"
     for edit sunset in edition.transition.sunsets {
-      if edit sunset.deadline is :after(event, _) { event.add("/sunset") }
-      if edit sunset.unless is some(event) { event.add("/sunset") }
+      if edit sunset.deadline is :after(event, _) { event.add(sunset_role) }
+      if edit sunset.unless is some(event) { event.add(sunset_role) }
     }
 
     for edit opt_in in edition.transition.opt_ins { opt_in.event.add("/opt-in") }
@@ -32,7 +35,7 @@ fn in_roles(event: Event, some_roles: [Text]) -> List<Event> {
 // names, or in every role if it names none.
 fn dismissed_by(reason: Reason) -> List<Event> {
   name = match reason.finding {
-    :outside_window(event, _) | :triggered_again(event) => event
+    :outside_window(event, _) | :outside_sunset_window(event, _) | :triggered_again(event) => event
     else => return []
   }
 

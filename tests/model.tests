@@ -55,6 +55,7 @@ pub fn model_course(provision: Provision, history: [Event], days: [Date]) -> Cou
     names = past.filter(event => event.date == date).map(event => event.name)
     day = Day { date, newest, past, names }
     case.move_if_due(day)
+    case.note_unseen_events(day)
     case.face_events(day)
     case.face_cures(day)
     if names.has(trigger) and triggered != date { case.findings.push(:triggered_again(trigger)) }
@@ -91,6 +92,17 @@ fn Case.move_if_due(edit self, day: Day) {
   }
 
   @findings += waivers
+}
+
+fn Case.note_unseen_events(edit self, day: Day) {
+  sunsets = @held.transition.sunsets
+  for event in sunsets.flat_map(each => named_by(each)) {
+    naming = sunsets.filter(each => named_by(each).has(event))
+    if day.names.has(event)
+        and not naming.any(each => sees(each, day.date, @old_since is not none)) {
+      @findings.push_unique(:outside_sunset_window(event, @held.name))
+    }
+  }
 }
 
 // Applies the day's forfeitures, and then its opt-ins.

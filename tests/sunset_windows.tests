@@ -1,7 +1,7 @@
 import editions {
-  Event, Forfeiture, Provision, Reinstatement, Rulebook, Sunset, Transition, Window,
+  Edition, Event, Forfeiture, Provision, Reinstatement, Rulebook, Sunset, Transition, Window,
 }
-import ./helpers { date, events, explained, price_with, signed_up }
+import ./helpers { date, edition, events, explained, price, price_with, signed_up }
 
 const notice_of_a = "2024-02-01 notice"
 
@@ -108,4 +108,68 @@ test "a window may close on the day that it opens" {
   expect periods(provision, [signed_up, notice_of_a]) == keeps_b
   expect periods(provision, [signed_up, notice_of_a, "2026-01-01 notice"])
     == keeps_b + ["2026-04-01 C (current)"]
+}
+
+// Returns each reason that says that an event doesn't count for a sunset.
+fn dismissals(provision: Provision, history: [Str]) -> List<Text> {
+  reasons = Rulebook.new([provision]).timelines(events(history))[0].reasons
+  reasons.filter(each => each.finding is :outside_sunset_window(_, _)).map(each => "{each}")
+}
+
+test "the reasons say that a notice came before its window opened" {
+  expect dismissals(with_notices(), [signed_up, notice_of_a, "2025-12-31 notice"])
+    == ["2025-12-31: notice doesn't count for a sunset of B, being outside its window"]
+  expect dismissals(with_notices(), [signed_up, notice_of_a, "2026-01-01 notice"]) == []
+}
+
+test "the reasons say that a notice came after its window closed, even if it's a repeat" {
+  provision = price_with(after_notice(Window { through: date("2024-02-01") }))
+  expect dismissals(provision, [signed_up, notice_of_a, "2024-02-02 notice"])
+    == ["2024-02-02: notice doesn't count for a sunset of A, being outside its window"]
+}
+
+test "an event is dismissed once, and only if it misses every sunset that names it" {
+  spring = Window { from: date("2023-03-01"), through: date("2023-05-31") }
+  waivable = Sunset { deadline: :on(date("2025-01-01")), unless: "notice", window: spring }
+  history = [signed_up, "2023-05-31 notice", "2023-06-01 notice", notice_of_a]
+  expect dismissals(
+    price_with(Transition { sunsets: after_notice().sunsets + [waivable] }),
+    history,
+  ) == ["2023-06-01: notice doesn't count for a sunset of A, being outside its window"]
+
+  unlimited = Transition { sunsets: [waivable] + after_notice(none).sunsets }
+  expect dismissals(price_with(unlimited), history) == []
+}
+
+test "an event that misses a sunset's window may still count in another role" {
+  sale = Forfeiture { event: "notice", window: Window { from: date("2020-01-01") } }
+  provision = price_with(Transition { ..after_notice(), forfeitures: [sale] })
+  expect explained(provision, [signed_up, "2023-06-01 notice"], "2023-06-01") == """
+    price: A (after forfeiture)
+      2021-03-01: signed_up selects A, the edition in force
+      2023-06-01: notice doesn't count for a sunset of A, being outside its window
+      2023-06-01: notice forfeits the right to stay on A
+    """
+}
+
+test "only the sunsets of the edition that the case holds dismiss an event" {
+  expect dismissals(with_notices(), ["2021-02-28 notice", signed_up]) == []
+  expect dismissals(with_election(), [signed_up, "2023-01-01 elected"]) == []
+
+  // On the day of A's sunset, the case already holds B.
+  expect dismissals(with_notices(), [signed_up, notice_of_a, "2024-05-01 notice"])
+    == ["2024-05-01: notice doesn't count for a sunset of B, being outside its window"]
+}
+
+test "the newest edition's window hasn't opened, unless it gives a date" {
+  open = Window { from: date("2020-01-01") }
+  only = edition("A", "2020-01-01")
+  expect dismissals(price([Edition { ..only, transition: after_notice() }]), [
+    signed_up,
+    notice_of_a,
+  ]) == ["2024-02-01: notice doesn't count for a sunset of A, being outside its window"]
+  expect dismissals(price([Edition { ..only, transition: after_notice(open) }]), [
+    signed_up,
+    notice_of_a,
+  ]) == []
 }
