@@ -69,7 +69,21 @@ fn sunset_in_words(sunset: Sunset) -> Text {
     :after(event, span) => "by its deadline of {span_in_words(span)} after {event}"
   }
 
-  if sunset.unless is some(event) { "{timing}, with no {event} before then" } else { timing }
+  if sunset.window is none {
+    return if sunset.unless is some(event) {
+      "{timing}, with no {event} before then"
+    } else {
+      timing
+    }
+  }
+
+  // The `unless` event may have happened outside the window, so it's only denied within it.
+  limited = "{timing}, counting only events within its window"
+  if sunset.unless is some(event) {
+    "{limited}, with no {event} in that window before then"
+  } else {
+    limited
+  }
 }
 
 fn span_in_words(span: Span) -> Text {

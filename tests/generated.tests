@@ -144,7 +144,7 @@ test "the worlds reach the rare kinds of reason" {
 
   for words in [
     "is waived", "with effect when", "too late", "still stands", "is reinstated", "months after",
-    "under one clause", "count for a sunset",
+    "under one clause", "count for a sunset", "in that window",
   ] {
     expect (words, text.count(words) >= 20) == (words, true)
   }

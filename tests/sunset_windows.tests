@@ -173,3 +173,20 @@ test "the newest edition's window hasn't opened, unless it gives a date" {
     notice_of_a,
   ]) == []
 }
+
+test "a sunset with a window says that only events within it counted" {
+  expect explained(with_notices(), [signed_up, notice_of_a], "2024-05-01").lines().last()
+    == "  2024-05-01: A sunsets by its deadline of 90 days after notice, counting only events within its window, and gives way to B"
+}
+
+test "a sunset doesn't deny an election that came outside its window" {
+  expect explained(with_election(), [signed_up, notice_of_a, "2025-01-15 elected"], "2026-07-01")
+      .lines()
+      .last_items(4)
+    == [
+      "  2025-01-15: elected doesn't count for a sunset of B, being outside its window",
+      "  2026-01-01: C takes effect",
+      "  2026-01-01: the case is grandfathered on B",
+      "  2026-07-01: B sunsets by its deadline of 2026-07-01, counting only events within its window, with no elected in that window before then, and gives way to C",
+    ]
+}
