@@ -69,6 +69,29 @@ fn many_windows() -> Int {
   timeline.reasons.count(reason => reason.finding is :outside_window(_, _))
 }
 
+// There's a notice every day, and each edition needs a new one once it's replaced. The case passes
+// through them all, and each is current and then grandfathered, except for the last.
+fn many_notices() -> Int {
+  sunset = Sunset { deadline: :after("notice", :days(30)), window: Window {} }
+  rulebook = Rulebook.new([provision("price", 4_000, Transition { sunsets: [sunset] })])
+  events = List.filled_by(400_000, at => Event { name: "notice", date: day(at * 7 % 400_000) })
+    + [Event { name: "signed_up", date: day(0) }]
+  rulebook.timelines(events)[0].periods.size
+}
+
+// There's a notice on each of 1,000 days, and only the last is in any of the windows.
+fn many_sunset_windows() -> Int {
+  sunsets = List.filled_by(2_000, at => Sunset {
+    deadline: :after("notice", :days(30)),
+    window: Window { from: day(1_000 + at * 2), through: day(1_000 + at * 2) },
+  })
+
+  events = List.filled_by(1_000, at => Event { name: "notice", date: day(1 + at) })
+    + [Event { name: "signed_up", date: day(0) }]
+  timeline = Rulebook.new([provision("price", 2, Transition { sunsets })]).timelines(events)[0]
+  timeline.reasons.count(reason => reason.finding is :outside_sunset_window(_, _))
+}
+
 // Every case lapses, and every other one pays in time. Each has ten other events too.
 fn many_cases() -> Int {
   rulebook = Rulebook.new(List.filled_by(5, at => provision("P{at}", 4, lost_by_lapse())))
@@ -98,5 +121,7 @@ fn main() {
   run("looking up each of its periods", 400_002, many_lookups)
   run("400,000 editions", 400_000, many_editions)
   run("2,000 windows", 999, many_windows)
+  run("400,000 notices under 4,000 editions", 7_999, many_notices)
+  run("2,000 sunsets with windows", 999, many_sunset_windows)
   run("50,000 cases under 5 provisions", 125_000, many_cases)
 }
