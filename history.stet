@@ -6,20 +6,35 @@ pub data Event { name: Text, date: Date }
 
 // A case's events, indexed for lookup. Their order makes no difference, and nor do exact repeats.
 pub type History { pub readonly events: Set<Event>, dates_by_name: Map<Text, List<Date>> }
-  claim every name, dates in @dates_by_name {
-    dates.is_sorted() and every date in dates {
-      any event in @events { event.name == name and event.date == date }
+  claim indexes(@dates_by_name, @events)
+  claim every _, dates in @dates_by_name { dates.is_sorted() }
+
+// Whether it has the date of each event under its name, and no other dates.
+spec fn indexes(dates_by_name: Map<Text, List<Date>>, events: Set<Event>) -> Bool {
+  (every name, dates in dates_by_name {
+    every date in dates { events.has(Event { name, date }) }
+  })
+    and every event in events {
+      dates_by_name.get(event.name) is some(dates) and dates.has(event.date)
     }
-  }
-  claim every event in @events {
-    @dates_by_name.get(event.name) is some(dates) and dates.has(event.date)
-  }
+}
 
 pub fn History.new(events: [Event]) -> History {
   claim identical(result.events, Set.of(events))
 
   var dates_by_name = Map<Text, List<Date>>()
-  for event in events { dates_by_name.get_or_insert(event.name, []).push(event.date) }
+  for at, event in events {
+    invariant every name, dates in dates_by_name {
+      every date in dates { events.has(Event { name, date }) }
+    }
+
+    invariant every done in events[..at] {
+      dates_by_name.get(done.name) is some(dates) and dates.has(done.date)
+    }
+
+    dates_by_name.get_or_insert(event.name, []).push(event.date)
+  }
+
   for _, edit dates in dates_by_name { dates.sort() }
   History { events: Set.of(events), dates_by_name }
 }
@@ -34,6 +49,11 @@ pub fn History.first(self, name: Str) -> Date? {
 
 // Returns the event's first date on or after `start`.
 pub fn History.first_from(self, name: Str, start: Date) -> Date? {
+  claim if result is some(date) { start <= date and @events.has(Event { name, date }) }
+  claim every event in @events {
+    if event.name == name and start <= event.date { result is some(date) and date <= event.date }
+  }
+
   dates = try @dates_by_name.get(name)
   dates.get(dates.partition_point(date => date < start))
 }

@@ -1,6 +1,6 @@
 // The rules as their author writes them. editions.stet gives these types to callers.
 import time { Date }
-import ./terms { span_end }
+import ./terms { is_named_by, span_end }
 
 // One thing that has had several editions, such as a price or a safety standard.
 pub data Provision {
@@ -35,6 +35,8 @@ pub data Sunset {
 
 // Returns the events that it names: the deadline's, and then the `unless` event.
 pub fn Sunset.events(self) -> List<Text> {
+  claim every event: Text { result.has(event) == is_named_by(self, event) }
+
   var names = List<Text>()
   if @deadline is :after(event, _) { names.push(event) }
   if @unless is some(event) { names.push(event) }

@@ -3,7 +3,9 @@ import time { Date }
 import ./history { Event, History }
 import ./rules { Sunset }
 import ./schedule { Schedule }
-import ./terms { deadline, falls_on, first_heeded, is_unheeded, is_waived, sunsets_on }
+import ./terms {
+  deadline, falls_on, first_heeded, heeds, is_named_by, is_unheeded, is_waived, sunsets_on,
+}
 
 pub data DatedSunset {
   sunset: Sunset,
@@ -81,14 +83,27 @@ pub fn missed_events(
 
   var missed = Set<Text>()
   for sunset in sunsets {
+    invariant every event in missed {
+      history.has(event, day) and any each in sunsets { is_named_by(each, event) }
+    }
+
     if not sunset.is_open(day, replaced) {
       missed.extend(sunset.events().filter(event => history.has(event, day)))
     }
   }
 
   if missed.is_empty() { return [] }
-  counted =
-    Set.of(sunsets.filter(each => each.is_open(day, replaced)).flat_map(each => each.events()))
+  var counted = Set<Text>()
+  for at, sunset in sunsets {
+    invariant every done in sunsets[..at] {
+      every event: Text {
+        if is_named_by(done, event) and heeds(done, replaced, day) { counted.has(event) }
+      }
+    }
+
+    if sunset.is_open(day, replaced) { counted.extend(sunset.events()) }
+  }
+
   missed.keys().filter(event => not counted.has(event))
 }
 

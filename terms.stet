@@ -90,14 +90,15 @@ pub spec fn heeds(sunset: Sunset, replaced: Date?, day: Date) -> Bool {
   first <= day and not (window.through is some(last) and last < day)
 }
 
-pub spec fn names(sunset: Sunset, event: Str) -> Bool {
+pub spec fn is_named_by(sunset: Sunset, event: Str) -> Bool {
   sunset.unless == event or (sunset.deadline is :after(start, _) and start == event)
 }
 
 // Whether some of the sunsets name the event, but on this day it counts for none of those.
 pub spec fn is_unheeded(sunsets: [Sunset], replaced: Date?, event: Str, day: Date) -> Bool {
-  (any sunset in sunsets { names(sunset, event) })
-    and every sunset in sunsets { not (names(sunset, event) and heeds(sunset, replaced, day)) }
+  (any sunset in sunsets { is_named_by(sunset, event) }) and every sunset in sunsets {
+    not (is_named_by(sunset, event) and heeds(sunset, replaced, day))
+  }
 }
 
 // The date of the earliest event with this name that counts for the sunset.
