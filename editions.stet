@@ -12,7 +12,7 @@ import ./rules
 import ./ruling { is_exact_ruling, reads_exact_ruling }
 import ./schedule { Schedule }
 import ./standing
-import ./terms { has_flaw, has_started, is_allowed }
+import ./terms { has_flaw, has_self_waiver, has_started, is_allowed }
 import ./timeline { is_exact, is_sound, lay_out }
 
 pub type Provision = rules.Provision
@@ -57,6 +57,10 @@ pub fn Rulebook.new(provisions: [Provision]) -> Rulebook fails InvalidRules {
     any i in 0..provisions.size {
       has_flaw(provisions[i]) or any j in 0..i { provisions[j].name == provisions[i].name }
     }
+  }
+
+  claim if succeeds {
+    every provision in provisions { not has_self_waiver(provision.editions) }
   }
 
   var schedules = List<Schedule>(), names = Set<Text>()

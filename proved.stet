@@ -1,9 +1,11 @@
 // Laws about the package's calls. This file is only here for its proofs.
 import time { Date }
 import ./definition { Case, held_since_replacement, holds_what_governs, is_still_held, same_answer }
-import ./editions { Event, Forfeiture, Rulebook, Timeline }
+import ./editions { Event, Forfeiture, Rulebook, Sunset, Timeline, Window }
 import ./ruling { is_exact_ruling }
-import ./terms { first_date, is_cured_by, is_replaced, sunsets_on }
+import ./terms {
+  deadline, falls_on, first_date, is_cured_by, is_replaced, is_waived, span_end, sunsets_on,
+}
 import ./timeline { reads_as_defined }
 
 // No day is in two periods, so at most one edition governs it.
@@ -72,8 +74,8 @@ pub proof fn rulings_agree_with_timelines(
   same_answer(so_far, rulebook.case(at, events), day)
 }
 
-// The rest are about `Case.governing`, which is what rulings and timelines are proved to give. `at`
-// is an edition's position, in order of date.
+// The next laws are about `Case.governing`, which is what rulings and timelines are proved to give.
+// `at` is an edition's position, in order of date.
 
 // On its first day, a case has the edition that was in force at its earliest trigger, or the first
 // edition if the trigger is older.
@@ -118,6 +120,27 @@ pub proof fn edition_is_kept(case: Case, at: Size, earlier: Date, day: Date) {
   } by {
     if earlier < lost { is_still_held(case, at, earlier, lost) }
   }
+}
+
+// Where each sunset needs an event within a window that opens at the replacement, nothing that
+// happened before then can make one fall. So an old notice never ends the next edition.
+pub proof fn old_notice_ends_nothing(case: Case, at: Size, earlier: Date, day: Date) {
+  spec editions = case.schedule.editions
+
+  require case.is_entitled_to(at, earlier), earlier < day
+  require editions[at].transition.opt_ins.is_empty(), editions[at].transition.forfeitures.is_empty()
+  require every sunset in editions[at].transition.sunsets {
+    sunset.deadline is :after(notice, _)
+      and sunset.window is some(window)
+      and window.from is none
+      and every event in case.events {
+        event.name != notice or not is_replaced(editions, at, event.date)
+      }
+  }
+
+  claim case.is_entitled_to(at, day)
+
+  edition_is_kept(case, at, earlier, day)
 }
 
 // No case has an edition on or after the day of a sunset that it didn't waive, or of an opt-in that
@@ -203,5 +226,55 @@ pub proof fn forfeited_only_while_uncured(case: Case, day: Date) {
         and case.counts(clause.event, clause.window, held, lost)
         and not is_cured_by(day, clause, lost, case.events)
     }
+  }
+}
+
+// The rest are about one sunset, of an edition that's replaced on the day `replaced`.
+
+// This is written apart from the definition's own test, so that it checks that.
+spec fn is_outside(window: Window?, replaced: Date, day: Date) -> Bool {
+  window is some(limits)
+    and (day < (limits.from else replaced) or (limits.through is some(last) and last < day))
+}
+
+// Adding or removing events outside a sunset's window never starts it, moves it or waives it.
+pub proof fn events_outside_a_window_change_nothing(
+  sunset: Sunset,
+  replaced: Date,
+  a: Set<Event>,
+  b: Set<Event>,
+  day: Date,
+) {
+  require every event in a {
+    b.has(event) or is_outside(sunset.window, replaced, event.date)
+  }
+
+  require every event in b {
+    a.has(event) or is_outside(sunset.window, replaced, event.date)
+  }
+
+  claim falls_on(sunset, replaced, a, day) == falls_on(sunset, replaced, b, day)
+  claim is_waived(sunset, replaced, a) == is_waived(sunset, replaced, b)
+}
+
+// Every other event counts, which with no window is the whole history. The first starts the sunset,
+// and any before the deadline waives it.
+pub proof fn other_events_count(sunset: Sunset, replaced: Date, events: Set<Event>, event: Event) {
+  require events.has(event), not is_outside(sunset.window, replaced, event.date)
+
+  spec is_first = every other in events {
+    other.name != event.name
+      or event.date <= other.date
+      or is_outside(sunset.window, replaced, other.date)
+  }
+
+  claim if sunset.deadline is :after(name, span) and name == event.name and is_first {
+    deadline(sunset, replaced, events) == span_end(span, event.date)
+  }
+
+  claim if sunset.unless == event.name
+      and deadline(sunset, replaced, events) is some(due)
+      and event.date < due {
+    is_waived(sunset, replaced, events)
   }
 }

@@ -1,7 +1,7 @@
 // Checks a provision, and puts its editions in order.
 import time { Date }
-import ./rules { Edition, Provision }
-import ./terms { has_clash, has_dead_clause, has_flaw }
+import ./rules { Edition, Provision, Window }
+import ./terms { has_clash, has_dead_clause, has_flaw, has_self_waiver, never_opens, waives_itself }
 
 // Says why the rules were refused. Each flaw would leave an answer to a guess, or a clause
 // silently without effect.
@@ -49,6 +49,7 @@ pub type Schedule {
 
 pub fn Schedule.new(provision: Provision) -> Schedule {
   claim if succeeds { result.is_made_from(provision) } else { has_flaw(provision) }
+  claim if succeeds { not has_self_waiver(provision.editions) }
 
   editions = provision.editions.sorted_by(edition => edition.effective)
   if editions.is_empty() {
@@ -67,14 +68,26 @@ pub fn Schedule.new(provision: Provision) -> Schedule {
 
   schedule = Schedule { name: provision.name, trigger: provision.trigger, editions }
   for at, edition in schedule.editions {
+    invariant not has_self_waiver(schedule.editions[..at])
+
     if find_dead_clause(edition, schedule.replaced(at)) is some(flaw) {
       prove has_dead_clause(edition, schedule.editions)
-      prove has_dead_clause(edition, provision.editions)
+      proof dead_in_any_order(edition, schedule.editions, provision.editions)
       fail InvalidRules { provision: provision.name, flaw }
     }
   }
 
   schedule
+}
+
+proof fn dead_in_any_order(edition: Edition, a: [Edition], b: [Edition]) {
+  require is_permutation(a, b), has_dead_clause(edition, a)
+
+  claim has_dead_clause(edition, b)
+
+  prove every window: Window {
+    never_opens(window, edition, a) == never_opens(window, edition, b)
+  }
 }
 
 pub spec fn Schedule.is_made_from(self, provision: Provision) -> Bool {
@@ -85,6 +98,10 @@ pub spec fn Schedule.is_made_from(self, provision: Provision) -> Bool {
 
 // Looks for a part of an edition's transition that could never have any effect.
 fn find_dead_clause(edition: Edition, replaced: Date?) -> Flaw? {
+  claim if result is none {
+    every sunset in edition.transition.sunsets { not waives_itself(sunset) }
+  }
+
   for (event, window) in edition.transition.windows() {
     if window.is_empty(replaced) { return :empty_window(edition.name, event) }
   }

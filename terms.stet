@@ -33,12 +33,18 @@ pub spec fn has_dead_clause(edition: Edition, editions: [Edition]) -> Bool {
     }
 }
 
+pub spec fn has_self_waiver(editions: [Edition]) -> Bool {
+  any edition in editions {
+    any sunset in edition.transition.sunsets { waives_itself(sunset) }
+  }
+}
+
 pub spec fn waives_itself(sunset: Sunset) -> Bool {
   sunset.deadline is :after(event, _) and sunset.unless == event
 }
 
 // Whether the window closes before its `from`, or if it has none, before the edition is replaced.
-spec fn never_opens(window: Window, edition: Edition, editions: [Edition]) -> Bool {
+pub spec fn never_opens(window: Window, edition: Edition, editions: [Edition]) -> Bool {
   last = window.through else return false
   if window.from is some(first) { return last < first }
   (any other in editions { edition.effective < other.effective }) and every other in editions {
