@@ -63,7 +63,8 @@ A case gets the edition that's in force on its trigger's date. It keeps it for g
 |-|-|
 | Nobody is grandfathered | `Sunset { deadline: :replacement }` |
 | The old edition no longer governs from day d | `Sunset { deadline: :on(d) }` |
-| It lasts 18 months from the permit | `Sunset { deadline: :after("permit", :months(18)) }` |
+| It lasts 18 months from the permit, whenever that was issued | `Sunset { deadline: :after("permit", :months(18)) }` |
+| It lasts until 90 days after a notice that's sent once it has been replaced | `Sunset { deadline: :after("notice", :days(90)), window: Window {} }` |
 | It ends on d, unless the case elected to keep it before then | `Sunset { deadline: :on(d), unless: "elected" }` |
 | A case may choose the new edition, up to and including d | `OptIn { event: "accepted", window: Window { through: d } }` |
 | A sale ends the entitlement | `Forfeiture { event: "sold" }` |
@@ -73,6 +74,27 @@ A case gets the edition that's in force on its trigger's date. It keeps it for g
 - **A forfeiture** leaves the case following each new edition as it takes effect.
 - **A reinstatement** cures a forfeiture. Once all are cured, the case stands from that day on where it would have without them.
 - **An opt-in or a forfeiture counts** from the day that the edition is replaced, unless its `Window` gives another `from`.
+
+### A permit or a notice
+
+Whether a sunset has a `window` decides which of its `after` and `unless` events count.
+
+```stet
+// A permit is issued once, and counts for every edition. So leave the window out.
+permit = Sunset { deadline: :after("permit", :months(18)) }
+
+// Each edition needs a new notice. This window opens on the day that the edition is replaced.
+notice = Sunset { deadline: :after("notice", :days(90)), window: Window {} }
+```
+
+Say that A and B share the clause, B takes effect on 2024-01-01 and C on 2026-01-01, and a case on A has the event once, on 2024-02-01.
+
+| Clause | A ends on | B ends |
+|-|-|-|
+| `permit` | 2025-08-01 | On 2026-01-01, when it's replaced, since the deadline has passed |
+| `notice` | 2024-05-01 | 90 days after the first notice on or after 2026-01-01, and never without one |
+
+To count a notice that's sent ahead of the replacement, give the window a `from`. A window includes its `from` and its `through`. It limits the events, and not the sunset, which may fall after it has closed.
 
 NOTES.md has the finer rules, such as how events on one day are ordered.
 
@@ -91,10 +113,12 @@ A definition can be wrong too, so these rules are proved as well:
 - An event never changes the edition or the status for days before it happened, in a timeline or a ruling. Nor do repeats, or the order of the events. Adding later events leaves a ruling exactly as it was, reasons and all.
 - A case starts on the edition that was in force at its earliest trigger, or on the first edition if the trigger is older.
 - It keeps an edition while that edition has had no sunset, and no opt-in or forfeiture within a window since the case first had an edition. It never has it on or after the day of a sunset that it didn't waive, or of an opt-in that came within its window once the edition was replaced.
+- An event outside a sunset's window never starts, moves or waives that sunset. Every other event counts, which with no window is the whole history: the first `after` event sets the deadline, and any `unless` event before the deadline waives it.
+- If an edition's only clauses are sunsets that count from a notice, with windows that give no `from`, then a case that has had no notice since the replacement keeps it.
 - Take an edition that a case starts on, or has kept from an earlier day with no opt-in. If the case breaks one of its forfeiture clauses, within the window, it's `:forfeited` until a reinstatement in that clause cures that very forfeiture in time. No sunset, opt-in, new edition or cure of something else ends that. And a case is `:forfeited` only while a forfeiting event that counted under its own edition is uncured.
 - No edition governs before it takes effect, and a case is called grandfathered exactly when its edition has been replaced.
 
-It's also proved that `Rulebook.new` refuses only rules that have one of the flaws listed above, and that each of the five calls ends without a panic, given enough memory.
+It's also proved that `Rulebook.new` refuses only rules that have one of the flaws listed above, that it accepts no sunset that waives itself, and that each of the five calls ends without a panic, given enough memory.
 
 The proofs stop at the values that the calls return, and don't cover their printed text. They take adding days or months to a date from Stet's `time` module.
 
@@ -105,8 +129,8 @@ These are tested on 2,500 random sets of rules and histories, each with up to th
 - That the reasons are all those that the model gives, in its order. The proofs would allow any to be left out, and some events that change nothing get none (NOTES.md, under Reasons). It's also only tested that a later event leaves a *timeline's* earlier reasons as they were.
 - That the order of the editions makes no difference, and that the order of the events makes none to the reasons.
 - That `still_relying` follows the order of the cases, and then of the provisions.
-- That every provision with a flaw is refused, and that the refusal names one that it has (on as many drafts).
+- That every provision with any other flaw is refused, and that the refusal names one that it has (on as many drafts).
 - That `unknown_events` lists just the names that no provision mentions, and that those have no effect (on the 1,500).
-- That when a line says that an event didn't count in some role, leaving it out of that role changes no answer (on the 1,500).
+- That when a line says that an event didn't count in some role, such as one edition's sunset, leaving it out of that role changes no answer (on the 1,500).
 
-The rest of the printed text is tested by examples, and so is the refusal of two provisions with one name. test/large.stet runs 400,000 events, 400,000 editions, 2,000 windows and 50,000 cases, each in about a second or less. Each provision visits every day that has an event, an edition or a sunset, and looks at all the clauses of the case's edition then, so a long history under thousands of clauses or provisions is slow.
+The rest of the printed text is tested by examples, and so is the refusal of two provisions with one name. test/large.stet runs 400,000 events, 400,000 editions, 400,000 notices under 4,000 editions, 2,000 windows of opt-ins and of sunsets, and 50,000 cases, each in a second or two at most. Each provision visits every day that has an event, an edition or a sunset, and looks at all the clauses of the case's edition then, so a long history under thousands of clauses or provisions is slow.

@@ -44,6 +44,12 @@ test "with no window, one event counts for every edition" {
     == through_2025 + ["2026-01-01 C (current)"]
 }
 
+test "README.md's permit counts for both editions" {
+  permit = Transition { sunsets: [Sunset { deadline: :after("permit", :months(18)) }] }
+  expect periods(price_with(permit, permit), [signed_up, "2024-02-01 permit"]).last_items(2)
+    == ["2025-08-01 B (current)", "2026-01-01 C (current)"]
+}
+
 test "the deadline counts from the first notice within the window" {
   (day, ruling) = each(
     ("2026-02-28", "price: B (grandfathered)"),
