@@ -1,7 +1,7 @@
 // Checks a provision, and puts its editions in order.
 import time { Date }
-import ./rules { Edition, Provision, Window }
-import ./terms { has_clash, has_dead_clause, has_flaw, has_self_waiver, never_opens, waives_itself }
+import ./rules { Edition, Provision }
+import ./terms { has_clash, has_dead_clause, has_flaw, has_self_waiver, waives_itself }
 
 // Says why the rules were refused. Each flaw would leave an answer to a guess, or a clause
 // silently without effect.
@@ -56,22 +56,13 @@ pub fn Schedule.new(provision: Provision) -> Schedule {
     fail InvalidRules { provision: provision.name, flaw: :no_editions }
   }
 
-  if find_clash(editions) is some(flaw) {
-    proof permutation_all_pairs(
-      editions,
-      provision.editions,
-      (a, b) => a.name != b.name and a.effective != b.effective,
-    )
-
-    fail InvalidRules { provision: provision.name, flaw }
-  }
+  if find_clash(editions) is some(flaw) { fail InvalidRules { provision: provision.name, flaw } }
 
   schedule = Schedule { name: provision.name, trigger: provision.trigger, editions }
   for at, edition in schedule.editions {
     invariant not has_self_waiver(schedule.editions[..at])
 
     if find_dead_clause(edition, schedule.replaced(at)) is some(flaw) {
-      prove has_dead_clause(edition, schedule.editions)
       proof dead_in_any_order(edition, schedule.editions, provision.editions)
       fail InvalidRules { provision: provision.name, flaw }
     }
@@ -84,10 +75,6 @@ proof fn dead_in_any_order(edition: Edition, a: [Edition], b: [Edition]) {
   require is_permutation(a, b), has_dead_clause(edition, a)
 
   claim has_dead_clause(edition, b)
-
-  prove every window: Window {
-    never_opens(window, edition, a) == never_opens(window, edition, b)
-  }
 }
 
 pub spec fn Schedule.is_made_from(self, provision: Provision) -> Bool {

@@ -44,7 +44,7 @@ pub spec fn waives_itself(sunset: Sunset) -> Bool {
 }
 
 // Whether the window closes before its `from`, or if it has none, before the edition is replaced.
-pub spec fn never_opens(window: Window, edition: Edition, editions: [Edition]) -> Bool {
+spec fn never_opens(window: Window, edition: Edition, editions: [Edition]) -> Bool {
   last = window.through else return false
   if window.from is some(first) { return last < first }
   (any other in editions { edition.effective < other.effective }) and every other in editions {
