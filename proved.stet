@@ -134,7 +134,7 @@ pub proof fn old_notice_ends_nothing(case: Case, at: Size, earlier: Date, day: D
       and sunset.window is some(window)
       and window.from is none
       and every event in case.events {
-        event.name != notice or not is_replaced(editions, at, event.date)
+        event.name != notice or day < event.date or not is_replaced(editions, at, event.date)
       }
   }
 

@@ -148,8 +148,8 @@ test "an event is dismissed once, and only if it misses every sunset that names 
 }
 
 test "an event that misses a sunset's window may still count in another role" {
-  sale = Forfeiture { event: "notice", window: Window { from: date("2020-01-01") } }
-  provision = price_with(Transition { ..after_notice(), forfeitures: [sale] })
+  forfeiture = Forfeiture { event: "notice", window: Window { from: date("2020-01-01") } }
+  provision = price_with(Transition { ..after_notice(), forfeitures: [forfeiture] })
   expect explained(provision, [signed_up, "2023-06-01 notice"], "2023-06-01") == """
     price: A (after forfeiture)
       2021-03-01: signed_up selects A, the edition in force
