@@ -1,7 +1,8 @@
 # Notes
 
 ## Open questions
-None.
+- Does a stop block a start on the same day, if the clock wasn't running? I took it that it does, so no day with a stop ends with the clock running.
+- Should an extension of zero days or months be refused? I took "a span of zero" to mean the clock's own span, so it's accepted, and adds nothing.
 
 ## Rules that must always hold
 1. At most one edition of a provision governs my case on any day.
@@ -11,6 +12,9 @@ None.
 5. I don't lose my edition unless a sunset, an opt-in or a forfeiture in its clause says so.
 6. My ruling, my timeline and the list of cases on old editions agree, in whatever order my history was written down.
 7. An event outside a sunset's window never starts that sunset or waives it.
+8. A clock never runs out until I've had its whole span since it last started or restarted, not counting paused days.
+9. When a clock has cost me my edition by forfeiture, only a reinstatement clause gives it back.
+10. Rules with no clocks give the same answers, reasons and printed text as they did before there were clocks.
 
 ## Other rules
 
@@ -43,14 +47,33 @@ None.
 - A reinstatement doesn't undo a sunset or an opt-in, and doesn't change the days for which the case was forfeited.
 - A forfeited case isn't listed as relying on an old edition, even if it could still be reinstated.
 
+### Clocks
+- A clock runs on the whole history, even before the trigger, and whatever edition the case holds.
+- A clock's day goes in this order: running out; pauses' beginnings and endings; a stop, or else a start, or else a restart; extensions, as listed; and the day's delay, if it's paused. So events on its date are too late for that run, though they may begin the next.
+- A start does nothing to a running clock, so a restart on the same day still counts. One event may be both.
+- A pause covers its first day, and not the day of its ending. A day with both events leaves it as it was. Pauses don't nest, so one ending closes a pause however often it began. A pause outlasts a run, and may begin before one.
+- An extension counts from the clock's date as it then stands, with the paused days so far. Each one in the list has its own count of uses, even if two share an event. Only a new run resets the counts, and an extension that didn't count uses nothing up.
+- Running out is an event for that provision alone. A recorded event with the clock's name counts for the trigger and the clauses too, but doesn't affect the clock.
+- A run whose date would be past the year 9999 never runs out, and its state is `:never_due`. It can still be stopped.
+
+### Due dates
+- A due date counts the clocks that will run out if nothing more is recorded. An open pause then never ends.
+- If several things fall on the due date, it goes by the first that takes the edition away: a sunset, then a forfeiture that isn't cured that day, then an opt-in.
+- A ruling's or a list entry's `sunset` is its due date if that's a sunset, and otherwise none.
+
 ### Reasons
 - Of the events that change nothing, the reasons explain a missed window, a late cure and a repeated trigger. They're silent on an event that came before the case had an edition, one that only another edition's clause names (such as a sale on the day of the sunset), and a repeat of an event that a sunset has no window for, or that's within one.
 - When the sunsets of the edition that a case holds name an event, and it comes outside the window of every one that names it, the reasons say that it doesn't count for that edition's sunset. It may still count in another role, or for another edition. On the day of a sunset, the case already holds the new edition.
 - When a sunset with a window falls, its printed reason says that only events within the window counted, and denies none outside it.
 - While a clause has several uncured forfeitures, the reasons about cures speak only of the earliest. When a cure leaves others standing, they name the oldest.
 - The reasons say that a cure is only "under one clause" while the forfeiting event, or an earlier one with its name, stands under another.
+- On each day, the clocks' reasons come first, in the order of the clocks. A timeline has them even if no edition governs yet.
+- A clock's reason gives its date just after that step, or if it's paused, the days left. A restart gets a reason even if the date stays the same.
+- A run is said to pause when the first pause covers it, and to resume when none does. The reasons are silent on other beginnings and endings, on a start while the clock is running or on the day of a stop, and on a restart or a stop while it isn't running.
+- If several events could start, restart, stop, pause or resume a run on one day, the reason names the first that the clock lists.
 
 ### Refusals
 - A sunset whose `unless` is its own `after` event is refused, whatever its span or window. The refusal names the provision, the edition and the event.
 - A sunset's window that closes before it opens is refused, as any other is. The refusal names the sunset's `after` event, or else its `unless` event, or if it has neither, just the edition.
-- Apart from those, an opt-in's or a forfeiture's empty window, and a forfeiture that cures itself, a clause that can never apply is accepted, since one that several editions share may rightly be idle in some.
+- A clock is refused if it has a span of zero, no start, another clock's name in that provision, an event that both starts and stops it, a pause whose two events are the same, or an event with the name of any clock in that provision. The refusal names the provision, the clock, and any event at fault.
+- Apart from those, an opt-in's or a forfeiture's empty window, and a forfeiture that cures itself, a clause that can never apply is accepted, since one that several editions share may rightly be idle in some. So is an extension with a limit of 0, and a clock that no clause names.
