@@ -25,6 +25,9 @@ pub type OptIn = rules.OptIn
 pub type Forfeiture = rules.Forfeiture
 pub type Reinstatement = rules.Reinstatement
 pub type Window = rules.Window
+pub type CaseClock = rules.CaseClock
+pub type Extension = rules.Extension
+pub type Pause = rules.Pause
 pub type InvalidRules = schedule.InvalidRules
 pub type Flaw = schedule.Flaw
 pub type Event = history.Event

@@ -9,6 +9,7 @@ pub data Provision {
   trigger: Text,
   // These may be in any order.
   editions: List<Edition>,
+  clocks: List<CaseClock> = [],
 }
 
 // An edition is in force from its effective date until the next edition's, when it's replaced.
@@ -85,6 +86,42 @@ pub fn Reinstatement.is_in_time(self, forfeited: Date, day: Date) -> Bool {
   limit = @within else return true
   last_day = limit.end_from(forfeited) else return true
   day <= last_day
+}
+
+// A time limit that a case's events start, move and stop. Running out counts as an event with the
+// clock's name, for this provision alone. The name Clock would hide Stet's port from callers.
+pub data CaseClock {
+  name: Text,
+  span: Span,
+  // These begin a run, if there isn't one. Its date is that day plus the span.
+  starts: List<Text>,
+  // These move a run's date to that day plus the span, if that's later.
+  restarts: List<Text> = [],
+  // These end a run without its running out.
+  stops: List<Text> = [],
+  extensions: List<Extension> = [],
+  pauses: List<Pause> = [],
+}
+
+// An event that adds a span to a running clock's date.
+pub data Extension {
+  event: Text,
+  span: Span,
+  // How many times it may be used in one run. By default, there's no limit.
+  limit: Size? = none,
+}
+
+// The days from one event up to the other don't count. The first is paused, and the last isn't.
+pub data Pause { begins: Text, ends: Text }
+
+// Returns the events that it lists, in any role.
+pub fn CaseClock.events(self) -> List<Text> {
+  @starts
+    + @restarts
+    + @stops
+    + @extensions.map(extension => extension.event)
+    + @pauses.map(pause => pause.begins)
+    + @pauses.map(pause => pause.ends)
 }
 
 // The days on which an event counts, including both ends. Without `from`, it opens on the day that

@@ -1,6 +1,6 @@
 // Checks a provision, and puts its editions in order.
 import time { Date }
-import ./rules { Edition, Provision }
+import ./rules { CaseClock, Edition, Provision }
 import ./terms { has_clash, has_dead_clause, has_flaw, has_self_waiver, waives_itself }
 
 // Says why the rules were refused. Each flaw would leave an answer to a guess, or a clause
@@ -17,6 +17,13 @@ pub type Flaw =
   | empty_sunset_window(edition: Text)
   | cures_itself(edition: Text, event: Text)
   | waives_itself(edition: Text, event: Text)
+  | duplicate_clock(Text)
+  | zero_span(clock: Text)
+  | no_start(clock: Text)
+  | starts_and_stops(clock: Text, event: Text)
+  | pause_ends_itself(clock: Text, event: Text)
+  // The event has the name of this clock, or of another in the provision.
+  | names_a_clock(clock: Text, event: Text)
 
 pub InvalidRules is Shown {
   fn text(self) -> Text {
@@ -29,6 +36,13 @@ pub InvalidRules is Shown {
       :empty_sunset_window(edition) => "in {edition}, a sunset's window closes before it opens"
       :cures_itself(edition, event) => "in {edition}, {event} cures the forfeiture that it causes"
       :waives_itself(edition, event) => "in {edition}, {event} waives the sunset that it starts"
+      :duplicate_clock(name) => "two clocks are named {name}"
+      :zero_span(clock) => "the clock {clock} has a span of zero"
+      :no_start(clock) => "nothing starts the clock {clock}"
+      :starts_and_stops(clock, event) => "{event} both starts and stops the clock {clock}"
+      :pause_ends_itself(clock, event) =>
+        "{event} both begins and ends a pause of the clock {clock}"
+      :names_a_clock(clock, event) => "the clock {clock} lists {event}, which is a clock's name"
     }
 
     "{@provision}: {problem}"
@@ -40,6 +54,7 @@ pub type Schedule {
   pub readonly name: Text,
   pub readonly trigger: Text,
   pub readonly editions: List<Edition>,
+  pub readonly clocks: List<CaseClock>,
 } where editions.size > 0
   claim every i in 0..@editions.size {
     every j in 0..i {
@@ -58,7 +73,10 @@ pub fn Schedule.new(provision: Provision) -> Schedule {
 
   if find_clash(editions) is some(flaw) { fail InvalidRules { provision: provision.name, flaw } }
 
-  schedule = Schedule { name: provision.name, trigger: provision.trigger, editions }
+  clocks = provision.clocks
+  if find_bad_clock(clocks) is some(flaw) { fail InvalidRules { provision: provision.name, flaw } }
+
+  schedule = Schedule { name: provision.name, trigger: provision.trigger, editions, clocks }
   for at, edition in schedule.editions {
     invariant not has_self_waiver(schedule.editions[..at])
 
@@ -141,6 +159,35 @@ fn find_clash(editions: [Edition]) -> Flaw? {
   none
 }
 
+fn find_bad_clock(clocks: [CaseClock]) -> Flaw? {
+  var names = Set<Text>()
+  for clock in clocks {
+    if not names.add(clock.name) { return :duplicate_clock(clock.name) }
+  }
+
+  for clock in clocks {
+    if find_clock_flaw(clock, names) is some(flaw) { return flaw }
+  }
+
+  none
+}
+
+fn find_clock_flaw(clock: CaseClock, clock_names: Set<Text>) -> Flaw? {
+  if clock.span is :days(0) | :months(0) { return :zero_span(clock.name) }
+  if clock.starts.is_empty() { return :no_start(clock.name) }
+  stops = Set.of(clock.stops)
+  if clock.starts.first_where(each => stops.has(each)) is some(event) {
+    return :starts_and_stops(clock.name, event)
+  }
+
+  if clock.pauses.first_where(each => each.begins == each.ends) is some(pause) {
+    return :pause_ends_itself(clock.name, pause.begins)
+  }
+
+  events = clock.events()
+  :names_a_clock(clock.name, try events.first_where(each => clock_names.has(each)))
+}
+
 // Returns the position of the newest edition that has taken effect by this day.
 pub fn Schedule.in_force(self, day: Date) -> Size? {
   claim (result is none) == @editions.all(edition => day < edition.effective)
@@ -167,6 +214,11 @@ pub fn Schedule.event_names(self) -> Set<Text> {
       names.add(forfeiture.event)
       for reinstatement in forfeiture.reinstatements { names.add(reinstatement.event) }
     }
+  }
+
+  for clock in @clocks {
+    names.add(clock.name)
+    names.extend(clock.events())
   }
 
   names

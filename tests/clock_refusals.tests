@@ -1,0 +1,81 @@
+import editions { CaseClock, Extension, InvalidRules, Pause, Provision, Rulebook, Span }
+import ./helpers { events }
+import ./permits { lapse_clock, permit }
+
+fn refusal(clocks: [CaseClock]) -> Text {
+  _ = Rulebook.new([permit(clocks)]) catch e { return "{e}" }
+  "accepted"
+}
+
+test "a clock needs a span and a start" {
+  span = each(Span.months(0), Span.days(0))
+  expect refusal([CaseClock { ..lapse_clock(), span }])
+    == "permit: the clock lapsed has a span of zero"
+  expect refusal([CaseClock { ..lapse_clock(), starts: [] }])
+    == "permit: nothing starts the clock lapsed"
+}
+
+test "two clocks can share a name only in different provisions" {
+  twin = CaseClock { name: "lapsed", span: :days(1), starts: ["opened"] }
+  expect refusal([lapse_clock(), twin]) == "permit: two clocks are named lapsed"
+  _ = Rulebook.new([permit(), Provision { ..permit([twin]), name: "fee" }])
+}
+
+test "an event can't both start and stop a clock" {
+  clock = CaseClock { ..lapse_clock(), stops: ["completed", "issued"] }
+  expect refusal([clock]) == "permit: issued both starts and stops the clock lapsed"
+  expect Rulebook.new([permit([clock])]) fails InvalidRules {
+    provision: "permit",
+    flaw: :starts_and_stops("lapsed", "issued"),
+  }
+}
+
+test "a pause needs two different events" {
+  clock = CaseClock { ..lapse_clock(), pauses: [Pause { begins: "appealed", ends: "appealed" }] }
+  expect refusal([clock]) == "permit: appealed both begins and ends a pause of the clock lapsed"
+}
+
+test "a clock can't list its own name, in any role" {
+  clock = each(
+    CaseClock { ..lapse_clock(), starts: ["lapsed"] },
+    CaseClock { ..lapse_clock(), restarts: ["lapsed"] },
+    CaseClock { ..lapse_clock(), stops: ["lapsed"] },
+    CaseClock { ..lapse_clock(), extensions: [Extension { event: "lapsed", span: :days(1) }] },
+    CaseClock { ..lapse_clock(), pauses: [Pause { begins: "lapsed", ends: "thawed" }] },
+    CaseClock { ..lapse_clock(), pauses: [Pause { begins: "frozen", ends: "lapsed" }] },
+  )
+
+  expect refusal([clock]) == "permit: the clock lapsed lists lapsed, which is a clock's name"
+}
+
+test "a clock can't list another's name, unless that's in another provision" {
+  second = CaseClock { name: "void", span: :days(30), starts: ["lapsed"] }
+  expect refusal(each([lapse_clock(), second], [second, lapse_clock()]))
+    == "permit: the clock void lists lapsed, which is a clock's name"
+  _ = Rulebook.new([permit(), Provision { ..permit([second]), name: "fee" }])
+}
+
+test "an event may have several other roles, and an extension may be idle" {
+  clock = each(
+    CaseClock { ..lapse_clock(), restarts: ["issued", "completed", "extended", "decided"] },
+    CaseClock { ..lapse_clock(), extensions: [Extension { event: "x", span: :days(0), limit: 0 }] },
+  )
+
+  expect refusal([clock]) == "accepted"
+}
+
+test "a clock's name and events aren't unknown" {
+  history = events([
+    "2024-02-01 applied",
+    "2024-12-01 issued",
+    "2025-01-01 thawed",
+    "2025-01-02 lapsed",
+    "2025-01-03 inspektion",
+  ])
+
+  expect Rulebook.new([permit()]).unknown_events(history) == ["inspektion"]
+
+  // Here no clause names the clock.
+  renamed = CaseClock { ..lapse_clock(), name: "inspektion" }
+  expect Rulebook.new([permit([renamed])]).unknown_events(history).is_empty()
+}
