@@ -38,6 +38,8 @@ pub type Timeline = timeline.Timeline
 pub type Period = timeline.Period
 pub type Reason = reason.Reason
 pub type Finding = reason.Finding
+pub type ClockStep = reason.ClockStep
+pub type ClockState = reason.ClockState
 
 // Provisions that have been checked. It keeps nothing about any case.
 pub type Rulebook { schedules: List<Schedule> }

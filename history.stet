@@ -39,7 +39,17 @@ pub fn History.new(events: [Event]) -> History {
   History { events: Set.of(events), dates_by_name }
 }
 
+// Returns the history with these events too, which are the days that clocks ran out.
+pub fn History.with_run_outs(self, run_outs: [Event]) -> History {
+  History.new(@events.keys() + run_outs)
+}
+
 pub fn History.has(self, name: Str, date: Date) -> Bool { @events.has(Event { name, date }) }
+
+// Returns the first of these events that happened on this day.
+pub fn History.any_of(self, names: [Text], date: Date) -> Text? {
+  names.first_where(name => @has(name, date))
+}
 
 pub fn History.first(self, name: Str) -> Date? {
   claim result == first_date(@events, name)
@@ -60,3 +70,5 @@ pub fn History.first_from(self, name: Str, start: Date) -> Date? {
 
 // Returns the date of every event, in no particular order.
 pub fn History.dates(self) -> List<Date> { @events.map(event => event.date) }
+
+pub fn History.dates_of(self, name: Str) -> List<Date> { @dates_by_name.get(name) else [] }

@@ -25,6 +25,31 @@ pub type Finding =
   | reinstated
   | outside_window(event: Text, edition: Text)
   | outside_sunset_window(event: Text, edition: Text)
+  | clock(name: Text, step: ClockStep)
+
+// Each state is the clock's just after that step.
+pub type ClockStep =
+  | started(event: Text, state: ClockState)
+  | restarted(event: Text, state: ClockState)
+  | stopped(event: Text)
+  | ran_out
+
+pub type ClockState =
+  | not_running
+  // It runs out on this day, if nothing more is recorded.
+  | due(Date)
+  // It's running, but its date is past the year 9999.
+  | never_due
+
+pub ClockState is Shown {
+  fn text(self) -> Text {
+    match self {
+      :not_running => "not running"
+      :due(date) => "due to run out on {date}"
+      :never_due => "not due to run out by the end of the year 9999"
+    }
+  }
+}
 
 pub Reason is Shown {
   fn text(self) -> Text { "{@date}: {in_words(@finding)}" }
@@ -57,6 +82,16 @@ fn in_words(finding: Finding) -> Text {
       "{event} doesn't count as an opt-in or a forfeiture, being outside its window in {edition}"
     :outside_sunset_window(event, edition) =>
       "{event} doesn't count for a sunset of {edition}, being outside its window"
+    :clock(name, step) => step_in_words(step, "the clock {name}")
+  }
+}
+
+fn step_in_words(step: ClockStep, clock: Str) -> Text {
+  match step {
+    :started(event, state) => "{event} starts {clock}, which is {state}"
+    :restarted(event, state) => "{event} restarts {clock}, which is {state}"
+    :stopped(event) => "{event} stops {clock}"
+    :ran_out => "{clock} runs out"
   }
 }
 

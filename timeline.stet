@@ -10,6 +10,7 @@ import ./schedule { Schedule }
 import ./standing { Governing, Standing, governs_as_defined, skips_quiet_days, starts_ready }
 import ./sunset { dated_sunsets }
 import ./terms { day_before, has_started, is_allowed, is_quiet, is_reinstated_on, sunsets_on }
+import ./timer { follow }
 import ./truth { is_true }
 
 // A run of days with the same answer. `until` is the first day after it, or none if it has no end.
@@ -105,11 +106,28 @@ pub Timeline is Shown {
       shown = end
     }
 
+    // With no periods, there may still be clocks.
+    for reason in @reasons[shown..] { text.add("\n  {reason}") }
     text
   }
 }
 
+const last_day = Date { year: 9999, month: 12, day: 31 }
+
+// No clock depends on an edition or on another clock, so they're run first. The editions then go by
+// a history in which each running out is one more event.
 pub fn lay_out(schedule: Schedule, history: History) -> Timeline {
+  if schedule.clocks.is_empty() { return lay_out_editions(schedule, history) }
+
+  courses = schedule.clocks.map(clock => follow(clock, history, last_day))
+  run_outs = courses.flat_map(course => course.run_outs)
+  var timeline = lay_out_editions(schedule, history.with_run_outs(run_outs))
+  reasons = courses.flat_map(course => course.reasons) + timeline.reasons
+  timeline.reasons = reasons.sorted_by(reason => reason.date)
+  timeline
+}
+
+fn lay_out_editions(schedule: Schedule, history: History) -> Timeline {
   spec case = Case { schedule, events: history.events }
 
   claim is_exact(result, case)

@@ -76,6 +76,8 @@ pub spec fn is_true(finding: Finding, case: Case, day: Date) -> Bool {
     :outside_sunset_window(event, edition) => case.has(event, day)
       and is_named(case, held, edition)
       and misses_its_sunsets(case, event, held, day)
+    // The definition has no clocks yet.
+    :clock(_, _) => false
   }
 }
 

@@ -1,8 +1,9 @@
 // The permit that the tests of clocks share.
 import editions {
-  CaseClock, Edition, Extension, Forfeiture, Pause, Provision, Reinstatement, Transition, Window,
+  CaseClock, Edition, Event, Extension, Forfeiture, Pause, Provision, Reinstatement, Rulebook,
+  Timeline, Transition, Window,
 }
-import ./helpers { edition }
+import ./helpers { edition, events }
 
 pub fn lapse_clock() -> CaseClock {
   CaseClock {
@@ -32,4 +33,29 @@ pub fn permit(clocks: [CaseClock] = [lapse_clock()], a: Transition = lost_by_lap
     editions: [Edition { ..edition("A", "2020-01-01"), transition: a }, edition("B", "2025-01-01")],
     clocks,
   }
+}
+
+// Returns the usual history, with these events too.
+pub fn issued_and(lines: [Str]) -> List<Event> {
+  events(["2024-02-01 applied", "2024-12-01 issued"]) + events(lines)
+}
+
+pub fn timeline_of(history: [Event], provision: Provision = permit()) -> Timeline {
+  Rulebook.new([provision]).timelines(history)[0]
+}
+
+// Returns each period as its first day and its answer, as in "2025-01-01 A (grandfathered)".
+pub fn periods(history: [Event], provision: Provision = permit()) -> List<Text> {
+  timeline_of(history, provision).periods.map(period => "{period.from} {period.governing}")
+}
+
+// The periods of a case that applied as usual, and loses its edition for good on this day.
+pub fn forfeits_on(day: Str) -> List<Text> { kept_for_good() + ["{day} B (after forfeiture)"] }
+
+pub fn kept_for_good() -> List<Text> { ["2024-02-01 A (current)", "2025-01-01 A (grandfathered)"] }
+
+pub fn clock_reasons(history: [Event], provision: Provision = permit()) -> List<Text> {
+  timeline_of(history, provision).reasons
+    .filter(reason => reason.finding is :clock(_, _))
+    .map(reason => "{reason}")
 }

@@ -1,0 +1,90 @@
+// Runs one clock through one case's history.
+import time { Date, days_between }
+import ./history { Event, History }
+import ./reason { ClockState, ClockStep, Reason }
+import ./rules { CaseClock, Span }
+
+// What a clock has done up to and including some day, and where that leaves it.
+pub data Course { run_outs: List<Event>, reasons: List<Reason>, state: ClockState }
+
+pub fn follow(clock: CaseClock, history: History, through: Date) -> Course {
+  var run_outs = List<Event>(), reasons = List<Reason>()
+  days = days_to_visit(clock, history, through)
+  var timer = Timer { clock, today: days[0] }
+  for day in days {
+    if timer.today < day and timer.wait_until(day) is some(date) {
+      run_outs.push(Event { name: clock.name, date })
+      reasons.push(Reason { date, finding: :clock(clock.name, :ran_out) })
+    }
+
+    for step in timer.apply_events(history) {
+      reasons.push(Reason { date: day, finding: :clock(clock.name, step) })
+    }
+  }
+
+  Course { run_outs, reasons, state: timer.state() }
+}
+
+// Returns the days before `through` that have one of the clock's events, in order, and then that.
+fn days_to_visit(clock: CaseClock, history: History, through: Date) -> List<Date> {
+  var days = Set.of(clock.events()).keys().flat_map(name => history.dates_of(name))
+  days.retain(day => day < through)
+  days.push(through)
+  days.sort()
+  days.dedup()
+  days
+}
+
+data Run {
+  // The days from today to the run's date, or none if a span took that past the year 9999.
+  left: Size?,
+}
+
+type Timer { clock: read CaseClock, today: Date, run: Run? = none }
+
+fn Timer.state(self) -> ClockState {
+  run = @run else return :not_running
+  left = run.left else return :never_due
+  :due(@today.plus_days(left) else return :never_due)
+}
+
+// Moves on to a later day, over days that have none of the clock's events. Returns the day that it
+// ran out, if it did.
+fn Timer.wait_until(edit self, day: Date) -> Date? {
+  since = replace(edit @today, day)
+  edit run = @run else return none
+  left = try run.left
+  passed = days_between(since, day)
+  if passed < left {
+    run.left = left - passed
+    return none
+  }
+
+  @run = none
+  since.plus_days(left)
+}
+
+// Applies today's events, and returns what they did.
+fn Timer.apply_events(edit self, history: History) -> List<ClockStep> {
+  var steps = List<ClockStep>()
+  @stop_or_start(history, edit steps)
+  steps
+}
+
+fn Timer.stop_or_start(edit self, history: History, edit steps: List<ClockStep>) {
+  if history.any_of(@clock.stops, @today) is some(event) {
+    if @run.take() is not none { steps.push(:stopped(event)) }
+  } else if edit @run is some(run) {
+    event = history.any_of(@clock.restarts, @today) else return
+    run.left = longer(run.left, days_in(@clock.span, @today))
+    steps.push(:restarted(event, @state()))
+  } else if history.any_of(@clock.starts, @today) is some(event) {
+    @run = Run { left: days_in(@clock.span, @today) }
+    steps.push(:started(event, @state()))
+  }
+}
+
+// Returns none if the span runs past the year 9999, and so never ends.
+fn days_in(span: Span, start: Date) -> Size? { days_between(start, try span.end_from(start)) }
+
+fn longer(a: Size?, b: Size?) -> Size? { max(try a, try b) }
