@@ -1,7 +1,7 @@
 // The steps of the reasoning behind an answer, as data and in words.
 import time { Date }
 import ./history { Event }
-import ./rules { Span, Sunset }
+import ./rules { Extension, Span, Sunset }
 
 pub data Reason { date: Date, finding: Finding }
 
@@ -31,6 +31,9 @@ pub type Finding =
 pub type ClockStep =
   | started(event: Text, state: ClockState)
   | restarted(event: Text, state: ClockState)
+  | extended(extension: Extension, state: ClockState)
+  | over_limit(extension: Extension)
+  | nothing_to_extend(extension: Extension)
   | stopped(event: Text)
   | ran_out
 
@@ -90,9 +93,17 @@ fn step_in_words(step: ClockStep, clock: Str) -> Text {
   match step {
     :started(event, state) => "{event} starts {clock}, which is {state}"
     :restarted(event, state) => "{event} restarts {clock}, which is {state}"
+    :extended(extension, state) =>
+      "{extension.event} adds {span_in_words(extension.span)} to {clock}, which is {state}"
+    :over_limit(extension) => "{refusal_in_words(extension, clock)}, being over its limit"
+    :nothing_to_extend(extension) => "{refusal_in_words(extension, clock)}, which isn't running"
     :stopped(event) => "{event} stops {clock}"
     :ran_out => "{clock} runs out"
   }
+}
+
+fn refusal_in_words(extension: Extension, clock: Str) -> Text {
+  "{extension.event} doesn't count as an extension of {span_in_words(extension.span)} to {clock}"
 }
 
 fn forfeiture_in_words(event: Event) -> Text { "the forfeiture by {event.name} on {event.date}" }

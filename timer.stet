@@ -38,6 +38,8 @@ fn days_to_visit(clock: CaseClock, history: History, through: Date) -> List<Date
 data Run {
   // The days from today to the run's date, or none if a span took that past the year 9999.
   left: Size?,
+  // How often each extension that has a limit has been used.
+  uses: List<Size>,
 }
 
 type Timer { clock: read CaseClock, today: Date, run: Run? = none }
@@ -68,6 +70,7 @@ fn Timer.wait_until(edit self, day: Date) -> Date? {
 fn Timer.apply_events(edit self, history: History) -> List<ClockStep> {
   var steps = List<ClockStep>()
   @stop_or_start(history, edit steps)
+  for at in 0..@clock.extensions.size { @extend(at, history, edit steps) }
   steps
 }
 
@@ -79,9 +82,28 @@ fn Timer.stop_or_start(edit self, history: History, edit steps: List<ClockStep>)
     run.left = longer(run.left, days_in(@clock.span, @today))
     steps.push(:restarted(event, @state()))
   } else if history.any_of(@clock.starts, @today) is some(event) {
-    @run = Run { left: days_in(@clock.span, @today) }
+    @run = Run { left: days_in(@clock.span, @today), uses: List.filled(@clock.extensions.size, 0) }
     steps.push(:started(event, @state()))
   }
+}
+
+fn Timer.extend(edit self, at: Size, history: History, edit steps: List<ClockStep>) {
+  extension = @clock.extensions[at]
+  if not history.has(extension.event, @today) { return }
+  edit run = @run else return steps.push(:nothing_to_extend(extension))
+  if extension.limit is some(limit) {
+    if run.uses[at] >= limit { return steps.push(:over_limit(extension)) }
+    run.uses[at] += 1
+  }
+
+  run.left = extended(run.left, extension.span, @today)
+  steps.push(:extended(extension, @state()))
+}
+
+// The span counts from the run's date, since the length of a month depends on that.
+fn extended(left: Size?, span: Span, today: Date) -> Size? {
+  due = try today.plus_days(try left)
+  days_between(today, try span.end_from(due))
 }
 
 // Returns none if the span runs past the year 9999, and so never ends.
