@@ -34,6 +34,8 @@ pub type ClockStep =
   | extended(extension: Extension, state: ClockState)
   | over_limit(extension: Extension)
   | nothing_to_extend(extension: Extension)
+  | paused(event: Text, state: ClockState)
+  | resumed(event: Text, state: ClockState)
   | stopped(event: Text)
   | ran_out
 
@@ -41,6 +43,8 @@ pub type ClockState =
   | not_running
   // It runs out on this day, if nothing more is recorded.
   | due(Date)
+  // It will run out this many days after it resumes.
+  | paused(days_left: Size)
   // It's running, but its date is past the year 9999.
   | never_due
 
@@ -49,6 +53,7 @@ pub ClockState is Shown {
     match self {
       :not_running => "not running"
       :due(date) => "due to run out on {date}"
+      :paused(days_left) => "paused, with {span_in_words(:days(days_left))} left"
       :never_due => "not due to run out by the end of the year 9999"
     }
   }
@@ -97,6 +102,10 @@ fn step_in_words(step: ClockStep, clock: Str) -> Text {
       "{extension.event} adds {span_in_words(extension.span)} to {clock}, which is {state}"
     :over_limit(extension) => "{refusal_in_words(extension, clock)}, being over its limit"
     :nothing_to_extend(extension) => "{refusal_in_words(extension, clock)}, which isn't running"
+    :paused(event, :paused(left)) =>
+      "{event} pauses {clock}, with {span_in_words(:days(left))} left"
+    :paused(event, state) => "{event} pauses {clock}, which is {state}"
+    :resumed(event, state) => "{event} resumes {clock}, which is {state}"
     :stopped(event) => "{event} stops {clock}"
     :ran_out => "{clock} runs out"
   }

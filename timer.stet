@@ -10,7 +10,7 @@ pub data Course { run_outs: List<Event>, reasons: List<Reason>, state: ClockStat
 pub fn follow(clock: CaseClock, history: History, through: Date) -> Course {
   var run_outs = List<Event>(), reasons = List<Reason>()
   days = days_to_visit(clock, history, through)
-  var timer = Timer { clock, today: days[0] }
+  var timer = Timer { clock, today: days[0], open: List.filled(clock.pauses.size, false) }
   for day in days {
     if timer.today < day and timer.wait_until(day) is some(date) {
       run_outs.push(Event { name: clock.name, date })
@@ -42,11 +42,20 @@ data Run {
   uses: List<Size>,
 }
 
-type Timer { clock: read CaseClock, today: Date, run: Run? = none }
+type Timer {
+  clock: read CaseClock,
+  today: Date,
+  // Whether each of the clock's pauses has begun and not ended.
+  open: List<Bool>,
+  run: Run? = none,
+}
+
+fn Timer.is_paused(self) -> Bool { @open.has(true) }
 
 fn Timer.state(self) -> ClockState {
   run = @run else return :not_running
   left = run.left else return :never_due
+  if @is_paused() { return :paused(left) }
   :due(@today.plus_days(left) else return :never_due)
 }
 
@@ -54,6 +63,9 @@ fn Timer.state(self) -> ClockState {
 // ran out, if it did.
 fn Timer.wait_until(edit self, day: Date) -> Date? {
   since = replace(edit @today, day)
+
+  // Each paused day puts the date back by one, so the days left stay the same.
+  if @is_paused() { return none }
   edit run = @run else return none
   left = try run.left
   passed = days_between(since, day)
@@ -69,9 +81,27 @@ fn Timer.wait_until(edit self, day: Date) -> Date? {
 // Applies today's events, and returns what they did.
 fn Timer.apply_events(edit self, history: History) -> List<ClockStep> {
   var steps = List<ClockStep>()
+  @pause_or_resume(history, edit steps)
   @stop_or_start(history, edit steps)
   for at in 0..@clock.extensions.size { @extend(at, history, edit steps) }
   steps
+}
+
+fn Timer.pause_or_resume(edit self, history: History, edit steps: List<ClockStep>) {
+  was_paused = @is_paused()
+  var cause: Text? = none
+  for at, pause in @clock.pauses {
+    begins = history.has(pause.begins, @today)
+    if begins == history.has(pause.ends, @today) or begins == @open[at] { continue }
+    @open[at] = begins
+    if cause is none {
+      cause = if begins { pause.begins } else { pause.ends }
+    }
+  }
+
+  if @run is not none and @is_paused() != was_paused and cause is some(event) {
+    steps.push(if was_paused { :resumed(event, @state()) } else { :paused(event, @state()) })
+  }
 }
 
 fn Timer.stop_or_start(edit self, history: History, edit steps: List<ClockStep>) {
