@@ -9,7 +9,7 @@ import ./definition { Case }
 import ./history { History }
 import ./reason
 import ./rules
-import ./ruling { is_exact_ruling, reads_exact_ruling }
+import ./ruling { is_exact_ruling, rule_on }
 import ./schedule { Schedule }
 import ./standing
 import ./terms { has_flaw, has_self_waiver, has_started, is_allowed }
@@ -32,6 +32,7 @@ pub type InvalidRules = schedule.InvalidRules
 pub type Flaw = schedule.Flaw
 pub type Event = history.Event
 pub type Ruling = ruling.Ruling
+pub type ClockReading = ruling.ClockReading
 pub type Governing = standing.Governing
 pub type Status = standing.Status
 pub type Timeline = timeline.Timeline
@@ -115,16 +116,8 @@ pub fn Rulebook.decide(self, events: [Event], day: Date) -> List<Ruling> {
       }
   }
 
-  known = events.filter(event => event.date <= day)
-  timelines = @timelines(known)
-  rulings = timelines.map(each => ruling.read_from(each, day))
-  prove every i, schedule in @schedules {
-    is_exact_ruling(rulings[i], Case { schedule, events: so_far }, day)
-  } by {
-    reads_exact_ruling(timelines[i], Case { schedule, events: so_far }, day, rulings[i])
-  }
-
-  rulings
+  known = History.new(events.filter(event => event.date <= day))
+  @schedules.map(each => rule_on(each, known, day))
 }
 
 // Returns the case's timeline under each provision, in the rulebook's order. After the last event,

@@ -1,9 +1,12 @@
 // The answer for one provision on one day.
 import time { Date }
 import ./definition { Case }
-import ./reason { Reason }
+import ./history { History }
+import ./reason { ClockState, Reason }
+import ./schedule { Schedule }
 import ./standing { Governing }
-import ./timeline { Timeline, is_exact, period_lasts_as_defined, reads_as_defined }
+import ./timeline { Timeline, is_exact, lay_out, period_lasts_as_defined, reads_as_defined }
+import ./timer { follow }
 import ./truth { is_true }
 
 pub data Ruling {
@@ -12,9 +15,14 @@ pub data Ruling {
   governing: Governing?,
   // The day that a grandfathered case is due to move, if nothing more happens to it.
   sunset: Date?,
+  // One for each of the provision's clocks, in its order.
+  clocks: List<ClockReading>,
   // What led here, oldest first.
   reasons: List<Reason>,
 }
+
+// Where a clock stands once the day's events are in.
+pub data ClockReading { name: Text, state: ClockState }
 
 pub Ruling is Shown {
   fn text(self) -> Text {
@@ -24,14 +32,23 @@ pub Ruling is Shown {
     }
 
     if @sunset is some(date) { text.add(", due to sunset on {date}") }
+    for clock in @clocks { text.add("\n  the clock {clock.name} is {clock.state}") }
     for reason in @reasons { text.add("\n  {reason}") }
     text
   }
 }
 
-// Reads a day's ruling from a timeline. That must have no events after the day, or they could
-// change the sunset.
-pub fn read_from(timeline: Timeline, day: Date) -> Ruling {
+// The history must have no events after the day, or they could change what's due.
+pub fn rule_on(schedule: Schedule, history: History, day: Date) -> Ruling {
+  clocks = schedule.clocks.map(clock => ClockReading {
+    name: clock.name,
+    state: follow(clock, history, day).state,
+  })
+
+  read_from(lay_out(schedule, history), clocks, day)
+}
+
+fn read_from(timeline: Timeline, take clocks: List<ClockReading>, day: Date) -> Ruling {
   period = timeline.period_on(day)
   Ruling {
     provision: timeline.provision,
@@ -42,6 +59,7 @@ pub fn read_from(timeline: Timeline, day: Date) -> Ruling {
     } else {
       none
     },
+    clocks,
     reasons: timeline.reasons.filter(reason => reason.date <= day),
   }
 }
@@ -64,7 +82,7 @@ pub spec fn is_exact_ruling(ruling: Ruling, case: Case, day: Date) -> Bool {
 }
 
 pub proof fn reads_exact_ruling(timeline: Timeline, case: Case, day: Date, ruling: Ruling) {
-  require is_exact(timeline, case), ruling == read_from(timeline, day)
+  require is_exact(timeline, case), ruling == read_from(timeline, ruling.clocks, day)
 
   claim is_exact_ruling(ruling, case, day)
 

@@ -1,9 +1,9 @@
 // The permit that the tests of clocks share.
 import editions {
   CaseClock, Edition, Event, Extension, Forfeiture, Pause, Provision, Reinstatement, Rulebook,
-  Timeline, Transition, Window,
+  Ruling, Timeline, Transition, Window,
 }
-import ./helpers { edition, events }
+import ./helpers { date, edition, events }
 
 pub fn lapse_clock() -> CaseClock {
   CaseClock {
@@ -38,6 +38,10 @@ pub fn permit(clocks: [CaseClock] = [lapse_clock()], a: Transition = lost_by_lap
 // Returns the usual history, with these events too.
 pub fn issued_and(lines: [Str]) -> List<Event> {
   events(["2024-02-01 applied", "2024-12-01 issued"]) + events(lines)
+}
+
+pub fn ruling_on(day: Str, history: [Event], provision: Provision = permit()) -> Ruling {
+  Rulebook.new([provision]).decide(history, date(day))[0]
 }
 
 pub fn timeline_of(history: [Event], provision: Provision = permit()) -> Timeline {
