@@ -32,6 +32,8 @@ pub type InvalidRules = schedule.InvalidRules
 pub type Flaw = schedule.Flaw
 pub type Event = history.Event
 pub type Ruling = ruling.Ruling
+pub type Due = ruling.Due
+pub type Cause = ruling.Cause
 pub type ClockReading = ruling.ClockReading
 pub type Governing = standing.Governing
 pub type Status = standing.Status
@@ -153,13 +155,15 @@ pub data Reliance {
   case: Text,
   provision: Text,
   edition: Text,
-  // The day that the case is due to move, if nothing more happens to it.
+  // When the case is due to move, if nothing more is recorded.
+  due: Due?,
+  // The same date, but only if it's a sunset.
   sunset: Date?,
 }
 
 pub Reliance is Shown {
   fn text(self) -> Text {
-    ending = if @sunset is some(date) { "due to sunset on {date}" } else { "with no sunset due" }
+    ending = if @due is some(due) { "{due}" } else { "with no sunset due" }
     "{@case} relies on {@edition} of {@provision}, {ending}"
   }
 }
@@ -200,6 +204,7 @@ pub fn Rulebook.still_relying(self, cases: Map<Text, List<Event>>, day: Date) ->
           case,
           provision: each.provision,
           edition: governing.edition,
+          due: each.due,
           sunset: each.sunset,
         })
       }
@@ -212,6 +217,7 @@ pub fn Rulebook.still_relying(self, cases: Map<Text, List<Event>>, day: Date) ->
 spec fn is_entry_for(entry: Reliance, source: Ruling) -> Bool {
   entry.provision == source.provision
     and source.governing == Governing { edition: entry.edition, status: :grandfathered }
+    and entry.due == source.due
     and entry.sunset == source.sunset
 }
 

@@ -13,12 +13,29 @@ pub data Ruling {
   provision: Text,
   // This is none until the trigger has happened and the first edition has taken effect.
   governing: Governing?,
-  // The day that a grandfathered case is due to move, if nothing more happens to it.
+  // When a grandfathered case is due to move, if nothing more is recorded.
+  due: Due?,
+  // The same date, but only if it's a sunset.
   sunset: Date?,
   // One for each of the provision's clocks, in its order.
   clocks: List<ClockReading>,
   // What led here, oldest first.
   reasons: List<Reason>,
+}
+
+// The first day on which a case's answer will change, and what will change it.
+pub data Due { date: Date, cause: Cause }
+
+pub type Cause = sunset | opt_in | forfeiture
+
+pub Due is Shown {
+  fn text(self) -> Text {
+    match @cause {
+      :sunset => "due to sunset on {@date}"
+      :opt_in => "due to opt in on {@date}"
+      :forfeiture => "due to forfeit on {@date}"
+    }
+  }
 }
 
 // Where a clock stands once the day's events are in.
@@ -31,7 +48,7 @@ pub Ruling is Shown {
       none => "{@provision}: no edition governs yet"
     }
 
-    if @sunset is some(date) { text.add(", due to sunset on {date}") }
+    if @due is some(due) { text.add(", {due}") }
     for clock in @clocks { text.add("\n  the clock {clock.name} is {clock.state}") }
     for reason in @reasons { text.add("\n  {reason}") }
     text
@@ -49,19 +66,28 @@ pub fn rule_on(schedule: Schedule, history: History, day: Date) -> Ruling {
 }
 
 fn read_from(timeline: Timeline, take clocks: List<ClockReading>, day: Date) -> Ruling {
-  period = timeline.period_on(day)
+  due = due_after(timeline, day)
   Ruling {
     provision: timeline.provision,
-    governing: period?.governing,
-    // With no more events, only a sunset can end a grandfathered period.
-    sunset: if period is some(found) and found.governing.status is :grandfathered {
-      found.until
-    } else {
-      none
-    },
+    governing: timeline.on(day),
+    due,
+    sunset: if due?.cause == :sunset { due?.date } else { none },
     clocks,
     reasons: timeline.reasons.filter(reason => reason.date <= day),
   }
+}
+
+// If several things fall on the due date, the cause is the first in the day's order. So a sunset
+// is the cause even if the case goes on to forfeit its new edition.
+fn due_after(timeline: Timeline, day: Date) -> Due? {
+  period = try timeline.period_on(day)
+  if period.governing.status is not :grandfathered { return none }
+  date = try period.until
+  if timeline.reasons.any(reason => reason.date == date and reason.finding is :sunset(_, _, _)) {
+    return Due { date, cause: :sunset }
+  }
+
+  Due { date, cause: if timeline.on(date)?.status == :forfeited { :forfeiture } else { :opt_in } }
 }
 
 // Whether it's the definition's answer for this day, with true reasons. A grandfathered case's

@@ -1,5 +1,5 @@
 // Compares the package with the model, on random rules and histories.
-import editions { Event, Provision, Reliance, Rulebook }
+import editions { Due, Event, Provision, Reliance, Rulebook }
 import random
 import time { Date }
 import ./model { model_course, model_flaws, model_mentions }
@@ -47,7 +47,8 @@ fn World.reliance(self, case: Str, provision: Provision, history: [Event], day: 
   if governing.status is not :grandfathered { return none }
   change = answers[now..].find_where(answer => answer != governing)
   sunset = change.map(offset => @calendar[now + offset])
-  Reliance { case, provision: provision.name, edition: governing.edition, sunset }
+  due = sunset.map(date => Due { date, cause: :sunset })
+  Reliance { case, provision: provision.name, edition: governing.edition, due, sunset }
 }
 
 test "a sunset is the day that the model moves the case, if nothing more happens" {

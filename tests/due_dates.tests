@@ -1,0 +1,102 @@
+import editions {
+  CaseClock, Due, Event, Forfeiture, OptIn, Provision, Reinstatement, Reliance, Rulebook, Sunset,
+  Transition, Window,
+}
+import ./helpers { date }
+import ./permits { issued_and, lapse_clock, lost_by_lapse, permit, ruling_on }
+
+fn headline(day: Str, history: [Event], provision: Provision = permit()) -> Text {
+  "{ruling_on(day, history, provision)}".lines()[0]
+}
+
+fn listed(day: Str, history: [Event], provision: Provision = permit()) -> List<Reliance> {
+  cases: Map<Text, List<Event>> = Map.of_pairs([("ann", copy history)])
+  Rulebook.new([provision]).still_relying(cases, date(day))
+}
+
+test "a case that's due to forfeit isn't said to be due to sunset" {
+  due = Due { date: date("2025-05-30"), cause: :forfeiture }
+  ruling = ruling_on("2025-05-29", issued_and([]))
+  expect ruling.due == due and ruling.sunset is none
+  expect "{ruling}" == """
+    permit: A (grandfathered), due to forfeit on 2025-05-30
+      the clock lapsed is due to run out on 2025-05-30
+      2024-02-01: applied selects A, the edition in force
+      2024-12-01: issued starts the clock lapsed, which is due to run out on 2025-05-30
+      2025-01-01: B takes effect
+      2025-01-01: the case is grandfathered on A
+    """
+
+  entries = listed("2025-05-29", issued_and([]))
+  expect entries == [Reliance { case: "ann", provision: "permit", edition: "A", due, sunset: none }]
+  expect "{entries[0]}" == "ann relies on A of permit, due to forfeit on 2025-05-30"
+}
+
+test "only a grandfathered case has a due date" {
+  expect ruling_on(each("2024-12-31", "2025-05-30"), issued_and([])).due is none
+}
+
+test "a due date knows nothing of a later restart" {
+  expect headline("2025-05-28", issued_and(["2025-05-29 inspection"]))
+    == "permit: A (grandfathered), due to forfeit on 2025-05-30"
+}
+
+test "an open pause never ends, so nothing is due" {
+  history = issued_and([
+    "2025-05-01 appealed",
+    "2025-06-15 frozen",
+    "2025-07-01 decided",
+    "2025-08-01 thawed",
+  ])
+
+  day = each("2025-05-01", "2025-07-15")
+  expect headline(day, history) == "permit: A (grandfathered)"
+  expect listed(day, history).map(entry => entry.due) == [none]
+}
+
+test "a sunset that a clock will start is due as a sunset" {
+  clock = CaseClock { name: "abandoned", span: :months(6), starts: ["closed"], stops: ["reopened"] }
+  sunset = Sunset { deadline: :after("abandoned", :days(0)), window: Window {} }
+  provision = permit([clock], Transition { sunsets: [sunset] })
+  history = issued_and(["2025-01-15 closed", "2025-07-14 reopened", "2025-08-31 closed"])
+  days = ["2025-07-13", "2025-07-14", "2025-08-31"]
+  expect days.map(day => headline(day, history, provision)) == [
+    "permit: A (grandfathered), due to sunset on 2025-07-15",
+    "permit: A (grandfathered)",
+    "permit: A (grandfathered), due to sunset on 2026-02-28",
+  ]
+
+  expect days.map(day => ruling_on(day, history, provision).sunset)
+    == [date("2025-07-15"), none, date("2026-02-28")]
+}
+
+test "a sunset that a clock will waive isn't due" {
+  sunset = Sunset { deadline: :on(date("2026-01-01")), unless: "lapsed" }
+  provision = permit(a: Transition { sunsets: [sunset] })
+  expect ruling_on("2025-02-01", issued_and([]), provision).due is none
+}
+
+test "a case can be due to opt in" {
+  provision = permit(a: Transition { opt_ins: [OptIn { event: "lapsed" }] })
+  expect "{listed("2025-02-01", issued_and([]), provision)[0]}"
+    == "ann relies on A of permit, due to opt in on 2025-05-30"
+}
+
+test "a sunset comes before a forfeiture on the same day, even of the new edition" {
+  sunset = Sunset { deadline: :on(date("2025-05-30")) }
+  var provision = permit(a: Transition { ..lost_by_lapse(), sunsets: [sunset] })
+  provision.editions[1].transition = lost_by_lapse(Window { from: date("2025-01-01") })
+  expect headline("2025-05-29", issued_and([]), provision)
+    == "permit: A (grandfathered), due to sunset on 2025-05-30"
+  expect headline("2025-05-30", issued_and([]), provision) == "permit: B (after forfeiture)"
+}
+
+test "a forfeiture comes before an opt-in on the same day, unless another clock cures it then" {
+  cure = Reinstatement { event: "excused" }
+  lost = Transition { forfeitures: [Forfeiture { event: "lapsed", reinstatements: [cure] }] }
+  both = Transition { ..lost, opt_ins: [OptIn { event: "lapsed" }] }
+  twins = [lapse_clock(), CaseClock { ..lapse_clock(), name: "excused" }]
+  expect ruling_on("2025-02-01", issued_and([]), permit(a: both)).due?.cause == :forfeiture
+  expect ruling_on("2025-02-01", issued_and([]), permit(twins, both)).due?.cause == :opt_in
+  expect ruling_on("2025-02-01", issued_and([]), permit(twins, lost)).due is none
+}
