@@ -1,14 +1,15 @@
 // Compares the package with the model, on random rules and histories.
-import editions { Due, Event, Provision, Reliance, Rulebook }
+import editions { Cause, Due, Event, Provision, Reliance, Rulebook }
 import random
 import time { Date }
-import ./model { model_course, model_flaws, model_mentions }
+import ./model { Course, model_course, model_flaws, model_mentions }
 import ./worlds { Scale, World, some_draft, some_world }
 
 // The model lives through each day, so there are fewer of the worlds that last for years.
 table world_count(scale: Scale) -> Int {
-  :weeks => 1500
-  :years => 1000
+  :weeks  => 1500
+  :months => 1500
+  :years  => 1000
 }
 
 test "rulings and timelines agree with the model on every day, reasons and all" {
@@ -31,6 +32,8 @@ test "rulings and timelines agree with the model on every day, reasons and all" 
         expect (seed, day, rulings[which].governing) == (seed, day, course.answers[world.find(day)])
         expect (seed, day, rulings[which].reasons)
           == (seed, day, course.reasons.filter(reason => reason.date <= day))
+        expect (seed, day, rulings[which].clocks.map(clock => clock.state))
+          == (seed, day, course.states[world.find(day)])
       }
     }
   }
@@ -38,32 +41,55 @@ test "rulings and timelines agree with the model on every day, reasons and all" 
 
 fn World.find(self, day: Date) -> Int { day.day_number() - @calendar[0].day_number() }
 
+fn World.day_to_list(self, seed: Int) -> Date { @ruling_days[(5 + seed % 20) % @ruling_days.size] }
+
 // Returns the model's entry in the list of cases on old editions, if it has one.
 fn World.reliance(self, case: Str, provision: Provision, history: [Event], day: Date) -> Reliance? {
   known = history.filter(event => event.date <= day)
-  answers = model_course(provision, known, @calendar).answers
+  course = model_course(provision, known, @calendar)
+  answers = course.answers
   now = @find(day)
   governing = try answers[now]
   if governing.status is not :grandfathered { return none }
   change = answers[now..].find_where(answer => answer != governing)
-  sunset = change.map(offset => @calendar[now + offset])
-  due = sunset.map(date => Due { date, cause: :sunset })
+  due = change.map(offset => {
+    date = @calendar[now + offset]
+    Due { date, cause: cause_of_move(course, date, answers[now + offset]?.status == :forfeited) }
+  })
+
+  // With no clocks, every due date is a sunset, as it was before there were any.
+  sunset = if provision.clocks.is_empty() or due?.cause == :sunset { due?.date } else { none }
   Reliance { case, provision: provision.name, edition: governing.edition, due, sunset }
 }
 
-test "a sunset is the day that the model moves the case, if nothing more happens" {
+// Returns the first thing that the model found on this day that takes an edition away.
+fn cause_of_move(course: Course, day: Date, is_forfeited: Bool) -> Cause {
+  for reason in course.reasons.filter(each => each.date == day) {
+    match reason.finding {
+      :sunset(_, _, _) => return :sunset
+      :forfeited(_, _) if is_forfeited => return :forfeiture
+      :opted_in(_, _) => return :opt_in
+      else => {}
+    }
+  }
+
+  panic("the case moved on {day} for no reason")
+}
+
+test "a due date is the day that the model moves the case, if nothing more happens" {
   set_time_limit(120s)
   scale = each(Scale.all)
   for seed in 0..world_count(scale) {
     world = some_world(scale, seed)
-    day = world.ruling_days[(5 + seed % 20) % world.ruling_days.size]
+    day = world.day_to_list(seed)
     cases: Map<Text, List<Event>> =
       Map.of_pairs([("zoe", world.history), ("al", some_world(scale, seed + 1).history)])
     var expected = List<Reliance>()
     for case, history in cases {
       entries = world.provisions.map(provision => world.reliance(case, provision, history, day))
-      expect (seed, world.rulebook.decide(history, day).map(ruling => ruling.sunset))
-        == (seed, entries.map(entry => entry?.sunset))
+      rulings = world.rulebook.decide(history, day)
+      expect (seed, rulings.map(ruling => (ruling.due, ruling.sunset)))
+        == (seed, entries.map(entry => (entry?.due, entry?.sunset)))
       expected += entries.filter_map(entry => entry)
     }
 
@@ -119,8 +145,9 @@ test "rules are refused exactly when they have a flaw, and the refusal names one
 
 test "the unknown events are those that no provision mentions, and they have no effect" {
   set_time_limit(120s)
-  for seed in 0..world_count(:weeks) {
-    world = some_world(:weeks, seed)
+  scale = each(Scale.weeks, Scale.months)
+  for seed in 0..world_count(scale) {
+    world = some_world(scale, seed)
     var unknown = List<Text>()
     for event in world.history {
       if not world.provisions.any(each => model_mentions(each, event.name)) {
@@ -136,7 +163,7 @@ test "the unknown events are those that no provision mentions, and they have no 
 
 test "the worlds reach the rare kinds of reason" {
   set_time_limit(120s)
-  scale = each(Scale.all)
+  scale = each(Scale.weeks, Scale.years)
   var text = ""
   for seed in 0..world_count(scale) {
     world = some_world(scale, seed)
@@ -146,6 +173,24 @@ test "the worlds reach the rare kinds of reason" {
   for words in [
     "is waived", "with effect when", "too late", "still stands", "is reinstated", "months after",
     "under one clause", "count for a sunset", "in that window",
+  ] {
+    expect (words, text.count(words) >= 20) == (words, true)
+  }
+}
+
+test "the worlds with clocks reach each kind of step and of due date" {
+  set_time_limit(120s)
+  var text = ""
+  for seed in 0..world_count(:months) {
+    world = some_world(:months, seed)
+    for ruling in world.rulebook.decide(world.history, world.day_to_list(seed)) {
+      text.add("{ruling}")
+    }
+  }
+
+  for words in [
+    " restarts ", " adds 1 month", "over its limit", "isn't running", " pauses ", " resumes ",
+    " stops ", "runs out", "which is paused", "due to sunset", "due to opt in", "due to forfeit",
   ] {
     expect (words, text.count(words) >= 20) == (words, true)
   }

@@ -1,13 +1,18 @@
 // A slow, plain reading of the rules. It lives through every day in turn, sees only the events so
 // far, remembers every forfeiture, and calls nothing of the package's.
 import editions {
-  Edition, Event, Finding, Flaw, Forfeiture, Governing, Provision, Reason, Reinstatement, Span,
-  Status, Sunset, Window,
+  ClockState, Edition, Event, Finding, Flaw, Forfeiture, Governing, Provision, Reason,
+  Reinstatement, Status, Sunset, Window,
 }
 import time { Date }
+import ./clock_model { ModelClock, clock_flaws, clock_lists, plus }
 
-// What governs on each day, and all the reasons.
-pub data Course { answers: List<Governing?> = [], reasons: List<Reason> = [] }
+// What governs on each day, the clocks' states on each day, and all the reasons.
+pub data Course {
+  answers: List<Governing?> = [],
+  states: List<List<ClockState>> = [],
+  reasons: List<Reason> = [],
+}
 
 data Loss { clause: Forfeiture, event: Event }
 
@@ -28,9 +33,11 @@ data Day { date: Date, newest: Edition, past: List<Event>, names: List<Text> }
 // `days` has to be consecutive, and to cover the whole history.
 pub fn model_course(provision: Provision, history: [Event], days: [Date]) -> Course {
   var course = Course {}, so_far: Case? = none
+  var clocks = provision.clocks.map(clock => ModelClock { clock }), run_outs = List<Event>()
   trigger = provision.trigger
   for date in days {
-    past = history.filter(event => event.date <= date)
+    run_outs += course.run_clocks(edit clocks, history, date)
+    past = history.filter(event => event.date <= date) + run_outs
     triggered = first_date(past, trigger)
     offered = provision.editions.filter(each => triggered is not none and each.effective <= date)
     newest = offered.max_by(each => each.effective) else {
@@ -65,6 +72,30 @@ pub fn model_course(provision: Provision, history: [Event], days: [Date]) -> Cou
   }
 
   course
+}
+
+// Returns an event for each clock that runs out on this day.
+fn Course.run_clocks(
+  edit self,
+  edit clocks: List<ModelClock>,
+  history: [Event],
+  date: Date,
+) -> List<Event> {
+  var run_outs = List<Event>(), states = List<ClockState>()
+  for edit each in clocks {
+    name = each.clock.name
+    recorded = history.filter(event => event.date == date).map(event => event.name)
+    for step in each.live(date, recorded) {
+      @reasons.push(Reason { date, finding: :clock(name, step) })
+      if step is :ran_out { run_outs.push(Event { name, date }) }
+    }
+
+    states.push(each.state(date))
+    each.delay()
+  }
+
+  @states.push(states)
+  run_outs
 }
 
 fn Case.move_on(edit self, day: Day, take why: Finding) {
@@ -211,15 +242,6 @@ fn is_open(window: Window, day: Date, is_old: Bool) -> Bool {
   if window.from is some(first) { day >= first } else { is_old }
 }
 
-fn plus(date: Date, span: Span) -> Date {
-  later = match span {
-    :days(count) => date.plus_days(count)
-    :months(count) => date.plus_months(count)
-  }
-
-  later else panic("the model's spans end within the calendar")
-}
-
 // Returns everything for which the provision could be refused.
 pub fn model_flaws(provision: Provision) -> List<Flaw> {
   editions = provision.editions
@@ -257,7 +279,7 @@ pub fn model_flaws(provision: Provision) -> List<Flaw> {
     }
   }
 
-  flaws
+  flaws + clock_flaws(provision.clocks)
 }
 
 fn is_empty(window: Window, replaced: Date?) -> Bool {
@@ -266,6 +288,7 @@ fn is_empty(window: Window, replaced: Date?) -> Bool {
 }
 
 pub fn model_mentions(provision: Provision, name: Str) -> Bool {
+  if provision.clocks.any(clock => clock.name == name or clock_lists(clock, name)) { return true }
   provision.trigger == name or provision.editions.any(edition => {
     clauses = edition.transition
     clauses.sunsets.any(

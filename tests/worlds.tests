@@ -1,15 +1,15 @@
 // Draws random rules and histories. They use few names and days, so that clauses often collide.
 import editions {
-  Deadline, Edition, Event, Forfeiture, OptIn, Provision, Reinstatement, Rulebook, Span, Sunset,
-  Transition, Window,
+  CaseClock, Deadline, Edition, Event, Extension, Forfeiture, OptIn, Pause, Provision,
+  Reinstatement, Rulebook, Span, Sunset, Transition, Window,
 }
 import random { Rng }
 import time { Date }
 import ./helpers { date }
 import ./model { model_flaws }
 
-// How long a world lasts.
-pub type Scale = weeks | years
+// How long a world lasts. Only those that last for months have clocks.
+pub type Scale = weeks | months | years
 
 pub data World {
   provisions: List<Provision>,
@@ -28,11 +28,32 @@ fn Dice.below(edit self, limit: Size) -> Size { @rng.below(limit) }
 
 fn Dice.day(edit self) -> Date { @dates[@below(@dates.size)] }
 
-fn Dice.name(edit self) -> Text { ["trigger", "p", "q", "r", "s"][@below(5)] }
+const clock_names: List<Text> = ["x", "y", "z"]
+
+fn Dice.plain_name(edit self) -> Text { ["trigger", "p", "q", "r", "s"][@below(5)] }
+
+// Where there are clocks, most clauses name one.
+fn Dice.name(edit self) -> Text {
+  if @scale is :months and @below(3) > 0 { clock_names[@below(3)] } else { @plain_name() }
+}
+
+// Clocks have more names to draw from, or most would be stopped before they ran out. This is seldom
+// a clock's own name.
+fn Dice.clock_event(edit self) -> Text {
+  match @below(60) {
+    0 => clock_names[@below(3)]
+    1..=24 => ["t", "u", "v"][@below(3)]
+    else => @plain_name()
+  }
+}
+
+fn Dice.event(edit self) -> Event {
+  Event { name: if @scale is :months { @clock_event() } else { @name() }, date: @day() }
+}
 
 fn Dice.span(edit self) -> Span {
   match @scale {
-    :weeks => if @below(4) == 0 { :months(@below(2)) } else { :days(@below(8)) }
+    :weeks | :months => if @below(4) == 0 { :months(@below(2)) } else { :days(@below(8)) }
     :years => if @below(4) > 0 {
       :months(6 * @below(11))
     } else {
@@ -86,26 +107,51 @@ fn Dice.transition(edit self) -> Transition {
   }
 }
 
+// Only a few days can be added without a limit, so that every run ends within the calendar.
+fn Dice.extension(edit self) -> Extension {
+  event = @clock_event()
+  if @below(3) == 0 { return Extension { event, span: :days(@below(4)) } }
+  Extension { event, span: @span(), limit: @below(3) }
+}
+
+fn Dice.clock(edit self, name: Str) -> CaseClock {
+  CaseClock {
+    name: if @below(20) == 0 { "x" } else { name },
+    span: if @below(4) == 0 { :months(min(@below(10), 1)) } else { :days(@below(20)) },
+    starts: List.filled_by(min(@below(10), 1 + @below(2)), _ => @clock_event()),
+    restarts: List.filled_by(@below(3), _ => @clock_event()),
+    stops: List.filled_by([0, 0, 1, 2][@below(4)], _ => @clock_event()),
+    extensions: List.filled_by(@below(3), _ => @extension()),
+    pauses: List.filled_by(@below(3), _ => Pause { begins: @clock_event(), ends: @clock_event() }),
+  }
+}
+
 // Provisions share the names of their editions and events, so that a mix-up between them shows.
 // A draft may have any flaw.
-fn Dice.draft(edit self, name: Str, edition_count: Size) -> Provision {
+fn Dice.draft(edit self, name: Str, edition_count: Size, clock_count: Size) -> Provision {
   trigger: Text = if @below(3) > 0 { "trigger" } else { @name() }
   editions = List.filled_by(edition_count, at => Edition {
     name: "E{if @below(20) == 0 { 0 } else { at }}",
-    effective: @day(),
+    effective: if @scale is :months { @dates[@below(12)] } else { @day() },
     transition: @transition(),
   })
 
-  Provision { name, trigger, editions }
+  clocks = List.filled_by(clock_count, at => @clock(clock_names[at]))
+  Provision { name, trigger, editions, clocks }
 }
 
 // The model says which drafts to draw again, so that a wrong refusal can't hide a kind of rule.
 fn Dice.provision(edit self, name: Str) -> Provision {
   edition_count = 1 + @below(4)
+  clock_count = @clock_count()
   loop {
-    draft = @draft(name, edition_count)
+    draft = @draft(name, edition_count, clock_count)
     if model_flaws(draft).is_empty() { return draft }
   }
+}
+
+fn Dice.clock_count(edit self) -> Size {
+  if @scale is :months { @below(4) } else { 0 }
 }
 
 fn Dice.new(scale: Scale, seed: Int) -> Dice {
@@ -116,27 +162,43 @@ fn Dice.new(scale: Scale, seed: Int) -> Dice {
 // event's day or beside it, and in a short month.
 fn dates_for(scale: Scale) -> List<Date> {
   if scale is :weeks { return date("2024-01-20").through(date("2024-02-08")) }
+  if scale is :months { return date("2024-01-20").through(date("2024-03-05")) }
   [2024, 2025, 2026, 2027, 2028].flat_map(year => {
     date("{year}-02-28").through(date("{year}-03-01")) + [date("{year}-08-31")]
   })
 }
 
+table last_day(scale: Scale) -> Str {
+  :weeks  => "2024-03-15"
+  :months => "2024-09-30"
+  :years  => "2033-09-30"
+}
+
 pub fn some_draft(scale: Scale, seed: Int) -> Provision {
   var dice = Dice.new(scale, seed)
-  dice.draft("price", seed % 5)
+  dice.draft("price", seed % 5, dice.clock_count())
 }
 
 pub fn some_world(scale: Scale, seed: Int) -> World {
   var dice = Dice.new(scale, seed)
   provisions = List.filled_by(1 + dice.below(3), at => dice.provision(["price", "area", "tax"][at]))
-  history = List.filled_by(dice.below(25), _ => Event { name: dice.name(), date: dice.day() })
-  calendar =
-    date("2024-01-20").through(date(if scale is :weeks { "2024-03-15" } else { "2033-09-30" }))
+  var history = List.filled_by(dice.below(25), _ => dice.event())
+
+  // An early trigger and early editions leave many cases grandfathered while their clocks run.
+  if scale is :months and dice.below(5) > 0 {
+    history.push(Event { name: "trigger", date: dice.dates[dice.below(5)] })
+  }
+
+  calendar = date("2024-01-20").through(date(last_day(scale)))
   World {
     provisions,
     rulebook: Rulebook.new(provisions) catch e { panic("{e}") },
     history,
     calendar,
-    ruling_days: if scale is :weeks { calendar } else { dice.dates },
+    ruling_days: match scale {
+      :weeks => calendar
+      :months => calendar[..60]
+      :years => dice.dates
+    },
   }
 }

@@ -1,0 +1,111 @@
+// A slow, plain reading of the rules for clocks, which model.tests lives through a day at a time.
+// It keeps a run's date, where the package keeps the days left.
+import editions { CaseClock, ClockState, ClockStep, Extension, Flaw, Pause, Span }
+import time { Date }
+
+pub data ModelClock {
+  clock: CaseClock,
+  // This is none while it isn't running.
+  date: Date? = none,
+  // The position of each extension that this run has had, once for each use.
+  used: List<Int> = [],
+  open: List<Pause> = [],
+}
+
+// Applies a day, all but its delay. `names` has the events that were recorded on it.
+pub fn ModelClock.live(edit self, day: Date, names: [Text]) -> List<ClockStep> {
+  var steps = List<ClockStep>()
+  if @date == day {
+    @date = none
+    steps.push(:ran_out)
+  }
+
+  before = copy @open
+  @open = @clock.pauses.filter(pause => {
+    (begins, ends) = (names.has(pause.begins), names.has(pause.ends))
+    if before.has(pause) { begins or not ends } else { begins and not ends }
+  })
+
+  if @date is not none and before.is_empty() and @open.first() is some(pause) {
+    steps.push(:paused(pause.begins, @state(day)))
+  } else if @date is not none and @open.is_empty() and before.first() is some(pause) {
+    steps.push(:resumed(pause.ends, @state(day)))
+  }
+
+  fresh = plus(day, @clock.span)
+  if @clock.stops.first_where(each => names.has(each)) is some(event) {
+    if @date is not none { steps.push(:stopped(event)) }
+    @date = none
+  } else if @date is none and @clock.starts.first_where(each => names.has(each)) is some(event) {
+    @date = fresh
+    @used = []
+    steps.push(:started(event, @state(day)))
+  } else if @date is some(date)
+      and @clock.restarts.first_where(each => names.has(each)) is some(event) {
+    if fresh > date { @date = fresh }
+    steps.push(:restarted(event, @state(day)))
+  }
+
+  for at, extension in copy @clock.extensions {
+    if names.has(extension.event) { steps.push(@extend(at, extension, day)) }
+  }
+
+  steps
+}
+
+fn ModelClock.extend(edit self, at: Int, extension: Extension, day: Date) -> ClockStep {
+  date = @date else return :nothing_to_extend(extension)
+  if extension.limit == @used.count(each => each == at) { return :over_limit(extension) }
+  @used.push(at)
+  @date = plus(date, extension.span)
+  :extended(extension, @state(day))
+}
+
+pub fn ModelClock.delay(edit self) {
+  if @open.size > 0 and @date is some(date) { @date = plus(date, :days(1)) }
+}
+
+// Returns its state on this day, before the delay.
+pub fn ModelClock.state(self, day: Date) -> ClockState {
+  date = @date else return :not_running
+  if @open.is_empty() { :due(date) } else { :paused(date.day_number() - day.day_number()) }
+}
+
+pub fn plus(date: Date, span: Span) -> Date {
+  later = match span {
+    :days(count) => date.plus_days(count)
+    :months(count) => date.plus_months(count)
+  }
+
+  later else panic("the model's spans end within the calendar")
+}
+
+pub fn clock_lists(clock: CaseClock, name: Str) -> Bool {
+  [clock.starts, clock.restarts, clock.stops].any(role => role.has(name))
+    or clock.extensions.any(each => each.event == name)
+    or clock.pauses.any(each => each.begins == name or each.ends == name)
+}
+
+// Returns everything for which a provision with these clocks could be refused.
+pub fn clock_flaws(clocks: [CaseClock]) -> List<Flaw> {
+  var flaws = List<Flaw>()
+  for clock in clocks {
+    name = clock.name
+    if clocks.count(other => other.name == name) > 1 { flaws.push(:duplicate_clock(name)) }
+    if clock.span == :days(0) or clock.span == :months(0) { flaws.push(:zero_span(name)) }
+    if clock.starts.size == 0 { flaws.push(:no_start(name)) }
+    for event in clock.stops {
+      if clock.starts.has(event) { flaws.push(:starts_and_stops(name, event)) }
+    }
+
+    for pause in clock.pauses {
+      if pause.begins == pause.ends { flaws.push(:pause_ends_itself(name, pause.ends)) }
+    }
+
+    for other in clocks {
+      if clock_lists(clock, other.name) { flaws.push(:names_a_clock(name, other.name)) }
+    }
+  }
+
+  flaws
+}
