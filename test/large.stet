@@ -1,7 +1,7 @@
 // Runs each call on a large input, and checks its answer and its time.
 import editions {
-  Edition, Event, Forfeiture, OptIn, Provision, Reinstatement, Rulebook, Sunset, Timeline,
-  Transition, Window,
+  CaseClock, Edition, Event, Extension, Forfeiture, OptIn, Pause, Provision, Reinstatement,
+  Rulebook, Sunset, Timeline, Transition, Window,
 }
 import time { Date }
 
@@ -107,6 +107,65 @@ fn many_cases() -> Int {
   rulebook.still_relying(cases, day(400)).size
 }
 
+fn lapse_clock(name: Str, start: Str) -> CaseClock {
+  CaseClock {
+    name,
+    span: :days(2),
+    starts: [start],
+    restarts: ["inspected"],
+    extensions: [Extension { event: "extended", span: :days(1), limit: 1 }],
+    pauses: [Pause { begins: "appealed", ends: "decided" }],
+  }
+}
+
+// In each week, a payment starts the clock, which is paused, extended and restarted, and runs out
+// on the last day. The next week's payment cures that, so each week but the first starts two
+// periods. This counts the periods, and the times that the clock ran out.
+fn many_runs() -> Int {
+  var price = provision("price", 2, lost_by_lapse())
+  price.clocks = [lapse_clock("lapsed", "paid")]
+  var events: List<Event> = [Event { name: "signed_up", date: day(0) }]
+  for week in reverse 0..80_000 {
+    for at, name in ["paid", "appealed", "extended", "decided", "inspected"] {
+      events.push(Event { name, date: day(200 + week * 7 + at) })
+    }
+  }
+
+  rulebook = Rulebook.new([price])
+  ruling = rulebook.decide(events, day(200 + 80_000 * 7))[0]
+  rulebook.timelines(events)[0].periods.size
+    + ruling.reasons.count(reason => reason.finding is :clock(_, :ran_out))
+}
+
+// Each clock has its own event, which starts it 200 times.
+fn many_clocks() -> Int {
+  var price = provision("price", 2, Transition {})
+  price.clocks = List.filled_by(2_000, at => lapse_clock("lapsed {at}", "paid {at}"))
+  events = List.filled_by(400_000, at => Event { name: "paid {at % 2_000}", date: day(at) })
+  reasons = Rulebook.new([price]).timelines(events)[0].reasons
+  reasons.count(reason => reason.finding is :clock(_, :ran_out))
+}
+
+// Every case is due to forfeit, except those with an open appeal. Each has ten other events too.
+fn many_cases_with_clocks() -> Int {
+  clocks: List<CaseClock> = [lapse_clock("lapsed", "paid")]
+  rulebook = Rulebook.new(List.filled_by(5, at => Provision {
+    ..provision("P{at}", 4, lost_by_lapse()),
+    clocks,
+  }))
+
+  var cases = Map<Text, List<Event>>()
+  for id in 0..50_000 {
+    cases["{id}"] = List.filled_by(10, at => Event { name: "called", date: day(at * 37) }) + [
+      Event { name: "signed_up", date: day(id % 100) },
+      Event { name: "paid", date: day(399) },
+      Event { name: if id % 2 == 0 { "appealed" } else { "extended" }, date: day(400) },
+    ]
+  }
+
+  rulebook.still_relying(cases, day(400)).count(entry => entry.due?.cause == :forfeiture)
+}
+
 fn run(job: Str, expected: Int, count: fn() -> Int fails editions.InvalidRules) {
   start = Clock.monotonic()
   found = count()
@@ -124,4 +183,7 @@ fn main() {
   run("400,000 notices under 4,000 editions", 7_999, many_notices)
   run("2,000 sunsets with windows", 999, many_sunset_windows)
   run("50,000 cases under 5 provisions", 125_000, many_cases)
+  run("400,000 events in 80,000 runs of a clock", 160_001 + 80_000, many_runs)
+  run("400,000 events under 2,000 clocks", 400_000, many_clocks)
+  run("50,000 cases under 5 provisions with clocks", 125_000, many_cases_with_clocks)
 }
