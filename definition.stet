@@ -5,16 +5,36 @@ part proofs/definition, proofs/hindsight
 
 import time { Date, epoch_day }
 import ./history { Event }
-import ./rules { Forfeiture, Window }
+import ./rules { CaseClock, Forfeiture, Window }
 import ./schedule { Schedule }
 import ./standing { Governing }
 import ./terms {
   agree_through, day_before, deadline, falls_on, forfeits, has_started, is_allowed, is_cured_by,
   is_reinstated_on, is_replaced, sunsets_on,
 }
+import ./watch { Watch, same_overnight }
 
-// One case under one provision. An edition goes by its position in the schedule.
-pub spec data Case { schedule: Schedule, events: Set<Event> }
+// One case under one provision. An edition goes by its position in the schedule. The clocks go by
+// `recorded`, and the trigger and the clauses by `events`.
+pub spec data Case { schedule: Schedule, recorded: Set<Event>, events: Set<Event> }
+
+// Whether it's the case with this history, whose events are those and each clock's running out.
+pub spec fn Case.is_for(self, schedule: Schedule, recorded: Set<Event>) -> Bool {
+  identical(@schedule, schedule) and identical(@recorded, recorded) and @counts_its_clocks()
+}
+
+pub spec fn Case.counts_its_clocks(self) -> Bool {
+  opaque
+
+  every event: Event {
+    @events.has(event)
+      == (@recorded.has(event) or any clock in @schedule.clocks {
+        clock.name == event.name and @watch(clock).runs_out(event.date)
+      })
+  }
+}
+
+pub spec fn Case.watch(self, clock: CaseClock) -> Watch { Watch { clock, events: @recorded } }
 
 // The edition that a case is entitled to, forfeitures aside, and whether it has opted in to the
 // next one ahead of time.
@@ -97,6 +117,13 @@ pub spec fn Case.evening(self, day: Date) -> Hold { @after_opt_ins(@morning(day)
 pub spec fn Case.after_sunsets(self, hold: Hold, day: Date) -> Hold {
   is_due = hold.has_opted_in or sunsets_on(@schedule.editions, hold.edition, @events, day)
   if is_due and hold.edition < @in_force(day) { Hold { edition: @in_force(day) } } else { hold }
+}
+
+// Whether it's a sunset that moves the case on this day.
+pub spec fn Case.meets_sunset(self, day: Date) -> Bool {
+  @has_started(day)
+    and not @overnight(day).has_opted_in
+    and sunsets_on(@schedule.editions, @overnight(day).edition, @events, day)
 }
 
 pub spec fn Case.after_opt_ins(self, hold: Hold, day: Date) -> Hold {

@@ -5,15 +5,14 @@ pub module
 must only panic explicitly
 
 import time { Date }
-import ./definition { Case }
 import ./history { History }
 import ./reason
 import ./rules
-import ./ruling { is_exact_ruling, rule_on }
+import ./ruling { is_ruling_for, rule_on }
 import ./schedule { Schedule }
 import ./standing
-import ./terms { has_flaw, has_self_waiver, has_started, is_allowed }
-import ./timeline { is_exact, is_sound, lay_out }
+import ./terms { has_flaw, has_self_waiver }
+import ./timeline { is_timeline_for, lay_out }
 
 pub type Provision = rules.Provision
 pub type Edition = rules.Edition
@@ -88,11 +87,11 @@ pub fn Rulebook.new(provisions: [Provision]) -> Rulebook fails InvalidRules {
   Rulebook { schedules }
 }
 
-// For claims: the case that has these events, under the provision at this position.
-internal spec fn Rulebook.case(self, at: Int, events: [Event]) -> Case {
+// For claims: the provision at this position.
+internal spec fn Rulebook.schedule(self, at: Int) -> Schedule {
   require 0 <= at < @size()
 
-  Case { schedule: @schedules[at], events: Set.of(events) }
+  @schedules[at]
 }
 
 internal spec fn Rulebook.size(self) -> Int { @schedules.size }
@@ -107,15 +106,7 @@ pub fn Rulebook.decide(self, events: [Event], day: Date) -> List<Ruling> {
   claim Set.of(events.filter(event => event.date <= day)) returns _
   claim result.size == @schedules.size
   claim every i, schedule in @schedules {
-    is_exact_ruling(result[i], Case { schedule, events: so_far }, day)
-  }
-
-  claim every i, each in @schedules {
-    result[i].provision == each.name
-      and (result[i].governing is not none) == has_started(each.trigger, each.editions, so_far, day)
-      and if result[i].governing is some(governing) {
-        is_allowed(governing, each.editions, so_far, day)
-      }
+    result[i].provision == schedule.name and is_ruling_for(result[i], schedule, so_far, day)
   }
 
   known = History.new(events.filter(event => event.date <= day))
@@ -129,11 +120,7 @@ pub fn Rulebook.timelines(self, events: [Event]) -> List<Timeline> {
   claim terminates
   claim result.size == @schedules.size
   claim Set.of(events) returns _
-  claim every i, schedule in @schedules {
-    is_exact(result[i], Case { schedule, events: Set.of(events) })
-  }
-
-  claim every i, each in @schedules { is_sound(result[i], each, Set.of(events)) }
+  claim every i, schedule in @schedules { is_timeline_for(result[i], schedule, Set.of(events)) }
 
   indexed = History.new(events)
   @schedules.map(each => lay_out(each, indexed))

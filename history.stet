@@ -5,7 +5,12 @@ import ./terms { first_date }
 pub data Event { name: Text, date: Date }
 
 // A case's events, indexed for lookup. Their order makes no difference, and nor do exact repeats.
-pub type History { pub readonly events: Set<Event>, dates_by_name: Map<Text, List<Date>> }
+pub type History {
+  pub readonly events: Set<Event>,
+  // Those that weren't added by `with_run_outs`.
+  pub readonly recorded: ProofOnly<Set<Event>>,
+  dates_by_name: Map<Text, List<Date>>,
+}
   claim indexes(@dates_by_name, @events)
   claim every _, dates in @dates_by_name { dates.is_sorted() }
 
@@ -20,7 +25,7 @@ spec fn indexes(dates_by_name: Map<Text, List<Date>>, events: Set<Event>) -> Boo
 }
 
 pub fn History.new(events: [Event]) -> History {
-  claim identical(result.events, Set.of(events))
+  claim identical(result.events, Set.of(events)) and identical(result.recorded, result.events)
 
   var dates_by_name = Map<Text, List<Date>>()
   for at, event in events {
@@ -36,12 +41,18 @@ pub fn History.new(events: [Event]) -> History {
   }
 
   for _, edit dates in dates_by_name { dates.sort() }
-  History { events: Set.of(events), dates_by_name }
+  distinct = Set.of(events)
+  History { recorded: proof_only(distinct), events: distinct, dates_by_name }
 }
 
 // Returns the history with these events too, which are the days that clocks ran out.
 pub fn History.with_run_outs(self, run_outs: [Event]) -> History {
-  History.new(@events.keys() + run_outs)
+  claim identical(result.recorded, @recorded)
+  claim every event: Event {
+    result.events.has(event) == (@events.has(event) or run_outs.has(event))
+  }
+
+  History { ..History.new(@events.keys() + run_outs), recorded: @recorded }
 }
 
 pub fn History.has(self, name: Str, date: Date) -> Bool { @events.has(Event { name, date }) }
@@ -71,4 +82,8 @@ pub fn History.first_from(self, name: Str, start: Date) -> Date? {
 // Returns the date of every event, in no particular order.
 pub fn History.dates(self) -> List<Date> { @events.map(event => event.date) }
 
-pub fn History.dates_of(self, name: Str) -> List<Date> { @dates_by_name.get(name) else [] }
+pub fn History.dates_of(self, name: Str) -> List<Date> {
+  claim every event in @events { event.name != name or result.has(event.date) }
+
+  @dates_by_name.get(name) else []
+}

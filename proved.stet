@@ -1,12 +1,12 @@
 // Laws about the package's calls. This file is only here for its proofs.
 import time { Date }
-import ./definition { Case, held_since_replacement, holds_what_governs, is_still_held, same_answer }
+import ./definition { Case, held_since_replacement, holds_what_governs, is_still_held }
 import ./editions { Event, Forfeiture, Rulebook, Sunset, Timeline, Window }
 import ./ruling { is_exact_ruling }
 import ./terms {
   deadline, falls_on, first_date, is_cured_by, is_replaced, is_waived, span_end, sunsets_on,
 }
-import ./timeline { reads_as_defined }
+import ./timeline { agrees_with_timeline, is_exact, reads_as_defined }
 
 // No day is in two periods, so at most one edition governs it.
 pub proof fn one_edition_a_day(timeline: Timeline, day: Date) {
@@ -50,11 +50,15 @@ pub proof fn timelines_ignore_later_events(
 
   claim rulebook.timelines(a)[at].on(day) == rulebook.timelines(b)[at].on(day)
 
-  reads_as_defined(rulebook.timelines(a)[at], rulebook.case(at, a), day)
-
-  // The second timeline follows the definition too, which gives both cases the same answer.
-  reads_as_defined(rulebook.timelines(b)[at], rulebook.case(at, b), day)
-  same_answer(rulebook.case(at, a), rulebook.case(at, b), day)
+  (first, second) = (rulebook.timelines(a)[at], rulebook.timelines(b)[at])
+  prove every case: Case {
+    if case.is_for(rulebook.schedule(at), Set.of(a)) and is_exact(first, case) {
+      first.on(day) == second.on(day)
+    }
+  } by {
+    reads_as_defined(first, case, day)
+    agrees_with_timeline(case, second, Set.of(b), day)
+  }
 }
 
 // A ruling and a timeline give the same answer, though only the timeline sees the later events.
@@ -68,10 +72,15 @@ pub proof fn rulings_agree_with_timelines(
 
   claim rulebook.decide(events, day)[at].governing == rulebook.timelines(events)[at].on(day)
 
-  so_far = rulebook.case(at, events.filter(event => event.date <= day))
-  prove is_exact_ruling(rulebook.decide(events, day)[at], so_far, day)
-  reads_as_defined(rulebook.timelines(events)[at], rulebook.case(at, events), day)
-  same_answer(so_far, rulebook.case(at, events), day)
+  (ruling, timeline) = (rulebook.decide(events, day)[at], rulebook.timelines(events)[at])
+  so_far = Set.of(events.filter(event => event.date <= day))
+  prove every case: Case {
+    if case.is_for(rulebook.schedule(at), so_far) and is_exact_ruling(ruling, case, day) {
+      ruling.governing == timeline.on(day)
+    }
+  } by {
+    agrees_with_timeline(case, timeline, Set.of(events), day)
+  }
 }
 
 // The next laws are about `Case.governing`, which is what rulings and timelines are proved to give.

@@ -1,6 +1,6 @@
 // The rules as their author writes them. editions.stet gives these types to callers.
 import time { Date }
-import ./terms { is_named_by, span_end }
+import ./terms { is_listed_by, is_named_by, span_end }
 
 // One thing that has had several editions, such as a price or a safety standard.
 pub data Provision {
@@ -116,6 +116,8 @@ pub data Pause { begins: Text, ends: Text }
 
 // Returns the events that it lists, in any role.
 pub fn CaseClock.events(self) -> List<Text> {
+  claim every event: Text { result.has(event) == is_listed_by(self, event) }
+
   @starts
     + @restarts
     + @stops

@@ -1,13 +1,20 @@
 // The answer for one provision on one day.
+part proofs/ruling
+
 import time { Date }
 import ./definition { Case }
-import ./history { History }
+import ./history { Event, History }
 import ./reason { ClockState, Reason }
+import ./rules { CaseClock }
 import ./schedule { Schedule }
 import ./standing { Governing }
-import ./timeline { Timeline, is_exact, lay_out, period_lasts_as_defined, reads_as_defined }
+import ./terms { day_before, has_started, is_allowed, sunsets_on }
+import ./timeline {
+  Timeline, is_exact, is_sound, is_timeline_for, lay_out, period_lasts_as_defined, reads_as_defined,
+}
 import ./timer { follow }
 import ./truth { is_true }
+import ./watch { Watch }
 
 pub data Ruling {
   provision: Text,
@@ -57,12 +64,19 @@ pub Ruling is Shown {
 
 // The history must have no events after the day, or they could change what's due.
 pub fn rule_on(schedule: Schedule, history: History, day: Date) -> Ruling {
+  proved require identical(history.recorded, history.events)
+
+  claim result.provision == schedule.name and is_ruling_for(result, schedule, history.events, day)
+
   clocks = schedule.clocks.map(clock => ClockReading {
     name: clock.name,
     state: follow(clock, history, day).state,
   })
 
-  read_from(lay_out(schedule, history), clocks, day)
+  prove are_exact_readings(clocks, schedule.clocks, history.events, day)
+  timeline = lay_out(schedule, history)
+  proof reads_ruling_for(timeline, clocks, schedule, history.events, day)
+  read_from(timeline, clocks, day)
 }
 
 fn read_from(timeline: Timeline, take clocks: List<ClockReading>, day: Date) -> Ruling {
@@ -90,30 +104,70 @@ fn due_after(timeline: Timeline, day: Date) -> Due? {
   Due { date, cause: if timeline.on(date)?.status == :forfeited { :forfeiture } else { :opt_in } }
 }
 
-// Whether it's the definition's answer for this day, with true reasons. A grandfathered case's
-// sunset is the first day on which that answer changes, and no other case has one.
+pub spec fn is_ruling_for(
+  ruling: Ruling,
+  schedule: Schedule,
+  recorded: Set<Event>,
+  day: Date,
+) -> Bool {
+  any case: Case {
+    case.is_for(schedule, recorded)
+      and is_exact_ruling(ruling, case, day)
+      and is_sound_ruling(ruling, schedule, case.events, day)
+  }
+}
+
+// Whether it's the definition's answer for this day, with its clocks' states and true reasons. A
+// grandfathered case's due date is the first day on which that answer changes, and no other case
+// has one.
 pub spec fn is_exact_ruling(ruling: Ruling, case: Case, day: Date) -> Bool {
   opaque
 
   ruling.provision == case.schedule.name
     and ruling.governing == case.governing(day)
+    and are_exact_readings(ruling.clocks, case.schedule.clocks, case.recorded, day)
     and (every reason in ruling.reasons {
       reason.date <= day and is_true(reason.finding, case, reason.date)
     })
+    and ruling.sunset
+      == (if ruling.due is some(due) and due.cause is :sunset { due.date } else { none })
     and if ruling.governing?.status == :grandfathered {
-      case.lasts_until(day, ruling.sunset)
+      case.lasts_until(day, ruling.due?.date)
+        and if ruling.due is some(due) { is_cause(due.cause, case, due.date) }
     } else {
-      ruling.sunset is none
+      ruling.due is none
     }
 }
 
-pub proof fn reads_exact_ruling(timeline: Timeline, case: Case, day: Date, ruling: Ruling) {
-  require is_exact(timeline, case), ruling == read_from(timeline, ruling.clocks, day)
-
-  claim is_exact_ruling(ruling, case, day)
-
-  reads_as_defined(timeline, case, day)
-  if timeline.period_on(day) is some(period) {
-    period_lasts_as_defined(timeline, case, period, day)
+// Whether this is what takes away, on this day, the edition that the case held overnight.
+pub spec fn is_cause(cause: Cause, case: Case, day: Date) -> Bool {
+  held = case.overnight(day).edition
+  has_sunset = sunsets_on(case.schedule.editions, held, case.events, day)
+  match cause {
+    :sunset => has_sunset
+    :forfeiture => not has_sunset and case.is_forfeited(day)
+    :opt_in => not has_sunset and not case.is_forfeited(day) and case.opts_in(held, day)
   }
+}
+
+spec fn are_exact_readings(
+  readings: [ClockReading],
+  clocks: [CaseClock],
+  recorded: Set<Event>,
+  day: Date,
+) -> Bool {
+  opaque
+
+  readings.size == clocks.size and every i, clock in clocks {
+    watch = Watch { clock, events: recorded }
+    readings[i].name == clock.name and watch.shows(readings[i].state, watch.evening(day), day)
+  }
+}
+
+// What's promised of a ruling in terms that don't rest on the definition, and so check it.
+spec fn is_sound_ruling(ruling: Ruling, schedule: Schedule, events: Set<Event>, day: Date) -> Bool {
+  (ruling.governing is not none) == has_started(schedule.trigger, schedule.editions, events, day)
+    and if ruling.governing is some(governing) {
+      is_allowed(governing, schedule.editions, events, day)
+    }
 }

@@ -1,7 +1,9 @@
 // Checks a provision, and puts its editions in order.
 import time { Date }
 import ./rules { CaseClock, Edition, Provision }
-import ./terms { has_clash, has_dead_clause, has_flaw, has_self_waiver, waives_itself }
+import ./terms {
+  has_bad_clock, has_clash, has_dead_clause, has_flaw, has_self_waiver, waives_itself,
+}
 
 // Says why the rules were refused. Each flaw would leave an answer to a guess, or a clause
 // silently without effect.
@@ -61,6 +63,7 @@ pub type Schedule {
       @editions[j].effective < @editions[i].effective and @editions[j].name != @editions[i].name
     }
   }
+  claim not has_bad_clock(@clocks)
 
 pub fn Schedule.new(provision: Provision) -> Schedule {
   claim if succeeds { result.is_made_from(provision) } else { has_flaw(provision) }
@@ -98,6 +101,7 @@ proof fn dead_in_any_order(edition: Edition, a: [Edition], b: [Edition]) {
 pub spec fn Schedule.is_made_from(self, provision: Provision) -> Bool {
   @name == provision.name
     and @trigger == provision.trigger
+    and @clocks == provision.clocks
     and is_permutation(@editions, provision.editions)
 }
 
@@ -160,8 +164,18 @@ fn find_clash(editions: [Edition]) -> Flaw? {
 }
 
 fn find_bad_clock(clocks: [CaseClock]) -> Flaw? {
+  claim (result is not none) == has_bad_clock(clocks)
+
   var names = Set<Text>()
-  for clock in clocks {
+  for at, clock in clocks {
+    invariant every name: Text {
+      names.has(name) == any done in 0..at { clocks[done].name == name }
+    }
+
+    invariant every i in 0..at {
+      every j in 0..i { clocks[j].name != clocks[i].name }
+    }
+
     if not names.add(clock.name) { return :duplicate_clock(clock.name) }
   }
 

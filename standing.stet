@@ -95,6 +95,7 @@ pub fn Standing.advance(edit self, history: History, day: Date) -> List<Finding>
 
   claim identical(@schedule, old @schedule) and @is_done_with(day, history)
   claim all_true(result, case, day)
+  claim if case.meets_sunset(day) { has_sunset(result) }
 
   var findings = List<Finding>()
   was = @status()
@@ -103,6 +104,7 @@ pub fn Standing.advance(edit self, history: History, day: Date) -> List<Finding>
   @complete_opt_in(edit findings)
   prove all_true(findings, case, day)
   @apply_sunsets(history, day, edit findings)
+  prove if case.meets_sunset(day) { has_sunset(findings) }
   @note_missed_sunset_windows(history, day, edit findings)
   @note_missed_windows(history, day, edit findings)
 
@@ -138,6 +140,7 @@ fn Standing.apply_sunsets(edit self, history: History, day: Date, edit findings:
   proved require @held == @current or (@hold() == case.overnight(day) and @opt_in is none)
 
   claim if all_true(old findings, case, day) { all_true(findings, case, day) }
+  claim if sunsets_on(@schedule.editions, old @held, history.events, day) { has_sunset(findings) }
   claim identical(self, Standing { ..old self, held: @held })
   claim @held
     == if sunsets_on(@schedule.editions, old @held, history.events, day) {
@@ -173,6 +176,7 @@ fn Standing.note_missed_sunset_windows(
   proved require @held == case.morning(day).edition
 
   claim if all_true(old findings, case, day) { all_true(findings, case, day) }
+  claim if has_sunset(old findings) { has_sunset(findings) }
 
   edition = @schedule.editions[@held]
   for event in missed_events(edition.transition.sunsets, @schedule.replaced(@held), history, day) {
@@ -194,6 +198,7 @@ fn Standing.note_missed_windows(self, history: History, day: Date, edit findings
   proved require @held == case.morning(day).edition
 
   claim if all_true(old findings, case, day) { all_true(findings, case, day) }
+  claim if has_sunset(old findings) { has_sunset(findings) }
 
   edition = @schedule.editions[@held]
   windows = edition.transition.windows()
@@ -237,6 +242,7 @@ fn Standing.apply_forfeitures(
   claim identical(self, Standing { ..old self, forfeits: @forfeits })
   claim remembers(@forfeits, case, day, :noon)
   claim if all_true(old findings, case, day) { all_true(findings, case, day) }
+  claim if has_sunset(old findings) { has_sunset(findings) }
 
   edition = @schedule.editions[@held]
   spec before = @forfeits
@@ -269,6 +275,7 @@ fn Standing.apply_opt_ins(edit self, history: History, day: Date, edit findings:
   claim identical(self, Standing { ..old self, held: @held, opt_in: @opt_in })
   claim @hold() == case.evening(day) and @has_real_opt_in(history, day)
   claim if all_true(old findings, case, day) { all_true(findings, case, day) }
+  claim if has_sunset(old findings) { has_sunset(findings) }
 
   edition = @schedule.editions[@held]
   chosen = edition.transition.opt_ins.first_where(
@@ -299,6 +306,7 @@ fn Standing.apply_reinstatements(
   claim identical(self, Standing { ..old self, forfeits: @forfeits })
   claim remembers(@forfeits, case, day, :evening)
   claim if all_true(old findings, case, day) { all_true(findings, case, day) }
+  claim if has_sunset(old findings) { has_sunset(findings) }
 
   for forfeit in @forfeits {
     invariant if all_true(old findings, case, day) { all_true(findings, case, day) }
@@ -360,7 +368,11 @@ fn Standing.explain_cure(self, cured: Forfeit, event: Str, history: History, day
 // The rest is only for proofs.
 
 pub spec fn Standing.case(self, history: History) -> Case {
-  Case { schedule: @schedule, events: history.events }
+  Case { schedule: @schedule, recorded: history.recorded, events: history.events }
+}
+
+spec fn has_sunset(findings: [Finding]) -> Bool {
+  any finding in findings { finding is :sunset(_, _, _) }
 }
 
 spec fn Standing.hold(self) -> Hold { Hold { edition: @held, has_opted_in: @opt_in is not none } }

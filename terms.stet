@@ -2,7 +2,7 @@
 // that they judge, so that one slip can't change both.
 import time { Date }
 import ./history { Event }
-import ./rules { Edition, Forfeiture, Provision, Reinstatement, Span, Sunset, Window }
+import ./rules { CaseClock, Edition, Forfeiture, Provision, Reinstatement, Span, Sunset, Window }
 import ./standing { Governing }
 
 // Whether the provision has one of the flaws that README.md lists.
@@ -11,6 +11,30 @@ pub spec fn has_flaw(provision: Provision) -> Bool {
   editions.size == 0
     or has_clash(editions)
     or any edition in editions { has_dead_clause(edition, editions) }
+    or has_bad_clock(provision.clocks)
+}
+
+pub spec fn has_bad_clock(clocks: [CaseClock]) -> Bool {
+  opaque
+
+  any i, clock in clocks {
+    is_zero(clock.span)
+      or clock.starts.size == 0
+      or (any j in 0..i { clocks[j].name == clock.name })
+      or (any event in clock.starts { clock.stops.has(event) })
+      or (any pause in clock.pauses { pause.begins == pause.ends })
+      or any other in clocks { is_listed_by(clock, other.name) }
+  }
+}
+
+pub spec fn is_zero(span: Span) -> Bool { span == :days(0) or span == :months(0) }
+
+pub spec fn is_listed_by(clock: CaseClock, event: Str) -> Bool {
+  clock.starts.has(event)
+    or clock.restarts.has(event)
+    or clock.stops.has(event)
+    or (any extension in clock.extensions { extension.event == event })
+    or any pause in clock.pauses { pause.begins == event or pause.ends == event }
 }
 
 pub spec fn has_clash(editions: [Edition]) -> Bool {

@@ -2,15 +2,19 @@
 part proofs/timeline
 
 import time { Date }
-import ./definition { Case, answer_is_allowed, forfeiture_ends_by_reinstatement }
+import ./definition {
+  Case, answer_is_allowed, forfeiture_ends_by_reinstatement, same_answer, same_events,
+}
 import ./history { Event, History }
 import ./reason { Reason }
 import ./rules { Edition }
 import ./schedule { Schedule }
 import ./standing { Governing, Standing, governs_as_defined, skips_quiet_days, starts_ready }
 import ./sunset { dated_sunsets }
-import ./terms { day_before, has_started, is_allowed, is_quiet, is_reinstated_on, sunsets_on }
-import ./timer { follow }
+import ./terms {
+  agree_through, day_before, has_started, is_allowed, is_quiet, is_reinstated_on, sunsets_on,
+}
+import ./timer { Course, follow }
 import ./truth { is_true }
 
 // A run of days with the same answer. `until` is the first day after it, or none if it has no end.
@@ -37,12 +41,23 @@ spec fn is_unbroken(periods: [Period]) -> Bool {
   }
 }
 
+pub spec fn is_timeline_for(timeline: Timeline, schedule: Schedule, recorded: Set<Event>) -> Bool {
+  any case: Case {
+    case.is_for(schedule, recorded)
+      and is_exact(timeline, case)
+      and is_sound(timeline, schedule, case.events)
+  }
+}
+
 // Whether its reasons are true, and it gives the definition's answer for every day, with a new
 // period only where that changes.
 pub spec fn is_exact(timeline: Timeline, case: Case) -> Bool {
   timeline.provision == case.schedule.name
     and has_no_repeats(timeline.periods)
     and (every reason in timeline.reasons { is_true(reason.finding, case, reason.date) })
+    and (every day: Date {
+      not case.meets_sunset(day) or tells_of_sunset(timeline.reasons, day)
+    })
     and (every day: Date {
       case.has_started(day) == (timeline.periods.size > 0 and timeline.periods[0].from <= day)
     })
@@ -51,6 +66,11 @@ pub spec fn is_exact(timeline: Timeline, case: Case) -> Bool {
         if period.includes(day) { case.governing(day) == period.governing }
       }
     }
+}
+
+// A ruling relies on this reason to say what's due.
+pub spec fn tells_of_sunset(reasons: [Reason], day: Date) -> Bool {
+  any reason in reasons { reason.date == day and reason.finding is :sunset(_, _, _) }
 }
 
 spec fn has_no_repeats(periods: [Period]) -> Bool {
@@ -117,18 +137,27 @@ const last_day = Date { year: 9999, month: 12, day: 31 }
 // No clock depends on an edition or on another clock, so they're run first. The editions then go by
 // a history in which each running out is one more event.
 pub fn lay_out(schedule: Schedule, history: History) -> Timeline {
+  proved require identical(history.recorded, history.events)
+
+  claim is_timeline_for(result, schedule, history.events)
+
   if schedule.clocks.is_empty() { return lay_out_editions(schedule, history) }
 
   courses = schedule.clocks.map(clock => follow(clock, history, last_day))
   run_outs = courses.flat_map(course => course.run_outs)
-  var timeline = lay_out_editions(schedule, history.with_run_outs(run_outs))
+  counted = history.with_run_outs(run_outs)
+  spec case = Case { schedule, recorded: history.events, events: counted.events }
+  proof clocks_are_counted(courses, case)
+  var timeline = lay_out_editions(schedule, counted)
+  spec before = timeline
   reasons = courses.flat_map(course => course.reasons) + timeline.reasons
   timeline.reasons = reasons.sorted_by(reason => reason.date)
+  proof stays_exact(before, timeline, case)
   timeline
 }
 
 fn lay_out_editions(schedule: Schedule, history: History) -> Timeline {
-  spec case = Case { schedule, events: history.events }
+  spec case = Case { schedule, recorded: history.recorded, events: history.events }
 
   claim is_exact(result, case)
   claim is_sound(result, schedule, history.events) by { exact_is_sound(result, case) }
@@ -148,6 +177,12 @@ fn lay_out_editions(schedule: Schedule, history: History) -> Timeline {
     invariant every period in periods { at > 0 and period.from <= days[at - 1] }
     invariant if at > 0 { periods.size > 0 and periods[0].from == start }
     invariant every reason in reasons { is_true(reason.finding, case, reason.date) }
+    invariant every past: Date {
+      if case.meets_sunset(past) and (at == days.size or past < days[at]) {
+        tells_of_sunset(reasons, past)
+      }
+    }
+
     invariant identical(standing.schedule, schedule)
 
     // Though quiet days are skipped, each day begins where the definition has the case.

@@ -1,18 +1,39 @@
 // Runs one clock through one case's history.
-import time { Date, days_between }
+import time { Date, days_between, epoch_day }
 import ./history { Event, History }
 import ./reason { ClockState, ClockStep, Reason }
 import ./rules { CaseClock, Span }
+import ./terms { is_listed_by, is_zero }
+import ./truth { is_true_step }
+import ./watch as defined {
+  Watch, date_with, idle_at_first, number_after, over_quiet_days, span_ends_later,
+}
 
 // What a clock has done up to and including some day, and where that leaves it.
 pub data Course { run_outs: List<Event>, reasons: List<Reason>, state: ClockState }
 
 pub fn follow(clock: CaseClock, history: History, through: Date) -> Course {
+  spec watch = Watch { clock, events: history.events }
+
+  proved require not is_zero(clock.span)
+
+  claim result.is_exact(watch, through)
+
   var run_outs = List<Event>(), reasons = List<Reason>()
   days = days_to_visit(clock, history, through)
   var timer = Timer { clock, today: days[0], open: List.filled(clock.pauses.size, false) }
-  for day in days {
-    if timer.today < day and timer.wait_until(day) is some(date) {
+  proof idle_at_first(watch, days[0])
+  prove every day: Date { days[0] < day or not watch.runs_out(day) } by {
+    if day <= days[0] { idle_at_first(watch, day) }
+  }
+
+  for at, day in days {
+    invariant timer.clock == clock and timer.today == days[max(at - 1, 0)]
+    invariant if at == 0 { timer.is_ready(watch) } else { timer.is_done(watch) }
+    invariant are_run_outs(run_outs, watch, timer.today)
+    invariant are_true(reasons, watch)
+
+    if at > 0 and timer.wait_until(day, proof_only(watch)) is some(date) {
       run_outs.push(Event { name: clock.name, date })
       reasons.push(Reason { date, finding: :clock(clock.name, :ran_out) })
     }
@@ -27,7 +48,30 @@ pub fn follow(clock: CaseClock, history: History, through: Date) -> Course {
 
 // Returns the days before `through` that have one of the clock's events, in order, and then that.
 fn days_to_visit(clock: CaseClock, history: History, through: Date) -> List<Date> {
-  var days = Set.of(clock.events()).keys().flat_map(name => history.dates_of(name))
+  claim result.size > 0 and result[result.size - 1] == through
+  claim every i in 0..result.size {
+    every j in 0..i { result[j] < result[i] }
+  }
+
+  claim every day: Date {
+    through < day or result.has(day) or Watch { clock, events: history.events }.is_quiet(day)
+  }
+
+  var days = List<Date>()
+  names = Set.of(clock.events()).keys()
+  for at, name in names {
+    invariant every done in 0..at {
+      every event in history.events { event.name != names[done] or days.has(event.date) }
+    }
+
+    days += history.dates_of(name)
+  }
+
+  prove every name: Text { not is_listed_by(clock, name) or names.has(name) }
+  prove every event in history.events {
+    if is_listed_by(clock, event.name) { days.has(event.date) }
+  }
+
   days.retain(day => day < through)
   days.push(through)
   days.sort()
@@ -49,6 +93,8 @@ type Timer {
   open: List<Bool>,
   run: Run? = none,
 }
+  claim @open.size == @clock.pauses.size and not is_zero(@clock.span)
+  claim if @run is some(run) { run.uses.size == @clock.extensions.size and run.left != 0 }
 
 fn Timer.is_paused(self) -> Bool { @open.has(true) }
 
@@ -61,7 +107,27 @@ fn Timer.state(self) -> ClockState {
 
 // Moves on to a later day, over days that have none of the clock's events. Returns the day that it
 // ran out, if it did.
-fn Timer.wait_until(edit self, day: Date) -> Date? {
+fn Timer.wait_until(edit self, day: Date, watch: ProofOnly<Watch>) -> Date? {
+  spec start = old @today
+
+  proved require @is_done(watch) and @today < day
+  proved require every between: Date { not (@today < between < day) or watch.is_quiet(between) }
+
+  claim @clock == old @clock and @today == day and @is_ready(watch)
+  claim every date: Date {
+    (result == date) == (start < date <= day and watch.runs_out(date))
+  }
+
+  proof over_quiet_days(watch, start, day)
+  prove every date: Date {
+    if start < date <= day {
+      watch.runs_out(date)
+        == (not @is_paused() and @run?.left == epoch_day(date) - epoch_day(start))
+    }
+  } by {
+    over_quiet_days(watch, start, date)
+  }
+
   since = replace(edit @today, day)
 
   // Each paused day puts the date back by one, so the days left stay the same.
@@ -80,17 +146,50 @@ fn Timer.wait_until(edit self, day: Date) -> Date? {
 
 // Applies today's events, and returns what they did.
 fn Timer.apply_events(edit self, history: History) -> List<ClockStep> {
+  spec watch = (old self).watch(history)
+
+  proved require @is_ready(watch)
+
+  claim @clock == old @clock and @today == old @today and @is_done(watch)
+  claim all_true(result, watch, @today)
+
   var steps = List<ClockStep>()
   @pause_or_resume(history, edit steps)
   @stop_or_start(history, edit steps)
-  for at in 0..@clock.extensions.size { @extend(at, history, edit steps) }
+  for at in 0..@clock.extensions.size {
+    invariant @clock == old @clock and @today == old @today and @has_pauses_of(watch)
+    invariant @defined_run() == watch.afternoon(at, @today) and all_true(steps, watch, @today)
+    invariant (@run is none) == (watch.noon(@today) is none)
+
+    @extend(at, history, edit steps)
+  }
+
   steps
 }
 
 fn Timer.pause_or_resume(edit self, history: History, edit steps: List<ClockStep>) {
+  spec watch = (old self).watch(history)
+
+  proved require @is_ready(watch)
+
+  claim identical(self, Timer { ..old self, open: @open }) and @has_pauses_of(watch)
+  claim if all_true(old steps, watch, @today) { all_true(steps, watch, @today) }
+
   was_paused = @is_paused()
   var cause: Text? = none
   for at, pause in @clock.pauses {
+    invariant identical(self, Timer { ..old self, open: @open })
+    invariant every i, each in @clock.pauses {
+      @open[i] == if i < at { watch.is_open(each, @today) } else { watch.was_open(each, @today) }
+    }
+
+    invariant if cause is some(event) {
+      watch.has(event, @today) and any each in @clock.pauses {
+        watch.is_open(each, @today) != watch.was_open(each, @today)
+          and event == if watch.is_open(each, @today) { each.begins } else { each.ends }
+      }
+    }
+
     begins = history.has(pause.begins, @today)
     if begins == history.has(pause.ends, @today) or begins == @open[at] { continue }
     @open[at] = begins
@@ -105,6 +204,13 @@ fn Timer.pause_or_resume(edit self, history: History, edit steps: List<ClockStep
 }
 
 fn Timer.stop_or_start(edit self, history: History, edit steps: List<ClockStep>) {
+  spec watch = (old self).watch(history)
+
+  proved require @has_pauses_of(watch) and @defined_run() == watch.morning(@today)
+
+  claim identical(self, Timer { ..old self, run: @run }) and @defined_run() == watch.noon(@today)
+  claim if all_true(old steps, watch, @today) { all_true(steps, watch, @today) }
+
   if history.any_of(@clock.stops, @today) is some(event) {
     if @run.take() is not none { steps.push(:stopped(event)) }
   } else if edit @run is some(run) {
@@ -118,6 +224,18 @@ fn Timer.stop_or_start(edit self, history: History, edit steps: List<ClockStep>)
 }
 
 fn Timer.extend(edit self, at: Size, history: History, edit steps: List<ClockStep>) {
+  spec watch = (old self).watch(history)
+
+  proved require at < @clock.extensions.size and @has_pauses_of(watch)
+  proved require @defined_run() == watch.afternoon(at, @today)
+  proved require (@run is none) == (watch.noon(@today) is none)
+
+  claim identical(self, Timer { ..old self, run: @run }) and (@run is none) == (old @run is none)
+  claim @defined_run() == watch.afternoon(at + 1, @today)
+  claim if all_true(old steps, watch, @today) { all_true(steps, watch, @today) }
+
+  prove watch.afternoon(at + 1, @today)
+    == watch.after_extension(watch.afternoon(at, @today), at, @today)
   extension = @clock.extensions[at]
   if not history.has(extension.event, @today) { return }
   edit run = @run else return steps.push(:nothing_to_extend(extension))
@@ -132,11 +250,77 @@ fn Timer.extend(edit self, at: Size, history: History, edit steps: List<ClockSte
 
 // The span counts from the run's date, since the length of a month depends on that.
 fn extended(left: Size?, span: Span, today: Date) -> Size? {
+  claim if result is some(days) { left is some(before) and before <= days }
+  claim number_of(today, result)
+    == if date_with(number_of(today, left)) is some(date) { number_after(span, date) } else { none }
+
   due = try today.plus_days(try left)
+  proof span_ends_later(span, due)
   days_between(today, try span.end_from(due))
 }
 
 // Returns none if the span runs past the year 9999, and so never ends.
-fn days_in(span: Span, start: Date) -> Size? { days_between(start, try span.end_from(start)) }
+fn days_in(span: Span, start: Date) -> Size? {
+  claim number_of(start, result) == number_after(span, start) and (is_zero(span) or result != 0)
+
+  proof span_ends_later(span, start)
+  days_between(start, try span.end_from(start))
+}
 
 fn longer(a: Size?, b: Size?) -> Size? { max(try a, try b) }
+
+// The rest is only for proofs.
+
+// Whether it's what the definition has the clock do, up to and including this day.
+pub spec fn Course.is_exact(self, watch: Watch, through: Date) -> Bool {
+  are_run_outs(@run_outs, watch, through)
+    and are_true(@reasons, watch)
+    and watch.shows(@state, watch.evening(through), through)
+}
+
+spec fn are_run_outs(events: [Event], watch: Watch, through: Date) -> Bool {
+  every event: Event {
+    events.has(event)
+      == (event.name == watch.clock.name and event.date <= through and watch.runs_out(event.date))
+  }
+}
+
+spec fn are_true(reasons: [Reason], watch: Watch) -> Bool {
+  every reason in reasons {
+    reason.finding is :clock(name, step)
+      and name == watch.clock.name
+      and is_true_step(step, watch, reason.date)
+  }
+}
+
+spec fn all_true(steps: [ClockStep], watch: Watch, day: Date) -> Bool {
+  every step in steps { is_true_step(step, watch, day) }
+}
+
+spec fn Timer.watch(self, history: History) -> Watch {
+  Watch { clock: @clock, events: history.events }
+}
+
+spec fn number_of(today: Date, left: Size?) -> Int? { epoch_day(today) + try left }
+
+spec fn Timer.defined_run(self) -> defined.Run? {
+  run = try @run
+  defined.Run { due: number_of(@today, run.left), uses: run.uses }
+}
+
+spec fn Timer.has_pauses_of(self, watch: Watch) -> Bool {
+  watch.clock == @clock
+    and every i, pause in @clock.pauses { @open[i] == watch.is_open(pause, @today) }
+}
+
+// Whether it's where the definition has the clock before today's events.
+spec fn Timer.is_ready(self, watch: Watch) -> Bool {
+  watch.clock == @clock
+    and @defined_run() == watch.morning(@today)
+    and every i, pause in @clock.pauses { @open[i] == watch.was_open(pause, @today) }
+}
+
+// Whether it's where the definition has the clock after them.
+spec fn Timer.is_done(self, watch: Watch) -> Bool {
+  @has_pauses_of(watch) and @defined_run() == watch.evening(@today)
+}

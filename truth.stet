@@ -2,11 +2,12 @@
 import time { Date }
 import ./definition { Case }
 import ./history { Event }
-import ./reason { Finding }
-import ./rules { Forfeiture, Sunset }
+import ./reason { ClockStep, Finding }
+import ./rules { Extension, Forfeiture, Sunset }
 import ./terms {
   cures, day_before, falls_on, first_date, is_cured_by, is_cured_on, is_unheeded, is_waived,
 }
+import ./watch { Watch, is_used_up }
 
 pub spec fn all_true(findings: [Finding], case: Case, day: Date) -> Bool {
   every finding in findings { is_true(finding, case, day) }
@@ -76,9 +77,63 @@ pub spec fn is_true(finding: Finding, case: Case, day: Date) -> Bool {
     :outside_sunset_window(event, edition) => case.has(event, day)
       and is_named(case, held, edition)
       and misses_its_sunsets(case, event, held, day)
-    // The definition has no clocks yet.
-    :clock(_, _) => false
+    :clock(name, step) => any clock in case.schedule.clocks {
+      clock.name == name and is_true_step(step, case.watch(clock), day)
+    }
   }
+}
+
+pub spec fn is_true_step(step: ClockStep, watch: Watch, day: Date) -> Bool {
+  opaque
+
+  clock = watch.clock
+  was_running = watch.morning(day) is not none
+  is_running = watch.noon(day) is not none
+  was_paused = any pause in clock.pauses { watch.was_open(pause, day) }
+  match step {
+    :ran_out => watch.runs_out(day)
+    :paused(event, state) => was_running
+      and not was_paused
+      and watch.has(event, day)
+      and (any pause in clock.pauses { pause.begins == event and watch.is_open(pause, day) })
+      and watch.shows(state, watch.morning(day), day)
+    :resumed(event, state) => was_running
+      and not watch.is_paused(day)
+      and watch.has(event, day)
+      and (any pause in clock.pauses { pause.ends == event and watch.was_open(pause, day) })
+      and watch.shows(state, watch.morning(day), day)
+    :stopped(event) =>
+      was_running and not is_running and clock.stops.has(event) and watch.has(event, day)
+    :started(event, state) => not was_running
+      and is_running
+      and clock.starts.has(event)
+      and watch.has(event, day)
+      and watch.shows(state, watch.noon(day), day)
+    :restarted(event, state) => was_running
+      and is_running
+      and clock.restarts.has(event)
+      and watch.has(event, day)
+      and watch.shows(state, watch.noon(day), day)
+    :extended(extension, state) => any at in 0..clock.extensions.size {
+      is_asked_for(watch, extension, at, day, false)
+        and watch.shows(state, watch.afternoon(at + 1, day), day)
+    }
+    :over_limit(extension) => any at in 0..clock.extensions.size {
+      is_asked_for(watch, extension, at, day, true)
+    }
+    :nothing_to_extend(extension) =>
+      not is_running and clock.extensions.has(extension) and watch.has(extension.event, day)
+  }
+}
+
+// Whether it's the extension at this position, and its event finds the clock running on this day,
+// with its uses spent or not as `spent` says.
+spec fn is_asked_for(watch: Watch, extension: Extension, at: Int, day: Date, spent: Bool) -> Bool {
+  watch.clock.extensions.get(at) == extension
+    and watch.has(extension.event, day)
+    and watch.afternoon(at, day) is some(run)
+    and run.uses.get(at) is some(used)
+    and is_used_up(extension, used) == spent
 }
 
 spec fn is_named(case: Case, at: Int, name: Str) -> Bool {

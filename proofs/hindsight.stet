@@ -6,6 +6,22 @@ pub spec fn Case.agrees_with(self, other: Case, day: Date) -> Bool {
   identical(@schedule, other.schedule) and agree_through(@events, other.events, day)
 }
 
+// No later event changes when a clock ran out.
+pub proof fn same_events(a: Case, b: Case, day: Date) {
+  require a.counts_its_clocks(), b.counts_its_clocks(), identical(a.schedule, b.schedule)
+  require agree_through(a.recorded, b.recorded, day)
+
+  claim a.agrees_with(b, day)
+
+  prove every clock in a.schedule.clocks {
+    every date: Date {
+      day < date or a.watch(clock).runs_out(date) == b.watch(clock).runs_out(date)
+    }
+  } by {
+    if date <= day { same_overnight(a.watch(clock), b.watch(clock), date) }
+  }
+}
+
 pub proof fn same_answer(a: Case, b: Case, day: Date) {
   require a.agrees_with(b, day)
 

@@ -160,6 +160,14 @@ proof fn quiet_day_changes_nothing(
   claim standing.is_done_with(day, history)
 
   ready_next_day(standing, history, yesterday, day)
+  case = standing.case(history)
+  prove standing.current == case.in_force(day)
+  prove standing.hold() == case.evening(day)
+  prove every clause: Forfeiture {
+    every lost: Date {
+      case.stands(clause, lost, day) == case.stands(clause, lost, yesterday)
+    }
+  }
 }
 
 // This is why a timeline may skip the quiet days between `done` and `day`.

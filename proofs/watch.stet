@@ -1,0 +1,137 @@
+// Lemmas about the definition of a clock.
+part of watch
+
+// Whether none of the clock's events falls on this day.
+pub spec fn Watch.is_quiet(self, day: Date) -> Bool {
+  opaque
+
+  every event in @events { event.date != day or not is_listed_by(@clock, event.name) }
+}
+
+pub proof fn span_ends_later(span: Span, start: Date) {
+  claim if span_end(span, start) is some(end) {
+    epoch_day(start) <= epoch_day(end) and (is_zero(span) or epoch_day(start) < epoch_day(end))
+  }
+}
+
+pub proof fn yesterday_is_one_less(day: Date) {
+  claim if day_before(day) is some(yesterday) { epoch_day(yesterday) == epoch_day(day) - 1 }
+}
+
+proof fn quiet_extensions(watch: Watch, run: Run?, count: Int, day: Date) {
+  require watch.is_quiet(day)
+  decreases max(count, 0)
+
+  claim watch.after_extensions(run, count, day) == run
+
+  if 0 < count { quiet_extensions(watch, run, count - 1, day) }
+}
+
+proof fn quiet_day(watch: Watch, day: Date) {
+  require watch.is_quiet(day)
+
+  claim watch.evening(day) == watch.morning(day)
+  claim every pause in watch.clock.pauses {
+    watch.is_open(pause, day) == watch.was_open(pause, day)
+  }
+
+  quiet_extensions(watch, watch.noon(day), watch.clock.extensions.size, day)
+}
+
+proof fn next_night(watch: Watch, yesterday: Date, day: Date) {
+  require day_before(day) == yesterday
+
+  claim watch.overnight(day) == watch.after_delay(watch.evening(yesterday), yesterday)
+
+  unfold watch.overnight(day)
+}
+
+// Until its first event, a clock isn't running and has no pause.
+pub proof fn idle_at_first(watch: Watch, day: Date) {
+  require every earlier: Date { day <= earlier or watch.is_quiet(earlier) }
+  decreases epoch_day(day) - epoch_day(Date { year: 0, month: 1, day: 1 })
+
+  claim watch.overnight(day) is none
+  claim every pause in watch.clock.pauses { not watch.was_open(pause, day) }
+
+  if day_before(day) is some(yesterday) {
+    idle_at_first(watch, yesterday)
+    quiet_day(watch, yesterday)
+    next_night(watch, yesterday, day)
+  }
+}
+
+// Where quiet days take a clock, from the evening of `since` to the beginning of `day`.
+pub proof fn over_quiet_days(watch: Watch, since: Date, day: Date) {
+  spec run = watch.evening(since)
+
+  require since < day, not has_come(run, since)
+  require every between: Date { not (since < between < day) or watch.is_quiet(between) }
+  decreases epoch_day(day) - epoch_day(since)
+
+  claim every pause in watch.clock.pauses {
+    watch.was_open(pause, day) == watch.is_open(pause, since)
+  }
+
+  claim watch.overnight(day)
+    == if watch.is_paused(since) {
+      delayed(run, epoch_day(day) - epoch_day(since))
+    } else if run?.due is some(due) and due < epoch_day(day) {
+      none
+    } else {
+      run
+    }
+
+  yesterday_is_one_less(day)
+  if day_before(day) is some(yesterday) {
+    next_night(watch, yesterday, day)
+    if since < yesterday {
+      over_quiet_days(watch, since, yesterday)
+      quiet_day(watch, yesterday)
+      prove watch.is_paused(yesterday) == watch.is_paused(since)
+    }
+  }
+}
+
+// Whether two histories have the same of a clock's events before this day.
+pub spec fn Watch.agrees_with(self, other: Watch, day: Date) -> Bool {
+  @clock == other.clock and every event: Event {
+    if event.date < day and is_listed_by(@clock, event.name) {
+      @events.has(event) == other.events.has(event)
+    }
+  }
+}
+
+pub proof fn same_overnight(a: Watch, b: Watch, day: Date) {
+  require a.agrees_with(b, day)
+  decreases epoch_day(day) - epoch_day(Date { year: 0, month: 1, day: 1 })
+
+  claim a.overnight(day) == b.overnight(day)
+  claim every pause in a.clock.pauses { a.was_open(pause, day) == b.was_open(pause, day) }
+
+  if day_before(day) is some(yesterday) {
+    same_overnight(a, b, yesterday)
+    prove every name: Text {
+      not is_listed_by(a.clock, name) or a.has(name, yesterday) == b.has(name, yesterday)
+    }
+
+    prove every pause in a.clock.pauses {
+      a.is_open(pause, yesterday) == b.is_open(pause, yesterday)
+    }
+
+    prove a.noon(yesterday) == b.noon(yesterday)
+    same_extensions(a, b, a.noon(yesterday), a.clock.extensions.size, yesterday)
+    next_night(a, yesterday, day)
+    next_night(b, yesterday, day)
+  }
+}
+
+proof fn same_extensions(a: Watch, b: Watch, run: Run?, count: Int, day: Date) {
+  require a.clock == b.clock
+  require every each in a.clock.extensions { a.has(each.event, day) == b.has(each.event, day) }
+  decreases max(count, 0)
+
+  claim a.after_extensions(run, count, day) == b.after_extensions(run, count, day)
+
+  if 0 < count { same_extensions(a, b, run, count - 1, day) }
+}
