@@ -11,7 +11,7 @@ import ./rules
 import ./ruling { is_ruling_for, rule_on }
 import ./schedule { Schedule }
 import ./standing
-import ./terms { has_flaw, has_self_waiver }
+import ./terms { has_bad_clock, has_flaw, has_self_waiver }
 import ./timeline { is_timeline_for, lay_out }
 
 pub type Provision = rules.Provision
@@ -67,7 +67,9 @@ pub fn Rulebook.new(provisions: [Provision]) -> Rulebook fails InvalidRules {
   }
 
   claim if succeeds {
-    every provision in provisions { not has_self_waiver(provision.editions) }
+    every provision in provisions {
+      not has_self_waiver(provision.editions) and not has_bad_clock(provision.clocks)
+    }
   }
 
   var schedules = List<Schedule>(), names = Set<Text>()

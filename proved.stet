@@ -1,12 +1,13 @@
 // Laws about the package's calls. This file is only here for its proofs.
-import time { Date }
+import time { Date, epoch_day }
 import ./definition { Case, held_since_replacement, holds_what_governs, is_still_held }
-import ./editions { Event, Forfeiture, Rulebook, Sunset, Timeline, Window }
+import ./editions { CaseClock, Event, Forfeiture, Rulebook, Sunset, Timeline, Window }
 import ./ruling { is_exact_ruling }
 import ./terms {
   deadline, falls_on, first_date, is_cured_by, is_replaced, is_waived, span_end, sunsets_on,
 }
 import ./timeline { agrees_with_timeline, is_exact, reads_as_defined }
+import ./watch { Watch, has_its_span_left, over_quiet_days, same_overnight, unextended }
 
 // No day is in two periods, so at most one edition governs it.
 pub proof fn one_edition_a_day(timeline: Timeline, day: Date) {
@@ -238,7 +239,7 @@ pub proof fn forfeited_only_while_uncured(case: Case, day: Date) {
   }
 }
 
-// The rest are about one sunset, of an edition that's replaced on the day `replaced`.
+// The next are about one sunset, of an edition that's replaced on the day `replaced`.
 
 // This is written apart from the definition's own test, so that it checks that.
 spec fn is_outside(window: Window?, replaced: Date, day: Date) -> Bool {
@@ -286,4 +287,85 @@ pub proof fn other_events_count(sunset: Sunset, replaced: Date, events: Set<Even
       and event.date < due {
     is_waived(sunset, replaced, events)
   }
+}
+
+// The rest are about clocks. `Watch.runs_out` is what rulings and timelines are proved to go by.
+
+// A clock runs out only after a start or a restart. Since the last of those, it has had as many
+// days that weren't paused as its span then had.
+pub proof fn clock_gives_its_whole_span(watch: Watch, day: Date) {
+  require watch.runs_out(day)
+
+  claim any wound: Date {
+    watch.was_last_wound(wound, day)
+      and span_end(watch.clock.span, wound) is some(end)
+      and epoch_day(end) - epoch_day(wound) <= watch.unpaused_days(wound, day)
+  }
+
+  has_its_span_left(watch, day)
+}
+
+// It doesn't give more, either. With no pause and nothing further, a run ends when its span does.
+pub proof fn clock_runs_out_when_left_alone(watch: Watch, started: Date, end: Date) {
+  spec clock = watch.clock
+
+  require watch.morning(started) is none, watch.has_any(clock.starts, started)
+  require not watch.has_any(clock.stops, started), not watch.is_paused(started)
+  require every each in clock.extensions { not watch.has(each.event, started) }
+  require span_end(clock.span, started) == end, started < end
+  require every event in watch.events { event.date <= started or end <= event.date }
+
+  claim watch.runs_out(end)
+
+  unextended(watch, watch.noon(started), clock.extensions.size, started)
+  over_quiet_days(watch, started, end)
+}
+
+// Recording events that have the names of a provision's clocks changes when none of them runs out.
+pub proof fn recorded_names_move_no_clock(a: Case, b: Case, clock: CaseClock, day: Date) {
+  require a.schedule.clocks.has(clock)
+  require every event: Event {
+    a.recorded.has(event) == b.recorded.has(event)
+      or any each in a.schedule.clocks { each.name == event.name }
+  }
+
+  claim a.watch(clock).runs_out(day) == b.watch(clock).runs_out(day)
+
+  same_overnight(a.watch(clock), b.watch(clock), day)
+}
+
+// A case that forfeits by a clock's running out is forfeited until one of that clause's
+// reinstatements comes in time. No new run, restart, extension, pause or stop ends that by itself.
+pub proof fn clock_forfeiture_lasts(
+  case: Case,
+  clock: CaseClock,
+  clause: Forfeiture,
+  lost: Date,
+  day: Date,
+) {
+  spec held = case.morning(lost).edition
+
+  require case.counts_its_clocks(), case.schedule.clocks.has(clock), clause.event == clock.name
+  require case.watch(clock).runs_out(lost), case.has_started(lost), lost <= day
+  require case.schedule.editions[held].transition.forfeitures.has(clause)
+  require if clause.window.from is some(first) {
+    first <= lost
+  } else {
+    is_replaced(case.schedule.editions, held, lost)
+  }
+
+  require not (clause.window.through is some(last) and last < lost)
+  require not is_cured_by(day, clause, lost, case.events)
+
+  claim case.governing(day)?.status == :forfeited
+
+  prove case.events.has(Event { name: clock.name, date: lost })
+  prove case.stands(clause, lost, day)
+}
+
+// With no clocks, only the recorded events count.
+pub proof fn no_clocks_add_no_events(case: Case) {
+  require case.counts_its_clocks(), case.schedule.clocks.is_empty()
+
+  claim every event: Event { case.events.has(event) == case.recorded.has(event) }
 }

@@ -18,13 +18,13 @@ pub proof fn yesterday_is_one_less(day: Date) {
   claim if day_before(day) is some(yesterday) { epoch_day(yesterday) == epoch_day(day) - 1 }
 }
 
-proof fn quiet_extensions(watch: Watch, run: Run?, count: Int, day: Date) {
-  require watch.is_quiet(day)
+pub proof fn unextended(watch: Watch, run: Run?, count: Int, day: Date) {
+  require every each in watch.clock.extensions { not watch.has(each.event, day) }
   decreases max(count, 0)
 
   claim watch.after_extensions(run, count, day) == run
 
-  if 0 < count { quiet_extensions(watch, run, count - 1, day) }
+  if 0 < count { unextended(watch, run, count - 1, day) }
 }
 
 proof fn quiet_day(watch: Watch, day: Date) {
@@ -35,7 +35,7 @@ proof fn quiet_day(watch: Watch, day: Date) {
     watch.is_open(pause, day) == watch.was_open(pause, day)
   }
 
-  quiet_extensions(watch, watch.noon(day), watch.clock.extensions.size, day)
+  unextended(watch, watch.noon(day), watch.clock.extensions.size, day)
 }
 
 proof fn next_night(watch: Watch, yesterday: Date, day: Date) {
@@ -134,4 +134,54 @@ proof fn same_extensions(a: Watch, b: Watch, run: Run?, count: Int, day: Date) {
   claim a.after_extensions(run, count, day) == b.after_extensions(run, count, day)
 
   if 0 < count { same_extensions(a, b, run, count - 1, day) }
+}
+
+// Extensions start no run, and never bring a date forward.
+proof fn extensions_only_add(watch: Watch, run: Run?, count: Int, day: Date) {
+  spec after = watch.after_extensions(run, count, day)
+
+  decreases max(count, 0)
+
+  claim if after?.due is some(due) { run?.due is some(before) and before <= due }
+
+  if 0 < count <= watch.clock.extensions.size {
+    extensions_only_add(watch, run, count - 1, day)
+    if date_with(watch.after_extensions(run, count - 1, day)?.due) is some(date) {
+      span_ends_later(watch.clock.extensions[count - 1].span, date)
+    }
+  }
+}
+
+// Whether the unpaused days since `wound` and the days left until `due` make up the whole span.
+spec fn Watch.leaves_span(self, wound: Date, day: Date, due: Int) -> Bool {
+  @was_last_wound(wound, day)
+    and span_end(@clock.span, wound) is some(end)
+    and epoch_day(end) - epoch_day(wound) <= @unpaused_days(wound, day) + due - epoch_day(day)
+}
+
+pub proof fn has_its_span_left(watch: Watch, day: Date) {
+  decreases epoch_day(day) - epoch_day(Date { year: 0, month: 1, day: 1 })
+
+  claim if watch.overnight(day)?.due is some(due) {
+    any wound: Date { watch.leaves_span(wound, day, due) }
+  }
+
+  if day_before(day) is some(yesterday) and watch.overnight(day)?.due is some(due) {
+    has_its_span_left(watch, yesterday)
+    yesterday_is_one_less(day)
+    next_night(watch, yesterday, day)
+    extensions_only_add(watch, watch.noon(yesterday), watch.clock.extensions.size, yesterday)
+    if watch.is_wound(yesterday) {
+      prove watch.unpaused_days(yesterday, yesterday) == 0
+      prove watch.leaves_span(yesterday, day, due)
+    } else {
+      prove watch.noon(yesterday) == watch.overnight(yesterday)
+      prove every wound: Date {
+        if watch.overnight(yesterday)?.due is some(before)
+            and watch.leaves_span(wound, yesterday, before) {
+          watch.leaves_span(wound, day, due)
+        }
+      }
+    }
+  }
 }
