@@ -1,6 +1,6 @@
 # editions
 
-A Stet package that chooses which edition of each provision governs a case, and says why. You supply the editions, the event whose date selects among them, and the clauses that say how long an old one may be kept. It uses no clock or files, and keeps nothing about any case.
+A Stet package that chooses which edition of each provision governs a case, and says why. You supply the editions, the event whose date selects among them, and the clauses that say how long an old one may be kept. It never reads the time or a file, and keeps nothing about any case.
 
 Add it with `stet add DIR policy/editions`, where DIR is this folder.
 
@@ -47,13 +47,15 @@ demo/main.stet goes on to opt-ins, reinstatement, timelines and the list of case
 
 | Call | What it returns |
 |-|-|
-| `Rulebook.new(provisions)` | The checked rules. It fails with `InvalidRules` for a provision with no editions, a repeated name, two editions with one date, a window that closes before it opens, a forfeiture that cures itself, or a sunset whose `unless` is its own `after` event. |
-| `decide(events, day)` | A `Ruling` for each provision, with `governing` (an `edition` and a `status`), the `sunset` that's due, and the `reasons`. |
-| `timelines(events)` | A `Timeline` for each provision, with `periods`, `reasons` and `on(day)`. Past the last event, it shows what's due if nothing more happens. |
-| `still_relying(cases, day)` | A `Reliance` for each case and provision that's grandfathered on that day. `cases` is a Map from a case's id to its events. |
+| `Rulebook.new(provisions)` | The checked rules. It fails with `InvalidRules` for a provision with no editions, a repeated name, two editions with one date, a window that closes before it opens, a forfeiture that cures itself, a sunset whose `unless` is its own `after` event, or a flawed clock (see Clocks). |
+| `decide(events, day)` | A `Ruling` for each provision, with `governing` (an `edition` and a `status`), what's `due`, the state of its `clocks`, and the `reasons`. |
+| `timelines(events)` | A `Timeline` for each provision, with `periods`, `reasons` and `on(day)`. Past the last event, it shows what's due if nothing more is recorded, including the clocks that will run out. |
+| `still_relying(cases, day)` | A `Reliance` for each case and provision that's grandfathered on that day, with what's `due`. `cases` is a Map from a case's id to its events. |
 | `unknown_events(events)` | The names that no provision mentions. Those events have no effect, so look here for misspellings. |
 
 A status is `:current`, `:grandfathered` or `:forfeited`. `governing` is none until the trigger has happened and the first edition has taken effect. Each reason is a date and a `Finding` that you can match on. Rulings, timelines and reliances print as text.
+
+`due` has the first `date` on which a grandfathered case's answer would change if nothing more were recorded, and its `cause`, which is `:sunset`, `:opt_in` or `:forfeiture`. Only a clock can make one of the last two due. The field `sunset` has the same date if it's a sunset, and otherwise none.
 
 ## Transition clauses
 
@@ -96,16 +98,86 @@ Say that A and B share the clause, B takes effect on 2024-01-01 and C on 2026-01
 
 To count a notice that's sent ahead of the replacement, give the window a `from`. A window includes its `from` and its `through`. It limits the events, and not the sunset, which may fall after it has closed.
 
+## Clocks
+
+A sunset counts from an event's first occurrence. For a time limit that restarts, pauses or can be extended, give the provision a clock. Running out counts as an event with the clock's name, which that provision's trigger or any of its clauses may name.
+
+```stet
+// A permit lapses after 180 days without an inspection. Time under appeal doesn't count.
+lapsed = CaseClock {
+  name: "lapsed",
+  span: :days(180),
+  starts: ["issued", "renewed"],
+  restarts: ["inspection"],
+  stops: ["completed"],
+  extensions: [Extension { event: "extended", span: :days(90), limit: 2 }],
+  pauses: [Pause { begins: "appealed", ends: "decided" }],
+}
+
+// A lapse forfeits edition A, unless the permit is renewed within 30 days.
+renewal = Reinstatement { event: "renewed", within: :days(30) }
+transition = Transition { forfeitures: [Forfeiture { event: "lapsed", reinstatements: [renewal] }] }
+
+permit = Provision {
+  name: "permit",
+  trigger: "applied",
+  editions: [
+    Edition { name: "A", effective: date("2020-01-01"), transition },
+    Edition { name: "B", effective: date("2025-01-01") },
+  ],
+  clocks: [lapsed],
+}
+
+history = [
+  Event { name: "applied", date: date("2024-02-01") },
+  Event { name: "issued", date: date("2024-12-01") },
+  Event { name: "appealed", date: date("2025-05-01") },
+  Event { name: "decided", date: date("2025-08-01") },
+  Event { name: "extended", date: date("2025-08-15") },
+]
+
+Console.print("{Rulebook.new([permit]).decide(history, date("2025-09-01"))[0]}")
+```
+
+It prints:
+
+```text
+permit: A (grandfathered), due to forfeit on 2025-11-28
+  the clock lapsed is due to run out on 2025-11-28
+  2024-02-01: applied selects A, the edition in force
+  2024-12-01: issued starts the clock lapsed, which is due to run out on 2025-05-30
+  2025-01-01: B takes effect
+  2025-01-01: the case is grandfathered on A
+  2025-05-01: appealed pauses the clock lapsed, with 29 days left
+  2025-08-01: decided resumes the clock lapsed, which is due to run out on 2025-08-30
+  2025-08-15: extended adds 90 days to the clock lapsed, which is due to run out on 2025-11-28
+```
+
+| Role | What its events do |
+|-|-|
+| `starts` | Begin a run, if the clock isn't running. Its date is that day plus the span. Only this role is required. |
+| `restarts` | Move a run's date to that day plus the span, if that's later. It's still the same run. |
+| `stops` | End the run without its running out. |
+| `extensions` | Add their own span to a run's date, up to any `limit` on their uses in one run. |
+| `pauses` | Put a run's date back one day for each day from `begins` up to, but not including, `ends`. A day counts once, however many pauses cover it. |
+
+A clock runs out as its date begins, so that day's events are too late for that run. The usual windows apply, so this permit forfeits nothing if it lapses before B takes effect. To count that too, give the forfeiture's window a `from`.
+
+A clock's state is `:not_running`, `:due(date)` or `:paused(days_left)`, or `:never_due` if its date is past the year 9999.
+
+A clock is refused if it has a span of zero, no start, another clock's name, an event that both starts and stops it, a pause whose two events are the same, or an event with the name of one of the provision's clocks.
+
 NOTES.md has the finer rules, such as how events on one day are ordered.
 
 ## What's proved
 
-definition.stet says what governs a case on a day, by living through one day after another. It calls none of the package's code. For all rules that `Rulebook.new` accepts, and all histories:
+definition.stet says what governs a case on a day, by living through one day after another, and watch.stet does the same for a clock. They call none of the package's code. Below, the events that a trigger or a clause goes by are those that were recorded, and each running out of that provision's clocks. For all rules that `Rulebook.new` accepts, and all histories:
 
 - Rulings and timelines give the definition's edition and status, for every provision on every day. So they agree with each other.
-- A ruling's `sunset` is the first day on which a grandfathered case's answer would change if nothing more happened. It's none if there's no such day, or the case isn't grandfathered.
-- `still_relying` lists each grandfathered ruling exactly once, with its edition and sunset, and nothing else.
-- Each reason that's given is true of the case on its date, including the editions and events that it names. truth.stet says what each kind asserts.
+- A ruling gives the definition's state for each clock.
+- A ruling's `due` is the first day on which a grandfathered case's answer would change if nothing more were recorded. It's none if there's no such day, or the case isn't grandfathered. Its cause is a sunset if one ends the case's edition that day, or else a forfeiture if the case is then forfeited, or else an opt-in that counts that day.
+- `still_relying` lists each grandfathered ruling exactly once, with its edition and what's due, and nothing else.
+- Each reason that's given is true of the case on its date, including the editions, events and clock states that it names. truth.stet says what each kind asserts.
 
 A definition can be wrong too, so these rules are proved as well:
 
@@ -117,20 +189,24 @@ A definition can be wrong too, so these rules are proved as well:
 - If an edition's only clauses are sunsets that count from a notice, with windows that give no `from`, then a case that has had no notice since the replacement keeps it.
 - Take an edition that a case starts on, or has kept from an earlier day with no opt-in. If the case breaks one of its forfeiture clauses, within the window, it's `:forfeited` until a reinstatement in that clause cures that very forfeiture in time. No sunset, opt-in, new edition or cure of something else ends that. And a case is `:forfeited` only while a forfeiting event that counted under its own edition is uncured.
 - No edition governs before it takes effect, and a case is called grandfathered exactly when its edition has been replaced.
+- A clock runs out only after a start or a restart. Since the last of those it has had its whole span, not counting paused days. A span of months is as many days as it was on that day. A run with no pause and no further event does run out when its span ends.
+- If a clock's running out breaks a forfeiture clause of the case's edition, within the window, the case is `:forfeited` until a reinstatement in that clause cures it in time.
+- A recorded event with a clock's name doesn't change when any of that provision's clocks runs out. With no clocks, only the recorded events count.
 
-It's also proved that `Rulebook.new` refuses only rules that have one of the flaws listed above, that it accepts no sunset that waives itself, and that each of the five calls ends without a panic, given enough memory.
+It's also proved that `Rulebook.new` refuses only rules that have one of the flaws listed above, that it accepts no sunset that waives itself and no flawed clock, and that each of the five calls ends without a panic, given enough memory.
 
 The proofs stop at the values that the calls return, and don't cover their printed text. They take adding days or months to a date from Stet's `time` module.
 
 ## What's only tested
 
-These are tested on 2,500 random sets of rules and histories, each with up to three provisions. 1,500 last for weeks, and 1,000 for years. The results are compared with a plain model that lives through every day, and which checks the proved answers again too.
+These are tested on 4,000 random sets of rules and histories, each with up to three provisions. 1,500 last for weeks and 1,000 for years, with no clocks. Another 1,500 last for months, with up to three clocks to a provision. The results are compared with a plain model that lives through every day, and which checks the proved answers again too.
 
-- That the reasons are all those that the model gives, in its order. The proofs would allow any to be left out, and some events that change nothing get none (NOTES.md, under Reasons). It's also only tested that a later event leaves a *timeline's* earlier reasons as they were.
+- That the reasons are all those that the model gives, in its order. The proofs would allow any but a sunset's to be left out, and some events that change nothing get none (NOTES.md, under Reasons). It's also only tested that a later event leaves a *timeline's* earlier reasons as they were.
+- That with no clocks, every due date is a sunset.
 - That the order of the editions makes no difference, and that the order of the events makes none to the reasons.
 - That `still_relying` follows the order of the cases, and then of the provisions.
 - That every provision with any other flaw is refused, and that the refusal names one that it has (on as many drafts).
-- That `unknown_events` lists just the names that no provision mentions, and that those have no effect (on the 1,500).
-- That when a line says that an event didn't count in some role, such as one edition's sunset, leaving it out of that role changes no answer (on the 1,500).
+- That `unknown_events` lists just the names that no provision mentions, and that those have no effect (on those of weeks and months).
+- That when a line says that an event didn't count in some role, such as one edition's sunset, leaving it out of that role changes no answer (on those of weeks, so not for a clock's extensions).
 
-The rest of the printed text is tested by examples, and so is the refusal of two provisions with one name. test/large.stet runs 400,000 events, 400,000 editions, 400,000 notices under 4,000 editions, 2,000 windows of opt-ins and of sunsets, and 50,000 cases, each in a second or two at most. Each provision visits every day that has an event, an edition or a sunset, and looks at all the clauses of the case's edition then, so a long history under thousands of clauses or provisions is slow.
+The rest of the printed text is tested by examples, and so is the refusal of two provisions with one name. test/large.stet runs 400,000 events, 400,000 editions, 400,000 notices under 4,000 editions, 2,000 windows of opt-ins and of sunsets, 80,000 runs of a clock, 2,000 clocks, and 50,000 cases with and without clocks, each in about three seconds at most. Each provision visits every day that has an event, an edition or a sunset, and looks at all the clauses of the case's edition then, so a long history under thousands of clauses or provisions is slow. A clock visits only the days that have one of its own events.

@@ -116,7 +116,7 @@ pub fn Rulebook.decide(self, events: [Event], day: Date) -> List<Ruling> {
 }
 
 // Returns the case's timeline under each provision, in the rulebook's order. After the last event,
-// it shows what's due to happen if there are no more.
+// it shows what's due to happen if no more are recorded, including the clocks that will run out.
 pub fn Rulebook.timelines(self, events: [Event]) -> List<Timeline> {
   claim never panics
   claim terminates
