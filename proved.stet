@@ -57,7 +57,6 @@ pub proof fn timelines_ignore_later_events(
       first.on(day) == second.on(day)
     }
   } by {
-    reads_as_defined(first, case, day)
     agrees_with_timeline(case, second, Set.of(b), day)
   }
 }

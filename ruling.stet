@@ -73,7 +73,6 @@ pub fn rule_on(schedule: Schedule, history: History, day: Date) -> Ruling {
     state: follow(clock, history, day).state,
   })
 
-  prove are_exact_readings(clocks, schedule.clocks, history.events, day)
   timeline = lay_out(schedule, history)
   proof reads_ruling_for(timeline, clocks, schedule, history.events, day)
   read_from(timeline, clocks, day)

@@ -157,9 +157,7 @@ fn Timer.apply_events(edit self, history: History) -> List<ClockStep> {
   @pause_or_resume(history, edit steps)
   @stop_or_start(history, edit steps)
   for at in 0..@clock.extensions.size {
-    invariant @clock == old @clock and @today == old @today and @has_pauses_of(watch)
     invariant @defined_run() == watch.afternoon(at, @today) and all_true(steps, watch, @today)
-    invariant (@run is none) == (watch.noon(@today) is none)
 
     @extend(at, history, edit steps)
   }
@@ -263,7 +261,6 @@ fn extended(left: Size?, span: Span, today: Date) -> Size? {
 fn days_in(span: Span, start: Date) -> Size? {
   claim number_of(start, result) == number_after(span, start) and (is_zero(span) or result != 0)
 
-  proof span_ends_later(span, start)
   days_between(start, try span.end_from(start))
 }
 

@@ -55,7 +55,6 @@ pub proof fn agrees_with_timeline(case: Case, timeline: Timeline, recorded: Set<
       timeline.on(day) == case.governing(day)
     }
   } by {
-    reads_as_defined(timeline, other, day)
     same_events(case, other, day)
     same_answer(case, other, day)
   }
@@ -84,8 +83,6 @@ proof fn stays_exact(before: Timeline, after: Timeline, case: Case) {
   require every reason in after.reasons { is_true(reason.finding, case, reason.date) }
 
   claim is_timeline_for(after, case.schedule, case.recorded)
-
-  prove is_exact(after, case)
 
   exact_is_sound(after, case)
 }

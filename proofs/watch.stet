@@ -42,8 +42,6 @@ proof fn next_night(watch: Watch, yesterday: Date, day: Date) {
   require day_before(day) == yesterday
 
   claim watch.overnight(day) == watch.after_delay(watch.evening(yesterday), yesterday)
-
-  unfold watch.overnight(day)
 }
 
 // Until its first event, a clock isn't running and has no pause.
@@ -57,7 +55,6 @@ pub proof fn idle_at_first(watch: Watch, day: Date) {
   if day_before(day) is some(yesterday) {
     idle_at_first(watch, yesterday)
     quiet_day(watch, yesterday)
-    next_night(watch, yesterday, day)
   }
 }
 
@@ -82,14 +79,9 @@ pub proof fn over_quiet_days(watch: Watch, since: Date, day: Date) {
       run
     }
 
-  yesterday_is_one_less(day)
-  if day_before(day) is some(yesterday) {
-    next_night(watch, yesterday, day)
-    if since < yesterday {
-      over_quiet_days(watch, since, yesterday)
-      quiet_day(watch, yesterday)
-      prove watch.is_paused(yesterday) == watch.is_paused(since)
-    }
+  if day_before(day) is some(yesterday) and since < yesterday {
+    over_quiet_days(watch, since, yesterday)
+    quiet_day(watch, yesterday)
   }
 }
 
@@ -144,12 +136,7 @@ proof fn extensions_only_add(watch: Watch, run: Run?, count: Int, day: Date) {
 
   claim if after?.due is some(due) { run?.due is some(before) and before <= due }
 
-  if 0 < count <= watch.clock.extensions.size {
-    extensions_only_add(watch, run, count - 1, day)
-    if date_with(watch.after_extensions(run, count - 1, day)?.due) is some(date) {
-      span_ends_later(watch.clock.extensions[count - 1].span, date)
-    }
-  }
+  if 0 < count <= watch.clock.extensions.size { extensions_only_add(watch, run, count - 1, day) }
 }
 
 // Whether the unpaused days since `wound` and the days left until `due` make up the whole span.
@@ -172,10 +159,10 @@ pub proof fn has_its_span_left(watch: Watch, day: Date) {
     next_night(watch, yesterday, day)
     extensions_only_add(watch, watch.noon(yesterday), watch.clock.extensions.size, yesterday)
     if watch.is_wound(yesterday) {
+      // A start or a restart gives the whole span afresh.
       prove watch.unpaused_days(yesterday, yesterday) == 0
-      prove watch.leaves_span(yesterday, day, due)
     } else {
-      prove watch.noon(yesterday) == watch.overnight(yesterday)
+      // Any other day either counts as unpaused, or puts the date back.
       prove every wound: Date {
         if watch.overnight(yesterday)?.due is some(before)
             and watch.leaves_span(wound, yesterday, before) {
