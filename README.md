@@ -189,7 +189,7 @@ A definition can be wrong too, so these rules are proved as well:
 - If an edition's only clauses are sunsets that count from a notice, with windows that give no `from`, then a case that has had no notice since the replacement keeps it.
 - Take an edition that a case starts on, or has kept from an earlier day with no opt-in. If the case breaks one of its forfeiture clauses, within the window, it's `:forfeited` until a reinstatement in that clause cures that very forfeiture in time. No sunset, opt-in, new edition or cure of something else ends that. And a case is `:forfeited` only while a forfeiting event that counted under its own edition is uncured.
 - No edition governs before it takes effect, and a case is called grandfathered exactly when its edition has been replaced.
-- A clock runs out only after a start or a restart. Since the last of those it has had its whole span, not counting paused days. A span of months is as many days as it was on that day. A run with no pause and no further event does run out when its span ends.
+- A clock runs out only after a start or a restart. Since the last of those it has had its whole span, not counting paused days. A span of months is as many days as it was on that day. A run with no pause, no extension and no later event does run out when its span ends.
 - If a clock's running out breaks a forfeiture clause of the case's edition, within the window, the case is `:forfeited` until a reinstatement in that clause cures it in time.
 - A recorded event with a clock's name doesn't change when any of that provision's clocks runs out. With no clocks, only the recorded events count.
 
