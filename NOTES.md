@@ -1,8 +1,8 @@
 # Notes
 
 ## Open questions
-- Does a stop block a start on the same day, if the clock wasn't running? I took it that it does, so no day with a stop ends with the clock running.
-- Should an extension of zero days or months be refused? I took "a span of zero" to mean the clock's own span, so it's accepted, and adds nothing.
+- When does a clock run out, if a revocation takes its date back to a day that has already passed? The ticket says on that date, but that would change the answer for days before the revocation, against rule 3. So it runs out on the revocation's own day, even if it's paused, and any time to cure counts from then.
+- What does an extension on the day of such a revocation add to? I took it that it still counts (rule 12), and adds to the date that has passed, not to that day. The clock runs out that day only if the sum isn't later.
 
 ## Rules that must always hold
 1. At most one edition of a provision governs my case on any day.
@@ -15,6 +15,8 @@
 8. A clock never runs out until I've had its whole span since it last started or restarted, not counting paused days.
 9. When a clock has cost me my edition by forfeiture, only a reinstatement clause gives it back.
 10. Rules with no clocks give the same answers, reasons and printed text as they did before there were clocks.
+11. A revocation never moves my run's date later.
+12. A revocation never takes back an extension that's granted on its own day or afterwards.
 
 ## Other rules
 
@@ -49,10 +51,14 @@
 
 ### Clocks
 - A clock runs on the whole history, even before the trigger, and whatever edition the case holds.
-- A clock's day goes in this order: running out; pauses' beginnings and endings; a stop, or else a start, or else a restart; extensions, as listed; and the day's delay, if it's paused. So events on its date are too late for that run, though they may begin the next.
+- A clock's day goes in this order: running out; pauses' beginnings and endings; a stop, or else a start, or else a restart; a revocation; extensions, as listed; running out, if a revocation has left it no time; and the day's delay, if it's paused. So events on the date that it had overnight are too late for that run, though they may begin the next.
+- A stop blocks a start on the same day, even if the clock wasn't running.
 - A start does nothing to a running clock, so a restart on the same day still counts. One event may be both.
 - A pause covers its first day, and not the day of its ending. A day with both events leaves it as it was. Pauses don't nest, so one ending closes a pause however often it began. A pause outlasts a run, and may begin before one.
 - An extension counts from the clock's date as it then stands, with the paused days so far. Each one in the list has its own count of uses, even if two share an event. Only a new run resets the counts, and an extension that didn't count uses nothing up.
+- A revocation takes back every extension that the run has had, so its date is the one that its start, restarts and paused days alone give it. That includes restarts and paused days that came while it was running only by an extension. Revoked extensions still count against their limits.
+- An extension is there to be revoked even if it added nothing, or a restart has since overtaken it. One that didn't count isn't, and nor is an earlier run's.
+- If a revocation makes a clock run out on its own day, a start on that day found the clock running, and so begins no new run.
 - Running out is an event for that provision alone. A recorded event with the clock's name counts for the trigger and the clauses too, but doesn't affect the clock.
 - A run whose date would be past the year 9999 never runs out, and its state is `:never_due`. It can still be stopped.
 
@@ -68,12 +74,13 @@
 - While a clause has several uncured forfeitures, the reasons about cures speak only of the earliest. When a cure leaves others standing, they name the oldest.
 - The reasons say that a cure is only "under one clause" while the forfeiting event, or an earlier one with its name, stands under another.
 - On each day, the clocks' reasons come first, in the order of the clocks. A timeline has them even if no edition governs yet.
-- A clock's reason gives its date just after that step, or if it's paused, the days left. A restart gets a reason even if the date stays the same.
+- A clock's reason gives its date just after that step, or if it's paused, the days left. A restart or a revocation gets a reason even if the date stays the same. While a revocation has left the clock no time, the reason gives its own day as the date.
+- If a revocation finds the clock not running, or no extension to take back, a reason says that there was nothing to revoke.
 - A run is said to pause when the first pause covers it, and to resume when none does. The reasons are silent on other beginnings and endings, on a start while the clock is running or on the day of a stop, and on a restart or a stop while it isn't running.
-- If several events could start, restart, stop, pause or resume a run on one day, the reason names the first that the clock lists.
+- If several events could start, restart, stop, pause or resume a run on one day, or revoke its extensions, the reason names the first that the clock lists.
 
 ### Refusals
 - A sunset whose `unless` is its own `after` event is refused, whatever its span or window. The refusal names the provision, the edition and the event.
 - A sunset's window that closes before it opens is refused, as any other is. The refusal names the sunset's `after` event, or else its `unless` event, or if it has neither, just the edition.
 - A clock is refused if it has a span of zero, no start, another clock's name in that provision, an event that both starts and stops it, a pause whose two events are the same, or an event with the name of any clock in that provision. The refusal names the provision, the clock, and any event at fault.
-- Apart from those, an opt-in's or a forfeiture's empty window, and a forfeiture that cures itself, a clause that can never apply is accepted, since one that several editions share may rightly be idle in some. So is an extension with a limit of 0, and a clock that no clause names.
+- Apart from those, an opt-in's or a forfeiture's empty window, and a forfeiture that cures itself, a clause that can never apply is accepted, since one that several editions share may rightly be idle in some. So is an extension with a span of zero or a limit of 0, and a clock that no clause names.
