@@ -100,6 +100,8 @@ pub data CaseClock {
   // These end a run without its running out.
   stops: List<Text> = [],
   extensions: List<Extension> = [],
+  // These take back every extension that a run has had, though those still count against a limit.
+  revocations: List<Text> = [],
   pauses: List<Pause> = [],
 }
 
@@ -122,6 +124,7 @@ pub fn CaseClock.events(self) -> List<Text> {
     + @restarts
     + @stops
     + @extensions.map(extension => extension.event)
+    + @revocations
     + @pauses.map(pause => pause.begins)
     + @pauses.map(pause => pause.ends)
 }

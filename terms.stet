@@ -34,6 +34,7 @@ pub spec fn is_listed_by(clock: CaseClock, event: Str) -> Bool {
     or clock.restarts.has(event)
     or clock.stops.has(event)
     or (any extension in clock.extensions { extension.event == event })
+    or clock.revocations.has(event)
     or any pause in clock.pauses { pause.begins == event or pause.ends == event }
 }
 

@@ -1,6 +1,6 @@
 import editions { CaseClock, Extension, InvalidRules, Pause, Provision, Rulebook, Span }
 import ./helpers { events }
-import ./permits { lapse_clock, permit }
+import ./permits { issued_and, lapse_clock, permit }
 
 fn refusal(clocks: [CaseClock]) -> Text {
   _ = Rulebook.new([permit(clocks)]) catch e { return "{e}" }
@@ -41,6 +41,7 @@ test "a clock can't list its own name, in any role" {
     CaseClock { ..lapse_clock(), restarts: ["lapsed"] },
     CaseClock { ..lapse_clock(), stops: ["lapsed"] },
     CaseClock { ..lapse_clock(), extensions: [Extension { event: "lapsed", span: :days(1) }] },
+    CaseClock { ..lapse_clock(), revocations: ["lapsed"] },
     CaseClock { ..lapse_clock(), pauses: [Pause { begins: "lapsed", ends: "thawed" }] },
     CaseClock { ..lapse_clock(), pauses: [Pause { begins: "frozen", ends: "lapsed" }] },
   )
@@ -53,6 +54,14 @@ test "a clock can't list another's name, unless that's in another provision" {
   expect refusal(each([lapse_clock(), second], [second, lapse_clock()]))
     == "permit: the clock void lists lapsed, which is a clock's name"
   _ = Rulebook.new([permit(), Provision { ..permit([second]), name: "fee" }])
+}
+
+test "a revocation can't have another clock's name" {
+  second = CaseClock { name: "void", span: :days(30), starts: ["closed"], revocations: ["lapsed"] }
+  expect Rulebook.new([permit([lapse_clock(), second])]) fails InvalidRules {
+    provision: "permit",
+    flaw: :names_a_clock("void", "lapsed"),
+  }
 }
 
 test "an event may have several other roles, and an extension may be idle" {
@@ -78,4 +87,9 @@ test "a clock's name and events aren't unknown" {
   // Here no clause names the clock.
   renamed = CaseClock { ..lapse_clock(), name: "inspektion" }
   expect Rulebook.new([permit([renamed])]).unknown_events(history).is_empty()
+}
+
+test "a revocation isn't unknown" {
+  history = issued_and(["2025-02-01 revoked", "2025-02-02 revokd"])
+  expect Rulebook.new([permit()]).unknown_events(history) == ["revokd"]
 }

@@ -13,6 +13,7 @@ pub fn lapse_clock() -> CaseClock {
     restarts: ["inspection"],
     stops: ["completed"],
     extensions: [Extension { event: "extended", span: :days(90), limit: 2 }],
+    revocations: ["revoked"],
     pauses: [
       Pause { begins: "appealed", ends: "decided" },
       Pause { begins: "frozen", ends: "thawed" },
