@@ -31,6 +31,8 @@ pub type Finding =
 pub type ClockStep =
   | started(event: Text, state: ClockState)
   | restarted(event: Text, state: ClockState)
+  | revoked(event: Text, state: ClockState)
+  | nothing_to_revoke(event: Text)
   | extended(extension: Extension, state: ClockState)
   | over_limit(extension: Extension)
   | nothing_to_extend(extension: Extension)
@@ -98,6 +100,8 @@ fn step_in_words(step: ClockStep, clock: Str) -> Text {
   match step {
     :started(event, state) => "{event} starts {clock}, which is {state}"
     :restarted(event, state) => "{event} restarts {clock}, which is {state}"
+    :revoked(event, state) => "{event} revokes the extensions to {clock}, which is {state}"
+    :nothing_to_revoke(event) => "{event} finds nothing to revoke on {clock}"
     :extended(extension, state) =>
       "{extension.event} adds {span_in_words(extension.span)} to {clock}, which is {state}"
     :over_limit(extension) => "{refusal_in_words(extension, clock)}, being over its limit"

@@ -39,6 +39,7 @@ pub fn follow(clock: CaseClock, history: History, through: Date) -> Course {
     }
 
     for step in timer.apply_events(history) {
+      if step is :ran_out { run_outs.push(Event { name: clock.name, date: day }) }
       reasons.push(Reason { date: day, finding: :clock(clock.name, step) })
     }
   }
@@ -80,8 +81,13 @@ fn days_to_visit(clock: CaseClock, history: History, through: Date) -> List<Date
 }
 
 data Run {
-  // The days from today to the run's date, or none if a span took that past the year 9999.
-  left: Size?,
+  // The days from today to the run's date, or none if a span took that past the year 9999. Only a
+  // revocation can take it below 1, and then only until that day's events are in.
+  left: Int?,
+  // The same, had the run had no extensions. This date may have passed.
+  unextended: Int?,
+  // Whether it has had an extension that hasn't been revoked.
+  is_extended: Bool = false,
   // How often each extension that has a limit has been used.
   uses: List<Size>,
 }
@@ -94,13 +100,18 @@ type Timer {
   run: Run? = none,
 }
   claim @open.size == @clock.pauses.size and not is_zero(@clock.span)
-  claim if @run is some(run) { run.uses.size == @clock.extensions.size and run.left != 0 }
+  claim if @run is some(run) {
+    run.uses.size == @clock.extensions.size
+      and not is_before_calendar(@today, run.left)
+      and not is_before_calendar(@today, run.unextended)
+  }
 
 fn Timer.is_paused(self) -> Bool { @open.has(true) }
 
 fn Timer.state(self) -> ClockState {
   run = @run else return :not_running
   left = run.left else return :never_due
+  if left <= 0 { return :due(@today) }
   if @is_paused() { return :paused(left) }
   :due(@today.plus_days(left) else return :never_due)
 }
@@ -133,8 +144,9 @@ fn Timer.wait_until(edit self, day: Date, watch: ProofOnly<Watch>) -> Date? {
   // Each paused day puts the date back by one, so the days left stay the same.
   if @is_paused() { return none }
   edit run = @run else return none
-  left = try run.left
   passed = days_between(since, day)
+  if run.unextended is some(days) { run.unextended = days - passed }
+  left = try run.left
   if passed < left {
     run.left = left - passed
     return none
@@ -156,10 +168,18 @@ fn Timer.apply_events(edit self, history: History) -> List<ClockStep> {
   var steps = List<ClockStep>()
   @pause_or_resume(history, edit steps)
   @stop_or_start(history, edit steps)
+  @revoke(history, edit steps)
   for at in 0..@clock.extensions.size {
     invariant @defined_run() == watch.afternoon(at, @today) and all_true(steps, watch, @today)
 
     @extend(at, history, edit steps)
+  }
+
+  // A revocation may have left no time. The run ends today even if its date has passed, since no
+  // event changes the days before it. This comes last, so that today's extensions still count.
+  if @run?.left is some(left) and left <= 0 {
+    @run = none
+    steps.push(:ran_out)
   }
 
   steps
@@ -213,11 +233,25 @@ fn Timer.stop_or_start(edit self, history: History, edit steps: List<ClockStep>)
     if @run.take() is not none { steps.push(:stopped(event)) }
   } else if edit @run is some(run) {
     event = history.any_of(@clock.restarts, @today) else return
-    run.left = longer(run.left, days_in(@clock.span, @today))
+    fresh = days_in(@clock.span, @today)
+    run.left = longer(run.left, fresh)
+    run.unextended = longer(run.unextended, fresh)
     steps.push(:restarted(event, @state()))
   } else if history.any_of(@clock.starts, @today) is some(event) {
-    @run = Run { left: days_in(@clock.span, @today), uses: List.filled(@clock.extensions.size, 0) }
+    left = days_in(@clock.span, @today)
+    @run = Run { left, unextended: left, uses: List.filled(@clock.extensions.size, 0) }
     steps.push(:started(event, @state()))
+  }
+}
+
+fn Timer.revoke(edit self, history: History, edit steps: List<ClockStep>) {
+  event = history.any_of(@clock.revocations, @today) else return
+  if edit @run is some(run) and run.is_extended {
+    run.left = run.unextended
+    run.is_extended = false
+    steps.push(:revoked(event, @state()))
+  } else {
+    steps.push(:nothing_to_revoke(event))
   }
 }
 
@@ -243,11 +277,12 @@ fn Timer.extend(edit self, at: Size, history: History, edit steps: List<ClockSte
   }
 
   run.left = extended(run.left, extension.span, @today)
+  run.is_extended = true
   steps.push(:extended(extension, @state()))
 }
 
 // The span counts from the run's date, since the length of a month depends on that.
-fn extended(left: Size?, span: Span, today: Date) -> Size? {
+fn extended(left: Int?, span: Span, today: Date) -> Int? {
   claim if result is some(days) { left is some(before) and before <= days }
   claim number_of(today, result)
     == if date_with(number_of(today, left)) is some(date) { number_after(span, date) } else { none }
@@ -258,13 +293,13 @@ fn extended(left: Size?, span: Span, today: Date) -> Size? {
 }
 
 // Returns none if the span runs past the year 9999, and so never ends.
-fn days_in(span: Span, start: Date) -> Size? {
+fn days_in(span: Span, start: Date) -> Int? {
   claim number_of(start, result) == number_after(span, start) and (is_zero(span) or result != 0)
 
   days_between(start, try span.end_from(start))
 }
 
-fn longer(a: Size?, b: Size?) -> Size? { max(try a, try b) }
+fn longer(a: Int?, b: Int?) -> Int? { max(try a, try b) }
 
 // The rest is only for proofs.
 
@@ -298,11 +333,20 @@ spec fn Timer.watch(self, history: History) -> Watch {
   Watch { clock: @clock, events: history.events }
 }
 
-spec fn number_of(today: Date, left: Size?) -> Int? { epoch_day(today) + try left }
+spec fn number_of(today: Date, left: Int?) -> Int? { epoch_day(today) + try left }
+
+spec fn is_before_calendar(today: Date, left: Int?) -> Bool {
+  number_of(today, left) is some(number) and number < epoch_day(Date { year: 0, month: 1, day: 1 })
+}
 
 spec fn Timer.defined_run(self) -> defined.Run? {
   run = try @run
-  defined.Run { due: number_of(@today, run.left), uses: run.uses }
+  defined.Run {
+    due: number_of(@today, run.left),
+    unextended: number_of(@today, run.unextended),
+    is_extended: run.is_extended,
+    uses: run.uses,
+  }
 }
 
 spec fn Timer.has_pauses_of(self, watch: Watch) -> Bool {

@@ -114,6 +114,13 @@ pub spec fn is_true_step(step: ClockStep, watch: Watch, day: Date) -> Bool {
       and clock.restarts.has(event)
       and watch.has(event, day)
       and watch.shows(state, watch.noon(day), day)
+    :revoked(event, state) => watch.noon(day)?.is_extended == true
+      and clock.revocations.has(event)
+      and watch.has(event, day)
+      and watch.shows(state, watch.afternoon(0, day), day)
+    :nothing_to_revoke(event) => watch.noon(day)?.is_extended != true
+      and clock.revocations.has(event)
+      and watch.has(event, day)
     :extended(extension, state) => any at in 0..clock.extensions.size {
       is_asked_for(watch, extension, at, day, false)
         and watch.shows(state, watch.afternoon(at + 1, day), day)

@@ -12,12 +12,23 @@ import ./terms { day_before, is_listed_by, is_zero, span_end }
 pub spec data Watch { clock: CaseClock, events: Set<Event> }
 
 // `due` is the number of the run's date, which paused days can put past the end of the calendar.
-// It's none if a span took it there. `uses` counts the uses of each extension that has a limit.
-pub spec data Run { due: Int?, uses: List<Int> }
+// It's none if a span took it there. `unextended` is the one that its start, restarts and paused
+// days alone give it, and `is_extended` says whether it has an extension left to take back. `uses`
+// counts the uses of each extension that has a limit.
+pub spec data Run { due: Int?, unextended: Int?, is_extended: Bool, uses: List<Int> }
 
-pub spec fn Watch.runs_out(self, day: Date) -> Bool { has_come(@overnight(day), day) }
+pub spec fn Watch.runs_out(self, day: Date) -> Bool {
+  has_come(@overnight(day), day) or @is_cut_short(day)
+}
 
-spec fn has_come(run: Run?, day: Date) -> Bool { run?.due is some(due) and due <= epoch_day(day) }
+// Whether a revocation on this day leaves the run no time, even with the day's extensions.
+pub spec fn Watch.is_cut_short(self, day: Date) -> Bool {
+  @revokes(@noon(day), day) and has_come(@afternoon(@clock.extensions.size, day), day)
+}
+
+pub spec fn has_come(run: Run?, day: Date) -> Bool {
+  run?.due is some(due) and due <= epoch_day(day)
+}
 
 // The run as the day begins, or none if the clock isn't running.
 pub spec fn Watch.overnight(self, day: Date) -> Run? {
@@ -27,7 +38,7 @@ pub spec fn Watch.overnight(self, day: Date) -> Run? {
 
   yesterday = try day_before(day)
   noon = @after_starts(after_running_out(@overnight(yesterday), yesterday), yesterday)
-  @after_delay(@after_extensions(noon, @clock.extensions.size, yesterday), yesterday)
+  @after_delay(@rest_of_day(noon, yesterday), yesterday)
 }
 
 // The run that the day's events find.
@@ -36,13 +47,18 @@ pub spec fn Watch.morning(self, day: Date) -> Run? { after_running_out(@overnigh
 // The run after a stop, a start or a restart.
 pub spec fn Watch.noon(self, day: Date) -> Run? { @after_starts(@morning(day), day) }
 
-// The run after the first `count` of the clock's extensions.
+// The run after any revocation, and the first `count` of the clock's extensions.
 pub spec fn Watch.afternoon(self, count: Int, day: Date) -> Run? {
-  @after_extensions(@noon(day), count, day)
+  @after_extensions(@after_revocation(@noon(day), day), count, day)
 }
 
 // The run after all of the day's events, and before its delay.
-pub spec fn Watch.evening(self, day: Date) -> Run? { @afternoon(@clock.extensions.size, day) }
+pub spec fn Watch.evening(self, day: Date) -> Run? { @rest_of_day(@noon(day), day) }
+
+spec fn Watch.rest_of_day(self, noon: Run?, day: Date) -> Run? {
+  run = @after_extensions(@after_revocation(noon, day), @clock.extensions.size, day)
+  if @revokes(noon, day) { after_running_out(run, day) } else { run }
+}
 
 spec fn after_running_out(run: Run?, day: Date) -> Run? {
   if has_come(run, day) { none } else { run }
@@ -53,11 +69,27 @@ spec fn Watch.after_starts(self, run: Run?, day: Date) -> Run? {
   fresh = number_after(@clock.span, day)
   running = run else {
     if not @has_any(@clock.starts, day) { return none }
-    return Run { due: fresh, uses: @clock.extensions.map(_ => 0) }
+    uses = @clock.extensions.map(_ => 0)
+    return Run { due: fresh, unextended: fresh, is_extended: false, uses }
   }
 
   if not @has_any(@clock.restarts, day) { return running }
-  Run { ..running, due: later_of(running.due, fresh) }
+  Run {
+    ..running,
+    due: later_of(running.due, fresh),
+    unextended: later_of(running.unextended, fresh),
+  }
+}
+
+// Whether there's a revocation on this day, and this run has an extension for it to take back.
+pub spec fn Watch.revokes(self, run: Run?, day: Date) -> Bool {
+  @has_any(@clock.revocations, day) and run?.is_extended == true
+}
+
+spec fn Watch.after_revocation(self, run: Run?, day: Date) -> Run? {
+  running = try run
+  if not @revokes(run, day) { return running }
+  Run { ..running, due: running.unextended, is_extended: false }
 }
 
 spec fn Watch.after_extensions(self, run: Run?, count: Int, day: Date) -> Run? {
@@ -80,6 +112,8 @@ pub spec fn Watch.after_extension(self, run: Run?, at: Int, day: Date) -> Run? {
     } else {
       none
     },
+    unextended: running.unextended,
+    is_extended: true,
     uses: if extension.limit is none {
       running.uses
     } else {
@@ -97,12 +131,15 @@ spec fn Watch.after_delay(self, run: Run?, day: Date) -> Run? {
 }
 
 pub spec fn delayed(run: Run?, days: Int) -> Run? {
-  if run is some(running) and running.due is some(due) {
-    Run { ..running, due: due + days }
-  } else {
-    run
+  running = try run
+  Run {
+    ..running,
+    due: put_back(running.due, days),
+    unextended: put_back(running.unextended, days),
   }
 }
+
+spec fn put_back(number: Int?, days: Int) -> Int? { days + try number }
 
 pub spec fn Watch.is_paused(self, day: Date) -> Bool {
   any pause in @clock.pauses { @is_open(pause, day) }
@@ -126,6 +163,7 @@ pub spec fn Watch.was_open(self, pause: Pause, day: Date) -> Bool {
 pub spec fn Watch.shows(self, state: ClockState, run: Run?, day: Date) -> Bool {
   running = run else return state is :not_running
   due = running.due else return state is :never_due
+  if due <= epoch_day(day) { return state == :due(day) }
   if @is_paused(day) {
     return state is :paused(left) and left == due - epoch_day(day)
   }

@@ -1,10 +1,6 @@
-import editions { CaseClock, ClockReading, ClockState, Event }
-import ./helpers { date, events }
-import ./permits { issued_and, lapse_clock, permit, ruling_on }
-
-fn state_on(day: Str, history: [Event]) -> ClockState { ruling_on(day, history).clocks[0].state }
-
-fn due(day: Str) -> ClockState { :due(date(day)) }
+import editions { CaseClock, ClockReading }
+import ./helpers { events }
+import ./permits { due, issued_and, lapse_clock, permit, ruling_on, state_on }
 
 test "a clock is due from the day that it starts until the day before it runs out" {
   days = ["2024-11-30", "2024-12-01", "2024-12-31", "2025-05-29", "2025-05-30"]

@@ -1,7 +1,7 @@
 // The permit that the tests of clocks share.
 import editions {
-  CaseClock, Edition, Event, Extension, Forfeiture, Pause, Provision, Reinstatement, Rulebook,
-  Ruling, Timeline, Transition, Window,
+  CaseClock, ClockState, Edition, Event, Extension, Forfeiture, Pause, Provision, Reinstatement,
+  Rulebook, Ruling, Timeline, Transition, Window,
 }
 import ./helpers { date, edition, events }
 
@@ -44,6 +44,12 @@ pub fn issued_and(lines: [Str]) -> List<Event> {
 pub fn ruling_on(day: Str, history: [Event], provision: Provision = permit()) -> Ruling {
   Rulebook.new([provision]).decide(history, date(day))[0]
 }
+
+pub fn state_on(day: Str, history: [Event], provision: Provision = permit()) -> ClockState {
+  ruling_on(day, history, provision).clocks[0].state
+}
+
+pub fn due(day: Str) -> ClockState { :due(date(day)) }
 
 pub fn timeline_of(history: [Event], provision: Provision = permit()) -> Timeline {
   Rulebook.new([provision]).timelines(history)[0]
