@@ -1,5 +1,6 @@
 // A slow, plain reading of the rules for clocks, which model.tests lives through a day at a time.
-// It keeps a run's date, where the package keeps the days left.
+// It keeps a run's date, where the package keeps the days left. At a revocation, it works that out
+// again from the run's start.
 import editions { CaseClock, ClockState, ClockStep, Extension, Flaw, Pause, Span }
 import time { Date }
 
@@ -10,7 +11,12 @@ pub data ModelClock {
   // The position of each extension that this run has had, once for each use.
   used: List<Int> = [],
   open: List<Pause> = [],
+  // What has moved this run's date, in order, apart from the extensions that were revoked.
+  moves: List<Move> = [],
 }
+
+// A start or a restart has the date that it gives.
+type Move = wound(Date) | paused_day | extension
 
 // Applies a day, all but its delay. `names` has the events that were recorded on it.
 pub fn ModelClock.live(edit self, day: Date, names: [Text]) -> List<ClockStep> {
@@ -39,35 +45,64 @@ pub fn ModelClock.live(edit self, day: Date, names: [Text]) -> List<ClockStep> {
   } else if @date is none and @clock.starts.first_where(each => names.has(each)) is some(event) {
     @date = fresh
     @used = []
+    @moves = [:wound(fresh)]
     steps.push(:started(event, @state(day)))
   } else if @date is some(date)
       and @clock.restarts.first_where(each => names.has(each)) is some(event) {
     if fresh > date { @date = fresh }
+    @moves.push(:wound(fresh))
     steps.push(:restarted(event, @state(day)))
+  }
+
+  if @clock.revocations.first_where(each => names.has(each)) is some(event) {
+    steps.push(@revoke(event, day))
   }
 
   for at, extension in copy @clock.extensions {
     if names.has(extension.event) { steps.push(@extend(at, extension, day)) }
   }
 
+  if @date is some(date) and date <= day {
+    @date = none
+    steps.push(:ran_out)
+  }
+
   steps
+}
+
+fn ModelClock.revoke(edit self, event: Str, day: Date) -> ClockStep {
+  if @date is none or not @moves.has(:extension) { return :nothing_to_revoke(event) }
+  @moves.retain(move => move is not :extension)
+  :wound(first) = @moves[0] else panic("a run begins with its start")
+  var date = first
+  for move in @moves {
+    date = if move is :wound(fresh) { max(date, fresh) } else { plus(date, :days(1)) }
+  }
+
+  @date = date
+  :revoked(event, @state(day))
 }
 
 fn ModelClock.extend(edit self, at: Int, extension: Extension, day: Date) -> ClockStep {
   date = @date else return :nothing_to_extend(extension)
   if extension.limit == @used.count(each => each == at) { return :over_limit(extension) }
   @used.push(at)
+  @moves.push(:extension)
   @date = plus(date, extension.span)
   :extended(extension, @state(day))
 }
 
 pub fn ModelClock.delay(edit self) {
-  if @open.size > 0 and @date is some(date) { @date = plus(date, :days(1)) }
+  if @open.size > 0 and @date is some(date) {
+    @date = plus(date, :days(1))
+    @moves.push(:paused_day)
+  }
 }
 
 // Returns its state on this day, before the delay.
 pub fn ModelClock.state(self, day: Date) -> ClockState {
   date = @date else return :not_running
+  if date <= day { return :due(day) }
   if @open.is_empty() { :due(date) } else { :paused(date.day_number() - day.day_number()) }
 }
 
@@ -81,7 +116,7 @@ pub fn plus(date: Date, span: Span) -> Date {
 }
 
 pub fn clock_lists(clock: CaseClock, name: Str) -> Bool {
-  [clock.starts, clock.restarts, clock.stops].any(role => role.has(name))
+  [clock.starts, clock.restarts, clock.stops, clock.revocations].any(role => role.has(name))
     or clock.extensions.any(each => each.event == name)
     or clock.pauses.any(each => each.begins == name or each.ends == name)
 }

@@ -8,7 +8,7 @@ import ./worlds { Scale, World, some_draft, some_world }
 // The model lives through each day, so there are fewer of the worlds that last for years.
 table world_count(scale: Scale) -> Int {
   :weeks  => 1500
-  :months => 1500
+  :months => 2000
   :years  => 1000
 }
 
@@ -191,6 +191,7 @@ test "the worlds with clocks reach each kind of step and of due date" {
   for words in [
     " restarts ", " adds 1 month", "over its limit", "isn't running", " pauses ", " resumes ",
     " stops ", "runs out", "which is paused", "due to sunset", "due to opt in", "due to forfeit",
+    " revokes ", "nothing to revoke",
   ] {
     expect (words, text.count(words) >= 20) == (words, true)
   }

@@ -22,7 +22,7 @@ pub data World {
 }
 
 // The dates in rules and histories are drawn from `dates`.
-data Dice { rng: Rng, scale: Scale, dates: List<Date> }
+data Dice { rng: Rng, scale: Scale, dates: List<Date>, has_revocations: Bool }
 
 fn Dice.below(edit self, limit: Size) -> Size { @rng.below(limit) }
 
@@ -122,6 +122,7 @@ fn Dice.clock(edit self, name: Str) -> CaseClock {
     restarts: List.filled_by(@below(3), _ => @clock_event()),
     stops: List.filled_by([0, 0, 1, 2][@below(4)], _ => @clock_event()),
     extensions: List.filled_by(@below(3), _ => @extension()),
+    revocations: if @has_revocations { List.filled_by(@below(3), _ => @clock_event()) } else { [] },
     pauses: List.filled_by(@below(3), _ => Pause { begins: @clock_event(), ends: @clock_event() }),
   }
 }
@@ -154,8 +155,9 @@ fn Dice.clock_count(edit self) -> Size {
   if @scale is :months { @below(4) } else { 0 }
 }
 
+// The first 1,500 seeds draw no revocations, and so check the rules that have none.
 fn Dice.new(scale: Scale, seed: Int) -> Dice {
-  Dice { rng: random.new(u64(seed)), scale, dates: dates_for(scale) }
+  Dice { rng: random.new(u64(seed)), scale, dates: dates_for(scale), has_revocations: seed >= 1500 }
 }
 
 // Over years, the dates are at the ends of February and August, so that spans often end on an
