@@ -137,6 +137,38 @@ fn many_runs() -> Int {
     + ruling.reasons.count(reason => reason.finding is :clock(_, :ran_out))
 }
 
+// One run is restarted, extended and has that revoked, 100,000 times, with a pause each time. Then
+// it's extended again, and a late revocation ends it. This counts the revocations and the periods.
+fn many_revocations() -> Int {
+  var price = provision("price", 2, lost_by_lapse())
+  price.clocks = [
+    CaseClock {
+      ..lapse_clock("lapsed", "signed_up"),
+      span: :days(300),
+      extensions: [Extension { event: "extended", span: :months(12) }],
+      revocations: ["revoked"],
+    },
+  ]
+
+  last = 200 + 100_000 * 5
+  var events: List<Event> = [
+    Event { name: "signed_up", date: day(0) },
+    Event { name: "extended", date: day(last) },
+    Event { name: "revoked", date: day(last + 400) },
+  ]
+
+  for round in reverse 0..100_000 {
+    for at, name in ["inspected", "extended", "appealed", "revoked", "decided"] {
+      events.push(Event { name, date: day(200 + round * 5 + at) })
+    }
+  }
+
+  rulebook = Rulebook.new([price])
+  ruling = rulebook.decide(events, day(last + 400))[0]
+  rulebook.timelines(events)[0].periods.size
+    + ruling.reasons.count(reason => reason.finding is :clock(_, :revoked(_, _)))
+}
+
 // Each clock has its own event, which starts it 200 times.
 fn many_clocks() -> Int {
   var price = provision("price", 2, Transition {})
@@ -184,6 +216,7 @@ fn main() {
   run("2,000 sunsets with windows", 999, many_sunset_windows)
   run("50,000 cases under 5 provisions", 125_000, many_cases)
   run("400,000 events in 80,000 runs of a clock", 160_001 + 80_000, many_runs)
+  run("500,000 events in one run, with 100,000 revocations", 100_001 + 3, many_revocations)
   run("400,000 events under 2,000 clocks", 400_000, many_clocks)
   run("50,000 cases under 5 provisions with clocks", 125_000, many_cases_with_clocks)
 }
