@@ -12,7 +12,7 @@ import ./terms {
   agree_through, day_before, deadline, falls_on, forfeits, has_started, is_allowed, is_cured_by,
   is_reinstated_on, is_replaced, sunsets_on,
 }
-import ./watch { Watch, same_overnight }
+import ./watch { Watch, same_running_out }
 
 // One case under one provision. An edition goes by its position in the schedule. The clocks go by
 // `recorded`, and the trigger and the clauses by `events`.

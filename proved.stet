@@ -4,10 +4,14 @@ import ./definition { Case, held_since_replacement, holds_what_governs, is_still
 import ./editions { CaseClock, Event, Forfeiture, Rulebook, Sunset, Timeline, Window }
 import ./ruling { is_exact_ruling }
 import ./terms {
-  deadline, falls_on, first_date, is_cured_by, is_replaced, is_waived, span_end, sunsets_on,
+  deadline, falls_on, first_date, is_cured_by, is_replaced, is_waived, is_zero, span_end,
+  sunsets_on,
 }
 import ./timeline { agrees_with_timeline, is_exact, reads_as_defined }
-import ./watch { Watch, has_its_span_left, over_quiet_days, same_overnight, unextended }
+import ./watch {
+  Watch, extensions_only_add, has_its_span_left, never_before_unextended, over_quiet_days,
+  same_running_out, unextended,
+}
 
 // No day is in two periods, so at most one edition governs it.
 pub proof fn one_edition_a_day(timeline: Timeline, day: Date) {
@@ -301,7 +305,13 @@ pub proof fn clock_gives_its_whole_span(watch: Watch, day: Date) {
       and epoch_day(end) - epoch_day(wound) <= watch.unpaused_days(wound, day)
   }
 
+  // A revocation ends no run on the day that it starts or restarts.
+  claim is_zero(watch.clock.span) or not (watch.is_cut_short(day) and watch.is_wound(day))
+
   has_its_span_left(watch, day)
+  never_before_unextended(watch, day)
+  revoked = watch.after_revocation(watch.noon(day), day)
+  extensions_only_add(watch, revoked, watch.clock.extensions.size, day)
 }
 
 // It doesn't give more, either. With no pause and nothing further, a run ends when its span does.
@@ -330,7 +340,7 @@ pub proof fn recorded_names_move_no_clock(a: Case, b: Case, clock: CaseClock, da
 
   claim a.watch(clock).runs_out(day) == b.watch(clock).runs_out(day)
 
-  same_overnight(a.watch(clock), b.watch(clock), day)
+  same_running_out(a.watch(clock), b.watch(clock), day)
 }
 
 // A case that forfeits by a clock's running out is forfeited until one of that clause's

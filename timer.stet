@@ -6,7 +6,8 @@ import ./rules { CaseClock, Span }
 import ./terms { is_listed_by, is_zero }
 import ./truth { is_true_step }
 import ./watch as defined {
-  Watch, date_with, idle_at_first, number_after, over_quiet_days, span_ends_later,
+  Watch, date_with, has_come, has_time_left, idle_at_first, number_after, over_quiet_days,
+  span_ends_later,
 }
 
 // What a clock has done up to and including some day, and where that leaves it.
@@ -39,8 +40,12 @@ pub fn follow(clock: CaseClock, history: History, through: Date) -> Course {
     }
 
     for step in timer.apply_events(history) {
-      if step is :ran_out { run_outs.push(Event { name: clock.name, date: day }) }
       reasons.push(Reason { date: day, finding: :clock(clock.name, step) })
+    }
+
+    if timer.cut_short(proof_only(watch)) {
+      run_outs.push(Event { name: clock.name, date: day })
+      reasons.push(Reason { date: day, finding: :clock(clock.name, :ran_out) })
     }
   }
 
@@ -80,12 +85,15 @@ fn days_to_visit(clock: CaseClock, history: History, through: Date) -> List<Date
   days
 }
 
+// This is negative for a date that has passed. The limit is the most that `days_between` returns.
+type DaysLeft = Int where it <= 7_000_000
+
 data Run {
   // The days from today to the run's date, or none if a span took that past the year 9999. Only a
   // revocation can take it below 1, and then only until that day's events are in.
-  left: Int?,
+  left: DaysLeft?,
   // The same, had the run had no extensions. This date may have passed.
-  unextended: Int?,
+  unextended: DaysLeft?,
   // Whether it has had an extension that hasn't been revoked.
   is_extended: Bool = false,
   // How often each extension that has a limit has been used.
@@ -126,13 +134,16 @@ fn Timer.wait_until(edit self, day: Date, watch: ProofOnly<Watch>) -> Date? {
 
   claim @clock == old @clock and @today == day and @is_ready(watch)
   claim every date: Date {
-    (result == date) == (start < date <= day and watch.runs_out(date))
+    (result == date) == (start < date <= day and has_come(watch.overnight(date), date))
   }
 
+  claim every date: Date { not (start < date < day and watch.is_cut_short(date)) }
+
+  proof has_time_left(watch, start)
   proof over_quiet_days(watch, start, day)
   prove every date: Date {
     if start < date <= day {
-      watch.runs_out(date)
+      has_come(watch.overnight(date), date)
         == (not @is_paused() and @run?.left == epoch_day(date) - epoch_day(start))
     }
   } by {
@@ -162,7 +173,7 @@ fn Timer.apply_events(edit self, history: History) -> List<ClockStep> {
 
   proved require @is_ready(watch)
 
-  claim @clock == old @clock and @today == old @today and @is_done(watch)
+  claim @clock == old @clock and @today == old @today and @has_applied_events_of(watch)
   claim all_true(result, watch, @today)
 
   var steps = List<ClockStep>()
@@ -175,14 +186,22 @@ fn Timer.apply_events(edit self, history: History) -> List<ClockStep> {
     @extend(at, history, edit steps)
   }
 
-  // A revocation may have left no time. The run ends today even if its date has passed, since no
-  // event changes the days before it. This comes last, so that today's extensions still count.
-  if @run?.left is some(left) and left <= 0 {
-    @run = none
-    steps.push(:ran_out)
-  }
-
   steps
+}
+
+// Ends a run that today's revocation has left no time, and returns whether it did. It runs out
+// today even if its date has passed, since no event changes the days before it.
+fn Timer.cut_short(edit self, watch: ProofOnly<Watch>) -> Bool {
+  proved require @has_applied_events_of(watch)
+
+  claim @clock == old @clock and @today == old @today and @is_done(watch)
+  claim result == watch.is_cut_short(@today)
+
+  proof has_time_left(watch, @today)
+  left = @run?.left else return false
+  if left > 0 { return false }
+  @run = none
+  true
 }
 
 fn Timer.pause_or_resume(edit self, history: History, edit steps: List<ClockStep>) {
@@ -245,6 +264,14 @@ fn Timer.stop_or_start(edit self, history: History, edit steps: List<ClockStep>)
 }
 
 fn Timer.revoke(edit self, history: History, edit steps: List<ClockStep>) {
+  spec watch = (old self).watch(history)
+
+  proved require @has_pauses_of(watch) and @defined_run() == watch.noon(@today)
+
+  claim identical(self, Timer { ..old self, run: @run }) and (@run is none) == (old @run is none)
+  claim @defined_run() == watch.afternoon(0, @today)
+  claim if all_true(old steps, watch, @today) { all_true(steps, watch, @today) }
+
   event = history.any_of(@clock.revocations, @today) else return
   if edit @run is some(run) and run.is_extended {
     run.left = run.unextended
@@ -282,7 +309,9 @@ fn Timer.extend(edit self, at: Size, history: History, edit steps: List<ClockSte
 }
 
 // The span counts from the run's date, since the length of a month depends on that.
-fn extended(left: Int?, span: Span, today: Date) -> Int? {
+fn extended(left: DaysLeft?, span: Span, today: Date) -> DaysLeft? {
+  proved require not is_before_calendar(today, left)
+
   claim if result is some(days) { left is some(before) and before <= days }
   claim number_of(today, result)
     == if date_with(number_of(today, left)) is some(date) { number_after(span, date) } else { none }
@@ -293,13 +322,13 @@ fn extended(left: Int?, span: Span, today: Date) -> Int? {
 }
 
 // Returns none if the span runs past the year 9999, and so never ends.
-fn days_in(span: Span, start: Date) -> Int? {
+fn days_in(span: Span, start: Date) -> DaysLeft? {
   claim number_of(start, result) == number_after(span, start) and (is_zero(span) or result != 0)
 
   days_between(start, try span.end_from(start))
 }
 
-fn longer(a: Int?, b: Int?) -> Int? { max(try a, try b) }
+fn longer(a: DaysLeft?, b: DaysLeft?) -> DaysLeft? { max(try a, try b) }
 
 // The rest is only for proofs.
 
@@ -361,7 +390,12 @@ spec fn Timer.is_ready(self, watch: Watch) -> Bool {
     and every i, pause in @clock.pauses { @open[i] == watch.was_open(pause, @today) }
 }
 
-// Whether it's where the definition has the clock after them.
+// Whether it's there after them, but before a run with no time left has ended.
+spec fn Timer.has_applied_events_of(self, watch: Watch) -> Bool {
+  @has_pauses_of(watch) and @defined_run() == watch.afternoon(@clock.extensions.size, @today)
+}
+
+// Whether it's there at the end of the day.
 spec fn Timer.is_done(self, watch: Watch) -> Bool {
   @has_pauses_of(watch) and @defined_run() == watch.evening(@today)
 }

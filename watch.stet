@@ -86,7 +86,7 @@ pub spec fn Watch.revokes(self, run: Run?, day: Date) -> Bool {
   @has_any(@clock.revocations, day) and run?.is_extended == true
 }
 
-spec fn Watch.after_revocation(self, run: Run?, day: Date) -> Run? {
+pub spec fn Watch.after_revocation(self, run: Run?, day: Date) -> Run? {
   running = try run
   if not @revokes(run, day) { return running }
   Run { ..running, due: running.unextended, is_extended: false }
@@ -193,7 +193,7 @@ pub spec fn date_with(number: Int?) -> Date? {
 // The next terms are only for the law that a clock gives its whole span.
 
 // Whether a start or a restart takes effect on this day.
-spec fn Watch.is_wound(self, day: Date) -> Bool {
+pub spec fn Watch.is_wound(self, day: Date) -> Bool {
   role = if @morning(day) is none { @clock.starts } else { @clock.restarts }
   @has_any(role, day) and not @has_any(@clock.stops, day)
 }

@@ -18,7 +18,7 @@ pub proof fn same_events(a: Case, b: Case, day: Date) {
       day < date or a.watch(clock).runs_out(date) == b.watch(clock).runs_out(date)
     }
   } by {
-    if date <= day { same_overnight(a.watch(clock), b.watch(clock), date) }
+    if date <= day { same_running_out(a.watch(clock), b.watch(clock), date) }
   }
 }
 

@@ -38,6 +38,19 @@ proof fn quiet_day(watch: Watch, day: Date) {
   unextended(watch, watch.noon(day), watch.clock.extensions.size, day)
 }
 
+// Only a revocation can leave a run no time, and no run ends a day with none.
+pub proof fn has_time_left(watch: Watch, day: Date) {
+  spec count = watch.clock.extensions.size
+
+  require not is_zero(watch.clock.span)
+
+  claim has_come(watch.afternoon(count, day), day) == watch.is_cut_short(day)
+  claim not has_come(watch.evening(day), day)
+
+  span_ends_later(watch.clock.span, day)
+  extensions_only_add(watch, watch.noon(day), count, day)
+}
+
 proof fn next_night(watch: Watch, yesterday: Date, day: Date) {
   require day_before(day) == yesterday
 
@@ -112,10 +125,39 @@ pub proof fn same_overnight(a: Watch, b: Watch, day: Date) {
     }
 
     prove a.noon(yesterday) == b.noon(yesterday)
-    same_extensions(a, b, a.noon(yesterday), a.clock.extensions.size, yesterday)
+    same_rest_of_day(a, b, a.noon(yesterday), yesterday)
     next_night(a, yesterday, day)
     next_night(b, yesterday, day)
   }
+}
+
+// A clock runs out on a day by that day's events too.
+pub proof fn same_running_out(a: Watch, b: Watch, day: Date) {
+  require a.agrees_with(b, day)
+  require every name: Text {
+    not is_listed_by(a.clock, name) or a.has(name, day) == b.has(name, day)
+  }
+
+  claim a.runs_out(day) == b.runs_out(day)
+
+  same_overnight(a, b, day)
+  prove a.noon(day) == b.noon(day)
+  same_rest_of_day(a, b, a.noon(day), day)
+}
+
+proof fn same_rest_of_day(a: Watch, b: Watch, noon: Run?, day: Date) {
+  spec count = a.clock.extensions.size
+
+  require a.clock == b.clock
+  require every name: Text {
+    not is_listed_by(a.clock, name) or a.has(name, day) == b.has(name, day)
+  }
+
+  claim a.revokes(noon, day) == b.revokes(noon, day)
+  claim a.after_extensions(a.after_revocation(noon, day), count, day)
+    == b.after_extensions(b.after_revocation(noon, day), count, day)
+
+  same_extensions(a, b, a.after_revocation(noon, day), count, day)
 }
 
 proof fn same_extensions(a: Watch, b: Watch, run: Run?, count: Int, day: Date) {
@@ -129,14 +171,36 @@ proof fn same_extensions(a: Watch, b: Watch, run: Run?, count: Int, day: Date) {
 }
 
 // Extensions start no run, and never bring a date forward.
-proof fn extensions_only_add(watch: Watch, run: Run?, count: Int, day: Date) {
+pub proof fn extensions_only_add(watch: Watch, run: Run?, count: Int, day: Date) {
   spec after = watch.after_extensions(run, count, day)
 
   decreases max(count, 0)
 
   claim if after?.due is some(due) { run?.due is some(before) and before <= due }
+  claim (after is none) == (run is none) and after?.unextended == run?.unextended
 
   if 0 < count <= watch.clock.extensions.size { extensions_only_add(watch, run, count - 1, day) }
+}
+
+// Whether the run's date is no earlier than it would be with no extensions.
+spec fn is_no_earlier(run: Run?) -> Bool {
+  if run?.due is some(due) { run?.unextended is some(base) and base <= due }
+}
+
+pub proof fn never_before_unextended(watch: Watch, day: Date) {
+  spec count = watch.clock.extensions.size
+
+  decreases epoch_day(day) - epoch_day(Date { year: 0, month: 1, day: 1 })
+
+  claim is_no_earlier(watch.overnight(day)) and is_no_earlier(watch.noon(day))
+  claim is_no_earlier(watch.afternoon(count, day))
+
+  if day_before(day) is some(yesterday) {
+    never_before_unextended(watch, yesterday)
+    next_night(watch, yesterday, day)
+  }
+
+  extensions_only_add(watch, watch.after_revocation(watch.noon(day), day), count, day)
 }
 
 // Whether the unpaused days since `wound` and the days left until `due` make up the whole span.
@@ -146,25 +210,27 @@ spec fn Watch.leaves_span(self, wound: Date, day: Date, due: Int) -> Bool {
     and epoch_day(end) - epoch_day(wound) <= @unpaused_days(wound, day) + due - epoch_day(day)
 }
 
+// This holds of the unextended date, so no revocation breaks it.
 pub proof fn has_its_span_left(watch: Watch, day: Date) {
   decreases epoch_day(day) - epoch_day(Date { year: 0, month: 1, day: 1 })
 
-  claim if watch.overnight(day)?.due is some(due) {
+  claim if watch.overnight(day)?.unextended is some(due) {
     any wound: Date { watch.leaves_span(wound, day, due) }
   }
 
-  if day_before(day) is some(yesterday) and watch.overnight(day)?.due is some(due) {
+  if day_before(day) is some(yesterday) and watch.overnight(day)?.unextended is some(due) {
     has_its_span_left(watch, yesterday)
     yesterday_is_one_less(day)
     next_night(watch, yesterday, day)
-    extensions_only_add(watch, watch.noon(yesterday), watch.clock.extensions.size, yesterday)
+    revoked = watch.after_revocation(watch.noon(yesterday), yesterday)
+    extensions_only_add(watch, revoked, watch.clock.extensions.size, yesterday)
     if watch.is_wound(yesterday) {
       // A start or a restart gives the whole span afresh.
       prove watch.unpaused_days(yesterday, yesterday) == 0
     } else {
       // Any other day either counts as unpaused, or puts the date back.
       prove every wound: Date {
-        if watch.overnight(yesterday)?.due is some(before)
+        if watch.overnight(yesterday)?.unextended is some(before)
             and watch.leaves_span(wound, yesterday, before) {
           watch.leaves_span(wound, day, due)
         }
