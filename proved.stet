@@ -9,8 +9,9 @@ import ./terms {
 }
 import ./timeline { agrees_with_timeline, is_exact, reads_as_defined }
 import ./watch {
-  Watch, extensions_only_add, has_its_span_left, never_before_unextended, over_quiet_days,
-  same_running_out, unextended,
+  Watch, date_with, extensions_only_add, has_its_span_left, is_used_up, lasts_through_days,
+  lasts_through_extensions, lasts_until, never_before_unextended, over_quiet_days, same_running_out,
+  unextended,
 }
 
 // No day is in two periods, so at most one edition governs it.
@@ -328,6 +329,50 @@ pub proof fn clock_runs_out_when_left_alone(watch: Watch, started: Date, end: Da
 
   unextended(watch, watch.noon(started), clock.extensions.size, started)
   over_quiet_days(watch, started, end)
+}
+
+// A revocation never moves a run's date later, or past the calendar. `noon` is the run just before
+// it, and `afternoon(0, …)` just after.
+pub proof fn revocation_never_adds_time(watch: Watch, day: Date, before: Int) {
+  require watch.noon(day)?.due == before
+
+  claim watch.afternoon(0, day)?.due is some(after) and after <= before
+
+  never_before_unextended(watch, day)
+}
+
+// An extension that moves a run's date to `end` keeps it running until then, unless it's stopped,
+// or revoked on a later day. So no revocation on the extension's own day or before takes it back.
+pub proof fn extension_outlasts_earlier_revocations(
+  watch: Watch,
+  at: Size,
+  granted: Date,
+  end: Date,
+  day: Date,
+) {
+  spec clock = watch.clock
+
+  require clock.extensions.get(at) is some(extension)
+    and watch.has(extension.event, granted)
+    and watch.afternoon(at, granted) is some(run)
+    and run.uses.get(at) is some(used)
+    and not is_used_up(extension, used)
+    and date_with(run.due) is some(date)
+    and span_end(extension.span, date) == end
+
+  require granted <= day < end
+  require every event in watch.events {
+    if granted < event.date <= day {
+      not clock.stops.has(event.name) and not clock.revocations.has(event.name)
+    }
+  }
+
+  claim lasts_until(watch.evening(day), end)
+  claim not watch.is_cut_short(day) and (day == granted or not watch.runs_out(day))
+
+  prove lasts_until(watch.afternoon(at + 1, granted), end)
+  lasts_through_extensions(watch, at + 1, clock.extensions.size, granted, end)
+  lasts_through_days(watch, granted, day, end)
 }
 
 // Recording events that have the names of a provision's clocks changes when none of them runs out.

@@ -203,6 +203,42 @@ pub proof fn never_before_unextended(watch: Watch, day: Date) {
   extensions_only_add(watch, watch.after_revocation(watch.noon(day), day), count, day)
 }
 
+// Whether there's a run, and its date is `end` or later.
+pub spec fn lasts_until(run: Run?, end: Date) -> Bool {
+  run is some(running) and not (running.due is some(due) and due < epoch_day(end))
+}
+
+pub proof fn lasts_through_extensions(watch: Watch, done: Int, count: Int, day: Date, end: Date) {
+  require 0 <= done <= count <= watch.clock.extensions.size
+  require lasts_until(watch.afternoon(done, day), end)
+  decreases count
+
+  claim lasts_until(watch.afternoon(count, day), end)
+
+  if done < count { lasts_through_extensions(watch, done, count - 1, day, end) }
+}
+
+pub proof fn lasts_through_days(watch: Watch, since: Date, day: Date, end: Date) {
+  spec clock = watch.clock
+
+  require since <= day < end, lasts_until(watch.evening(since), end)
+  require every event in watch.events {
+    if since < event.date <= day {
+      not clock.stops.has(event.name) and not clock.revocations.has(event.name)
+    }
+  }
+
+  decreases epoch_day(day) - epoch_day(since)
+
+  claim lasts_until(watch.evening(day), end) and (day == since or not watch.runs_out(day))
+
+  if since < day and day_before(day) is some(yesterday) {
+    lasts_through_days(watch, since, yesterday, end)
+    next_night(watch, yesterday, day)
+    extensions_only_add(watch, watch.noon(day), clock.extensions.size, day)
+  }
+}
+
 // Whether the unpaused days since `wound` and the days left until `due` make up the whole span.
 spec fn Watch.leaves_span(self, wound: Date, day: Date, due: Int) -> Bool {
   @was_last_wound(wound, day)
