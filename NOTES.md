@@ -3,6 +3,7 @@
 ## Open questions
 - When does a clock run out, if a revocation takes its date back to a day that has already passed? The ticket says on that date, but that would change the answer for days before the revocation, against rule 3. So it runs out on the revocation's own day, even if it's paused, and any time to cure counts from then.
 - What does an extension on the day of such a revocation add to? I took it that it still counts (rule 12), and adds to the date that has passed, not to that day. The clock runs out that day only if the sum isn't later.
+- Should a start on the day of such a revocation begin a new run? The ticket puts starts first, so I took it that it finds the clock running, and does nothing. A renewal that day can then cure the lapse and leave the clock not running.
 
 ## Rules that must always hold
 1. At most one edition of a provision governs my case on any day.
@@ -58,7 +59,6 @@
 - An extension counts from the clock's date as it then stands, with the paused days so far. Each one in the list has its own count of uses, even if two share an event. Only a new run resets the counts, and an extension that didn't count uses nothing up.
 - A revocation takes back every extension that the run has had, so its date is the one that its start, restarts and paused days alone give it. That includes restarts and paused days that came while it was running only by an extension. Revoked extensions still count against their limits.
 - An extension is there to be revoked even if it added nothing, or a restart has since overtaken it. One that didn't count isn't, and nor is an earlier run's.
-- If a revocation makes a clock run out on its own day, a start on that day found the clock running, and so begins no new run.
 - Running out is an event for that provision alone. A recorded event with the clock's name counts for the trigger and the clauses too, but doesn't affect the clock.
 - A run whose date would be past the year 9999 never runs out, and its state is `:never_due`. It can still be stopped.
 

@@ -111,6 +111,7 @@ lapsed = CaseClock {
   restarts: ["inspection"],
   stops: ["completed"],
   extensions: [Extension { event: "extended", span: :days(90), limit: 2 }],
+  revocations: ["revoked"],
   pauses: [Pause { begins: "appealed", ends: "decided" }],
 }
 
@@ -159,9 +160,12 @@ permit: A (grandfathered), due to forfeit on 2025-11-28
 | `restarts` | Move a run's date to that day plus the span, if that's later. It's still the same run. |
 | `stops` | End the run without its running out. |
 | `extensions` | Add their own span to a run's date, up to any `limit` on their uses in one run. |
+| `revocations` | Take back every extension that a run has had before that day, so its date is the one that its start, restarts and paused days alone give it. They work on a paused clock too. Revoked extensions still count against their limits. |
 | `pauses` | Put a run's date back one day for each day from `begins` up to, but not including, `ends`. A day counts once, however many pauses cover it. |
 
 A clock runs out as its date begins, so that day's events are too late for that run. The usual windows apply, so this permit forfeits nothing if it lapses before B takes effect. To count that too, give the forfeiture's window a `from`.
+
+No event changes the answer for earlier days. So if a revocation takes a run back to a date that has already come, the clock runs out on the revocation's own day, even if it's paused. An extension on that day still counts first, and adds to the date that the run went back to.
 
 A clock's state is `:not_running`, `:due(date)` or `:paused(days_left)`, or `:never_due` if its date is past the year 9999.
 
@@ -189,7 +193,9 @@ A definition can be wrong too, so these rules are proved as well:
 - If an edition's only clauses are sunsets that count from a notice, with windows that give no `from`, then a case that has had no notice since the replacement keeps it.
 - Take an edition that a case starts on, or has kept from an earlier day with no opt-in. If the case breaks one of its forfeiture clauses, within the window, it's `:forfeited` until a reinstatement in that clause cures that very forfeiture in time. No sunset, opt-in, new edition or cure of something else ends that. And a case is `:forfeited` only while a forfeiting event that counted under its own edition is uncured.
 - No edition governs before it takes effect, and a case is called grandfathered exactly when its edition has been replaced.
-- A clock runs out only after a start or a restart. Since the last of those it has had its whole span, not counting paused days. A span of months is as many days as it was on that day. A run with no pause, no extension and no later event does run out when its span ends.
+- A clock runs out only after a start or a restart. Since the last of those it has had its whole span, not counting paused days, whatever was revoked. A span of months is as many days as it was on that day. A run with no pause, no extension and no later event does run out when its span ends.
+- A revocation never moves a run's date later.
+- An extension that counts keeps its run going until the date that it gave, unless there's a stop or a revocation on a later day. So no revocation takes back an extension from its own day or afterwards.
 - If a clock's running out breaks a forfeiture clause of the case's edition, within the window, the case is `:forfeited` until a reinstatement in that clause cures it in time.
 - A recorded event with a clock's name doesn't change when any of that provision's clocks runs out. With no clocks, only the recorded events count.
 
@@ -199,7 +205,7 @@ The proofs stop at the values that the calls return, and don't cover their print
 
 ## What's only tested
 
-These are tested on 4,000 random sets of rules and histories, each with up to three provisions. 1,500 last for weeks and 1,000 for years, with no clocks. Another 1,500 last for months, with up to three clocks to a provision. The results are compared with a plain model that lives through every day, and which checks the proved answers again too.
+These are tested on 4,500 random sets of rules and histories, each with up to three provisions. 1,500 last for weeks and 1,000 for years, with no clocks. Another 2,000 last for months, with up to three clocks to a provision, and 500 of those have revocations. The results are compared with a plain model that lives through every day, and which checks the proved answers again too. So are 2,000 histories that are crowded with one clock's extensions and revocations.
 
 - That the reasons are all those that the model gives, in its order. The proofs would allow any but a sunset's to be left out, and some events that change nothing get none (NOTES.md, under Reasons). It's also only tested that a later event leaves a *timeline's* earlier reasons as they were.
 - That with no clocks, every due date is a sunset.
@@ -207,6 +213,6 @@ These are tested on 4,000 random sets of rules and histories, each with up to th
 - That `still_relying` follows the order of the cases, and then of the provisions.
 - That every provision with any other flaw is refused, and that the refusal names one that it has (on as many drafts).
 - That `unknown_events` lists just the names that no provision mentions, and that those have no effect (on those of weeks and months).
-- That when a line says that an event didn't count in some role, such as one edition's sunset, leaving it out of that role changes no answer (on those of weeks, so not for a clock's extensions).
+- That when a line says that an event didn't count in some role, such as one edition's sunset, leaving it out of that role changes no answer (on those of weeks, so not for a clock's extensions or revocations).
 
-The rest of the printed text is tested by examples, and so is the refusal of two provisions with one name. test/large.stet runs 400,000 events, 400,000 editions, 400,000 notices under 4,000 editions, 2,000 windows of opt-ins and of sunsets, 80,000 runs of a clock, 2,000 clocks, and 50,000 cases with and without clocks, each in about three seconds at most. Each provision visits every day that has an event, an edition or a sunset, and looks at all the clauses of the case's edition then, so a long history under thousands of clauses or provisions is slow. A clock visits only the days that have one of its own events.
+The rest of the printed text is tested by examples, and so is the refusal of two provisions with one name. test/large.stet runs 400,000 events, 400,000 editions, 400,000 notices under 4,000 editions, 2,000 windows of opt-ins and of sunsets, 80,000 runs of a clock, 100,000 revocations, 2,000 clocks, and 50,000 cases with and without clocks, each in about three seconds at most. Each provision visits every day that has an event, an edition or a sunset, and looks at all the clauses of the case's edition then, so a long history under thousands of clauses or provisions is slow. A clock visits only the days that have one of its own events.
