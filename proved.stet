@@ -370,7 +370,6 @@ pub proof fn extension_outlasts_earlier_revocations(
   claim lasts_until(watch.evening(day), end)
   claim not watch.is_cut_short(day) and (day == granted or not watch.runs_out(day))
 
-  prove lasts_until(watch.afternoon(at + 1, granted), end)
   lasts_through_extensions(watch, at + 1, clock.extensions.size, granted, end)
   lasts_through_days(watch, granted, day, end)
 }

@@ -47,7 +47,6 @@ pub proof fn has_time_left(watch: Watch, day: Date) {
   claim has_come(watch.afternoon(count, day), day) == watch.is_cut_short(day)
   claim not has_come(watch.evening(day), day)
 
-  span_ends_later(watch.clock.span, day)
   extensions_only_add(watch, watch.noon(day), count, day)
 }
 
@@ -195,10 +194,7 @@ pub proof fn never_before_unextended(watch: Watch, day: Date) {
   claim is_no_earlier(watch.overnight(day)) and is_no_earlier(watch.noon(day))
   claim is_no_earlier(watch.afternoon(count, day))
 
-  if day_before(day) is some(yesterday) {
-    never_before_unextended(watch, yesterday)
-    next_night(watch, yesterday, day)
-  }
+  if day_before(day) is some(yesterday) { never_before_unextended(watch, yesterday) }
 
   extensions_only_add(watch, watch.after_revocation(watch.noon(day), day), count, day)
 }
