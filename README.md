@@ -175,31 +175,47 @@ NOTES.md has the finer rules, such as how events on one day are ordered.
 
 ## What's proved
 
-definition.stet says what governs a case on a day, by living through one day after another, and watch.stet does the same for a clock. They call none of the package's code. Below, the events that a trigger or a clause goes by are those that were recorded, and each running out of that provision's clocks. For all rules that `Rulebook.new` accepts, and all histories:
+These hold for all rules that `Rulebook.new` accepts, and all histories. Where a trigger or a clause goes by events, a clock's running out counts as one.
+
+### The answers follow a definition
+
+definition.stet says what governs a case on a day, by living through one day after another, and watch.stet does the same for a clock. They call none of the package's code.
 
 - Rulings and timelines give the definition's edition and status, for every provision on every day. So they agree with each other.
 - A ruling gives the definition's state for each clock.
-- A ruling's `due` is the first day on which a grandfathered case's answer would change if nothing more were recorded. It's none if there's no such day, or the case isn't grandfathered. Its cause is a sunset if one ends the case's edition that day, or else a forfeiture if the case is then forfeited, or else an opt-in that counts that day.
+- A ruling's `due` is the first day on which a grandfathered case's answer would change if it had no events after the ruling's day. It's none if there's no such day, or the case isn't grandfathered.
+- The cause of what's due is a sunset if one ends the case's edition that day. If not, it's a forfeiture if the case is then forfeited, and otherwise an opt-in.
 - `still_relying` lists each grandfathered ruling exactly once, with its edition and what's due, and nothing else.
-- Each reason that's given is true of the case on its date, including the editions, events and clock states that it names. truth.stet says what each kind asserts.
+- Each reason that's given is true of the case on its date, including the editions, events and clock states that it names. truth.stet says what each kind asserts. If a revocation has taken a clock back to a date that has passed, a reason gives its own day in place of that date.
 
-A definition can be wrong too, so these rules are proved as well:
+A definition can be wrong too, so the next two lists are proved as well.
+
+### Editions
 
 - At most one edition of a provision governs a case on any day. A timeline's periods have no overlap and no gap, and there's an answer exactly when the trigger has happened and some edition has taken effect.
-- An event never changes the edition or the status for days before it happened, in a timeline or a ruling. Nor do repeats, or the order of the events. Adding later events leaves a ruling exactly as it was, reasons and all.
-- A case starts on the edition that was in force at its earliest trigger, or on the first edition if the trigger is older.
-- It keeps an edition while that edition has had no sunset, and no opt-in or forfeiture within a window since the case first had an edition. It never has it on or after the day of a sunset that it didn't waive, or of an opt-in that came within its window once the edition was replaced.
-- An event outside a sunset's window never starts, moves or waives that sunset. Every other event counts, which with no window is the whole history: the first `after` event sets the deadline, and any `unless` event before the deadline waives it.
-- If an edition's only clauses are sunsets that count from a notice, with windows that give no `from`, then a case that has had no notice since the replacement keeps it.
-- Take an edition that a case starts on, or has kept from an earlier day with no opt-in. If the case breaks one of its forfeiture clauses, within the window, it's `:forfeited` until a reinstatement in that clause cures that very forfeiture in time. No sunset, opt-in, new edition or cure of something else ends that. And a case is `:forfeited` only while a forfeiting event that counted under its own edition is uncured.
 - No edition governs before it takes effect, and a case is called grandfathered exactly when its edition has been replaced.
-- A clock runs out only after a start or a restart. Since the last of those it has had its whole span, not counting paused days, whatever was revoked. A span of months is as many days as it was on that day. A run with no pause, no extension and no later event does run out when its span ends.
+- An event never changes the edition or the status for days before it happened. Adding later events leaves a ruling exactly as it was, reasons and all.
+- The order of the events changes no edition or status. Nor does listing the same event twice for one day.
+- A case starts on the edition that was in force at its earliest trigger, or on the first edition if the trigger is older.
+- A case loses its edition only by one of that edition's sunsets, or by one of its opt-ins or forfeitures that came within its window, once the case had an edition.
+- A case never has an edition on or after the day of a sunset that it didn't waive. The same goes for an opt-in that came within its window, once the edition was replaced.
+- An event outside a sunset's window never starts, moves or waives that sunset. Within the window, or at any time if there's none, the first `after` event sets the deadline, and any `unless` event before the deadline waives it.
+- An old notice doesn't end an edition whose only clauses are like `notice` above, with no `from`. A case keeps that edition if it has had no notice since the replacement.
+- A case that breaks a forfeiture clause, within the window, is `:forfeited` until a reinstatement in that clause cures that very forfeiture in time. No sunset, opt-in, new edition or cure of something else ends that. This covers an edition that the case starts on, or has kept from an earlier day with no opt-in.
+- A case is `:forfeited` only while it has an uncured forfeiting event that counted under its own edition.
+
+### Clocks and revocations
+
+- A clock never runs out until it has had its whole span since it last started or restarted, not counting paused days, whatever was revoked. A span of months is as many days as it was on that day. A start while the clock is running doesn't count, so a renewal just before a lapse gives no time unless it's listed as a restart too.
+- A run with no pause, no extension and no later event does run out when its span ends.
 - A revocation never moves a run's date later.
-- An extension that counts keeps its run going until the date that it gave, unless there's a stop or a revocation on a later day. So no revocation takes back an extension from its own day or afterwards.
+- A revocation never takes back an extension from its own day or afterwards: an extension that counts keeps its run going until the date that it gave, unless there's a stop or a revocation on a later day. But on the day of a revocation, that date may already have come, and the extension then gives no time.
 - If a clock's running out breaks a forfeiture clause of the case's edition, within the window, the case is `:forfeited` until a reinstatement in that clause cures it in time.
 - A recorded event with a clock's name doesn't change when any of that provision's clocks runs out. With no clocks, only the recorded events count.
 
-It's also proved that `Rulebook.new` refuses only rules that have one of the flaws listed above, that it accepts no sunset that waives itself and no flawed clock, and that each of the five calls ends without a panic, given enough memory.
+### Refusals, and where the proofs stop
+
+`Rulebook.new` refuses only rules that have one of the flaws listed above, and it accepts no sunset that waives itself and no flawed clock. Each of the five calls ends without a panic, given enough memory.
 
 The proofs stop at the values that the calls return, and don't cover their printed text. They take adding days or months to a date from Stet's `time` module.
 
