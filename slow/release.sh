@@ -1,6 +1,6 @@
 #!/bin/sh
-# Releases a program that imports the package, as a user would. That proves the package's claims
-# again, without proofs/found, and can miss one that the package's own `stet prove` finds.
+# Releases programs that import the package, as a user would. Each release proves the package's
+# claims again, without proofs/found, and can miss one that the package's own `stet prove` finds.
 set -eu
 
 package=$(cd "$(dirname "$0")/.." && pwd)
@@ -28,3 +28,29 @@ release() {
 
 readme code 1 | release price
 readme output 1 | diff - "$work/price.out"
+
+# The example of a clock is only the body of a main.
+{
+  echo 'import time { Date }'
+  echo 'import policy/editions {'
+  echo '  CaseClock, Edition, Event, Extension, Forfeiture, Pause, Provision, Reinstatement, Rulebook,'
+  echo '  Transition,'
+  echo '}'
+  readme code 1 | grep '^fn date'
+  echo 'fn main() {'
+  readme code 2 | sed 's/^./  &/'
+  echo '}'
+} | release permit
+readme output 2 | diff - "$work/permit.out"
+
+# What's proved depends on what a program calls, so each other call takes the place of `decide`.
+release_calling() {
+  readme code 1 | sed "s/rulebook\.decide(.*)) {/rulebook.$1($2) {/" | release "$1"
+  test "$(head -n 1 "$work/$1.out")" = "$3"
+}
+
+release_calling timelines 'history' 'price'
+release_calling still_relying 'Map.of_pairs([("Ann", copy history)]), date("2026-01-01")' \
+  'Ann relies on v1 of price, due to sunset on 2027-07-01'
+release_calling unknown_events '[Event { ..history[0], name: "misspelled" }]' 'misspelled'
+echo "All were released."
