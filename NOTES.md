@@ -18,6 +18,7 @@
 10. Rules with no clocks give the same answers, reasons and printed text as they did before there were clocks.
 11. A revocation never moves my run's date later.
 12. A revocation never takes back an extension that's granted on its own day or afterwards.
+13. A program that imports the package can be released.
 
 ## Other rules
 

@@ -120,13 +120,13 @@ pub data Pause { begins: Text, ends: Text }
 pub fn CaseClock.events(self) -> List<Text> {
   claim every event: Text { result.has(event) == is_listed_by(self, event) }
 
-  @starts
-    + @restarts
-    + @stops
-    + @extensions.map(extension => extension.event)
-    + @revocations
-    + @pauses.map(pause => pause.begins)
-    + @pauses.map(pause => pause.ends)
+  extending = @extensions.map(extension => extension.event)
+  pausing = @pauses.map(pause => pause.begins) + @pauses.map(pause => pause.ends)
+
+  // The package's own proof doesn't need these steps, but a caller's release does.
+  prove every extension in @extensions { extending.has(extension.event) }
+  prove every pause in @pauses { pausing.has(pause.begins) and pausing.has(pause.ends) }
+  @starts + @restarts + @stops + extending + @revocations + pausing
 }
 
 // The days on which an event counts, including both ends. Without `from`, it opens on the day that
