@@ -1,0 +1,70 @@
+// A start that comes while the clock is running.
+import editions { CaseClock, Due, Event, Extension, Rulebook }
+import ./helpers { date }
+import ./permits {
+  clock_reasons, forfeits_on, issued_and, lapse_clock, periods, permit, ruling_on, state_on,
+}
+
+const extended = "2025-01-10 extended"
+const revoked_and_renewed: List<Str> = ["2025-07-01 revoked", "2025-07-01 renewed"]
+
+test "a start on the day that a revocation runs the clock out begins a new run" {
+  history = issued_and([extended] + each(revoked_and_renewed, revoked_and_renewed.reversed()))
+  expect "{ruling_on("2025-06-30", history)}".lines()[0]
+    == "permit: A (grandfathered), due to forfeit on 2025-08-28"
+  expect "{ruling_on("2025-07-01", history)}".lines()[0]
+    == "permit: A (grandfathered), due to forfeit on 2025-12-28"
+  expect periods(history) == forfeits_on("2025-12-28")
+  expect clock_reasons(history)[3..] == [
+    "2025-07-01: the clock lapsed runs out",
+    "2025-07-01: renewed starts the clock lapsed, which is due to run out on 2025-12-28",
+    "2025-12-28: the clock lapsed runs out",
+  ]
+
+  cases: Map<Text, List<Event>> = Map.of_pairs([("mine", history)])
+  expect Rulebook.new([permit()]).still_relying(cases, date("2025-07-01")).map(entry => entry.due)
+    == [Due { date: date("2025-12-28"), cause: :forfeiture }]
+}
+
+test "that run has its extensions afresh" {
+  lines = [extended, "2025-03-01 extended", "2025-08-01 extended"] + revoked_and_renewed
+  expect periods(issued_and(lines)) == forfeits_on("2026-03-28")
+}
+
+test "that run waits for an open pause" {
+  history =
+    issued_and([extended, "2025-06-15 appealed", "2025-08-01 decided"] + revoked_and_renewed)
+  expect state_on("2025-07-01", history) == :paused(180)
+  expect periods(history) == forfeits_on("2026-01-28")
+}
+
+test "that run gives nothing back unless its start is a cure" {
+  history = issued_and([extended, "2025-07-01 revoked", "2025-07-01 issued"])
+  expect state_on("2025-07-01", history) == :due(date("2025-12-28"))
+  expect periods(history) == forfeits_on("2025-07-01")
+}
+
+test "the start begins nothing if that day's extension keeps the old run going" {
+  expect periods(issued_and([extended, "2025-07-01 extended"] + revoked_and_renewed))
+    == forfeits_on("2025-08-28")
+}
+
+test "an extension that doesn't keep the old run going adds nothing to the new one" {
+  clock = CaseClock {
+    ..lapse_clock(),
+    extensions: [Extension { event: "extended", span: :days(90) }],
+  }
+
+  history = issued_and([
+    extended,
+    "2025-03-01 extended",
+    "2025-10-01 revoked",
+    "2025-10-01 extended",
+    "2025-10-01 renewed",
+    "2025-11-01 revoked",
+  ])
+
+  expect periods(history, permit([clock])) == forfeits_on("2026-03-30")
+  expect clock_reasons(history, permit([clock]))
+    .has("2025-11-01: revoked finds nothing to revoke on the clock lapsed")
+}
