@@ -9,9 +9,9 @@ import ./terms {
 }
 import ./timeline { agrees_with_timeline, is_exact, reads_as_defined }
 import ./watch {
-  Watch, date_with, extensions_only_add, has_its_span_left, is_used_up, lasts_through_days,
-  lasts_through_extensions, lasts_until, never_before_unextended, over_quiet_days, same_running_out,
-  unextended,
+  Watch, date_with, extensions_only_add, has_come, has_its_span_left, has_time_left, is_used_up,
+  lasts_through_days, lasts_through_extensions, lasts_until, never_before_unextended,
+  over_quiet_days, same_running_out, unextended,
 }
 
 // No day is in two periods, so at most one edition governs it.
@@ -329,6 +329,18 @@ pub proof fn clock_runs_out_when_left_alone(watch: Watch, started: Date, end: Da
 
   unextended(watch, watch.noon(started), clock.extensions.size, started)
   over_quiet_days(watch, started, end)
+}
+
+// After a day with a start and no stop, there's a run with time left, whatever else happened.
+pub proof fn start_leaves_the_clock_running(watch: Watch, day: Date) {
+  require not is_zero(watch.clock.span)
+  require watch.has_any(watch.clock.starts, day), not watch.has_any(watch.clock.stops, day)
+
+  claim watch.evening(day) is not none and not has_come(watch.evening(day), day)
+
+  has_time_left(watch, day)
+  revoked = watch.after_revocation(watch.noon(day), day)
+  extensions_only_add(watch, revoked, watch.clock.extensions.size, day)
 }
 
 // A revocation never moves a run's date later, or past the calendar. `noon` is the run just before
