@@ -3,7 +3,6 @@
 ## Open questions
 - When does a clock run out, if a revocation takes its date back to a day that has already passed? The ticket says on that date, but that would change the answer for days before the revocation, against rule 3. So it runs out on the revocation's own day, even if it's paused, and any time to cure counts from then.
 - What does an extension on the day of such a revocation add to? I took it that it still counts (rule 12), and adds to the date that has passed, not to that day. The clock runs out that day only if the sum isn't later.
-- Should a start on the day of such a revocation begin a new run? The ticket puts starts first, so I took it that it finds the clock running, and does nothing. A renewal that day can then cure the lapse and leave the clock not running.
 
 ## Rules that must always hold
 1. At most one edition of a provision governs my case on any day.
@@ -19,6 +18,7 @@
 11. A revocation never moves my run's date later.
 12. A revocation never takes back an extension that's granted on its own day or afterwards.
 13. A program that imports the package can be released.
+14. After a day with a start and no stop, my clock is running or paused.
 
 ## Other rules
 
@@ -53,7 +53,7 @@
 
 ### Clocks
 - A clock runs on the whole history, even before the trigger, and whatever edition the case holds.
-- A clock's day goes in this order: running out; pauses' beginnings and endings; a stop, or else a start, or else a restart; a revocation; extensions, as listed; running out, if a revocation has left it no time; and the day's delay, if it's paused. So events on the date that it had overnight are too late for that run, though they may begin the next.
+- A clock's day goes in this order: running out; pauses' beginnings and endings; a stop, or else a start, or else a restart; a revocation; extensions, as listed; running out, if a revocation has left it no time, and then a start; and the day's delay, if it's paused. So events on the date that it had overnight are too late for that run, though they may begin the next.
 - A stop blocks a start on the same day, even if the clock wasn't running.
 - A start does nothing to a running clock, so a restart on the same day still counts. One event may be both.
 - A pause covers its first day, and not the day of its ending. A day with both events leaves it as it was. Pauses don't nest, so one ending closes a pause however often it began. A pause outlasts a run, and may begin before one.

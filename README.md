@@ -165,7 +165,7 @@ permit: A (grandfathered), due to forfeit on 2025-11-28
 
 A clock runs out as its date begins, so that day's events are too late for that run. The usual windows apply, so this permit forfeits nothing if it lapses before B takes effect. To count that too, give the forfeiture's window a `from`.
 
-No event changes the answer for earlier days. So if a revocation takes a run back to a date that has already come, the clock runs out on the revocation's own day, even if it's paused. An extension on that day still counts first, and adds to the date that the run went back to.
+No event changes the answer for earlier days. So if a revocation takes a run back to a date that has already come, the clock runs out on the revocation's own day, even if it's paused. An extension on that day still counts first, and adds to the date that the run went back to. If the clock still runs out, a start on that day then begins a new run, with its whole span and fresh limits, and none of that day's extensions.
 
 A clock's state is `:not_running`, `:due(date)` or `:paused(days_left)`, or `:never_due` if its date is past the year 9999.
 
@@ -207,6 +207,7 @@ A definition can be wrong too, so the next two lists are proved as well.
 ### Clocks and revocations
 
 - A clock never runs out until it has had its whole span since it last started or restarted, not counting paused days, whatever was revoked. A span of months is as many days as it was on that day. A start while the clock is running doesn't count, so a renewal just before a lapse gives no time unless it's listed as a restart too.
+- After a day with a start and no stop, the clock is running or paused, with time left.
 - A run with no pause, no extension and no later event does run out when its span ends.
 - A revocation never moves a run's date later.
 - A revocation never takes back an extension from its own day or afterwards: an extension that counts keeps its run going until the date that it gave, unless there's a stop or a revocation on a later day. But on the day of a revocation, that date may already have come, and the extension then gives no time.

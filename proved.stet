@@ -306,8 +306,8 @@ pub proof fn clock_gives_its_whole_span(watch: Watch, day: Date) {
       and epoch_day(end) - epoch_day(wound) <= watch.unpaused_days(wound, day)
   }
 
-  // A revocation ends no run on the day that it starts or restarts.
-  claim is_zero(watch.clock.span) or not (watch.is_cut_short(day) and watch.is_wound(day))
+  // A revocation ends no run on the day that the run starts or restarts.
+  claim is_zero(watch.clock.span) or not (watch.is_cut_short(day) and watch.is_wound_by_noon(day))
 
   has_its_span_left(watch, day)
   never_before_unextended(watch, day)

@@ -39,13 +39,10 @@ pub fn follow(clock: CaseClock, history: History, through: Date) -> Course {
       reasons.push(Reason { date, finding: :clock(clock.name, :ran_out) })
     }
 
-    for step in timer.apply_events(history) {
+    var steps = timer.apply_events(history)
+    if timer.cut_short(history, edit steps) { run_outs.push(Event { name: clock.name, date: day }) }
+    for step in steps {
       reasons.push(Reason { date: day, finding: :clock(clock.name, step) })
-    }
-
-    if timer.cut_short(proof_only(watch)) {
-      run_outs.push(Event { name: clock.name, date: day })
-      reasons.push(Reason { date: day, finding: :clock(clock.name, :ran_out) })
     }
   }
 
@@ -190,17 +187,23 @@ fn Timer.apply_events(edit self, history: History) -> List<ClockStep> {
 }
 
 // Ends a run that today's revocation has left no time, and returns whether it did. It runs out
-// today even if its date has passed, since no event changes the days before it.
-fn Timer.cut_short(edit self, watch: ProofOnly<Watch>) -> Bool {
+// today even if its date has passed, since no event changes the days before it. A start then begins
+// the next run, as it does on any other day that one runs out.
+fn Timer.cut_short(edit self, history: History, edit steps: List<ClockStep>) -> Bool {
+  spec watch = (old self).watch(history)
+
   proved require @has_applied_events_of(watch)
 
   claim @clock == old @clock and @today == old @today and @is_done(watch)
   claim result == watch.is_cut_short(@today)
+  claim if all_true(old steps, watch, @today) { all_true(steps, watch, @today) }
 
   proof has_time_left(watch, @today)
   left = @run?.left else return false
   if left > 0 { return false }
   @run = none
+  steps.push(:ran_out)
+  @start(history, edit steps)
   true
 }
 
@@ -256,11 +259,17 @@ fn Timer.stop_or_start(edit self, history: History, edit steps: List<ClockStep>)
     run.left = longer(run.left, fresh)
     run.unextended = longer(run.unextended, fresh)
     steps.push(:restarted(event, @state()))
-  } else if history.any_of(@clock.starts, @today) is some(event) {
-    left = days_in(@clock.span, @today)
-    @run = Run { left, unextended: left, uses: List.filled(@clock.extensions.size, 0) }
-    steps.push(:started(event, @state()))
+  } else {
+    @start(history, edit steps)
   }
+}
+
+// Begins a run, if today has a start.
+fn Timer.start(edit self, history: History, edit steps: List<ClockStep>) {
+  event = history.any_of(@clock.starts, @today) else return
+  left = days_in(@clock.span, @today)
+  @run = Run { left, unextended: left, uses: List.filled(@clock.extensions.size, 0) }
+  steps.push(:started(event, @state()))
 }
 
 fn Timer.revoke(edit self, history: History, edit steps: List<ClockStep>) {

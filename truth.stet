@@ -104,11 +104,13 @@ pub spec fn is_true_step(step: ClockStep, watch: Watch, day: Date) -> Bool {
       and watch.shows(state, watch.morning(day), day)
     :stopped(event) =>
       was_running and not is_running and clock.stops.has(event) and watch.has(event, day)
-    :started(event, state) => not was_running
-      and is_running
-      and clock.starts.has(event)
+    :started(event, state) => clock.starts.has(event)
       and watch.has(event, day)
-      and watch.shows(state, watch.noon(day), day)
+      and if watch.is_cut_short(day) {
+        watch.shows(state, watch.evening(day), day)
+      } else {
+        not was_running and is_running and watch.shows(state, watch.noon(day), day)
+      }
     :restarted(event, state) => was_running
       and is_running
       and clock.restarts.has(event)

@@ -57,7 +57,7 @@ pub spec fn Watch.evening(self, day: Date) -> Run? { @rest_of_day(@noon(day), da
 
 spec fn Watch.rest_of_day(self, noon: Run?, day: Date) -> Run? {
   run = @after_extensions(@after_revocation(noon, day), @clock.extensions.size, day)
-  if @revokes(noon, day) { after_running_out(run, day) } else { run }
+  if @revokes(noon, day) and has_come(run, day) { @new_run(day) } else { run }
 }
 
 spec fn after_running_out(run: Run?, day: Date) -> Run? {
@@ -66,19 +66,21 @@ spec fn after_running_out(run: Run?, day: Date) -> Run? {
 
 spec fn Watch.after_starts(self, run: Run?, day: Date) -> Run? {
   if @has_any(@clock.stops, day) { return none }
-  fresh = number_after(@clock.span, day)
-  running = run else {
-    if not @has_any(@clock.starts, day) { return none }
-    uses = @clock.extensions.map(_ => 0)
-    return Run { due: fresh, unextended: fresh, is_extended: false, uses }
-  }
-
+  running = run else return @new_run(day)
   if not @has_any(@clock.restarts, day) { return running }
+  fresh = number_after(@clock.span, day)
   Run {
     ..running,
     due: later_of(running.due, fresh),
     unextended: later_of(running.unextended, fresh),
   }
+}
+
+// The run that a clock which isn't running begins on this day, if it has a start.
+spec fn Watch.new_run(self, day: Date) -> Run? {
+  if not @has_any(@clock.starts, day) { return none }
+  fresh = number_after(@clock.span, day)
+  Run { due: fresh, unextended: fresh, is_extended: false, uses: @clock.extensions.map(_ => 0) }
 }
 
 // Whether there's a revocation on this day, and this run has an extension for it to take back.
@@ -194,6 +196,11 @@ pub spec fn date_with(number: Int?) -> Date? {
 
 // Whether a start or a restart takes effect on this day.
 pub spec fn Watch.is_wound(self, day: Date) -> Bool {
+  @is_wound_by_noon(day) or (@is_cut_short(day) and @has_any(@clock.starts, day))
+}
+
+// Whether one does before the day's revocation.
+pub spec fn Watch.is_wound_by_noon(self, day: Date) -> Bool {
   role = if @morning(day) is none { @clock.starts } else { @clock.restarts }
   @has_any(role, day) and not @has_any(@clock.stops, day)
 }

@@ -39,14 +39,12 @@ pub fn ModelClock.live(edit self, day: Date, names: [Text]) -> List<ClockStep> {
   }
 
   fresh = plus(day, @clock.span)
+  start = @clock.starts.first_where(each => names.has(each))
   if @clock.stops.first_where(each => names.has(each)) is some(event) {
     if @date is not none { steps.push(:stopped(event)) }
     @date = none
-  } else if @date is none and @clock.starts.first_where(each => names.has(each)) is some(event) {
-    @date = fresh
-    @used = []
-    @moves = [:wound(fresh)]
-    steps.push(:started(event, @state(day)))
+  } else if @date is none and start is some(event) {
+    steps.push(@start(event, day))
   } else if @date is some(date)
       and @clock.restarts.first_where(each => names.has(each)) is some(event) {
     if fresh > date { @date = fresh }
@@ -65,9 +63,18 @@ pub fn ModelClock.live(edit self, day: Date, names: [Text]) -> List<ClockStep> {
   if @date is some(date) and date <= day {
     @date = none
     steps.push(:ran_out)
+    if start is some(event) { steps.push(@start(event, day)) }
   }
 
   steps
+}
+
+fn ModelClock.start(edit self, event: Str, day: Date) -> ClockStep {
+  fresh = plus(day, @clock.span)
+  @date = fresh
+  @used = []
+  @moves = [:wound(fresh)]
+  :started(event, @state(day))
 }
 
 fn ModelClock.revoke(edit self, event: Str, day: Date) -> ClockStep {

@@ -61,11 +61,15 @@ test "crowded histories agree with the model, reasons and all" {
 }
 
 // Says what a revocation left the clock with, and for no time, what happened next.
-fn outcome(reason: Reason, next: Reason?) -> Str? {
+fn outcome(reason: Reason, later: [Reason]) -> Str? {
   :clock(_, :revoked(_, state)) = reason.finding else return none
   if state is :paused(_) { return "paused" }
   if state != :due(reason.date) { return "running" }
-  if next?.finding is some(:clock(_, :extended(_, _))) { "extended" } else { "ran out" }
+  if later[0].finding is :clock(_, :extended(_, _)) { return "extended" }
+  is_renewed =
+    later[1..].any(each => each.date == reason.date and each.finding is :clock(_, :started(_, _)))
+
+  if is_renewed { "started again" } else { "ran out" }
 }
 
 test "the crowded histories reach each outcome of a revocation" {
@@ -74,10 +78,10 @@ test "the crowded histories reach each outcome of a revocation" {
     (provision, history) = some_case(seed)
     reasons = timeline_of(history, provision).reasons
     for at, reason in reasons {
-      if outcome(reason, reasons.get(at + 1)) is some(kind) { counts.increment(kind) }
+      if outcome(reason, reasons[at + 1..]) is some(kind) { counts.increment(kind) }
     }
   }
 
-  kind = each("paused", "running", "extended", "ran out")
+  kind = each("paused", "running", "extended", "ran out", "started again")
   expect (counts.get(kind) else 0) >= 20
 }

@@ -168,8 +168,3 @@ test "the time to cure counts from a late revocation" {
       + ["2025-07-31 A (grandfathered)", "2026-01-27 B (after forfeiture)"]
   expect periods(issued_and(lines + ["2025-08-01 renewed"])) == forfeits_on("2025-07-01")
 }
-
-test "a start on the day of a late revocation comes before it, and begins no new run" {
-  history = issued_and([extended, "2025-07-01 revoked", "2025-07-01 renewed"])
-  expect state_on("2025-07-01", history) == :not_running
-}
