@@ -1,8 +1,9 @@
-// A start that comes while the clock is running.
-import editions { CaseClock, Due, Event, Extension, Rulebook }
+// A start that comes while the clock is running, or on the day of a stop.
+import editions { CaseClock, Due, Event, Extension, Provision, Rulebook }
 import ./helpers { date }
 import ./permits {
-  clock_reasons, forfeits_on, issued_and, lapse_clock, periods, permit, ruling_on, state_on,
+  clock_reasons, forfeits_on, issued_and, kept_for_good, lapse_clock, periods, permit, ruling_on,
+  state_on,
 }
 
 const extended = "2025-01-10 extended"
@@ -67,4 +68,61 @@ test "an extension that doesn't keep the old run going adds nothing to the new o
   expect periods(history, permit([clock])) == forfeits_on("2026-03-30")
   expect clock_reasons(history, permit([clock]))
     .has("2025-11-01: revoked finds nothing to revoke on the clock lapsed")
+}
+
+fn dismissals(history: [Event], provision: Provision = permit()) -> List<Text> {
+  clock_reasons(history, provision).filter(line => line.contains("as a start"))
+}
+
+fn dismissal(day: Str, event: Str, why: Str) -> Text {
+  "{day}: {event} doesn't count as a start of the clock lapsed, since {why}"
+}
+
+const running = "the clock is running"
+const stopped = "that day has a stop"
+
+fn restarted_by(restarts: [Text]) -> Provision { permit([CaseClock { ..lapse_clock(), restarts }]) }
+
+test "an early renewal gives no time, and a reason says why" {
+  history = issued_and(["2025-05-29 renewed"])
+  expect periods(history) == forfeits_on("2025-05-30")
+  expect dismissals(history) == [dismissal("2025-05-29", "renewed", running)]
+}
+
+test "a paused or just revoked clock is running too" {
+  lines = each(["2025-06-15 appealed"], ["2025-07-01 revoked", "2025-07-01 extended"])
+  expect dismissals(issued_and([extended, "2025-07-01 renewed"] + lines))
+    == [dismissal("2025-07-01", "renewed", running)]
+}
+
+test "a renewal that restarts the clock isn't dismissed, even if another event does too" {
+  provision = restarted_by(["inspection", "renewed"])
+  history = issued_and(["2025-05-29 renewed", each("2025-05-29 inspection", "2025-05-29 called")])
+  expect periods(history, provision) == forfeits_on("2025-11-25")
+  expect dismissals(history, provision).is_empty()
+}
+
+test "another event's restart doesn't hide a start that didn't count" {
+  expect dismissals(issued_and(["2025-05-29 renewed", "2025-05-29 inspection"]))
+    == [dismissal("2025-05-29", "renewed", running)]
+}
+
+test "a start on the day of a stop is dismissed, running or not, and even if it's a restart too" {
+  provision = each(permit(), restarted_by(["renewed"]))
+  earlier = each("2025-01-15 called", "2025-01-15 completed")
+  history = issued_and([earlier, "2025-02-01 renewed", "2025-02-01 completed"])
+  expect periods(history, provision) == kept_for_good()
+  expect dismissals(history, provision) == [dismissal("2025-02-01", "renewed", stopped)]
+}
+
+test "each start that didn't count is named, once" {
+  provision = permit([CaseClock { ..lapse_clock(), starts: ["issued", "renewed", "issued"] }])
+  expect dismissals(issued_and(["2025-03-01 renewed", "2025-03-01 issued"]), provision)
+    == ["issued", "renewed"].map(event => dismissal("2025-03-01", event, running))
+}
+
+test "no start is dismissed on a day that begins a run" {
+  day = each("2025-07-01", "2025-08-28")
+  history = issued_and([extended, "{day} revoked", "{day} issued", "{day} renewed"])
+  expect dismissals(history).is_empty()
 }
