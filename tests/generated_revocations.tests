@@ -7,7 +7,7 @@ import ./helpers { date, events }
 import ./model { model_course }
 import ./permits { lapse_clock, permit, timeline_of }
 
-const history_count = 2000
+pub const history_count = 2000
 
 const names: List<Text> = [
   "renewed", "renewed", "extended", "extended", "extended", "revoked", "revoked", "inspection",
@@ -30,7 +30,7 @@ fn some_permit(edit rng: Rng) -> Provision {
   permit([CaseClock { ..lapse_clock(), span: :days(1 + rng.below(8)), extensions }])
 }
 
-fn some_case(seed: Int) -> (Provision, List<Event>) {
+pub fn some_case(seed: Int) -> (Provision, List<Event>) {
   var rng = random.new(u64(seed))
   days = calendar()
   history = events(["2025-01-20 applied", "2025-01-20 issued"]) + List.filled_by(25, _ => Event {
