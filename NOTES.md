@@ -77,7 +77,8 @@
 - On each day, the clocks' reasons come first, in the order of the clocks. A timeline has them even if no edition governs yet.
 - A clock's reason gives its date just after that step, or if it's paused, the days left. A restart or a revocation gets a reason even if the date stays the same. While a revocation has left the clock no time, the reason gives its own day as the date.
 - If a revocation finds the clock not running, or no extension to take back, a reason says that there was nothing to revoke.
-- A run is said to pause when the first pause covers it, and to resume when none does. The reasons are silent on other beginnings and endings, on a start while the clock is running or on the day of a stop, and on a restart or a stop while it isn't running.
+- A run is said to pause when the first pause covers it, and to resume when none does. The reasons are silent on other beginnings and endings, and on a restart or a stop while the clock isn't running.
+- On a day that begins no run, each start gets its own reason, after the clock's others, unless it's also a restart that counts. If the clock was running and the day has a stop, the reason is the stop. On a day that begins a run, no start is said not to count.
 - If several events could start, restart, stop, pause or resume a run on one day, or revoke its extensions, the reason names the first that the clock lists.
 
 ### Refusals

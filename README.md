@@ -103,12 +103,13 @@ To count a notice that's sent ahead of the replacement, give the window a `from`
 A sunset counts from an event's first occurrence. For a time limit that restarts, pauses or can be extended, give the provision a clock. Running out counts as an event with the clock's name, which that provision's trigger or any of its clauses may name.
 
 ```stet
-// A permit lapses after 180 days without an inspection. Time under appeal doesn't count.
+// A permit lapses after 180 days without an inspection or a renewal. Time under appeal doesn't
+// count. A renewal is a restart too, or one that came before the lapse would give no time.
 lapsed = CaseClock {
   name: "lapsed",
   span: :days(180),
   starts: ["issued", "renewed"],
-  restarts: ["inspection"],
+  restarts: ["inspection", "renewed"],
   stops: ["completed"],
   extensions: [Extension { event: "extended", span: :days(90), limit: 2 }],
   revocations: ["revoked"],
@@ -156,7 +157,7 @@ permit: A (grandfathered), due to forfeit on 2025-11-28
 
 | Role | What its events do |
 |-|-|
-| `starts` | Begin a run, if the clock isn't running. Its date is that day plus the span. Only this role is required. |
+| `starts` | Begin a run, if the clock isn't running. Its date is that day plus the span. If the clock is running, or that day has a stop, a reason says that the start didn't count, unless the event restarted the clock. Only this role is required. |
 | `restarts` | Move a run's date to that day plus the span, if that's later. It's still the same run. |
 | `stops` | End the run without its running out. |
 | `extensions` | Add their own span to a run's date, up to any `limit` on their uses in one run. |

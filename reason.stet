@@ -30,6 +30,9 @@ pub type Finding =
 // Each state is the clock's just after that step.
 pub type ClockStep =
   | started(event: Text, state: ClockState)
+  // These two are starts that began no run.
+  | already_running(event: Text)
+  | blocked_by_stop(event: Text)
   | restarted(event: Text, state: ClockState)
   | revoked(event: Text, state: ClockState)
   | nothing_to_revoke(event: Text)
@@ -99,6 +102,10 @@ fn in_words(finding: Finding) -> Text {
 fn step_in_words(step: ClockStep, clock: Str) -> Text {
   match step {
     :started(event, state) => "{event} starts {clock}, which is {state}"
+    :already_running(event) =>
+      "{event} doesn't count as a start of {clock}, since the clock is running"
+    :blocked_by_stop(event) =>
+      "{event} doesn't count as a start of {clock}, since that day has a stop"
     :restarted(event, state) => "{event} restarts {clock}, which is {state}"
     :revoked(event, state) => "{event} revokes the extensions to {clock}, which is {state}"
     :nothing_to_revoke(event) => "{event} finds nothing to revoke on {clock}"

@@ -39,8 +39,14 @@ pub fn follow(clock: CaseClock, history: History, through: Date) -> Course {
       reasons.push(Reason { date, finding: :clock(clock.name, :ran_out) })
     }
 
+    was_running = timer.run is not none
     var steps = timer.apply_events(history)
-    if timer.cut_short(history, edit steps) { run_outs.push(Event { name: clock.name, date: day }) }
+    if timer.cut_short(history, edit steps) {
+      run_outs.push(Event { name: clock.name, date: day })
+    } else {
+      timer.note_idle_starts(was_running, history, edit steps)
+    }
+
     for step in steps {
       reasons.push(Reason { date: day, finding: :clock(clock.name, step) })
     }
@@ -205,6 +211,29 @@ fn Timer.cut_short(edit self, history: History, edit steps: List<ClockStep>) -> 
   steps.push(:ran_out)
   @start(history, edit steps)
   true
+}
+
+// Explains each of today's starts that began no run, unless it restarted one. This comes last,
+// since until then a revocation could still make way for it.
+fn Timer.note_idle_starts(self, was_running: Bool, history: History, edit steps: List<ClockStep>) {
+  spec watch = @watch(history)
+
+  proved require was_running == (watch.morning(@today) is not none)
+  proved require not watch.is_cut_short(@today)
+
+  claim if all_true(old steps, watch, @today) { all_true(steps, watch, @today) }
+
+  has_stop = history.any_of(@clock.stops, @today) is not none
+  if not was_running and not has_stop { return }
+  for event in Set.of(@clock.starts.filter(each => history.has(each, @today))).keys() {
+    invariant if all_true(old steps, watch, @today) { all_true(steps, watch, @today) }
+
+    if has_stop {
+      steps.push(:blocked_by_stop(event))
+    } else if not @clock.restarts.has(event) {
+      steps.push(:already_running(event))
+    }
+  }
 }
 
 fn Timer.pause_or_resume(edit self, history: History, edit steps: List<ClockStep>) {

@@ -111,6 +111,16 @@ pub spec fn is_true_step(step: ClockStep, watch: Watch, day: Date) -> Bool {
       } else {
         not was_running and is_running and watch.shows(state, watch.noon(day), day)
       }
+    :already_running(event) => was_running
+      and is_running
+      and not watch.is_cut_short(day)
+      and clock.starts.has(event)
+      and not clock.restarts.has(event)
+      and watch.has(event, day)
+    :blocked_by_stop(event) => not is_running
+      and watch.has_any(clock.stops, day)
+      and clock.starts.has(event)
+      and watch.has(event, day)
     :restarted(event, state) => was_running
       and is_running
       and clock.restarts.has(event)

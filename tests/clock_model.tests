@@ -66,6 +66,13 @@ pub fn ModelClock.live(edit self, day: Date, names: [Text]) -> List<ClockStep> {
     if start is some(event) { steps.push(@start(event, day)) }
   }
 
+  if steps.any(step => step is :started(_, _)) { return steps }
+  has_restarted = steps.any(step => step is :restarted(_, _))
+  for event in @clock.starts {
+    if not names.has(event) or (has_restarted and @clock.restarts.has(event)) { continue }
+    steps.push_unique(if @date is none { :blocked_by_stop(event) } else { :already_running(event) })
+  }
+
   steps
 }
 

@@ -1,4 +1,4 @@
-import editions { CaseClock, Provision, Rulebook, Span, Sunset, Transition, Window }
+import editions { CaseClock, Provision, Reason, Rulebook, Span, Sunset, Transition, Window }
 import ./helpers { date, events }
 import ./permits {
   clock_reasons, forfeits_on, issued_and, kept_for_good, lapse_clock, lost_by_lapse, periods,
@@ -21,7 +21,10 @@ test "a timeline shows a clock that's due to run out, and what that costs" {
 }
 
 test "a start does nothing to a running clock" {
-  expect timeline_of(issued_and(["2025-03-01 issued"])) == timeline_of(issued_and([]))
+  (again, once) = (timeline_of(issued_and(["2025-03-01 issued"])), timeline_of(issued_and([])))
+  idle = Reason { date: date("2025-03-01"), finding: :clock("lapsed", :already_running("issued")) }
+  expect again.periods == once.periods
+  expect again.reasons == (once.reasons + [idle]).sorted_by(reason => reason.date)
 }
 
 test "a restart gives the whole span again, unless it's too late" {
@@ -40,7 +43,9 @@ test "a stop outranks a restart or a start on the same day" {
   history = issued_and(["2025-05-29 inspection", "2025-05-29 completed"])
   expect periods(history) == kept_for_good()
   expect clock_reasons(history)[1..] == ["2025-05-29: completed stops the clock lapsed"]
-  expect clock_reasons(issued_and(["2024-12-01 completed"])).is_empty()
+  expect clock_reasons(issued_and(["2024-12-01 completed"])) == [
+    "2024-12-01: issued doesn't count as a start of the clock lapsed, since that day has a stop",
+  ]
 }
 
 test "a new run can begin on the day that the last runs out" {

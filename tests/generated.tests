@@ -191,7 +191,7 @@ test "the worlds with clocks reach each kind of step and of due date" {
   for words in [
     " restarts ", " adds 1 month", "over its limit", "isn't running", " pauses ", " resumes ",
     " stops ", "runs out", "which is paused", "due to sunset", "due to opt in", "due to forfeit",
-    " revokes ", "nothing to revoke",
+    " revokes ", "nothing to revoke", "is running", "has a stop",
   ] {
     expect (words, text.count(words) >= 20) == (words, true)
   }
