@@ -121,22 +121,27 @@ test "a revocation brings a date back from past the calendar" {
 
 // In the rest, the revocation comes on or after the unextended date, which is 2025-05-30.
 
+fn taken_back(day: Str, to: Str) -> Text {
+  "{day}: revoked revokes the extensions to the clock lapsed, "
+    + "which is set for {to}, a date that has already come"
+}
+
 test "a late revocation ends the run on its own day, and changes no earlier one" {
   day = each("2025-05-30", "2025-05-31", "2025-08-27")
   history = issued_and([extended, "{day} revoked"])
   expect periods(history) == forfeits_on(day)
   expect state_on(day, history) == :not_running
   expect ruling_on(day, history).governing?.status == :forfeited
-  expect clock_reasons(history)[2..] == [
-    "{day}: revoked revokes the extensions to the clock lapsed, which is due to run out on {day}",
-    "{day}: the clock lapsed runs out",
-  ]
+  expect clock_reasons(history)[2..]
+    == [taken_back(day, "2025-05-30"), "{day}: the clock lapsed runs out"]
 }
 
 test "a late revocation ends a paused run too" {
-  paused = each("2025-05-30", "2025-06-15", "2025-07-01")
+  (paused, back_to) =
+    each(("2025-05-30", "2025-07-01"), ("2025-06-15", "2025-06-15"), ("2025-07-01", "2025-05-30"))
   history = issued_and([extended, "{paused} appealed", "2025-07-01 revoked"])
   expect periods(history) == forfeits_on("2025-07-01")
+  expect clock_reasons(history)[3] == taken_back("2025-07-01", back_to)
 }
 
 test "a restart saves a run from a late revocation, though the unextended date had passed" {
@@ -145,9 +150,13 @@ test "a restart saves a run from a late revocation, though the unextended date h
 }
 
 test "an extension on the day of a late revocation adds to the unextended date" {
-  day = each("2025-05-30", "2025-08-27")
-  expect periods(issued_and([extended, "{day} revoked", "{day} extended"]))
-    == forfeits_on("2025-08-28")
+  day = each("2025-05-30", "2025-07-01", "2025-08-27")
+  history = issued_and([extended, "{day} revoked", "{day} extended"])
+  expect periods(history) == forfeits_on("2025-08-28")
+  expect clock_reasons(history)[2..4] == [
+    taken_back(day, "2025-05-30"),
+    "{day}: extended adds 90 days to the clock lapsed, which is due to run out on 2025-08-28",
+  ]
 }
 
 test "a run ends on the day of a late revocation if that day's extension isn't enough" {
@@ -159,6 +168,12 @@ test "a run ends on the day of a late revocation if that day's extension isn't e
   history =
     issued_and([extended, "2025-03-01 extended", "2025-10-01 revoked", "2025-10-01 extended"])
   expect periods(history, permit([clock])) == forfeits_on("2025-10-01")
+  expect clock_reasons(history, permit([clock]))[3..] == [
+    taken_back("2025-10-01", "2025-05-30"),
+    "2025-10-01: extended adds 90 days to the clock lapsed, "
+      + "which is set for 2025-08-28, a date that has already come",
+    "2025-10-01: the clock lapsed runs out",
+  ]
 }
 
 test "the time to cure counts from a late revocation" {
