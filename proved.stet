@@ -1,7 +1,7 @@
 // Laws about the package's calls. This file is only here for its proofs.
 import time { Date, epoch_day }
 import ./definition { Case, held_since_replacement, holds_what_governs, is_still_held }
-import ./editions { CaseClock, Event, Forfeiture, Rulebook, Sunset, Timeline, Window }
+import ./editions { CaseClock, ClockState, Event, Forfeiture, Rulebook, Sunset, Timeline, Window }
 import ./ruling { is_exact_ruling }
 import ./terms {
   deadline, falls_on, first_date, is_cured_by, is_replaced, is_waived, is_zero, span_end,
@@ -9,8 +9,8 @@ import ./terms {
 }
 import ./timeline { agrees_with_timeline, is_exact, reads_as_defined }
 import ./watch {
-  Watch, date_with, extensions_only_add, has_come, has_its_span_left, has_time_left, is_used_up,
-  lasts_through_days, lasts_through_extensions, lasts_until, never_before_unextended,
+  Run, Watch, date_with, extensions_only_add, has_come, has_its_span_left, has_time_left,
+  is_used_up, lasts_through_days, lasts_through_extensions, lasts_until, never_before_unextended,
   over_quiet_days, same_running_out, unextended,
 }
 
@@ -384,6 +384,14 @@ pub proof fn extension_outlasts_earlier_revocations(
 
   lasts_through_extensions(watch, at + 1, clock.extensions.size, granted, end)
   lasts_through_days(watch, granted, day, end)
+}
+
+// Reasons and rulings describe a run by `shows`. If that calls it due, the date is the run's own,
+// and is still to come.
+pub proof fn dates_shown_are_real(watch: Watch, state: ClockState, run: Run?, day: Date) {
+  require watch.shows(state, run, day)
+
+  claim if state is :due(date) { run?.due == epoch_day(date) and day < date }
 }
 
 // Recording events that have the names of a provision's clocks changes when none of them runs out.
