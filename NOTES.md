@@ -3,6 +3,7 @@
 ## Open questions
 - When does a clock run out, if a revocation takes its date back to a day that has already passed? The ticket says on that date, but that would change the answer for days before the revocation, against rule 3. So it runs out on the revocation's own day, even if it's paused, and any time to cure counts from then.
 - What does an extension on the day of such a revocation add to? I took it that it still counts (rule 12), and adds to the date that has passed, not to that day. The clock runs out that day only if the sum isn't later.
+- Should a revocation's or an extension's reason give a date for a paused clock that still has time left? I took "this goes for a paused clock too" to be about a date that has already come. With time left, the reason still gives the days left, since the date moves with each paused day.
 
 ## Rules that must always hold
 1. At most one edition of a provision governs my case on any day.
@@ -19,6 +20,7 @@
 12. A revocation never takes back an extension that's granted on its own day or afterwards.
 13. A program that imports the package can be released.
 14. After a day with a start and no stop, my clock is running or paused.
+15. Every date that a reason counts from or arrives at is the one that my answer really used.
 
 ## Other rules
 
@@ -75,7 +77,7 @@
 - While a clause has several uncured forfeitures, the reasons about cures speak only of the earliest. When a cure leaves others standing, they name the oldest.
 - The reasons say that a cure is only "under one clause" while the forfeiting event, or an earlier one with its name, stands under another.
 - On each day, the clocks' reasons come first, in the order of the clocks. A timeline has them even if no edition governs yet.
-- A clock's reason gives its date just after that step, or if it's paused, the days left. A restart or a revocation gets a reason even if the date stays the same. While a revocation has left the clock no time, the reason gives its own day as the date.
+- A clock's reason gives its date just after that step, or if it's paused with time left, the days left. A restart or a revocation gets a reason even if the date stays the same. A date that has already come includes that day's own, and for a paused clock it includes the paused days so far.
 - If a revocation finds the clock not running, or no extension to take back, a reason says that there was nothing to revoke.
 - A run is said to pause when the first pause covers it, and to resume when none does. The reasons are silent on other beginnings and endings, and on a restart or a stop while the clock isn't running.
 - On a day that begins no run, each start gets its own reason, after the clock's others, unless it's also a restart that counts. If the clock was running and the day has a stop, the reason is the stop. On a day that begins a run, no start is said not to count.

@@ -168,7 +168,7 @@ A clock runs out as its date begins, so that day's events are too late for that 
 
 No event changes the answer for earlier days. So if a revocation takes a run back to a date that has already come, the clock runs out on the revocation's own day, even if it's paused. An extension on that day still counts first, and adds to the date that the run went back to. If the clock still runs out, a start on that day then begins a new run, with its whole span and fresh limits, and none of that day's extensions.
 
-A clock's state is `:not_running`, `:due(date)` or `:paused(days_left)`, or `:never_due` if its date is past the year 9999.
+A clock's state is `:not_running`, `:due(date)` or `:paused(days_left)`, or `:never_due` if its date is past the year 9999. In a reason it can also be `:already_come(date)`, which is the date that a revocation took the run back to, or that an extension then reached, if that's no later than the reason's own day.
 
 A clock is refused if it has a span of zero, no start, another clock's name, an event that both starts and stops it, a pause whose two events are the same, or an event with the name of one of the provision's clocks.
 
@@ -187,7 +187,7 @@ definition.stet says what governs a case on a day, by living through one day aft
 - A ruling's `due` is the first day on which a grandfathered case's answer would change if it had no events after the ruling's day. It's none if there's no such day, or the case isn't grandfathered.
 - The cause of what's due is a sunset if one ends the case's edition that day. If not, it's a forfeiture if the case is then forfeited, and otherwise an opt-in.
 - `still_relying` lists each grandfathered ruling exactly once, with its edition and what's due, and nothing else.
-- Each reason that's given is true of the case on its date, including the editions, events and clock states that it names. truth.stet says what each kind asserts. If a revocation has taken a clock back to a date that has passed, a reason gives its own day in place of that date.
+- Each reason that's given is true of the case on its date, including the editions, events and clock states that it names. truth.stet says what each kind asserts. A clock's date in a reason is the one that the run then had, and it's called due only if it's still to come.
 
 A definition can be wrong too, so the next two lists are proved as well.
 

@@ -386,12 +386,18 @@ pub proof fn extension_outlasts_earlier_revocations(
   lasts_through_days(watch, granted, day, end)
 }
 
-// Reasons and rulings describe a run by `shows`. If that calls it due, the date is the run's own,
-// and is still to come.
+// Reasons and rulings describe a run by `shows`. Any date in that is the run's own, and it's called
+// due only if it's still to come. A ruling, which shows the evening's run, has no other kind.
 pub proof fn dates_shown_are_real(watch: Watch, state: ClockState, run: Run?, day: Date) {
   require watch.shows(state, run, day)
 
   claim if state is :due(date) { run?.due == epoch_day(date) and day < date }
+  claim if state is :already_come(date) { run?.due == epoch_day(date) and date <= day }
+  claim if run == watch.evening(day) and not is_zero(watch.clock.span) {
+    state is not :already_come(_)
+  } by {
+    has_time_left(watch, day)
+  }
 }
 
 // Recording events that have the names of a provision's clocks changes when none of them runs out.

@@ -52,6 +52,9 @@ pub type ClockState =
   | paused(days_left: Size)
   // It's running, but its date is past the year 9999.
   | never_due
+  // A revocation has left it this date, which is that day or earlier. Only a reason has this state,
+  // since by the end of the day the run has ended, or an extension has saved it.
+  | already_come(Date)
 
 pub ClockState is Shown {
   fn text(self) -> Text {
@@ -60,6 +63,7 @@ pub ClockState is Shown {
       :due(date) => "due to run out on {date}"
       :paused(days_left) => "paused, with {span_in_words(:days(days_left))} left"
       :never_due => "not due to run out by the end of the year 9999"
+      :already_come(date) => "set for {date}, a date that has already come"
     }
   }
 }

@@ -122,9 +122,9 @@ fn Timer.is_paused(self) -> Bool { @open.has(true) }
 fn Timer.state(self) -> ClockState {
   run = @run else return :not_running
   left = run.left else return :never_due
-  if left <= 0 { return :due(@today) }
-  if @is_paused() { return :paused(left) }
-  :due(@today.plus_days(left) else return :never_due)
+  if left > 0 and @is_paused() { return :paused(left) }
+  date = @today.plus_days(left) else return :never_due
+  if left > 0 { :due(date) } else { :already_come(date) }
 }
 
 // Moves on to a later day, over days that have none of the clock's events. Returns the day that it

@@ -165,7 +165,10 @@ pub spec fn Watch.was_open(self, pause: Pause, day: Date) -> Bool {
 pub spec fn Watch.shows(self, state: ClockState, run: Run?, day: Date) -> Bool {
   running = run else return state is :not_running
   due = running.due else return state is :never_due
-  if due <= epoch_day(day) { return state == :due(day) }
+  if due <= epoch_day(day) {
+    return state is :already_come(date) and epoch_day(date) == due
+  }
+
   if @is_paused(day) {
     return state is :paused(left) and left == due - epoch_day(day)
   }

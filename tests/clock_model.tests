@@ -116,7 +116,7 @@ pub fn ModelClock.delay(edit self) {
 // Returns its state on this day, before the delay.
 pub fn ModelClock.state(self, day: Date) -> ClockState {
   date = @date else return :not_running
-  if date <= day { return :due(day) }
+  if date <= day { return :already_come(date) }
   if @open.is_empty() { :due(date) } else { :paused(date.day_number() - day.day_number()) }
 }
 

@@ -64,7 +64,7 @@ test "crowded histories agree with the model, reasons and all" {
 fn outcome(reason: Reason, later: [Reason]) -> Str? {
   :clock(_, :revoked(_, state)) = reason.finding else return none
   if state is :paused(_) { return "paused" }
-  if state != :due(reason.date) { return "running" }
+  if state is :due(_) { return "running" }
   if later[0].finding is :clock(_, :extended(_, _)) { return "extended" }
   is_renewed =
     later[1..].any(each => each.date == reason.date and each.finding is :clock(_, :started(_, _)))
