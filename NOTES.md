@@ -15,7 +15,7 @@
 7. An event outside a sunset's window never starts that sunset or waives it.
 8. A clock never runs out until I've had its whole span since it last started or restarted, not counting paused days.
 9. When a clock has cost me my edition by forfeiture, only a reinstatement clause gives it back.
-10. Rules with no clocks give the same answers, reasons and printed text as they did before there were clocks.
+10. Rules with no clocks give the same answers, reasons and printed text as they did before there were clocks, except that they now date the event that sets or waives a sunset.
 11. A revocation never moves my run's date later.
 12. A revocation never takes back an extension that's granted on its own day or afterwards.
 13. A program that imports the package can be released.
@@ -68,11 +68,13 @@
 ### Due dates
 - A due date counts the clocks that will run out if nothing more is recorded. An open pause then never ends.
 - If several things fall on the due date, it goes by the first that takes the edition away: a sunset, then a forfeiture that isn't cured that day, then an opt-in.
+- If several sunsets fall on one day, a ruling and the sunset's reason both go by the first that the edition lists and that isn't waived. If that one counts from no event, they give none.
 - A ruling's or a list entry's `sunset` is its due date if that's a sunset, and otherwise none.
 
 ### Reasons
 - Of the events that change nothing, the reasons explain a missed window, a late cure and a repeated trigger. They're silent on an event that came before the case had an edition, one that only another edition's clause names (such as a sale on the day of the sunset), and a repeat of an event that a sunset has no window for, or that's within one.
 - When the sunsets of the edition that a case holds name an event, and it comes outside the window of every one that names it, the reasons say that it doesn't count for that edition's sunset. It may still count in another role, or for another edition. On the day of a sunset, the case already holds the new edition.
+- A sunset's reason gives the occurrence that its deadline counted from even if the sunset waited for the replacement. A waiver's reason gives the earliest event within any window, and not what the waived deadline counted from.
 - When a sunset with a window falls, its printed reason says that only events within the window counted, and denies none outside it.
 - While a clause has several uncured forfeitures, the reasons about cures speak only of the earliest. When a cure leaves others standing, they name the oldest.
 - The reasons say that a cure is only "under one clause" while the forfeiting event, or an earlier one with its name, stands under another.

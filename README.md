@@ -57,6 +57,8 @@ A status is `:current`, `:grandfathered` or `:forfeited`. `governing` is none un
 
 `due` has the first `date` on which a grandfathered case's answer would change if nothing more were recorded, and its `cause`, which is `:sunset`, `:opt_in` or `:forfeiture`. Only a clock can make one of the last two due. The field `sunset` has the same date if it's a sunset, and otherwise none.
 
+If a sunset's deadline counts from an event, `due` and the sunset's reason have a `countdown`. That's the `span`, and the occurrence that it counts `from`, which may be a clock's running out that's still to come. A ruling prints it, as in "due to sunset on 2024-05-01, 90 days after notice on 2024-02-01", and the list doesn't. A waiver's reason has the earliest event that waived the sunset, with its date.
+
 ## Transition clauses
 
 A case gets the edition that's in force on its trigger's date. It keeps it for good, unless that edition's `Transition` says otherwise.

@@ -40,6 +40,7 @@ pub type Timeline = timeline.Timeline
 pub type Period = timeline.Period
 pub type Reason = reason.Reason
 pub type Finding = reason.Finding
+pub type Countdown = reason.Countdown
 pub type ClockStep = reason.ClockStep
 pub type ClockState = reason.ClockState
 

@@ -12,8 +12,10 @@ pub type Finding =
   | triggered_again(trigger: Text)
   | took_effect(edition: Text)
   | grandfathered(edition: Text)
-  | sunset(edition: Text, clause: Sunset, moved_to: Text)
-  | sunset_waived(edition: Text, event: Text)
+  // There's a countdown if the clause's deadline counts from an event.
+  | sunset(edition: Text, clause: Sunset, moved_to: Text, countdown: Countdown?)
+  // The waiver is the earliest event that waived it.
+  | sunset_waived(edition: Text, waiver: Event)
   | opted_in(event: Text, moved_to: Text)
   | opted_in_early(event: Text, edition: Text)
   | forfeited(event: Text, edition: Text)
@@ -26,6 +28,13 @@ pub type Finding =
   | outside_window(event: Text, edition: Text)
   | outside_sunset_window(event: Text, edition: Text)
   | clock(name: Text, step: ClockStep)
+
+// How a sunset's deadline was set: it's this span after the occurrence of its event that counted.
+pub data Countdown { from: Event, span: Span }
+
+pub Countdown is Shown {
+  fn text(self) -> Text { "{span_in_words(@span)} after {@from.name} on {@from.date}" }
+}
 
 // Each state is the clock's just after that step.
 pub type ClockStep =
@@ -81,9 +90,10 @@ fn in_words(finding: Finding) -> Text {
     :triggered_again(trigger) => "{trigger} happens again, but only the first counts as the trigger"
     :took_effect(edition) => "{edition} takes effect"
     :grandfathered(edition) => "the case is grandfathered on {edition}"
-    :sunset(edition, clause, moved_to) =>
-      "{edition} sunsets {sunset_in_words(clause)}, and gives way to {moved_to}"
-    :sunset_waived(edition, event) => "a sunset of {edition} is waived, since {event} came in time"
+    :sunset(edition, clause, moved_to, countdown) =>
+      "{edition} sunsets {sunset_in_words(clause, countdown)}, and gives way to {moved_to}"
+    :sunset_waived(edition, waiver) =>
+      "a sunset of {edition} is waived, since {waiver.name} on {waiver.date} came in time"
     :opted_in(event, moved_to) => "{event} opts the case in to {moved_to}"
     :opted_in_early(event, edition) => "{event} opts in, with effect when {edition} is replaced"
     :forfeited(event, edition) => "{event} forfeits the right to stay on {edition}"
@@ -132,11 +142,13 @@ fn refusal_in_words(extension: Extension, clock: Str) -> Text {
 
 fn forfeiture_in_words(event: Event) -> Text { "the forfeiture by {event.name} on {event.date}" }
 
-fn sunset_in_words(sunset: Sunset) -> Text {
-  timing: Text = match sunset.deadline {
-    :replacement => "on being replaced"
-    :on(date) => "by its deadline of {date}"
-    :after(event, span) => "by its deadline of {span_in_words(span)} after {event}"
+fn sunset_in_words(sunset: Sunset, countdown: Countdown?) -> Text {
+  timing: Text = if countdown is some(counted) {
+    "by its deadline of {counted}"
+  } else if sunset.deadline is :on(date) {
+    "by its deadline of {date}"
+  } else {
+    "on being replaced"
   }
 
   if sunset.window is none {

@@ -4,8 +4,8 @@ part proofs/ruling
 import time { Date }
 import ./definition { Case }
 import ./history { Event, History }
-import ./reason { ClockState, Reason }
-import ./rules { CaseClock }
+import ./reason { ClockState, Countdown, Reason }
+import ./rules { CaseClock, Sunset }
 import ./schedule { Schedule }
 import ./standing { Governing }
 import ./terms { day_before, has_started, is_allowed, sunsets_on }
@@ -13,7 +13,7 @@ import ./timeline {
   Timeline, is_exact, is_sound, is_timeline_for, lay_out, period_lasts_as_defined, reads_as_defined,
 }
 import ./timer { follow }
-import ./truth { is_true }
+import ./truth { is_ended_by, is_true }
 import ./watch { Watch }
 
 pub data Ruling {
@@ -31,7 +31,13 @@ pub data Ruling {
 }
 
 // The first day on which a case's answer will change, and what will change it.
-pub data Due { date: Date, cause: Cause }
+pub data Due {
+  date: Date,
+  cause: Cause,
+  // This is for a sunset whose deadline counts from an event, which may be a clock's running out
+  // that's still to come.
+  countdown: Countdown? = none,
+}
 
 pub type Cause = sunset | opt_in | forfeiture
 
@@ -56,6 +62,7 @@ pub Ruling is Shown {
     }
 
     if @due is some(due) { text.add(", {due}") }
+    if @due?.countdown is some(countdown) { text.add(", {countdown}") }
     for clock in @clocks { text.add("\n  the clock {clock.name} is {clock.state}") }
     for reason in @reasons { text.add("\n  {reason}") }
     text
@@ -96,8 +103,10 @@ fn due_after(timeline: Timeline, day: Date) -> Due? {
   period = try timeline.period_on(day)
   if period.governing.status is not :grandfathered { return none }
   date = try period.until
-  if timeline.reasons.any(reason => reason.date == date and reason.finding is :sunset(_, _, _)) {
-    return Due { date, cause: :sunset }
+  for reason in timeline.reasons {
+    if reason.date == date and reason.finding is :sunset(_, _, _, countdown) {
+      return Due { date, cause: :sunset, countdown }
+    }
   }
 
   Due { date, cause: if timeline.on(date)?.status == :forfeited { :forfeiture } else { :opt_in } }
@@ -132,7 +141,9 @@ pub spec fn is_exact_ruling(ruling: Ruling, case: Case, day: Date) -> Bool {
       == (if ruling.due is some(due) and due.cause is :sunset { due.date } else { none })
     and if ruling.governing?.status == :grandfathered {
       case.lasts_until(day, ruling.due?.date)
-        and if ruling.due is some(due) { is_cause(due.cause, case, due.date) }
+        and if ruling.due is some(due) {
+          is_cause(due.cause, case, due.date) and has_true_countdown(due, case)
+        }
     } else {
       ruling.due is none
     }
@@ -147,6 +158,11 @@ pub spec fn is_cause(cause: Cause, case: Case, day: Date) -> Bool {
     :forfeiture => not has_sunset and case.is_forfeited(day)
     :opt_in => not has_sunset and not case.is_forfeited(day) and case.opts_in(held, day)
   }
+}
+
+spec fn has_true_countdown(due: Due, case: Case) -> Bool {
+  if due.cause is not :sunset { return due.countdown is none }
+  any clause: Sunset { is_ended_by(case, clause, due.countdown, due.date) }
 }
 
 spec fn are_exact_readings(

@@ -153,14 +153,14 @@ fn Standing.apply_sunsets(edit self, history: History, day: Date, edit findings:
   today = dated_sunsets(@schedule, @held, history).filter(each => each.date == day)
   if today.first_where(each => each.waived_by is none) is some(due) {
     @held = @current
-    findings.push(:sunset(edition, due.sunset, @schedule.editions[@held].name))
+    findings.push(:sunset(edition, due.sunset, @schedule.editions[@held].name, due.countdown))
     return
   }
 
   prove @held == case.morning(day).edition or today.is_empty()
   for each in today {
     prove if each.waived_by is some(waiver) { is_true(:sunset_waived(edition, waiver), case, day) }
-    if each.waived_by is some(event) { findings.push(:sunset_waived(edition, event)) }
+    if each.waived_by is some(waiver) { findings.push(:sunset_waived(edition, waiver)) }
   }
 }
 
@@ -372,7 +372,7 @@ pub spec fn Standing.case(self, history: History) -> Case {
 }
 
 spec fn has_sunset(findings: [Finding]) -> Bool {
-  any finding in findings { finding is :sunset(_, _, _) }
+  any finding in findings { finding is :sunset(_, _, _, _) }
 }
 
 spec fn Standing.hold(self) -> Hold { Hold { edition: @held, has_opted_in: @opt_in is not none } }

@@ -1,18 +1,22 @@
 // Works out when an edition's sunsets fall for one case.
 import time { Date }
 import ./history { Event, History }
+import ./reason { Countdown }
 import ./rules { Sunset }
 import ./schedule { Schedule }
 import ./terms {
-  deadline, falls_on, first_heeded, heeds, is_named_by, is_unheeded, is_waived, sunsets_on,
+  counts_from, deadline, falls_on, first_heeded, heeds, is_named_by, is_unheeded, is_waiver_of,
+  sunsets_on,
 }
 
 pub data DatedSunset {
   sunset: Sunset,
   // The first day on which the old edition no longer governs.
   date: Date,
-  // The event that spares the case, if it came in time.
-  waived_by: Text?,
+  // What its deadline counts from, if that's an event.
+  countdown: Countdown?,
+  // The earliest event that spares the case, if one came in time.
+  waived_by: Event?,
 }
 
 // Returns those of an edition's sunsets that have a date for this case.
@@ -37,27 +41,29 @@ fn dated(sunset: Sunset, replaced: Date, history: History) -> DatedSunset? {
   claim if result is some(found) {
     found.sunset == sunset
       and falls_on(sunset, replaced, history.events, found.date)
-      and found.waived_by
-        == if is_waived(sunset, replaced, history.events) { sunset.unless } else { none }
+      and counts_from(found.countdown, sunset, replaced, history.events)
+      and is_waiver_of(found.waived_by, sunset, replaced, history.events)
   }
 
-  due = try deadline_of(sunset, replaced, history)
-  is_spared = sunset.unless is some(event)
-    and first_counted(sunset, event, replaced, history) is some(date)
-    and date < due
-  DatedSunset {
-    sunset,
-    date: max(due, replaced),
-    waived_by: if is_spared { sunset.unless } else { none },
-  }
-}
-
-fn deadline_of(sunset: Sunset, replaced: Date, history: History) -> Date? {
-  match sunset.deadline {
+  var countdown: Countdown? = none
+  due = match sunset.deadline {
     :replacement => replaced
     :on(date) => date
-    :after(event, span) => span.end_from(try first_counted(sunset, event, replaced, history))
+    :after(name, span) => {
+      date = try first_counted(sunset, name, replaced, history)
+      countdown = Countdown { from: Event { name, date }, span }
+      try span.end_from(date)
+    }
   }
+
+  waived_by = waiver_before(due, sunset, replaced, history)
+  DatedSunset { sunset, date: max(due, replaced), countdown, waived_by }
+}
+
+fn waiver_before(due: Date, sunset: Sunset, replaced: Date, history: History) -> Event? {
+  name = try sunset.unless
+  date = try first_counted(sunset, name, replaced, history)
+  if date < due { Event { name, date } } else { none }
 }
 
 // Returns the first day on which the event counts for the sunset.
@@ -107,8 +113,8 @@ pub fn missed_events(
   missed.keys().filter(event => not counted.has(event))
 }
 
-// Whether it's one of the edition's sunsets, with the date and the waiver that the history gives
-// it.
+// Whether it's one of the edition's sunsets, with the date, the countdown and the waiver that the
+// history gives it.
 pub spec fn DatedSunset.is_right(
   self,
   schedule: Schedule,
@@ -118,6 +124,6 @@ pub spec fn DatedSunset.is_right(
   replaced = schedule.editions.get(edition + 1)?.effective else return false
   schedule.editions[edition].transition.sunsets.has(@sunset)
     and falls_on(@sunset, replaced, history.events, @date)
-    and @waived_by
-      == if is_waived(@sunset, replaced, history.events) { @sunset.unless } else { none }
+    and counts_from(@countdown, @sunset, replaced, history.events)
+    and is_waiver_of(@waived_by, @sunset, replaced, history.events)
 }

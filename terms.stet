@@ -2,6 +2,7 @@
 // that they judge, so that one slip can't change both.
 import time { Date }
 import ./history { Event }
+import ./reason { Countdown }
 import ./rules { CaseClock, Edition, Forfeiture, Provision, Reinstatement, Span, Sunset, Window }
 import ./standing { Governing }
 
@@ -171,6 +172,34 @@ pub spec fn is_waived(sunset: Sunset, replaced: Date, events: Set<Event>) -> Boo
   deadline(sunset, replaced, events) is some(due) and any event in events {
     sunset.unless == event.name and heeds(sunset, replaced, event.date) and event.date < due
   }
+}
+
+// Whether this is the occurrence and the span that give the sunset its deadline, or none for a
+// deadline that goes by no event.
+pub spec fn counts_from(
+  countdown: Countdown?,
+  sunset: Sunset,
+  replaced: Date,
+  events: Set<Event>,
+) -> Bool {
+  :after(name, span) = sunset.deadline else return countdown is none
+  countdown is some(counted)
+    and counted.span == span
+    and counted.from.name == name
+    and first_heeded(sunset, replaced, events, name) == counted.from.date
+}
+
+// Whether this is the earliest event that waives the sunset, or none for one that isn't waived.
+pub spec fn is_waiver_of(
+  waiver: Event?,
+  sunset: Sunset,
+  replaced: Date,
+  events: Set<Event>,
+) -> Bool {
+  event = waiver else return not is_waived(sunset, replaced, events)
+  is_waived(sunset, replaced, events)
+    and sunset.unless == event.name
+    and first_heeded(sunset, replaced, events, event.name) == event.date
 }
 
 // Whether a sunset that wasn't waived ends the edition at this position on this day.

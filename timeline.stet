@@ -70,7 +70,7 @@ pub spec fn is_exact(timeline: Timeline, case: Case) -> Bool {
 
 // A ruling relies on this reason to say what's due.
 pub spec fn tells_of_sunset(reasons: [Reason], day: Date) -> Bool {
-  any reason in reasons { reason.date == day and reason.finding is :sunset(_, _, _) }
+  any reason in reasons { reason.date == day and reason.finding is :sunset(_, _, _, _) }
 }
 
 spec fn has_no_repeats(periods: [Period]) -> Bool {

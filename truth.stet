@@ -2,10 +2,11 @@
 import time { Date }
 import ./definition { Case }
 import ./history { Event }
-import ./reason { ClockStep, Finding }
+import ./reason { ClockStep, Countdown, Finding }
 import ./rules { Extension, Forfeiture, Sunset }
 import ./terms {
-  cures, day_before, falls_on, first_date, is_cured_by, is_cured_on, is_unheeded, is_waived,
+  counts_from, cures, day_before, falls_on, first_date, is_cured_by, is_cured_on, is_unheeded,
+  is_waiver_of,
 }
 import ./watch { Watch, is_used_up }
 
@@ -33,13 +34,13 @@ pub spec fn is_true(finding: Finding, case: Case, day: Date) -> Bool {
     :grandfathered(edition) => case.governing(day) is some(answer)
       and answer.edition == edition
       and answer.status is :grandfathered
-    :sunset(edition, clause, moved_to) => is_named(case, was_held, edition)
-      and is_due(case, was_held, clause, day, false)
+    :sunset(edition, clause, moved_to, countdown) => is_named(case, was_held, edition)
+      and is_ended_by(case, clause, countdown, day)
       and held == newest
       and is_named(case, newest, moved_to)
-    :sunset_waived(edition, event) => is_named(case, held, edition)
+    :sunset_waived(edition, waiver) => is_named(case, held, edition)
       and any clause in case.schedule.editions[held].transition.sunsets {
-        clause.unless == event and is_due(case, held, clause, day, true)
+        is_due(case, held, clause, day, waiver)
       }
     :opted_in(event, moved_to) => was_held < newest
       and case.evening(day).edition == newest
@@ -163,14 +164,20 @@ spec fn takes_effect(case: Case, at: Int, name: Str, day: Date) -> Bool {
   is_named(case, at, name) and case.schedule.editions[at].effective == day
 }
 
-// Whether this is a sunset of the edition that falls on this day, and is waived or not as `waived`
-// says.
-spec fn is_due(case: Case, at: Int, clause: Sunset, day: Date, waived: Bool) -> Bool {
+// Whether this is a sunset of the edition that falls on this day, with this waiver or none.
+spec fn is_due(case: Case, at: Int, clause: Sunset, day: Date, waiver: Event?) -> Bool {
   editions = case.schedule.editions
   0 <= at < editions.size - 1
     and editions[at].transition.sunsets.has(clause)
     and falls_on(clause, editions[at + 1].effective, case.events, day)
-    and is_waived(clause, editions[at + 1].effective, case.events) == waived
+    and is_waiver_of(waiver, clause, editions[at + 1].effective, case.events)
+}
+
+// Whether this sunset, with this countdown, ends the edition that the case held overnight.
+pub spec fn is_ended_by(case: Case, clause: Sunset, countdown: Countdown?, day: Date) -> Bool {
+  held = case.overnight(day).edition
+  is_due(case, held, clause, day, none)
+    and counts_from(countdown, clause, case.schedule.editions[held + 1].effective, case.events)
 }
 
 pub spec fn opts_in_by(case: Case, event: Str, at: Int, day: Date) -> Bool {

@@ -43,6 +43,7 @@ proof fn finds_the_cause(timeline: Timeline, case: Case, day: Date, due: Due) {
   require is_exact(timeline, case), due_after(timeline, day) == due
 
   claim is_cause(due.cause, case, due.date)
+  claim has_true_countdown(due, case)
 
   reads_as_defined(timeline, case, day)
   reads_as_defined(timeline, case, due.date)

@@ -61,9 +61,9 @@ test "a sunset that a clock will start is due as a sunset" {
   history = issued_and(["2025-01-15 closed", "2025-07-14 reopened", "2025-08-31 closed"])
   days = ["2025-07-13", "2025-07-14", "2025-08-31"]
   expect days.map(day => headline(day, history, provision)) == [
-    "permit: A (grandfathered), due to sunset on 2025-07-15",
+    "permit: A (grandfathered), due to sunset on 2025-07-15, 0 days after abandoned on 2025-07-15",
     "permit: A (grandfathered)",
-    "permit: A (grandfathered), due to sunset on 2026-02-28",
+    "permit: A (grandfathered), due to sunset on 2026-02-28, 0 days after abandoned on 2026-02-28",
   ]
 
   expect days.map(day => ruling_on(day, history, provision).sunset)

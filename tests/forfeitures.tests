@@ -83,7 +83,7 @@ test "a sale that's too late to forfeit can still start a sunset, and the reason
   })
 
   expect explained(provision, [signed_up, "2025-03-01 sold"], "2025-03-01") == """
-    price: A (grandfathered), due to sunset on 2025-05-30
+    price: A (grandfathered), due to sunset on 2025-05-30, 90 days after sold on 2025-03-01
       2021-03-01: signed_up selects A, the edition in force
       2024-01-01: B takes effect
       2024-01-01: the case is grandfathered on A

@@ -1,5 +1,5 @@
 // Compares the package with the model, on random rules and histories.
-import editions { Cause, Due, Event, Provision, Reliance, Rulebook }
+import editions { Due, Event, Provision, Reliance, Rulebook }
 import random
 import time { Date }
 import ./model { Course, model_course, model_flaws, model_mentions }
@@ -53,8 +53,7 @@ fn World.reliance(self, case: Str, provision: Provision, history: [Event], day: 
   if governing.status is not :grandfathered { return none }
   change = answers[now..].find_where(answer => answer != governing)
   due = change.map(offset => {
-    date = @calendar[now + offset]
-    Due { date, cause: cause_of_move(course, date, answers[now + offset]?.status == :forfeited) }
+    move_on(course, @calendar[now + offset], answers[now + offset]?.status == :forfeited)
   })
 
   // With no clocks, every due date is a sunset, as it was before there were any.
@@ -63,17 +62,17 @@ fn World.reliance(self, case: Str, provision: Provision, history: [Event], day: 
 }
 
 // Returns the first thing that the model found on this day that takes an edition away.
-fn cause_of_move(course: Course, day: Date, is_forfeited: Bool) -> Cause {
-  for reason in course.reasons.filter(each => each.date == day) {
+fn move_on(course: Course, date: Date, is_forfeited: Bool) -> Due {
+  for reason in course.reasons.filter(each => each.date == date) {
     match reason.finding {
-      :sunset(_, _, _) => return :sunset
-      :forfeited(_, _) if is_forfeited => return :forfeiture
-      :opted_in(_, _) => return :opt_in
+      :sunset(_, _, _, countdown) => return Due { date, cause: :sunset, countdown }
+      :forfeited(_, _) if is_forfeited => return Due { date, cause: :forfeiture }
+      :opted_in(_, _) => return Due { date, cause: :opt_in }
       else => {}
     }
   }
 
-  panic("the case moved on {day} for no reason")
+  panic("the case moved on {date} for no reason")
 }
 
 test "a due date is the day that the model moves the case, if nothing more happens" {

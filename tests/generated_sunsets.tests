@@ -15,7 +15,7 @@ fn event_after(words: Str, line: Str) -> Event? {
 fn countdown_in(line: Str) -> (Span, Event)? {
   event = try event_after(" after ", line)
   [.., number, unit] = line.cut_text(" after ").0.words().list() else return none
-  count = try Size.of(try number.to_int())
+  count = try Size.of(try number.replace(",", "").to_int())
   (if unit.starts_with("day") { Span.days(count) } else { Span.months(count) }, event)
 }
 

@@ -1,7 +1,7 @@
 // A slow, plain reading of the rules. It lives through every day in turn, sees only the events so
 // far, remembers every forfeiture, and calls nothing of the package's.
 import editions {
-  ClockState, Edition, Event, Finding, Flaw, Forfeiture, Governing, Provision, Reason,
+  ClockState, Countdown, Edition, Event, Finding, Flaw, Forfeiture, Governing, Provision, Reason,
   Reinstatement, Status, Sunset, Window,
 }
 import time { Date }
@@ -115,10 +115,14 @@ fn Case.move_if_due(edit self, day: Day) {
     seen = day.past.filter(event => sees(sunset, event.date, event.date >= old_since))
     deadline = deadline_of(sunset, old_since, seen) else continue
     if day.date < deadline { continue }
-    waiver = seen.first_where(event => sunset.unless == event.name and event.date < deadline)
-      else return @move_on(day, :sunset(@held.name, sunset, day.newest.name))
+    in_time = seen.filter(event => sunset.unless == event.name and event.date < deadline)
+    waiver = in_time.min_by(event => event.date) else return @move_on(
+      day,
+      :sunset(@held.name, sunset, day.newest.name, countdown_of(sunset, seen)),
+    )
+
     if day.date == deadline or day.date == old_since {
-      waivers.push(:sunset_waived(@held.name, waiver.name))
+      waivers.push(:sunset_waived(@held.name, waiver))
     }
   }
 
@@ -222,6 +226,11 @@ fn deadline_of(sunset: Sunset, replaced: Date, past: [Event]) -> Date? {
     :on(date) => date
     :after(name, span) => plus(try first_date(past, name), span)
   }
+}
+
+fn countdown_of(sunset: Sunset, past: [Event]) -> Countdown? {
+  :after(name, span) = sunset.deadline else return none
+  Countdown { from: Event { name, date: try first_date(past, name) }, span }
 }
 
 fn first_date(past: [Event], name: Str) -> Date? {

@@ -1,5 +1,5 @@
 // Which occurrence of an event a sunset went by.
-import editions { Event, Provision, Rulebook, Sunset, Transition, Window }
+import editions { Countdown, Due, Event, Provision, Rulebook, Sunset, Transition, Window }
 import ./helpers { date, events, explained, price_with }
 import ./permits { issued_and, permit, ruling_on }
 
@@ -33,7 +33,20 @@ test "a ruling and the sunset's reason give the notice that counted" {
       + "events within its window, with no elected in that window before then, and gives way to B"
 }
 
-test "with no window, that's the first of all" {
+test "the notice and the election are data too" {
+  rulebook = Rulebook.new([ended_by([after_notice()])])
+  countdown = Countdown { from: events(["2024-02-01 notice"])[0], span: :days(90) }
+  expect rulebook.decide(events(noticed), date("2024-03-15"))[0].due
+    == Due { date: date("2024-05-01"), cause: :sunset, countdown }
+  expect rulebook.decide(events(noticed), date("2024-05-01"))[0].reasons.last()?.finding
+    == :sunset("A", after_notice(), "B", countdown)
+
+  election = events(["2024-04-01 elected"])
+  expect rulebook.decide(events(noticed) + election, date("2024-05-01"))[0].reasons.last()?.finding
+    == :sunset_waived("A", election[0])
+}
+
+test "with no window, the first notice of all counts" {
   expect last_reason(ended_by([after_notice(none)]), noticed, "2024-01-30")
     == "2024-01-30: A sunsets by its deadline of 90 days after notice on 2023-11-01, "
       + "with no elected before then, and gives way to B"

@@ -53,8 +53,14 @@ test "README.md's permit counts for both editions" {
 test "the deadline counts from the first notice within the window" {
   (day, ruling) = each(
     ("2026-02-28", "price: B (grandfathered)"),
-    ("2026-03-01", "price: B (grandfathered), due to sunset on 2026-05-30"),
-    ("2026-05-29", "price: B (grandfathered), due to sunset on 2026-05-30"),
+    (
+      "2026-03-01",
+      "price: B (grandfathered), due to sunset on 2026-05-30, 90 days after notice on 2026-03-01",
+    ),
+    (
+      "2026-05-29",
+      "price: B (grandfathered), due to sunset on 2026-05-30, 90 days after notice on 2026-03-01",
+    ),
     ("2026-05-30", "price: C (current)"),
   )
 
@@ -182,7 +188,7 @@ test "the newest edition's window hasn't opened, unless it gives a date" {
 
 test "a sunset with a window says that only events within it counted" {
   expect explained(with_notices(), [signed_up, notice_of_a], "2024-05-01").lines().last()
-    == "  2024-05-01: A sunsets by its deadline of 90 days after notice, counting only events within its window, and gives way to B"
+    == "  2024-05-01: A sunsets by its deadline of 90 days after notice on 2024-02-01, counting only events within its window, and gives way to B"
 }
 
 test "a sunset doesn't deny an election that came outside its window" {

@@ -39,7 +39,7 @@ test "a deadline can count from an event, and a short month gives its last day" 
   history = [signed_up, "2024-08-31 permit", "2025-01-01 permit"]
   expect answer(provision, history, "2025-02-27") == "A (grandfathered)"
   expect explained(provision, history, "2025-02-28").lines().last()
-    == "  2025-02-28: A sunsets by its deadline of 6 months after permit, and gives way to B"
+    == "  2025-02-28: A sunsets by its deadline of 6 months after permit on 2024-08-31, and gives way to B"
   expect answer(provision, [signed_up], "9999-12-31") == "A (grandfathered)"
 }
 
@@ -71,7 +71,7 @@ test "an event before the deadline waives that sunset, and no other" {
       2021-03-01: signed_up selects A, the edition in force
       2024-01-01: B takes effect
       2024-01-01: the case is grandfathered on A
-      2024-04-01: a sunset of A is waived, since elected came in time
+      2024-04-01: a sunset of A is waived, since elected on 2024-03-31 came in time
     """
   expect answer(with_election(), history, "2030-01-01") == "C (current)"
 }
@@ -102,9 +102,14 @@ test "a deadline that's years away goes by the calendar" {
     (Span.days(3650), "2024-01-01", "2033-12-29"),
   )
 
+  count = match span {
+    :days(days) => "{days.with_commas()} days"
+    :months(months) => "{months.with_commas()} months"
+  }
+
   provision = price_with(ending(:after("permit", span)))
   expect explained(provision, [signed_up, "{permit} permit"], "2025-01-01").lines()[0]
-    == "price: A (grandfathered), due to sunset on {due}"
+    == "price: A (grandfathered), due to sunset on {due}, {count} after permit on {permit}"
 }
 
 test "a reason gives a span in its own unit" {
@@ -112,5 +117,5 @@ test "a reason gives a span in its own unit" {
     each((Span.days(1), "1 day"), (Span.days(90), "90 days"), (Span.months(1), "1 month"))
   provision = price_with(ending(:after("signed_up", span)))
   expect explained(provision, [signed_up], "2024-01-01").lines().last()
-    == "  2024-01-01: A sunsets by its deadline of {words} after signed_up, and gives way to B"
+    == "  2024-01-01: A sunsets by its deadline of {words} after signed_up on 2021-03-01, and gives way to B"
 }
