@@ -1,13 +1,16 @@
 // Laws about the package's calls. This file is only here for its proofs.
 import time { Date, epoch_day }
 import ./definition { Case, held_since_replacement, holds_what_governs, is_still_held }
-import ./editions { CaseClock, ClockState, Event, Forfeiture, Rulebook, Sunset, Timeline, Window }
+import ./editions {
+  CaseClock, ClockState, Countdown, Event, Forfeiture, Rulebook, Sunset, Timeline, Window,
+}
 import ./ruling { is_exact_ruling }
 import ./terms {
   deadline, falls_on, first_date, is_cured_by, is_replaced, is_waived, is_zero, span_end,
   sunsets_on,
 }
 import ./timeline { agrees_with_timeline, is_exact, reads_as_defined }
+import ./truth { is_ended_by }
 import ./watch {
   Run, Watch, date_with, extensions_only_add, has_come, has_its_span_left, has_time_left,
   is_used_up, lasts_through_days, lasts_through_extensions, lasts_until, never_before_unextended,
@@ -291,6 +294,18 @@ pub proof fn other_events_count(sunset: Sunset, replaced: Date, events: Set<Even
       and event.date < due {
     is_waived(sunset, replaced, events)
   }
+}
+
+// The countdown in a reason or a ruling adds up. It's from an event that happened within any
+// window, and ends on the sunset's day, unless the sunset had to wait for the replacement.
+pub proof fn countdown_adds_up(case: Case, sunset: Sunset, countdown: Countdown, day: Date) {
+  require is_ended_by(case, sunset, countdown, day)
+
+  spec replaced = case.schedule.editions[case.overnight(day).edition + 1].effective
+
+  claim case.events.has(countdown.from)
+    and not is_outside(sunset.window, replaced, countdown.from.date)
+  claim span_end(countdown.span, countdown.from.date) is some(end) and max(end, replaced) == day
 }
 
 // The rest are about clocks. `Watch.runs_out` is what rulings and timelines are proved to go by.
