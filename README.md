@@ -238,4 +238,4 @@ These are tested on 4,500 random sets of rules and histories, each with up to th
 - That `unknown_events` lists just the names that no provision mentions, and that those have no effect (on those of weeks and months).
 - That when a line says that an event didn't count in some role, such as one edition's sunset, leaving it out of that role changes no answer (on those of weeks, so not for a clock's events).
 
-The rest of the printed text is tested by examples, and so is the refusal of two provisions with one name. test/large.stet runs 400,000 events, 400,000 editions, 400,000 notices under 4,000 editions, 2,000 windows of opt-ins and of sunsets, 80,000 runs of a clock, 100,000 revocations, 2,000 clocks, and 50,000 cases with and without clocks, each in about three seconds at most. Each provision visits every day that has an event, an edition or a sunset, and looks at all the clauses of the case's edition then, so a long history under thousands of clauses or provisions is slow. A clock visits only the days that have one of its own events.
+The rest of the printed text is tested by examples, and so is the refusal of two provisions with one name. test/large.stet runs 400,000 events, 400,000 editions, 400,000 notices under 4,000 editions, 2,000 windows of opt-ins and of sunsets, 80,000 runs of a clock, 100,000 revocations, 400,000 starts, 2,000 clocks, and 50,000 cases with and without clocks, each in about three seconds at most. Each provision visits every day that has an event, an edition or a sunset, and looks at all the clauses of the case's edition then, so a long history under thousands of clauses or provisions is slow. A clock visits only the days that have one of its own events.

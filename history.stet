@@ -62,6 +62,13 @@ pub fn History.any_of(self, names: [Text], date: Date) -> Text? {
   names.first_where(name => @has(name, date))
 }
 
+// Returns each of these events that happened on this day.
+pub fn History.all_of(self, names: [Text], date: Date) -> Set<Text> {
+  claim every name: Text { result.has(name) == (names.has(name) and @has(name, date)) }
+
+  Set.of(names.filter(name => @has(name, date)))
+}
+
 pub fn History.first(self, name: Str) -> Date? {
   claim result == first_date(@events, name)
 

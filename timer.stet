@@ -223,14 +223,16 @@ fn Timer.note_idle_starts(self, was_running: Bool, history: History, edit steps:
 
   claim if all_true(old steps, watch, @today) { all_true(steps, watch, @today) }
 
+  if history.any_of(@clock.starts, @today) is none { return }
   has_stop = history.any_of(@clock.stops, @today) is not none
   if not was_running and not has_stop { return }
-  for event in Set.of(@clock.starts.filter(each => history.has(each, @today))).keys() {
+  restarts = history.all_of(@clock.restarts, @today)
+  for event in history.all_of(@clock.starts, @today).keys() {
     invariant if all_true(old steps, watch, @today) { all_true(steps, watch, @today) }
 
     if has_stop {
       steps.push(:blocked_by_stop(event))
-    } else if not @clock.restarts.has(event) {
+    } else if not restarts.has(event) {
       steps.push(:already_running(event))
     }
   }

@@ -169,6 +169,17 @@ fn many_revocations() -> Int {
     + ruling.reasons.count(reason => reason.finding is :clock(_, :revoked(_, _)))
 }
 
+// A clock has 20,000 starts, and the last 10,000 are restarts too. They all happen on each of 20
+// days, and only the first day begins a run.
+fn many_starts() -> Int {
+  starts = List.filled_by(20_000, at => "paid {at}")
+  var price = provision("price", 2, Transition {})
+  price.clocks = [CaseClock { name: "lapsed", span: :days(2), starts, restarts: starts[10_000..] }]
+  events = List.filled_by(400_000, at => Event { name: starts[at / 20], date: day(at % 20) })
+  reasons = Rulebook.new([price]).timelines(events)[0].reasons
+  reasons.count(reason => reason.finding is :clock(_, :already_running(_)))
+}
+
 // Each clock has its own event, which starts it 200 times.
 fn many_clocks() -> Int {
   var price = provision("price", 2, Transition {})
@@ -217,6 +228,7 @@ fn main() {
   run("50,000 cases under 5 provisions", 125_000, many_cases)
   run("400,000 events in 80,000 runs of a clock", 160_001 + 80_000, many_runs)
   run("500,000 events in one run, with 100,000 revocations", 100_001 + 3, many_revocations)
+  run("400,000 starts of one clock", 190_000, many_starts)
   run("400,000 events under 2,000 clocks", 400_000, many_clocks)
   run("50,000 cases under 5 provisions with clocks", 125_000, many_cases_with_clocks)
 }
