@@ -353,7 +353,6 @@ pub proof fn start_leaves_the_clock_running(watch: Watch, day: Date) {
 
   claim watch.evening(day) is not none and not has_come(watch.evening(day), day)
 
-  has_time_left(watch, day)
   revoked = watch.after_revocation(watch.noon(day), day)
   extensions_only_add(watch, revoked, watch.clock.extensions.size, day)
 }

@@ -123,9 +123,9 @@ pub fn CaseClock.events(self) -> List<Text> {
   extending = @extensions.map(extension => extension.event)
   pausing = @pauses.map(pause => pause.begins) + @pauses.map(pause => pause.ends)
 
-  // The package's own proof doesn't need these steps, but a caller's release does.
-  prove every extension in @extensions { extending.has(extension.event) }
-  prove every pause in @pauses { pausing.has(pause.begins) and pausing.has(pause.ends) }
+  // The package's own proof doesn't need this step, but a caller's release does.
+  prove (every extension in @extensions { extending.has(extension.event) })
+    and every pause in @pauses { pausing.has(pause.begins) and pausing.has(pause.ends) }
   @starts + @restarts + @stops + extending + @revocations + pausing
 }
 

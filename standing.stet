@@ -211,6 +211,7 @@ fn Standing.note_missed_windows(self, history: History, day: Date, edit findings
     if @counts(event, window, history, day) { counted.add(event) }
   }
 
+  // Each opt-in that counts was among the windows, and so was each forfeiture.
   prove every each in edition.transition.opt_ins {
     counted.has(each.event) or not case.counts(each.event, each.window, @held, day)
   }
@@ -220,8 +221,6 @@ fn Standing.note_missed_windows(self, history: History, day: Date, edit findings
   }
 
   for (event, _) in windows {
-    invariant if all_true(old findings, case, day) { all_true(findings, case, day) }
-
     if history.has(event, day) and not counted.has(event) {
       findings.push_unique(:outside_window(event, edition.name))
     }

@@ -184,6 +184,7 @@ fn Timer.apply_events(edit self, history: History) -> List<ClockStep> {
   @stop_or_start(history, edit steps)
   @revoke(history, edit steps)
   for at in 0..@clock.extensions.size {
+    // The run is where the definition has it after the extensions so far.
     invariant @defined_run() == watch.afternoon(at, @today) and all_true(steps, watch, @today)
 
     @extend(at, history, edit steps)

@@ -57,17 +57,13 @@ proof fn same_hold(a: Case, b: Case, day: Date) {
   claim a.morning(day) == b.morning(day) and a.evening(day) == b.evening(day)
 
   same_day(a, b, day)
-  if day_before(day) is some(yesterday) {
-    same_day(a, b, yesterday)
-    same_hold(a, b, yesterday)
-  }
+  if day_before(day) is some(yesterday) { same_hold(a, b, yesterday) }
 
-  unfold a.overnight(day)
-  unfold b.overnight(day)
   prove a.overnight(day) == b.overnight(day)
+
+  // A sunset that falls in either case falls in the other.
   sunsets_in_both(a, b, a.overnight(day).edition, day)
   sunsets_in_both(b, a, a.overnight(day).edition, day)
-  prove a.morning(day) == b.morning(day)
   prove a.opts_in(a.morning(day).edition, day) == b.opts_in(a.morning(day).edition, day)
 }
 
