@@ -333,16 +333,21 @@ pub proof fn clock_gives_its_whole_span(watch: Watch, day: Date) {
 // It doesn't give more, either. With no pause and nothing further, a run ends when its span does.
 pub proof fn clock_runs_out_when_left_alone(watch: Watch, started: Date, end: Date) {
   spec clock = watch.clock
+  spec is_unextended = every each in clock.extensions { not watch.has(each.event, started) }
 
-  require watch.morning(started) is none, watch.has_any(clock.starts, started)
+  // If a revocation ended the last run that day, the day's extensions were that run's.
+  require (watch.morning(started) is none and is_unextended) or watch.is_cut_short(started)
+  require watch.has_any(clock.starts, started)
   require not watch.has_any(clock.stops, started), not watch.is_paused(started)
-  require every each in clock.extensions { not watch.has(each.event, started) }
   require span_end(clock.span, started) == end, started < end
   require every event in watch.events { event.date <= started or end <= event.date }
 
   claim watch.runs_out(end)
 
-  unextended(watch, watch.noon(started), clock.extensions.size, started)
+  if is_unextended {
+    unextended(watch, watch.noon(started), clock.extensions.size, started)
+  }
+
   over_quiet_days(watch, started, end)
 }
 
