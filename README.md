@@ -188,7 +188,7 @@ definition.stet says what governs a case on a day, by living through one day aft
 - A ruling gives the definition's state for each clock.
 - A ruling's `due` is the first day on which a grandfathered case's answer would change if it had no events after the ruling's day. It's none if there's no such day, or the case isn't grandfathered.
 - The cause of what's due is a sunset if one ends the case's edition that day. If not, it's a forfeiture if the case is then forfeited, and otherwise an opt-in.
-- A ruling that's due to sunset has the countdown of a sunset that ends its edition that day, as that sunset's reason does. A countdown is from the first occurrence that counts, and its span ends on the sunset's day, unless the sunset had to wait for the replacement. A waiver's reason has the earliest event that waived it.
+- A sunset's reason has that sunset's countdown, and a ruling that's due to sunset has that of one which ends its edition on the due date. A countdown is from the first occurrence that counts, and its span ends on the sunset's day, unless the sunset had to wait for the replacement. A waiver's reason has the earliest event that waived it.
 - `still_relying` lists each grandfathered ruling exactly once, with its edition and what's due, and nothing else.
 - Each reason that's given is true of the case on its date, including the editions, events and clock states that it names. truth.stet says what each kind asserts. A clock's date in a reason is the one that the run then had, and it's called due only if it's still to come.
 
@@ -238,4 +238,6 @@ These are tested on 4,500 random sets of rules and histories, each with up to th
 - That `unknown_events` lists just the names that no provision mentions, and that those have no effect (on those of weeks and months).
 - That when a line says that an event didn't count in some role, such as one edition's sunset, leaving it out of that role changes no answer (on those of weeks, so not for a clock's events).
 
-The rest of the printed text is tested by examples, and so is the refusal of two provisions with one name. test/large.stet runs 400,000 events, 400,000 editions, 400,000 notices under 4,000 editions, 2,000 windows of opt-ins and of sunsets, 80,000 runs of a clock, 100,000 revocations, 400,000 starts, 2,000 clocks, and 50,000 cases with and without clocks, each in about three seconds at most. Each provision visits every day that has an event, an edition or a sunset, and looks at all the clauses of the case's edition then, so a long history under thousands of clauses or provisions is slow. A clock visits only the days that have one of its own events.
+The dates that are printed for a sunset or a waiver are checked against 3,000 of the random histories. The rest of the printed text is tested by examples, and so is the refusal of two provisions with one name. slow/release.sh releases five programs that import the package, including the two examples above that print something, and checks their output. It takes about six minutes, so `stet test --scripts` doesn't run it.
+
+test/large.stet runs 400,000 events, 400,000 editions, 400,000 notices under 4,000 editions, 2,000 windows of opt-ins and of sunsets, 80,000 runs of a clock, 100,000 revocations, 400,000 starts, 2,000 clocks, and 50,000 cases with and without clocks, each in about three seconds at most. Each provision visits every day that has an event, an edition or a sunset, and looks at all the clauses of the case's edition then, so a long history under thousands of clauses or provisions is slow. A clock visits only the days that have one of its own events.
