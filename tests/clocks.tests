@@ -1,8 +1,8 @@
 import editions { CaseClock, Provision, Reason, Rulebook, Span, Sunset, Transition, Window }
 import ./helpers { date, events }
 import ./permits {
-  clock_reasons, forfeits_on, issued_and, kept_for_good, lapse_clock, lost_by_lapse, periods,
-  permit, timeline_of,
+  clock_reasons, due, forfeits_on, issued_and, kept_for_good, lapse_clock, lost_by_lapse, periods,
+  permit, ruling_on, state_on, timeline_of,
 }
 
 test "a timeline shows a clock that's due to run out, and what that costs" {
@@ -61,6 +61,23 @@ test "a recorded event with the clock's name counts for the clauses, and not for
   expect periods(issued_and(["2025-02-01 lapsed", "2025-02-10 renewed"]))
     == forfeits_on("2025-02-01")
       + ["2025-02-10 A (grandfathered)", "2025-05-30 B (after forfeiture)"]
+}
+
+test "recording a lapse that the clock has counted forfeits again" {
+  history = issued_and(["2025-06-10 renewed", "2025-06-11 lapsed"])
+  expect periods(history)
+    == forfeits_on("2025-05-30")
+      + ["2025-06-10 A (grandfathered)", "2025-06-11 B (after forfeiture)"]
+  expect state_on("2025-06-11", history) == due("2025-12-07")
+}
+
+test "a clause that misspells its clock's name is accepted, and misses its running out" {
+  provision = permit([CaseClock { ..lapse_clock(), name: "lapse" }])
+  expect Rulebook.new([provision]).unknown_events(issued_and([])).is_empty()
+  expect state_on("2025-02-01", issued_and([]), provision) == due("2025-05-30")
+  expect ruling_on("2025-02-01", issued_and([]), provision).due is none
+  expect "{ruling_on("2026-01-01", issued_and([]), provision)}".lines()[0]
+    == "permit: A (grandfathered)"
 }
 
 test "running out counts only within a window, and only for the clock's own provision" {

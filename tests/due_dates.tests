@@ -3,7 +3,7 @@ import editions {
   Transition, Window,
 }
 import ./helpers { date }
-import ./permits { issued_and, lapse_clock, lost_by_lapse, permit, ruling_on }
+import ./permits { issued_and, lapse_clock, lost_by_lapse, permit, ruling_on, state_on }
 
 fn headline(day: Str, history: [Event], provision: Provision = permit()) -> Text {
   "{ruling_on(day, history, provision)}".lines()[0]
@@ -52,6 +52,14 @@ test "an open pause never ends, so nothing is due" {
   day = each("2025-05-01", "2025-07-15")
   expect headline(day, history) == "permit: A (grandfathered)"
   expect listed(day, history).map(entry => entry.due) == [none]
+}
+
+test "a pause that's never closed holds up the next run for good" {
+  history = issued_and(["2025-01-10 appealed", "2025-02-01 completed", "2026-01-01 issued"])
+  expect headline("2035-01-01", history) == "permit: A (grandfathered)"
+  expect state_on("2035-01-01", history) == :paused(180)
+  expect listed("2035-01-01", history).map(entry => "{entry}")
+    == ["ann relies on A of permit, with no sunset due"]
 }
 
 test "a sunset that a clock will start is due as a sunset" {

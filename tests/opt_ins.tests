@@ -1,4 +1,4 @@
-import editions { InvalidRules, OptIn, Provision, Rulebook, Transition, Window }
+import editions { InvalidRules, OptIn, Provision, Rulebook, Sunset, Transition, Window }
 import ./helpers { answer, date, explained, price_with, signed_up }
 
 fn offering(window: Window = Window {}) -> Provision {
@@ -48,6 +48,21 @@ test "an early opt-in waits for the new edition, and is used only once" {
       2024-01-01: accepted opts the case in to B
       2026-01-01: C takes effect
       2026-01-01: the case is grandfathered on B
+    """
+}
+
+test "an early opt-in comes before a sunset at the replacement" {
+  provision = price_with(Transition {
+    sunsets: [Sunset { deadline: :replacement }],
+    opt_ins: [OptIn { event: "accepted", window: Window { from: date("2023-10-01") } }],
+  })
+
+  expect explained(provision, [signed_up, "2023-11-15 accepted"], "2024-01-01") == """
+    price: B (current)
+      2021-03-01: signed_up selects A, the edition in force
+      2023-11-15: accepted opts in, with effect when A is replaced
+      2024-01-01: B takes effect
+      2024-01-01: accepted opts the case in to B
     """
 }
 

@@ -126,3 +126,12 @@ test "no start is dismissed on a day that begins a run" {
   history = issued_and([extended, "{day} revoked", "{day} issued", "{day} renewed"])
   expect dismissals(history).is_empty()
 }
+
+test "two starts on a day that begins a run have one reason, which names the first listed" {
+  (first, second) = each(("issued", "renewed"), ("renewed", "issued"))
+  provision = permit([CaseClock { ..lapse_clock(), starts: [first, second] }])
+  expect clock_reasons(issued_and(["2024-12-01 renewed"]), provision) == [
+    "2024-12-01: {first} starts the clock lapsed, which is due to run out on 2025-05-30",
+    "2025-05-30: the clock lapsed runs out",
+  ]
+}

@@ -1,8 +1,9 @@
 import editions {
-  Forfeiture, InvalidRules, OptIn, Provision, Reinstatement, Rulebook, Span, Sunset, Transition,
-  Window,
+  Event, Forfeiture, InvalidRules, OptIn, Provision, Reinstatement, Rulebook, Span, Sunset,
+  Transition, Window,
 }
 import ./helpers { date, edition, events, price, price_with }
+import ./permits { issued_and }
 
 fn refusal(provisions: [Provision]) -> Text {
   _ = Rulebook.new(provisions) catch e { return "{e}" }
@@ -11,6 +12,16 @@ fn refusal(provisions: [Provision]) -> Text {
 
 test "editions may be listed in any order" {
   expect refusal([price([edition("B", "2024-01-01"), edition("A", "2020-01-01")])]) == "accepted"
+}
+
+test "a rulebook with no provisions has no answers, and knows no event" {
+  rulebook = Rulebook.new([])
+  history = issued_and([])
+  cases: Map<Text, List<Event>> = Map.of_pairs([("Ann", history)])
+  expect rulebook.decide(history, date("2026-01-01")).is_empty()
+  expect rulebook.timelines(history).is_empty()
+  expect rulebook.still_relying(cases, date("2026-01-01")).is_empty()
+  expect rulebook.unknown_events(history) == ["applied", "issued"]
 }
 
 test "a provision needs an edition" {

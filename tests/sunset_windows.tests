@@ -44,6 +44,18 @@ test "with no window, one event counts for every edition" {
     == through_2025 + ["2026-01-01 C (current)"]
 }
 
+test "a `from` in a shared clause lets one notice end both editions" {
+  clause = after_notice(Window { from: date("2023-10-01") })
+  provision = price_with(clause, clause)
+  history = [signed_up, notice_of_a]
+  expect periods(provision, history) == through_2025 + ["2026-01-01 C (current)"]
+  expect explained(provision, history, "2026-01-01").lines().last()
+    == "  2026-01-01: B sunsets by its deadline of 90 days after notice on 2024-02-01, "
+      + "counting only events within its window, and gives way to C"
+  expect periods(provision, [notice_of_a, "2025-03-01 signed_up"])
+    == ["2025-03-01 B (current)", "2026-01-01 C (current)"]
+}
+
 test "README.md's permit counts for both editions" {
   permit = Transition { sunsets: [Sunset { deadline: :after("permit", :months(18)) }] }
   expect periods(price_with(permit, permit), [signed_up, "2024-02-01 permit"]).last_items(2)

@@ -1,5 +1,5 @@
-import editions { Deadline, Provision, Span, Sunset, Transition }
-import ./helpers { answer, date, explained, price_with, signed_up }
+import editions { Deadline, Event, Provision, Rulebook, Span, Sunset, Transition }
+import ./helpers { answer, date, events, explained, price_with, signed_up }
 
 fn ending(deadline: Deadline, unless: Text? = none) -> Transition {
   Transition { sunsets: [Sunset { deadline, unless }] }
@@ -32,6 +32,23 @@ test "a sunset at replacement grandfathers nobody, and the next edition's clause
 test "a sunset moves the case to the edition in force, even one that began that day" {
   provision = price_with(ending(:on(date("2026-01-01"))))
   expect answer(provision, [signed_up], "2026-01-01") == "C (current)"
+}
+
+test "a repeal reaches only the editions that have a sunset" {
+  only_b = price_with(Transition {}, ending(:replacement))
+  later = "2025-03-01 signed_up"
+  expect answer(only_b, [signed_up], "2030-01-01") == "A (grandfathered)"
+  expect answer(only_b, [later], "2025-12-31") == "B (current)"
+  expect answer(only_b, [later], "2026-01-01") == "C (current)"
+
+  cases: Map<Text, List<Event>> =
+    Map.of_pairs([("Ann", events([signed_up])), ("Bob", events([later]))])
+  expect Rulebook.new([only_b]).still_relying(cases, date("2030-01-01")).map(entry => "{entry}")
+    == ["Ann relies on A of price, with no sunset due"]
+
+  both = price_with(ending(:on(date("2026-01-01"))), ending(:replacement))
+  expect answer(both, [signed_up], "2025-12-31") == "A (grandfathered)"
+  expect answer(both, [signed_up], "2026-01-01") == "C (current)"
 }
 
 test "a deadline can count from an event, and a short month gives its last day" {
