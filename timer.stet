@@ -1,4 +1,4 @@
-// Runs one clock through one case's history.
+// Runs one clock through one case's history. `Timer.apply_day` has the order of a day's events.
 import time { Date, days_between, epoch_day }
 import ./history { Event, History }
 import ./reason { ClockState, ClockStep, Reason }
@@ -20,7 +20,7 @@ pub fn follow(clock: CaseClock, history: History, through: Date) -> Course {
 
   claim result.is_exact(watch, through)
 
-  var run_outs = List<Event>(), reasons = List<Reason>()
+  var course = Course { run_outs: [], reasons: [], state: :not_running }
   days = days_to_visit(clock, history, through)
   var timer = Timer { clock, today: days[0], open: List.filled(clock.pauses.size, false) }
   proof idle_at_first(watch, days[0])
@@ -31,28 +31,34 @@ pub fn follow(clock: CaseClock, history: History, through: Date) -> Course {
   for at, day in days {
     invariant timer.clock == clock and timer.today == days[max(at - 1, 0)]
     invariant if at == 0 { timer.is_ready(watch) } else { timer.is_done(watch) }
-    invariant are_run_outs(run_outs, watch, timer.today)
-    invariant are_true(reasons, watch)
+    invariant are_run_outs(course.run_outs, watch, timer.today)
+    invariant are_true(course.reasons, watch)
 
     if at > 0 and timer.wait_until(day, proof_only(watch)) is some(date) {
-      run_outs.push(Event { name: clock.name, date })
-      reasons.push(Reason { date, finding: :clock(clock.name, :ran_out) })
+      course.record(clock.name, date, [:ran_out])
     }
 
-    was_running = timer.run is not none
-    var steps = timer.apply_events(history)
-    if timer.cut_short(history, edit steps) {
-      run_outs.push(Event { name: clock.name, date: day })
-    } else {
-      timer.note_idle_starts(was_running, history, edit steps)
-    }
-
-    for step in steps {
-      reasons.push(Reason { date: day, finding: :clock(clock.name, step) })
-    }
+    course.record(clock.name, day, timer.apply_day(history))
   }
 
-  Course { run_outs, reasons, state: timer.state() }
+  course.state = timer.state()
+  course
+}
+
+// Gives each of a day's steps its reason. Running out is an event too, for the clauses to go by.
+fn Course.record(edit self, name: Str, date: Date, take steps: List<ClockStep>) {
+  spec added = (old steps).map(step => Reason { date, finding: :clock(name, step) })
+
+  claim @reasons == old @reasons + added
+  claim @run_outs
+    == if (old steps).has(:ran_out) {
+      old @run_outs + [Event { name, date }]
+    } else {
+      old @run_outs
+    }
+
+  if steps.has(:ran_out) { @run_outs.push(Event { name, date }) }
+  for step in take steps { @reasons.push(Reason { date, finding: :clock(name, step) }) }
 }
 
 // Returns the days before `through` that have one of the clock's events, in order, and then that.
@@ -127,8 +133,8 @@ fn Timer.state(self) -> ClockState {
   if left > 0 { :due(date) } else { :already_come(date) }
 }
 
-// Moves on to a later day, over days that have none of the clock's events. Returns the day that it
-// ran out, if it did.
+// Moves on to the beginning of a later day, over days that have none of the clock's events. Returns
+// the day that it ran out, if it did, which may be that later day itself.
 fn Timer.wait_until(edit self, day: Date, watch: ProofOnly<Watch>) -> Date? {
   spec start = old @today
 
@@ -170,73 +176,32 @@ fn Timer.wait_until(edit self, day: Date, watch: ProofOnly<Watch>) -> Date? {
   since.plus_days(left)
 }
 
-// Applies today's events, and returns what they did.
-fn Timer.apply_events(edit self, history: History) -> List<ClockStep> {
+// Applies today's events, and returns what they did. A run whose date is today has already ended,
+// in `wait_until`, which also counts the paused days.
+fn Timer.apply_day(edit self, history: History) -> List<ClockStep> {
   spec watch = (old self).watch(history)
 
   proved require @is_ready(watch)
 
-  claim @clock == old @clock and @today == old @today and @has_applied_events_of(watch)
+  claim @clock == old @clock and @today == old @today and @is_done(watch)
   claim all_true(result, watch, @today)
+  claim if watch.is_cut_short(@today) { result.has(:ran_out) }
 
   var steps = List<ClockStep>()
   @pause_or_resume(history, edit steps)
-  @stop_or_start(history, edit steps)
+  has_stop = @stop(history, edit steps)
+  @restart(history, edit steps)
+
+  // Starts that can begin a run do so now, in time for today's extensions. Any others wait until
+  // last, since a revocation may yet run the clock out and make way for them.
+  can_start = @run is none and not has_stop
+  if can_start { @apply_starts(has_stop, history, edit steps) }
   @revoke(history, edit steps)
-  for at in 0..@clock.extensions.size {
-    // The run is where the definition has it after the extensions so far.
-    invariant @defined_run() == watch.afternoon(at, @today) and all_true(steps, watch, @today)
-
-    @extend(at, history, edit steps)
-  }
-
-  steps
-}
-
-// Ends a run that today's revocation has left no time, and returns whether it did. It runs out
-// today even if its date has passed, since no event changes the days before it. A start then begins
-// the next run, as it does on any other day that one runs out.
-fn Timer.cut_short(edit self, history: History, edit steps: List<ClockStep>) -> Bool {
-  spec watch = (old self).watch(history)
-
-  proved require @has_applied_events_of(watch)
-
-  claim @clock == old @clock and @today == old @today and @is_done(watch)
-  claim result == watch.is_cut_short(@today)
-  claim if all_true(old steps, watch, @today) { all_true(steps, watch, @today) }
-
+  @apply_extensions(history, edit steps)
+  @run_out_if_no_time_left(edit steps)
   proof has_time_left(watch, @today)
-  left = @run?.left else return false
-  if left > 0 { return false }
-  @run = none
-  steps.push(:ran_out)
-  @start(history, edit steps)
-  true
-}
-
-// Explains each of today's starts that began no run, unless it restarted one. This comes last,
-// since until then a revocation could still make way for it.
-fn Timer.note_idle_starts(self, was_running: Bool, history: History, edit steps: List<ClockStep>) {
-  spec watch = @watch(history)
-
-  proved require was_running == (watch.morning(@today) is not none)
-  proved require not watch.is_cut_short(@today)
-
-  claim if all_true(old steps, watch, @today) { all_true(steps, watch, @today) }
-
-  if history.any_of(@clock.starts, @today) is none { return }
-  has_stop = history.any_of(@clock.stops, @today) is not none
-  if not was_running and not has_stop { return }
-  restarts = history.all_of(@clock.restarts, @today)
-  for event in history.all_of(@clock.starts, @today).keys() {
-    invariant if all_true(old steps, watch, @today) { all_true(steps, watch, @today) }
-
-    if has_stop {
-      steps.push(:blocked_by_stop(event))
-    } else if not restarts.has(event) {
-      steps.push(:already_running(event))
-    }
-  }
+  if not can_start { @apply_starts(has_stop, history, edit steps) }
+  steps
 }
 
 fn Timer.pause_or_resume(edit self, history: History, edit steps: List<ClockStep>) {
@@ -275,33 +240,72 @@ fn Timer.pause_or_resume(edit self, history: History, edit steps: List<ClockStep
   }
 }
 
-fn Timer.stop_or_start(edit self, history: History, edit steps: List<ClockStep>) {
+// Returns whether today has a stop, even if there was no run for it to end.
+fn Timer.stop(edit self, history: History, edit steps: List<ClockStep>) -> Bool {
   spec watch = (old self).watch(history)
 
-  proved require @has_pauses_of(watch) and @defined_run() == watch.morning(@today)
+  proved require @defined_run() == watch.morning(@today)
 
-  claim identical(self, Timer { ..old self, run: @run }) and @defined_run() == watch.noon(@today)
+  claim result == watch.has_any(@clock.stops, @today)
+  claim identical(self, Timer { ..old self, run: if result { none } else { old @run } })
   claim if all_true(old steps, watch, @today) { all_true(steps, watch, @today) }
 
-  if history.any_of(@clock.stops, @today) is some(event) {
-    if @run.take() is not none { steps.push(:stopped(event)) }
-  } else if edit @run is some(run) {
-    event = history.any_of(@clock.restarts, @today) else return
-    fresh = days_in(@clock.span, @today)
-    run.left = longer(run.left, fresh)
-    run.unextended = longer(run.unextended, fresh)
-    steps.push(:restarted(event, @state()))
-  } else {
-    @start(history, edit steps)
-  }
+  event = history.any_of(@clock.stops, @today) else return false
+  if @run.take() is not none { steps.push(:stopped(event)) }
+  true
 }
 
-// Begins a run, if today has a start.
-fn Timer.start(edit self, history: History, edit steps: List<ClockStep>) {
-  event = history.any_of(@clock.starts, @today) else return
-  left = days_in(@clock.span, @today)
-  @run = Run { left, unextended: left, uses: List.filled(@clock.extensions.size, 0) }
-  steps.push(:started(event, @state()))
+fn Timer.restart(edit self, history: History, edit steps: List<ClockStep>) {
+  spec watch = (old self).watch(history)
+
+  proved require @has_pauses_of(watch)
+  proved require @run is none
+    or (@defined_run() == watch.morning(@today) and not watch.has_any(@clock.stops, @today))
+
+  claim identical(self, Timer { ..old self, run: @run }) and (@run is none) == (old @run is none)
+  claim @run is none or @defined_run() == watch.noon(@today)
+  claim if all_true(old steps, watch, @today) { all_true(steps, watch, @today) }
+
+  edit run = @run else return
+  event = history.any_of(@clock.restarts, @today) else return
+  fresh = days_in(@clock.span, @today)
+  run.left = longer(run.left, fresh)
+  run.unextended = longer(run.unextended, fresh)
+  steps.push(:restarted(event, @state()))
+}
+
+// Begins a run if today has a start, or else says why each of its starts began none.
+fn Timer.apply_starts(edit self, has_stop: Bool, history: History, edit steps: List<ClockStep>) {
+  spec watch = (old self).watch(history)
+  spec begins_run = old @run is none and not has_stop
+
+  proved require @has_pauses_of(watch) and has_stop == watch.has_any(@clock.stops, @today)
+  proved require has_stop
+    or (@run is none) == (watch.morning(@today) is none or watch.is_cut_short(@today))
+
+  claim identical(self, Timer { ..old self, run: @run })
+  claim if begins_run { @defined_run() == watch.new_run(@today) } else { @run == old @run }
+  claim if all_true(old steps, watch, @today) { all_true(steps, watch, @today) }
+  claim if (old steps).has(:ran_out) { steps.has(:ran_out) }
+
+  first = history.any_of(@clock.starts, @today) else return
+  if @run is none and not has_stop {
+    left = days_in(@clock.span, @today)
+    @run = Run { left, unextended: left, uses: List.filled(@clock.extensions.size, 0) }
+    return steps.push(:started(first, @state()))
+  }
+
+  // A start that has restarted the clock did count, and already has its reason.
+  restarts = history.all_of(@clock.restarts, @today)
+  for event in history.all_of(@clock.starts, @today).keys() {
+    invariant if all_true(old steps, watch, @today) { all_true(steps, watch, @today) }
+
+    if has_stop {
+      steps.push(:blocked_by_stop(event))
+    } else if not restarts.has(event) {
+      steps.push(:already_running(event))
+    }
+  }
 }
 
 fn Timer.revoke(edit self, history: History, edit steps: List<ClockStep>) {
@@ -320,6 +324,25 @@ fn Timer.revoke(edit self, history: History, edit steps: List<ClockStep>) {
     steps.push(:revoked(event, @state()))
   } else {
     steps.push(:nothing_to_revoke(event))
+  }
+}
+
+fn Timer.apply_extensions(edit self, history: History, edit steps: List<ClockStep>) {
+  spec watch = (old self).watch(history)
+
+  proved require @has_pauses_of(watch) and @defined_run() == watch.afternoon(0, @today)
+  proved require (@run is none) == (watch.noon(@today) is none)
+
+  claim identical(self, Timer { ..old self, run: @run }) and (@run is none) == (old @run is none)
+  claim @defined_run() == watch.afternoon(@clock.extensions.size, @today)
+  claim if all_true(old steps, watch, @today) { all_true(steps, watch, @today) }
+
+  for at in 0..@clock.extensions.size {
+    // The run is where the definition has it after the extensions so far.
+    invariant @defined_run() == watch.afternoon(at, @today)
+    invariant if all_true(old steps, watch, @today) { all_true(steps, watch, @today) }
+
+    @extend(at, history, edit steps)
   }
 }
 
@@ -347,6 +370,15 @@ fn Timer.extend(edit self, at: Size, history: History, edit steps: List<ClockSte
   run.left = extended(run.left, extension.span, @today)
   run.is_extended = true
   steps.push(:extended(extension, @state()))
+}
+
+// Only a revocation can leave a run no time. It runs out today even if its date has passed, since
+// no event changes the days before it.
+fn Timer.run_out_if_no_time_left(edit self, edit steps: List<ClockStep>) {
+  if @run?.left is some(left) and left <= 0 {
+    @run = none
+    steps.push(:ran_out)
+  }
 }
 
 // The span counts from the run's date, since the length of a month depends on that.
@@ -429,11 +461,6 @@ spec fn Timer.is_ready(self, watch: Watch) -> Bool {
   watch.clock == @clock
     and @defined_run() == watch.morning(@today)
     and every i, pause in @clock.pauses { @open[i] == watch.was_open(pause, @today) }
-}
-
-// Whether it's there after them, but before a run with no time left has ended.
-spec fn Timer.has_applied_events_of(self, watch: Watch) -> Bool {
-  @has_pauses_of(watch) and @defined_run() == watch.afternoon(@clock.extensions.size, @today)
 }
 
 // Whether it's there at the end of the day.

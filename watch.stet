@@ -77,7 +77,7 @@ spec fn Watch.after_starts(self, run: Run?, day: Date) -> Run? {
 }
 
 // The run that a clock which isn't running begins on this day, if it has a start.
-spec fn Watch.new_run(self, day: Date) -> Run? {
+pub spec fn Watch.new_run(self, day: Date) -> Run? {
   if not @has_any(@clock.starts, day) { return none }
   fresh = number_after(@clock.span, day)
   Run { due: fresh, unextended: fresh, is_extended: false, uses: @clock.extensions.map(_ => 0) }
