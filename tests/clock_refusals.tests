@@ -1,29 +1,24 @@
 import editions { CaseClock, Extension, InvalidRules, Pause, Provision, Rulebook, Span }
-import ./helpers { events }
+import ./helpers { events, refusal }
 import ./permits { issued_and, lapse_clock, permit }
-
-fn refusal(clocks: [CaseClock]) -> Text {
-  _ = Rulebook.new([permit(clocks)]) catch e { return "{e}" }
-  "accepted"
-}
 
 test "a clock needs a span and a start" {
   span = each(Span.months(0), Span.days(0))
-  expect refusal([CaseClock { ..lapse_clock(), span }])
+  expect refusal([permit([CaseClock { ..lapse_clock(), span }])])
     == "permit: the clock lapsed has a span of zero"
-  expect refusal([CaseClock { ..lapse_clock(), starts: [] }])
+  expect refusal([permit([CaseClock { ..lapse_clock(), starts: [] }])])
     == "permit: nothing starts the clock lapsed"
 }
 
 test "two clocks can share a name only in different provisions" {
   twin = CaseClock { name: "lapsed", span: :days(1), starts: ["opened"] }
-  expect refusal([lapse_clock(), twin]) == "permit: two clocks are named lapsed"
+  expect refusal([permit([lapse_clock(), twin])]) == "permit: two clocks are named lapsed"
   _ = Rulebook.new([permit(), Provision { ..permit([twin]), name: "fee" }])
 }
 
 test "an event can't both start and stop a clock" {
   clock = CaseClock { ..lapse_clock(), stops: ["completed", "issued"] }
-  expect refusal([clock]) == "permit: issued both starts and stops the clock lapsed"
+  expect refusal([permit([clock])]) == "permit: issued both starts and stops the clock lapsed"
   expect Rulebook.new([permit([clock])]) fails InvalidRules {
     provision: "permit",
     flaw: :starts_and_stops("lapsed", "issued"),
@@ -32,7 +27,8 @@ test "an event can't both start and stop a clock" {
 
 test "a pause needs two different events" {
   clock = CaseClock { ..lapse_clock(), pauses: [Pause { begins: "appealed", ends: "appealed" }] }
-  expect refusal([clock]) == "permit: appealed both begins and ends a pause of the clock lapsed"
+  expect refusal([permit([clock])])
+    == "permit: appealed both begins and ends a pause of the clock lapsed"
 }
 
 test "a clock can't list its own name, in any role" {
@@ -46,12 +42,13 @@ test "a clock can't list its own name, in any role" {
     CaseClock { ..lapse_clock(), pauses: [Pause { begins: "frozen", ends: "lapsed" }] },
   )
 
-  expect refusal([clock]) == "permit: the clock lapsed lists lapsed, which is a clock's name"
+  expect refusal([permit([clock])])
+    == "permit: the clock lapsed lists lapsed, which is a clock's name"
 }
 
 test "a clock can't list another's name, unless that's in another provision" {
   second = CaseClock { name: "void", span: :days(30), starts: ["lapsed"] }
-  expect refusal(each([lapse_clock(), second], [second, lapse_clock()]))
+  expect refusal([permit(each([lapse_clock(), second], [second, lapse_clock()]))])
     == "permit: the clock void lists lapsed, which is a clock's name"
   _ = Rulebook.new([permit(), Provision { ..permit([second]), name: "fee" }])
 }
@@ -70,7 +67,7 @@ test "an event may have several other roles, and an extension may be idle" {
     CaseClock { ..lapse_clock(), extensions: [Extension { event: "x", span: :days(0), limit: 0 }] },
   )
 
-  expect refusal([clock]) == "accepted"
+  expect refusal([permit([clock])]) == "accepted"
 }
 
 test "a clock's name and events aren't unknown" {
@@ -90,6 +87,6 @@ test "a clock's name and events aren't unknown" {
 }
 
 test "a revocation isn't unknown" {
-  history = issued_and(["2025-02-01 revoked", "2025-02-02 revokd"])
+  history = events(issued_and(["2025-02-01 revoked", "2025-02-02 revokd"]))
   expect Rulebook.new([permit()]).unknown_events(history) == ["revokd"]
 }

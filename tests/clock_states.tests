@@ -1,54 +1,55 @@
 import editions { CaseClock, ClockReading }
-import ./helpers { events }
-import ./permits { due, issued_and, lapse_clock, permit, ruling_on, state_on }
+import ./helpers { events, ruling_on, state_on }
+import ./permits { due, issued_and, lapse_clock, permit }
 
 test "a clock is due from the day that it starts until the day before it runs out" {
   days = ["2024-11-30", "2024-12-01", "2024-12-31", "2025-05-29", "2025-05-30"]
-  expect days.map(day => state_on(day, issued_and([])))
+  expect days.map(day => state_on(permit(), issued_and([]), day))
     == [:not_running, due("2025-05-30"), due("2025-05-30"), due("2025-05-30"), :not_running]
 }
 
 test "a ruling knows nothing of a later restart" {
-  expect state_on("2025-05-28", issued_and(["2025-05-29 inspection"])) == due("2025-05-30")
+  expect state_on(permit(), issued_and(["2025-05-29 inspection"]), "2025-05-28")
+    == due("2025-05-30")
 }
 
 test "a ruling counts that day's extensions and restarts" {
-  added = events([
+  added = [
     "2025-01-10 extended",
     "2025-02-01 inspection",
     "2025-03-01 extended",
     "2025-06-01 inspection",
     "2025-07-01 extended",
-  ])
+  ]
 
-  expect added.map(event => state_on("{event.date}", issued_and([]) + added))
+  expect events(added).map(event => state_on(permit(), issued_and(added), "{event.date}"))
     == ["2025-08-28", "2025-08-28", "2025-11-26", "2025-11-28", "2025-11-28"].map(day => due(day))
 }
 
 test "a paused clock has the same days left however long it's paused" {
   pauses = issued_and(["2025-05-01 appealed", "2025-06-15 frozen", "2025-07-01 decided"])
-  expect state_on("9999-12-31", pauses) == :paused(29)
+  expect state_on(permit(), pauses, "9999-12-31") == :paused(29)
 
-  history = pauses + events(["2025-08-01 thawed"])
-  expect state_on(each("2025-05-01", "2025-07-15", "2025-07-31"), history) == :paused(29)
-  expect state_on("2025-08-01", history) == due("2025-08-30")
-  expect state_on("2025-07-15", history + events(["2025-06-01 inspection"])) == :paused(180)
+  history = pauses + ["2025-08-01 thawed"]
+  expect state_on(permit(), history, each("2025-05-01", "2025-07-15", "2025-07-31")) == :paused(29)
+  expect state_on(permit(), history, "2025-08-01") == due("2025-08-30")
+  expect state_on(permit(), history + ["2025-06-01 inspection"], "2025-07-15") == :paused(180)
 }
 
 test "a clock that isn't running isn't called paused" {
-  expect state_on("2024-11-20", issued_and(["2024-11-15 appealed"])) == :not_running
+  expect state_on(permit(), issued_and(["2024-11-15 appealed"]), "2024-11-20") == :not_running
 }
 
 test "a run that resumes too late in the calendar never runs out" {
   history = issued_and(["2025-05-01 appealed", "9999-12-03 decided"])
-  expect state_on("9999-12-31", history) == :never_due
+  expect state_on(permit(), history, "9999-12-31") == :never_due
 }
 
 test "a ruling gives every clock's state, even if no edition governs" {
   review = CaseClock { name: "review", span: :months(1), starts: ["appealed"] }
   idle = CaseClock { name: "idle", span: :days(1), starts: ["closed"] }
-  history = events(["2024-12-01 issued", "2025-05-29 appealed"])
-  ruling = ruling_on("2025-06-01", history, permit([lapse_clock(), review, idle]))
+  history = ["2024-12-01 issued", "2025-05-29 appealed"]
+  ruling = ruling_on(permit([lapse_clock(), review, idle]), history, "2025-06-01")
   expect ruling.clocks == [
     ClockReading { name: "lapsed", state: :paused(1) },
     ClockReading { name: "review", state: due("2025-06-29") },

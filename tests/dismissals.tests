@@ -1,6 +1,6 @@
 // The proofs and the model stop at a reason's data. This checks its words where they could say more
 // than the data does: one event can have several roles, and may miss one but play another.
-import editions { Event, Period, Provision, Reason, Rulebook }
+import editions { Event, Provision, Reason, Rulebook }
 import ./worlds { some_world }
 
 // An event can miss one edition's sunset and still count for another's, so each is a role.
@@ -45,22 +45,19 @@ fn dismissed_by(reason: Reason) -> List<Event> {
   in_roles(Event { name, date: reason.date }, if named.is_empty() { roles } else { named })
 }
 
-fn periods(provision: Provision, history: [Event]) -> List<Period> {
-  Rulebook.new([provision]).timelines(history)[0].periods
-}
-
 test "whatever a reason says had no effect can be left out, and every answer stays the same" {
   set_time_limit(120s)
   for seed in 0..1500 {
     world = some_world(:weeks, seed)
     history = world.history.flat_map(event => in_roles(event, roles))
     for which, timeline in world.rulebook.timelines(world.history) {
-      provision = split_by_role(world.provisions[which])
+      split = Rulebook.new([split_by_role(world.provisions[which])])
       for reason in timeline.reasons {
         dismissed = dismissed_by(reason)
         if dismissed.is_empty() { continue }
         rest = history.filter(event => not dismissed.has(event))
-        expect (seed, "{reason}", periods(provision, rest)) == (seed, "{reason}", timeline.periods)
+        expect (seed, "{reason}", split.timelines(rest)[0].periods)
+          == (seed, "{reason}", timeline.periods)
       }
     }
   }

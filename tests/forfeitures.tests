@@ -1,5 +1,6 @@
 import editions { Forfeiture, InvalidRules, OptIn, Rulebook, Sunset, Transition, Window }
-import ./helpers { answer, date, explained, price_with, signed_up }
+import ./helpers { answer, date, explained }
+import ./prices { price_with, signed_up }
 
 fn lost_by_sale(window: Window = Window {}) -> Transition {
   Transition { forfeitures: [Forfeiture { event: "sold", window }] }

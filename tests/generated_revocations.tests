@@ -5,7 +5,7 @@ import random { Rng }
 import time { Date }
 import ./helpers { date, events }
 import ./model { model_course }
-import ./permits { lapse_clock, permit, timeline_of }
+import ./permits { lapse_clock, permit }
 
 pub const history_count = 2000
 
@@ -47,11 +47,11 @@ test "crowded histories agree with the model, reasons and all" {
   for seed in 0..history_count {
     (provision, history) = some_case(seed)
     course = model_course(provision, history, days)
-    timeline = timeline_of(history, provision)
+    rulebook = Rulebook.new([provision])
+    timeline = rulebook.timelines(history)[0]
     expect (seed, timeline.reasons) == (seed, course.reasons)
     expect (seed, days.map(day => timeline.on(day))) == (seed, course.answers)
 
-    rulebook = Rulebook.new([provision])
     for at, day in days[..25] {
       ruling = rulebook.decide(history, day)[0]
       expect (seed, day, ruling.governing, ruling.clocks[0].state)
@@ -76,7 +76,7 @@ test "the crowded histories reach each outcome of a revocation" {
   var counts = Map<Text, Int>()
   for seed in 0..history_count {
     (provision, history) = some_case(seed)
-    reasons = timeline_of(history, provision).reasons
+    reasons = Rulebook.new([provision]).timelines(history)[0].reasons
     for at, reason in reasons {
       if outcome(reason, reasons[at + 1..]) is some(kind) { counts.increment(kind) }
     }

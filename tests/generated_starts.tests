@@ -1,8 +1,7 @@
 // Reads the printed reasons as the holder of a permit would, without the model.
-import editions { CaseClock, Event, Provision, Reason }
+import editions { CaseClock, Event, Provision, Reason, Rulebook }
 import time { Date }
 import ./generated_revocations { history_count, some_case }
-import ./permits { timeline_of }
 import ./worlds { some_world }
 
 fn some_cases(seed: Int) -> List<(Provision, List<Event>)> {
@@ -22,7 +21,7 @@ test "every start either gives the clock its span, or is said not to count, and 
   set_time_limit(120s)
   for seed in 0..history_count {
     for (provision, history) in some_cases(seed) {
-      reasons = timeline_of(history, provision).reasons
+      reasons = Rulebook.new([provision]).timelines(history)[0].reasons
       for clock in provision.clocks {
         for start in history.filter(event => clock.starts.has(event.name)) {
           lines = lines_about(clock, start.date, reasons)

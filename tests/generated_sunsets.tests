@@ -1,5 +1,5 @@
 // Checks the printed dates behind a sunset as a customer would, without the model.
-import editions { Event, Provision, Reason, Rulebook, Span, Timeline }
+import editions { Event, Provision, Reason, Span, Timeline }
 import time { Date }
 import ./clock_model { plus }
 import ./helpers { date }

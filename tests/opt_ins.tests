@@ -1,5 +1,6 @@
 import editions { InvalidRules, OptIn, Provision, Rulebook, Sunset, Transition, Window }
-import ./helpers { answer, date, explained, price_with, signed_up }
+import ./helpers { answer, date, explained }
+import ./prices { price_with, signed_up }
 
 fn offering(window: Window = Window {}) -> Provision {
   price_with(Transition { opt_ins: [OptIn { event: "accepted", window }] })

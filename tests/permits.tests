@@ -1,9 +1,9 @@
 // The permit that the tests of clocks share.
 import editions {
-  CaseClock, ClockState, Edition, Event, Extension, Forfeiture, Pause, Provision, Reinstatement,
-  Rulebook, Ruling, Timeline, Transition, Window,
+  CaseClock, ClockState, Edition, Extension, Forfeiture, Pause, Provision, Reinstatement,
+  Transition, Window,
 }
-import ./helpers { date, edition, events }
+import ./helpers { date, edition }
 
 pub fn lapse_clock() -> CaseClock {
   CaseClock {
@@ -37,36 +37,11 @@ pub fn permit(clocks: [CaseClock] = [lapse_clock()], a: Transition = lost_by_lap
 }
 
 // Returns the usual history, with these events too.
-pub fn issued_and(lines: [Str]) -> List<Event> {
-  events(["2024-02-01 applied", "2024-12-01 issued"]) + events(lines)
-}
-
-pub fn ruling_on(day: Str, history: [Event], provision: Provision = permit()) -> Ruling {
-  Rulebook.new([provision]).decide(history, date(day))[0]
-}
-
-pub fn state_on(day: Str, history: [Event], provision: Provision = permit()) -> ClockState {
-  ruling_on(day, history, provision).clocks[0].state
-}
+pub fn issued_and(lines: [Str]) -> List<Str> { ["2024-02-01 applied", "2024-12-01 issued"] + lines }
 
 pub fn due(day: Str) -> ClockState { :due(date(day)) }
-
-pub fn timeline_of(history: [Event], provision: Provision = permit()) -> Timeline {
-  Rulebook.new([provision]).timelines(history)[0]
-}
-
-// Returns each period as its first day and its answer, as in "2025-01-01 A (grandfathered)".
-pub fn periods(history: [Event], provision: Provision = permit()) -> List<Text> {
-  timeline_of(history, provision).periods.map(period => "{period.from} {period.governing}")
-}
 
 // The periods of a case that applied as usual, and loses its edition for good on this day.
 pub fn forfeits_on(day: Str) -> List<Text> { kept_for_good() + ["{day} B (after forfeiture)"] }
 
 pub fn kept_for_good() -> List<Text> { ["2024-02-01 A (current)", "2025-01-01 A (grandfathered)"] }
-
-pub fn clock_reasons(history: [Event], provision: Provision = permit()) -> List<Text> {
-  timeline_of(history, provision).reasons
-    .filter(reason => reason.finding is :clock(_, _))
-    .map(reason => "{reason}")
-}

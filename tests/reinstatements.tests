@@ -1,7 +1,8 @@
 import editions {
   Forfeiture, InvalidRules, OptIn, Reinstatement, Rulebook, Sunset, Transition, Window,
 }
-import ./helpers { answer, date, explained, price_with, signed_up }
+import ./helpers { answer, date, explained }
+import ./prices { price_with, signed_up }
 
 // A lapse is cured by paying within 30 days, or by an appeal at any time. A sale is final.
 fn clause() -> Transition {

@@ -1,7 +1,8 @@
 import editions { Event, Forfeiture, Provision, Rulebook, Sunset, Transition }
-import ./helpers { date, events, price_with, signed_up }
+import ./helpers { date, events }
+import ./prices { price_with, signed_up }
 
-fn listed(day: Str) -> List<Text> {
+fn customers_listed_on(day: Str) -> List<Text> {
   price = price_with(Transition {
     sunsets: [Sunset { deadline: :on(date("2027-01-01")) }],
     forfeitures: [Forfeiture { event: "sold" }],
@@ -17,11 +18,11 @@ fn listed(day: Str) -> List<Text> {
 }
 
 test "nobody relies on an old edition before one is replaced" {
-  expect listed("2023-12-31").is_empty()
+  expect customers_listed_on("2023-12-31").is_empty()
 }
 
 test "a case is listed for each provision, and a later forfeiture doesn't hide it" {
-  expect listed("2024-05-31") == [
+  expect customers_listed_on("2024-05-31") == [
     "ann relies on A of price, due to sunset on 2027-01-01",
     "ann relies on A of support, with no sunset due",
     "bob relies on A of price, due to sunset on 2027-01-01",
@@ -29,7 +30,7 @@ test "a case is listed for each provision, and a later forfeiture doesn't hide i
 }
 
 test "cases leave the list by forfeiture or sunset, and join it as editions are replaced" {
-  expect listed("2027-01-01") == [
+  expect customers_listed_on("2027-01-01") == [
     "ann relies on A of support, with no sunset due",
     "cho relies on B of price, with no sunset due",
   ]

@@ -1,52 +1,48 @@
 // A start that comes while the clock is running, or on the day of a stop.
-import editions { CaseClock, Due, Event, Extension, Provision, Rulebook }
-import ./helpers { date }
-import ./permits {
-  clock_reasons, forfeits_on, issued_and, kept_for_good, lapse_clock, periods, permit, ruling_on,
-  state_on,
-}
+import editions { CaseClock, Due, Extension, Provision }
+import ./helpers { clock_reasons, date, headline, listed, periods, state_on }
+import ./permits { forfeits_on, issued_and, kept_for_good, lapse_clock, permit }
 
 const extended = "2025-01-10 extended"
 const revoked_and_renewed: List<Str> = ["2025-07-01 revoked", "2025-07-01 renewed"]
 
 test "a start on the day that a revocation runs the clock out begins a new run" {
   history = issued_and([extended] + each(revoked_and_renewed, revoked_and_renewed.reversed()))
-  expect "{ruling_on("2025-06-30", history)}".lines()[0]
+  expect headline(permit(), history, "2025-06-30")
     == "permit: A (grandfathered), due to forfeit on 2025-08-28"
-  expect "{ruling_on("2025-07-01", history)}".lines()[0]
+  expect headline(permit(), history, "2025-07-01")
     == "permit: A (grandfathered), due to forfeit on 2025-12-28"
-  expect periods(history) == forfeits_on("2025-12-28")
-  expect clock_reasons(history)[3..] == [
+  expect periods(permit(), history) == forfeits_on("2025-12-28")
+  expect clock_reasons(permit(), history)[3..] == [
     "2025-07-01: the clock lapsed runs out",
     "2025-07-01: renewed starts the clock lapsed, which is due to run out on 2025-12-28",
     "2025-12-28: the clock lapsed runs out",
   ]
 
-  cases: Map<Text, List<Event>> = Map.of_pairs([("mine", history)])
-  expect Rulebook.new([permit()]).still_relying(cases, date("2025-07-01")).map(entry => entry.due)
+  expect listed(permit(), history, "2025-07-01").map(entry => entry.due)
     == [Due { date: date("2025-12-28"), cause: :forfeiture }]
 }
 
 test "that run has its extensions afresh" {
   lines = [extended, "2025-03-01 extended", "2025-08-01 extended"] + revoked_and_renewed
-  expect periods(issued_and(lines)) == forfeits_on("2026-03-28")
+  expect periods(permit(), issued_and(lines)) == forfeits_on("2026-03-28")
 }
 
 test "that run waits for an open pause" {
   history =
     issued_and([extended, "2025-06-15 appealed", "2025-08-01 decided"] + revoked_and_renewed)
-  expect state_on("2025-07-01", history) == :paused(180)
-  expect periods(history) == forfeits_on("2026-01-28")
+  expect state_on(permit(), history, "2025-07-01") == :paused(180)
+  expect periods(permit(), history) == forfeits_on("2026-01-28")
 }
 
 test "that run gives nothing back unless its start is a cure" {
   history = issued_and([extended, "2025-07-01 revoked", "2025-07-01 issued"])
-  expect state_on("2025-07-01", history) == :due(date("2025-12-28"))
-  expect periods(history) == forfeits_on("2025-07-01")
+  expect state_on(permit(), history, "2025-07-01") == :due(date("2025-12-28"))
+  expect periods(permit(), history) == forfeits_on("2025-07-01")
 }
 
 test "the start begins nothing if that day's extension keeps the old run going" {
-  expect periods(issued_and([extended, "2025-07-01 extended"] + revoked_and_renewed))
+  expect periods(permit(), issued_and([extended, "2025-07-01 extended"] + revoked_and_renewed))
     == forfeits_on("2025-08-28")
 }
 
@@ -65,13 +61,13 @@ test "an extension that doesn't keep the old run going adds nothing to the new o
     "2025-11-01 revoked",
   ])
 
-  expect periods(history, permit([clock])) == forfeits_on("2026-03-30")
-  expect clock_reasons(history, permit([clock]))
+  expect periods(permit([clock]), history) == forfeits_on("2026-03-30")
+  expect clock_reasons(permit([clock]), history)
     .has("2025-11-01: revoked finds nothing to revoke on the clock lapsed")
 }
 
-fn dismissals(history: [Event], provision: Provision = permit()) -> List<Text> {
-  clock_reasons(history, provision).filter(line => line.contains("as a start"))
+fn dismissals(provision: Provision, history: [Str]) -> List<Text> {
+  clock_reasons(provision, history).filter(line => line.contains("as a start"))
 }
 
 fn dismissal(day: Str, event: Str, why: Str) -> Text {
@@ -85,25 +81,25 @@ fn restarted_by(restarts: [Text]) -> Provision { permit([CaseClock { ..lapse_clo
 
 test "an early renewal gives no time, and a reason says why" {
   history = issued_and(["2025-05-29 renewed"])
-  expect periods(history) == forfeits_on("2025-05-30")
-  expect dismissals(history) == [dismissal("2025-05-29", "renewed", running)]
+  expect periods(permit(), history) == forfeits_on("2025-05-30")
+  expect dismissals(permit(), history) == [dismissal("2025-05-29", "renewed", running)]
 }
 
 test "a paused or just revoked clock is running too" {
   lines = each(["2025-06-15 appealed"], ["2025-07-01 revoked", "2025-07-01 extended"])
-  expect dismissals(issued_and([extended, "2025-07-01 renewed"] + lines))
+  expect dismissals(permit(), issued_and([extended, "2025-07-01 renewed"] + lines))
     == [dismissal("2025-07-01", "renewed", running)]
 }
 
 test "a renewal that restarts the clock isn't dismissed, even if another event does too" {
   provision = restarted_by(["inspection", "renewed"])
   history = issued_and(["2025-05-29 renewed", each("2025-05-29 inspection", "2025-05-29 called")])
-  expect periods(history, provision) == forfeits_on("2025-11-25")
-  expect dismissals(history, provision).is_empty()
+  expect periods(provision, history) == forfeits_on("2025-11-25")
+  expect dismissals(provision, history).is_empty()
 }
 
 test "another event's restart doesn't hide a start that didn't count" {
-  expect dismissals(issued_and(["2025-05-29 renewed", "2025-05-29 inspection"]))
+  expect dismissals(permit(), issued_and(["2025-05-29 renewed", "2025-05-29 inspection"]))
     == [dismissal("2025-05-29", "renewed", running)]
 }
 
@@ -111,26 +107,26 @@ test "a start on the day of a stop is dismissed, running or not, and even if it'
   provision = each(permit(), restarted_by(["renewed"]))
   earlier = each("2025-01-15 called", "2025-01-15 completed")
   history = issued_and([earlier, "2025-02-01 renewed", "2025-02-01 completed"])
-  expect periods(history, provision) == kept_for_good()
-  expect dismissals(history, provision) == [dismissal("2025-02-01", "renewed", stopped)]
+  expect periods(provision, history) == kept_for_good()
+  expect dismissals(provision, history) == [dismissal("2025-02-01", "renewed", stopped)]
 }
 
 test "each start that didn't count is named, once" {
   provision = permit([CaseClock { ..lapse_clock(), starts: ["issued", "renewed", "issued"] }])
-  expect dismissals(issued_and(["2025-03-01 renewed", "2025-03-01 issued"]), provision)
+  expect dismissals(provision, issued_and(["2025-03-01 renewed", "2025-03-01 issued"]))
     == ["issued", "renewed"].map(event => dismissal("2025-03-01", event, running))
 }
 
 test "no start is dismissed on a day that begins a run" {
   day = each("2025-07-01", "2025-08-28")
   history = issued_and([extended, "{day} revoked", "{day} issued", "{day} renewed"])
-  expect dismissals(history).is_empty()
+  expect dismissals(permit(), history).is_empty()
 }
 
 test "two starts on a day that begins a run have one reason, which names the first listed" {
   (first, second) = each(("issued", "renewed"), ("renewed", "issued"))
   provision = permit([CaseClock { ..lapse_clock(), starts: [first, second] }])
-  expect clock_reasons(issued_and(["2024-12-01 renewed"]), provision) == [
+  expect clock_reasons(provision, issued_and(["2024-12-01 renewed"])) == [
     "2024-12-01: {first} starts the clock lapsed, which is due to run out on 2025-05-30",
     "2025-05-30: the clock lapsed runs out",
   ]

@@ -1,17 +1,14 @@
-import editions { CaseClock, Due, Event, Extension, Rulebook }
-import ./helpers { date, events }
-import ./permits {
-  clock_reasons, due, forfeits_on, issued_and, kept_for_good, lapse_clock, periods, permit,
-  ruling_on, state_on,
-}
+import editions { CaseClock, Due, Extension }
+import ./helpers { clock_reasons, date, explained, listed, periods, ruling_on, state_on }
+import ./permits { due, forfeits_on, issued_and, kept_for_good, lapse_clock, permit }
 
 const extended = "2025-01-10 extended"
 
 test "a revocation takes back every extension" {
   day = each("2025-04-01", "2025-05-29")
   history = issued_and([extended, "2025-03-01 extended", "{day} revoked"])
-  expect periods(history) == forfeits_on("2025-05-30")
-  expect "{ruling_on(day, history)}".ends_with(
+  expect periods(permit(), history) == forfeits_on("2025-05-30")
+  expect explained(permit(), history, day).ends_with(
     "{day}: revoked revokes the extensions to the clock lapsed, "
       + "which is due to run out on 2025-05-30"
   )
@@ -21,73 +18,71 @@ test "rulings and the list go by the new date, from the day of the revocation" {
   (day, forfeits) = each(("2025-03-31", "2025-11-26"), ("2025-04-01", "2025-05-30"))
   history = issued_and([extended, "2025-03-01 extended", "2025-04-01 revoked"])
   expected = Due { date: date(forfeits), cause: :forfeiture }
-  expect ruling_on(day, history).due == expected
-
-  cases: Map<Text, List<Event>> = Map.of_pairs([("mine", history)])
-  expect Rulebook.new([permit()]).still_relying(cases, date(day))[0].due == expected
+  expect ruling_on(permit(), history, day).due == expected
+  expect listed(permit(), history, day)[0].due == expected
 }
 
 test "a revocation leaves a restart, even one that an extension hid, or on its own day" {
   history = issued_and([extended, "2025-02-01 inspection", "2025-03-01 revoked"])
-  expect state_on("2025-02-28", history) == due("2025-08-28")
-  expect periods(history) == forfeits_on("2025-07-31")
-  expect periods(issued_and([extended, "2025-02-15 revoked", "2025-02-15 inspection"]))
+  expect state_on(permit(), history, "2025-02-28") == due("2025-08-28")
+  expect periods(permit(), history) == forfeits_on("2025-07-31")
+  expect periods(permit(), issued_and([extended, "2025-02-15 revoked", "2025-02-15 inspection"]))
     == forfeits_on("2025-08-14")
 }
 
 test "a revocation leaves a paused clock fewer days" {
   history =
     issued_and([extended, "2025-05-01 appealed", "2025-05-15 revoked", "2025-08-01 decided"])
-  expect state_on("2025-05-14", history) == :paused(119)
-  expect state_on("2025-05-15", history) == :paused(29)
-  expect periods(history) == forfeits_on("2025-08-30")
-  expect clock_reasons(history)[3]
+  expect state_on(permit(), history, "2025-05-14") == :paused(119)
+  expect state_on(permit(), history, "2025-05-15") == :paused(29)
+  expect periods(permit(), history) == forfeits_on("2025-08-30")
+  expect clock_reasons(permit(), history)[3]
     == "2025-05-15: revoked revokes the extensions to the clock lapsed, "
       + "which is paused, with 29 days left"
 }
 
 test "a revocation leaves the days that were paused" {
   pause = ["2025-01-01 appealed", "2025-01-11 decided"]
-  expect periods(issued_and(pause + ["2025-02-01 extended", "2025-03-01 revoked"]))
+  expect periods(permit(), issued_and(pause + ["2025-02-01 extended", "2025-03-01 revoked"]))
     == forfeits_on("2025-06-09")
 }
 
 test "a revoked extension still counts against the limit, and a later one can be revoked too" {
   lines = [extended, "2025-02-01 revoked", "2025-03-01 extended", "2025-04-01 extended"]
-  expect periods(issued_and(lines)) == forfeits_on("2025-08-28")
-  expect clock_reasons(issued_and(lines))[4]
+  expect periods(permit(), issued_and(lines)) == forfeits_on("2025-08-28")
+  expect clock_reasons(permit(), issued_and(lines))[4]
     == "2025-04-01: extended doesn't count as an extension of 90 days to the clock lapsed, "
       + "being over its limit"
-  expect periods(issued_and(lines + ["2025-04-15 revoked"])) == forfeits_on("2025-05-30")
+  expect periods(permit(), issued_and(lines + ["2025-04-15 revoked"])) == forfeits_on("2025-05-30")
 }
 
 test "a revocation leaves an extension on its own day" {
   both = ["2025-02-01 revoked", "2025-02-01 extended"]
-  expect periods(issued_and([extended] + both)) == forfeits_on("2025-08-28")
-  expect periods(issued_and([extended] + both.reversed())) == forfeits_on("2025-08-28")
+  expect periods(permit(), issued_and([extended] + both)) == forfeits_on("2025-08-28")
+  expect periods(permit(), issued_and([extended] + both.reversed())) == forfeits_on("2025-08-28")
 }
 
-fn finds_nothing(day: Str, history: [Event]) -> Bool {
-  clock_reasons(history).has("{day}: revoked finds nothing to revoke on the clock lapsed")
+fn finds_nothing(history: [Str], day: Str) -> Bool {
+  clock_reasons(permit(), history).has("{day}: revoked finds nothing to revoke on the clock lapsed")
 }
 
 test "there's nothing to revoke with no extension, before a run, or after a stop" {
   unextended = issued_and(["2025-02-01 revoked"])
-  expect periods(unextended) == forfeits_on("2025-05-30")
-  expect finds_nothing("2025-02-01", unextended)
+  expect periods(permit(), unextended) == forfeits_on("2025-05-30")
+  expect finds_nothing(unextended, "2025-02-01")
 
   early = issued_and(["2024-11-01 revoked", extended])
-  expect periods(early) == forfeits_on("2025-08-28")
-  expect finds_nothing("2024-11-01", early)
+  expect periods(permit(), early) == forfeits_on("2025-08-28")
+  expect finds_nothing(early, "2024-11-01")
 
   stopped = issued_and([extended, "2025-02-01 revoked", "2025-02-01 completed"])
-  expect periods(stopped) == kept_for_good()
-  expect finds_nothing("2025-02-01", stopped)
+  expect periods(permit(), stopped) == kept_for_good()
+  expect finds_nothing(stopped, "2025-02-01")
 }
 
 test "there's nothing to revoke twice, or from an earlier run" {
   earlier = each("2025-02-01 revoked", "2025-08-28 renewed")
-  expect finds_nothing("2025-08-28", issued_and([extended, earlier, "2025-08-28 revoked"]))
+  expect finds_nothing(issued_and([extended, earlier, "2025-08-28 revoked"]), "2025-08-28")
 }
 
 test "an extension that added nothing is still revoked" {
@@ -96,7 +91,7 @@ test "an extension that added nothing is still revoked" {
     extensions: [Extension { event: "extended", span: :days(0) }],
   }
 
-  expect clock_reasons(issued_and([extended, "2025-02-01 revoked"]), permit([clock]))[2]
+  expect clock_reasons(permit([clock]), issued_and([extended, "2025-02-01 revoked"]))[2]
     == "2025-02-01: revoked revokes the extensions to the clock lapsed, "
       + "which is due to run out on 2025-05-30"
 }
@@ -104,18 +99,17 @@ test "an extension that added nothing is still revoked" {
 test "a revocation gives back the day that a short month cut off" {
   month = Extension { event: "extended", span: :months(1), limit: 2 }
   provision = permit([CaseClock { ..lapse_clock(), span: :months(6), extensions: [month] }])
-  history =
-    events(["2024-02-01 applied", "2024-07-31 issued", "2025-01-05 extended", "2025-01-20 revoked"])
-  expect ["2025-01-04", "2025-01-05", "2025-01-20"].map(day => state_on(day, history, provision))
+  history = ["2024-02-01 applied", "2024-07-31 issued", "2025-01-05 extended", "2025-01-20 revoked"]
+  expect ["2025-01-04", "2025-01-05", "2025-01-20"].map(day => state_on(provision, history, day))
     == [due("2025-01-31"), due("2025-02-28"), due("2025-01-31")]
 }
 
 test "a revocation brings a date back from past the calendar" {
   forever = Extension { event: "extended", span: :days(1 << 56) }
   provision = permit([CaseClock { ..lapse_clock(), extensions: [forever] }])
-  expect periods(issued_and([extended, "2025-02-01 revoked"]), provision)
+  expect periods(provision, issued_and([extended, "2025-02-01 revoked"]))
     == forfeits_on("2025-05-30")
-  expect periods(issued_and([extended, "9999-12-31 revoked"]), provision)
+  expect periods(provision, issued_and([extended, "9999-12-31 revoked"]))
     == forfeits_on("9999-12-31")
 }
 
@@ -129,10 +123,10 @@ fn taken_back(day: Str, to: Str) -> Text {
 test "a late revocation ends the run on its own day, and changes no earlier one" {
   day = each("2025-05-30", "2025-05-31", "2025-08-27")
   history = issued_and([extended, "{day} revoked"])
-  expect periods(history) == forfeits_on(day)
-  expect state_on(day, history) == :not_running
-  expect ruling_on(day, history).governing?.status == :forfeited
-  expect clock_reasons(history)[2..]
+  expect periods(permit(), history) == forfeits_on(day)
+  expect state_on(permit(), history, day) == :not_running
+  expect ruling_on(permit(), history, day).governing?.status == :forfeited
+  expect clock_reasons(permit(), history)[2..]
     == [taken_back(day, "2025-05-30"), "{day}: the clock lapsed runs out"]
 }
 
@@ -140,20 +134,20 @@ test "a late revocation ends a paused run too" {
   (paused, back_to) =
     each(("2025-05-30", "2025-07-01"), ("2025-06-15", "2025-06-15"), ("2025-07-01", "2025-05-30"))
   history = issued_and([extended, "{paused} appealed", "2025-07-01 revoked"])
-  expect periods(history) == forfeits_on("2025-07-01")
-  expect clock_reasons(history)[3] == taken_back("2025-07-01", back_to)
+  expect periods(permit(), history) == forfeits_on("2025-07-01")
+  expect clock_reasons(permit(), history)[3] == taken_back("2025-07-01", back_to)
 }
 
 test "a restart saves a run from a late revocation, though the unextended date had passed" {
   history = issued_and([extended, "2025-06-15 inspection", "2025-07-01 revoked"])
-  expect periods(history) == forfeits_on("2025-12-12")
+  expect periods(permit(), history) == forfeits_on("2025-12-12")
 }
 
 test "an extension on the day of a late revocation adds to the unextended date" {
   day = each("2025-05-30", "2025-07-01", "2025-08-27")
   history = issued_and([extended, "{day} revoked", "{day} extended"])
-  expect periods(history) == forfeits_on("2025-08-28")
-  expect clock_reasons(history)[2..4] == [
+  expect periods(permit(), history) == forfeits_on("2025-08-28")
+  expect clock_reasons(permit(), history)[2..4] == [
     taken_back(day, "2025-05-30"),
     "{day}: extended adds 90 days to the clock lapsed, which is due to run out on 2025-08-28",
   ]
@@ -167,8 +161,8 @@ test "a run ends on the day of a late revocation if that day's extension isn't e
 
   history =
     issued_and([extended, "2025-03-01 extended", "2025-10-01 revoked", "2025-10-01 extended"])
-  expect periods(history, permit([clock])) == forfeits_on("2025-10-01")
-  expect clock_reasons(history, permit([clock]))[3..] == [
+  expect periods(permit([clock]), history) == forfeits_on("2025-10-01")
+  expect clock_reasons(permit([clock]), history)[3..] == [
     taken_back("2025-10-01", "2025-05-30"),
     "2025-10-01: extended adds 90 days to the clock lapsed, "
       + "which is set for 2025-08-28, a date that has already come",
@@ -178,8 +172,8 @@ test "a run ends on the day of a late revocation if that day's extension isn't e
 
 test "the time to cure counts from a late revocation" {
   lines = [extended, "2025-07-01 revoked"]
-  expect periods(issued_and(lines + ["2025-07-31 renewed"]))
+  expect periods(permit(), issued_and(lines + ["2025-07-31 renewed"]))
     == forfeits_on("2025-07-01")
       + ["2025-07-31 A (grandfathered)", "2026-01-27 B (after forfeiture)"]
-  expect periods(issued_and(lines + ["2025-08-01 renewed"])) == forfeits_on("2025-07-01")
+  expect periods(permit(), issued_and(lines + ["2025-08-01 renewed"])) == forfeits_on("2025-07-01")
 }

@@ -1,14 +1,9 @@
 import editions {
-  Event, Forfeiture, InvalidRules, OptIn, Provision, Reinstatement, Rulebook, Span, Sunset,
-  Transition, Window,
+  Event, Forfeiture, InvalidRules, OptIn, Reinstatement, Rulebook, Span, Sunset, Transition, Window,
 }
-import ./helpers { date, edition, events, price, price_with }
+import ./helpers { date, edition, events, refusal }
 import ./permits { issued_and }
-
-fn refusal(provisions: [Provision]) -> Text {
-  _ = Rulebook.new(provisions) catch e { return "{e}" }
-  "accepted"
-}
+import ./prices { price, price_with }
 
 test "editions may be listed in any order" {
   expect refusal([price([edition("B", "2024-01-01"), edition("A", "2020-01-01")])]) == "accepted"
@@ -16,7 +11,7 @@ test "editions may be listed in any order" {
 
 test "a rulebook with no provisions has no answers, and knows no event" {
   rulebook = Rulebook.new([])
-  history = issued_and([])
+  history = events(issued_and([]))
   cases: Map<Text, List<Event>> = Map.of_pairs([("Ann", history)])
   expect rulebook.decide(history, date("2026-01-01")).is_empty()
   expect rulebook.timelines(history).is_empty()

@@ -1,7 +1,8 @@
 // Which occurrence of an event a sunset went by.
-import editions { Countdown, Due, Event, Provision, Rulebook, Sunset, Transition, Window }
-import ./helpers { date, events, explained, price_with }
-import ./permits { issued_and, permit, ruling_on }
+import editions { Countdown, Due, Provision, Sunset, Transition, Window }
+import ./helpers { date, events, headline, listed, ruling_on }
+import ./permits { issued_and, permit }
+import ./prices { price_with }
 
 const noticed: List<Str> = [
   "2021-01-01 signed_up",
@@ -16,12 +17,8 @@ fn after_notice(window: Window? = Window {}) -> Sunset {
 
 fn ended_by(sunsets: [Sunset]) -> Provision { price_with(Transition { sunsets }) }
 
-fn headline(provision: Provision, history: [Str], day: Str) -> Text {
-  explained(provision, history, day).lines()[0]
-}
-
 fn last_reason(provision: Provision, history: [Str], day: Str) -> Text {
-  "{Rulebook.new([provision]).decide(events(history), date(day))[0].reasons.last() else panic("{day}")}"
+  "{ruling_on(provision, history, day).reasons.last() else panic("{day}")}"
 }
 
 test "a ruling and the sunset's reason give the notice that counted" {
@@ -34,16 +31,16 @@ test "a ruling and the sunset's reason give the notice that counted" {
 }
 
 test "the notice and the election are data too" {
-  rulebook = Rulebook.new([ended_by([after_notice()])])
+  provision = ended_by([after_notice()])
   countdown = Countdown { from: events(["2024-02-01 notice"])[0], span: :days(90) }
-  expect rulebook.decide(events(noticed), date("2024-03-15"))[0].due
+  expect ruling_on(provision, noticed, "2024-03-15").due
     == Due { date: date("2024-05-01"), cause: :sunset, countdown }
-  expect rulebook.decide(events(noticed), date("2024-05-01"))[0].reasons.last()?.finding
+  expect ruling_on(provision, noticed, "2024-05-01").reasons.last()?.finding
     == :sunset("A", after_notice(), "B", countdown)
 
-  election = events(["2024-04-01 elected"])
-  expect rulebook.decide(events(noticed) + election, date("2024-05-01"))[0].reasons.last()?.finding
-    == :sunset_waived("A", election[0])
+  election = "2024-04-01 elected"
+  expect ruling_on(provision, noticed + [election], "2024-05-01").reasons.last()?.finding
+    == :sunset_waived("A", events([election])[0])
 }
 
 test "with no window, the first notice of all counts" {
@@ -53,9 +50,7 @@ test "with no window, the first notice of all counts" {
 }
 
 test "the list leaves the notice out of its text" {
-  cases: Map<Text, List<Event>> = Map.of_pairs([("Ann", events(noticed))])
-  entries = Rulebook.new([ended_by([after_notice()])]).still_relying(cases, date("2024-03-15"))
-  expect entries.map(entry => "{entry}")
+  expect listed(ended_by([after_notice()]), noticed, "2024-03-15").map(entry => "{entry}")
     == ["Ann relies on A of price, due to sunset on 2024-05-01"]
 }
 
@@ -98,6 +93,6 @@ test "a ruling can count from a running out that's still to come" {
     ("2025-03-01 extended", "2025-03-01", "2025-09-27, 30 days after lapsed on 2025-08-28"),
   )
 
-  expect "{ruling_on(day, issued_and([added]), provision)}".lines()[0]
+  expect headline(provision, issued_and([added]), day)
     == "permit: A (grandfathered), due to sunset on {due}"
 }

@@ -1,7 +1,6 @@
-import editions {
-  Edition, Event, Forfeiture, Provision, Reinstatement, Rulebook, Sunset, Transition, Window,
-}
-import ./helpers { date, edition, events, explained, price, price_with, signed_up }
+import editions { Edition, Forfeiture, Provision, Reinstatement, Sunset, Transition, Window }
+import ./helpers { date, edition, explained, headline, listed, periods, timeline_of }
+import ./prices { price, price_with, signed_up }
 
 const notice_of_a = "2024-02-01 notice"
 
@@ -17,11 +16,6 @@ fn with_election() -> Provision {
   price_with(after_notice(), Transition { sunsets: [sunset] })
 }
 
-fn periods(provision: Provision, history: [Str]) -> List<Text> {
-  timeline = Rulebook.new([provision]).timelines(events(history))[0]
-  timeline.periods.map(period => "{period.from} {period.governing}")
-}
-
 // The periods of a case that has had notice of A, up to C's effective date.
 const through_2025: List<Text> = [
   "2021-03-01 A (current)",
@@ -33,10 +27,8 @@ const keeps_b: List<Text> = through_2025 + ["2026-01-01 B (grandfathered)"]
 
 test "with a window, an old notice doesn't end the next edition" {
   expect periods(with_notices(), [signed_up, notice_of_a]) == keeps_b
-
-  cases: Map<Text, List<Event>> = Map.of_pairs([("Ann", events([signed_up, notice_of_a]))])
-  relying = Rulebook.new([with_notices()]).still_relying(cases, date("2026-06-01"))
-  expect relying.map(each => "{each}") == ["Ann relies on B of price, with no sunset due"]
+  expect listed(with_notices(), [signed_up, notice_of_a], "2026-06-01").map(each => "{each}")
+    == ["Ann relies on B of price, with no sunset due"]
 }
 
 test "with no window, one event counts for every edition" {
@@ -77,7 +69,7 @@ test "the deadline counts from the first notice within the window" {
   )
 
   history = [signed_up, notice_of_a, "2026-04-01 notice", "2026-03-01 notice"]
-  expect explained(with_notices(), history, day).lines()[0] == ruling
+  expect headline(with_notices(), history, day) == ruling
 }
 
 test "a window opens on the day that its edition is replaced" {
@@ -136,7 +128,7 @@ test "a window may close on the day that it opens" {
 
 // Returns each reason that says that an event doesn't count for a sunset.
 fn dismissals(provision: Provision, history: [Str]) -> List<Text> {
-  reasons = Rulebook.new([provision]).timelines(events(history))[0].reasons
+  reasons = timeline_of(provision, history).reasons
   reasons.filter(each => each.finding is :outside_sunset_window(_, _)).map(each => "{each}")
 }
 

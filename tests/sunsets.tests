@@ -1,5 +1,6 @@
-import editions { Deadline, Event, Provision, Rulebook, Span, Sunset, Transition }
-import ./helpers { answer, date, events, explained, price_with, signed_up }
+import editions { Deadline, Provision, Span, Sunset, Transition }
+import ./helpers { answer, date, explained, headline, listed }
+import ./prices { price_with, signed_up }
 
 fn ending(deadline: Deadline, unless: Text? = none) -> Transition {
   Transition { sunsets: [Sunset { deadline, unless }] }
@@ -7,7 +8,7 @@ fn ending(deadline: Deadline, unless: Text? = none) -> Transition {
 
 test "a sunset's date is the first day without the old edition" {
   provision = price_with(ending(:on(date("2025-01-01"))))
-  expect explained(provision, [signed_up], "2024-12-31").lines()[0]
+  expect headline(provision, [signed_up], "2024-12-31")
     == "price: A (grandfathered), due to sunset on 2025-01-01"
   expect explained(provision, [signed_up], "2025-01-01") == """
     price: B (current)
@@ -40,10 +41,8 @@ test "a repeal reaches only the editions that have a sunset" {
   expect answer(only_b, [signed_up], "2030-01-01") == "A (grandfathered)"
   expect answer(only_b, [later], "2025-12-31") == "B (current)"
   expect answer(only_b, [later], "2026-01-01") == "C (current)"
-
-  cases: Map<Text, List<Event>> =
-    Map.of_pairs([("Ann", events([signed_up])), ("Bob", events([later]))])
-  expect Rulebook.new([only_b]).still_relying(cases, date("2030-01-01")).map(entry => "{entry}")
+  expect listed(only_b, [later], "2030-01-01").is_empty()
+  expect listed(only_b, [signed_up], "2030-01-01").map(entry => "{entry}")
     == ["Ann relies on A of price, with no sunset due"]
 
   both = price_with(ending(:on(date("2026-01-01"))), ending(:replacement))
@@ -106,7 +105,7 @@ test "a waiver has to beat the deadline, even if the replacement comes later" {
 }
 
 test "a ruling's sunset date doesn't depend on a later event" {
-  expect explained(with_election(), [signed_up, "2024-03-01 elected"], "2024-02-29").lines()[0]
+  expect headline(with_election(), [signed_up, "2024-03-01 elected"], "2024-02-29")
     == "price: A (grandfathered), due to sunset on 2024-04-01"
 }
 
@@ -125,7 +124,7 @@ test "a deadline that's years away goes by the calendar" {
   }
 
   provision = price_with(ending(:after("permit", span)))
-  expect explained(provision, [signed_up, "{permit} permit"], "2025-01-01").lines()[0]
+  expect headline(provision, [signed_up, "{permit} permit"], "2025-01-01")
     == "price: A (grandfathered), due to sunset on {due}, {count} after permit on {permit}"
 }
 

@@ -1,21 +1,18 @@
-import editions {
-  Forfeiture, Governing, Period, Reinstatement, Rulebook, Sunset, Timeline, Transition,
-}
-import ./helpers { date, events, price_with, signed_up }
+import editions { Forfeiture, Governing, Period, Provision, Reinstatement, Sunset, Transition }
+import ./helpers { date, timeline_of }
+import ./prices { price_with, signed_up }
 
-fn timeline_of(history: [Str]) -> Timeline {
-  provision = price_with(Transition {
+fn until_2027() -> Provision {
+  price_with(Transition {
     sunsets: [Sunset { deadline: :on(date("2027-01-01")) }],
     forfeitures: [
       Forfeiture { event: "lapsed", reinstatements: [Reinstatement { event: "paid" }] },
     ],
   })
-
-  Rulebook.new([provision]).timelines(events(history))[0]
 }
 
 test "a timeline shows each period with its reasons, and what's still to come" {
-  expect "{timeline_of([signed_up, "2024-06-01 lapsed", "2024-06-20 paid"])}" == """
+  expect "{timeline_of(until_2027(), [signed_up, "2024-06-01 lapsed", "2024-06-20 paid"])}" == """
     price
       from 2021-03-01: A (current)
         2021-03-01: signed_up selects A, the edition in force
@@ -35,7 +32,7 @@ test "a timeline shows each period with its reasons, and what's still to come" {
 }
 
 test "each period ends where the next begins, and the last has no end" {
-  timeline = timeline_of(["2025-01-01 signed_up"])
+  timeline = timeline_of(until_2027(), ["2025-01-01 signed_up"])
   current = Governing { edition: "B", status: :current }
   kept = Governing { edition: "B", status: :grandfathered }
   expect timeline.periods == [
@@ -48,17 +45,17 @@ test "each period ends where the next begins, and the last has no end" {
 }
 
 test "a forfeiture that's cured on its own day makes no period" {
-  timeline = timeline_of([signed_up, "2024-06-01 lapsed", "2024-06-01 paid"])
-  expect timeline.periods == timeline_of([signed_up]).periods
+  timeline = timeline_of(until_2027(), [signed_up, "2024-06-01 lapsed", "2024-06-01 paid"])
+  expect timeline.periods == timeline_of(until_2027(), [signed_up]).periods
 }
 
 test "a case with no trigger has no periods" {
-  expect timeline_of(["2024-06-01 lapsed"]).periods.is_empty()
-  expect "{timeline_of([])}" == "price: no edition governs yet"
+  expect timeline_of(until_2027(), ["2024-06-01 lapsed"]).periods.is_empty()
+  expect "{timeline_of(until_2027(), [])}" == "price: no edition governs yet"
 }
 
 test "a trigger that's older than the provision is shown under the first period" {
-  expect "{timeline_of(["2015-06-01 signed_up"])}".starts_with("""
+  expect "{timeline_of(until_2027(), ["2015-06-01 signed_up"])}".starts_with("""
     price
       from 2020-01-01: A (current)
         2015-06-01: signed_up comes before any edition is in force

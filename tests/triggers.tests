@@ -1,5 +1,6 @@
 import editions { Provision, Rulebook }
-import ./helpers { answer, date, edition, events, explained, price }
+import ./helpers { answer, date, edition, events, explained }
+import ./prices { price, signed_up }
 
 fn three_editions() -> Provision {
   price([edition("C", "2026-01-01"), edition("A", "2020-01-01"), edition("B", "2024-01-01")])
