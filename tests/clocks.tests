@@ -1,8 +1,11 @@
-import editions { CaseClock, Provision, Reason, Rulebook, Span, Sunset, Transition, Window }
+import editions { CaseClock, Provision, Reason, Rulebook, Span, Transition, Window }
 import ./helpers {
   clock_reasons, date, events, headline, periods, ruling_on, state_on, timeline_of,
 }
-import ./permits { due, forfeits_on, issued_and, kept_for_good, lapse_clock, lost_by_lapse, permit }
+import ./permits {
+  due, ended_by_abandonment, forfeits_on, issued_and, kept_for_good, lapse_clock, lost_by_lapse,
+  permit,
+}
 
 test "a timeline shows a clock that's due to run out, and what that costs" {
   expect "{timeline_of(permit(), issued_and([]))}" == """
@@ -101,9 +104,7 @@ test "running out counts only within a window, and only for the clock's own prov
 }
 
 test "running out can start a sunset" {
-  clock = CaseClock { name: "abandoned", span: :months(6), starts: ["closed"], stops: ["reopened"] }
-  sunset = Sunset { deadline: :after("abandoned", :days(0)), window: Window {} }
-  provision = permit([clock], Transition { sunsets: [sunset] })
+  provision = ended_by_abandonment()
   closures = issued_and(["2025-01-15 closed", "2025-08-31 closed"])
   expect periods(provision, closures + ["2025-07-14 reopened"])
     == kept_for_good() + ["2026-02-28 B (current)"]

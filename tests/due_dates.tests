@@ -2,7 +2,7 @@ import editions {
   CaseClock, Due, Forfeiture, OptIn, Reinstatement, Reliance, Sunset, Transition, Window,
 }
 import ./helpers { date, headline, listed, ruling_on, state_on }
-import ./permits { issued_and, lapse_clock, lost_by_lapse, permit }
+import ./permits { ended_by_abandonment, issued_and, lapse_clock, lost_by_lapse, permit }
 
 test "a case that's due to forfeit isn't said to be due to sunset" {
   due = Due { date: date("2025-05-30"), cause: :forfeiture }
@@ -53,9 +53,7 @@ test "a pause that's never closed holds up the next run for good" {
 }
 
 test "a sunset that a clock will start is due as a sunset" {
-  clock = CaseClock { name: "abandoned", span: :months(6), starts: ["closed"], stops: ["reopened"] }
-  sunset = Sunset { deadline: :after("abandoned", :days(0)), window: Window {} }
-  provision = permit([clock], Transition { sunsets: [sunset] })
+  provision = ended_by_abandonment()
   history = issued_and(["2025-01-15 closed", "2025-07-14 reopened", "2025-08-31 closed"])
   days = ["2025-07-13", "2025-07-14", "2025-08-31"]
   expect days.map(day => headline(provision, history, day)) == [

@@ -1,6 +1,9 @@
-import editions { CaseClock, Extension, Provision, Sunset, Transition, Window }
+import editions { CaseClock, Extension, Provision }
 import ./helpers { clock_reasons, periods }
-import ./permits { forfeits_on, issued_and, kept_for_good, lapse_clock, permit }
+import ./permits {
+  abandonment_clock, ended_by_abandonment, forfeits_on, issued_and, kept_for_good, lapse_clock,
+  permit,
+}
 
 fn extended_by(extensions: [Extension]) -> Provision {
   permit([CaseClock { ..lapse_clock(), extensions }])
@@ -56,14 +59,10 @@ test "an extension comes after that day's start or restart, and a repeat that da
 
 test "a month is added to the clock's date as it stands, even if that was cut short" {
   clock = CaseClock {
-    name: "abandoned",
-    span: :months(6),
-    starts: ["closed"],
-    stops: ["reopened"],
+    ..abandonment_clock(),
     extensions: [Extension { event: "extended", span: :months(1) }],
   }
 
-  sunset = Sunset { deadline: :after("abandoned", :days(0)), window: Window {} }
   history = issued_and([
     "2025-01-15 closed",
     "2025-07-14 reopened",
@@ -71,7 +70,7 @@ test "a month is added to the clock's date as it stands, even if that was cut sh
     "2026-02-01 extended",
   ])
 
-  expect periods(permit([clock], Transition { sunsets: [sunset] }), history)
+  expect periods(ended_by_abandonment(clock), history)
     == kept_for_good() + ["2026-03-28 B (current)"]
 }
 

@@ -1,6 +1,6 @@
 // The permit that the tests of clocks share.
 import editions {
-  CaseClock, ClockState, Edition, Extension, Forfeiture, Pause, Provision, Reinstatement,
+  CaseClock, ClockState, Edition, Extension, Forfeiture, Pause, Provision, Reinstatement, Sunset,
   Transition, Window,
 }
 import ./helpers { date, edition }
@@ -35,6 +35,19 @@ pub fn permit(clocks: [CaseClock] = [lapse_clock()], a: Transition = lost_by_lap
     clocks,
   }
 }
+
+pub fn abandonment_clock() -> CaseClock {
+  CaseClock { name: "abandoned", span: :months(6), starts: ["closed"], stops: ["reopened"] }
+}
+
+// A permit whose edition A sunsets on the day that the clock abandoned runs out.
+pub fn ended_by_abandonment(clock: CaseClock = abandonment_clock()) -> Provision {
+  sunset = Sunset { deadline: :after("abandoned", :days(0)), window: Window {} }
+  permit([clock], Transition { sunsets: [sunset] })
+}
+
+// This puts the usual history's date back from 2025-05-30 to 2025-08-28.
+pub const extended = "2025-01-10 extended"
 
 // Returns the usual history, with these events too.
 pub fn issued_and(lines: [Str]) -> List<Str> { ["2024-02-01 applied", "2024-12-01 issued"] + lines }

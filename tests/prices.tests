@@ -1,5 +1,5 @@
 // The price that the tests without clocks share.
-import editions { Edition, Provision, Transition }
+import editions { Edition, Provision, Sunset, Transition, Window }
 import ./helpers { edition }
 
 // This selects edition A of `price_with`.
@@ -16,4 +16,8 @@ pub fn price_with(a: Transition, b: Transition = Transition {}) -> Provision {
     Edition { ..edition("B", "2024-01-01"), transition: b },
     edition("C", "2026-01-01"),
   ])
+}
+
+pub fn notice_sunset(window: Window? = Window {}) -> Sunset {
+  Sunset { deadline: :after("notice", :days(90)), window }
 }

@@ -1,9 +1,8 @@
 // A start that comes while the clock is running, or on the day of a stop.
 import editions { CaseClock, Due, Extension, Provision }
 import ./helpers { clock_reasons, date, headline, listed, periods, state_on }
-import ./permits { forfeits_on, issued_and, kept_for_good, lapse_clock, permit }
+import ./permits { extended, forfeits_on, issued_and, kept_for_good, lapse_clock, permit }
 
-const extended = "2025-01-10 extended"
 const revoked_and_renewed: List<Str> = ["2025-07-01 revoked", "2025-07-01 renewed"]
 
 test "a start on the day that a revocation runs the clock out begins a new run" {
@@ -66,11 +65,12 @@ test "an extension that doesn't keep the old run going adds nothing to the new o
     .has("2025-11-01: revoked finds nothing to revoke on the clock lapsed")
 }
 
-fn dismissals(provision: Provision, history: [Str]) -> List<Text> {
+// Returns each reason that says that an event doesn't count as a start.
+fn idle_starts(provision: Provision, history: [Str]) -> List<Text> {
   clock_reasons(provision, history).filter(line => line.contains("as a start"))
 }
 
-fn dismissal(day: Str, event: Str, why: Str) -> Text {
+fn idle_start(day: Str, event: Str, why: Str) -> Text {
   "{day}: {event} doesn't count as a start of the clock lapsed, since {why}"
 }
 
@@ -82,25 +82,25 @@ fn restarted_by(restarts: [Text]) -> Provision { permit([CaseClock { ..lapse_clo
 test "an early renewal gives no time, and a reason says why" {
   history = issued_and(["2025-05-29 renewed"])
   expect periods(permit(), history) == forfeits_on("2025-05-30")
-  expect dismissals(permit(), history) == [dismissal("2025-05-29", "renewed", running)]
+  expect idle_starts(permit(), history) == [idle_start("2025-05-29", "renewed", running)]
 }
 
 test "a paused or just revoked clock is running too" {
   lines = each(["2025-06-15 appealed"], ["2025-07-01 revoked", "2025-07-01 extended"])
-  expect dismissals(permit(), issued_and([extended, "2025-07-01 renewed"] + lines))
-    == [dismissal("2025-07-01", "renewed", running)]
+  expect idle_starts(permit(), issued_and([extended, "2025-07-01 renewed"] + lines))
+    == [idle_start("2025-07-01", "renewed", running)]
 }
 
 test "a renewal that restarts the clock isn't dismissed, even if another event does too" {
   provision = restarted_by(["inspection", "renewed"])
   history = issued_and(["2025-05-29 renewed", each("2025-05-29 inspection", "2025-05-29 called")])
   expect periods(provision, history) == forfeits_on("2025-11-25")
-  expect dismissals(provision, history).is_empty()
+  expect idle_starts(provision, history).is_empty()
 }
 
 test "another event's restart doesn't hide a start that didn't count" {
-  expect dismissals(permit(), issued_and(["2025-05-29 renewed", "2025-05-29 inspection"]))
-    == [dismissal("2025-05-29", "renewed", running)]
+  expect idle_starts(permit(), issued_and(["2025-05-29 renewed", "2025-05-29 inspection"]))
+    == [idle_start("2025-05-29", "renewed", running)]
 }
 
 test "a start on the day of a stop is dismissed, running or not, and even if it's a restart too" {
@@ -108,19 +108,19 @@ test "a start on the day of a stop is dismissed, running or not, and even if it'
   earlier = each("2025-01-15 called", "2025-01-15 completed")
   history = issued_and([earlier, "2025-02-01 renewed", "2025-02-01 completed"])
   expect periods(provision, history) == kept_for_good()
-  expect dismissals(provision, history) == [dismissal("2025-02-01", "renewed", stopped)]
+  expect idle_starts(provision, history) == [idle_start("2025-02-01", "renewed", stopped)]
 }
 
 test "each start that didn't count is named, once" {
   provision = permit([CaseClock { ..lapse_clock(), starts: ["issued", "renewed", "issued"] }])
-  expect dismissals(provision, issued_and(["2025-03-01 renewed", "2025-03-01 issued"]))
-    == ["issued", "renewed"].map(event => dismissal("2025-03-01", event, running))
+  expect idle_starts(provision, issued_and(["2025-03-01 renewed", "2025-03-01 issued"]))
+    == ["issued", "renewed"].map(event => idle_start("2025-03-01", event, running))
 }
 
 test "no start is dismissed on a day that begins a run" {
   day = each("2025-07-01", "2025-08-28")
   history = issued_and([extended, "{day} revoked", "{day} issued", "{day} renewed"])
-  expect dismissals(permit(), history).is_empty()
+  expect idle_starts(permit(), history).is_empty()
 }
 
 test "two starts on a day that begins a run have one reason, which names the first listed" {

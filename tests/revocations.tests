@@ -1,8 +1,6 @@
 import editions { CaseClock, Due, Extension }
 import ./helpers { clock_reasons, date, explained, listed, periods, ruling_on, state_on }
-import ./permits { due, forfeits_on, issued_and, kept_for_good, lapse_clock, permit }
-
-const extended = "2025-01-10 extended"
+import ./permits { due, extended, forfeits_on, issued_and, kept_for_good, lapse_clock, permit }
 
 test "a revocation takes back every extension" {
   day = each("2025-04-01", "2025-05-29")

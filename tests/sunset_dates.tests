@@ -2,7 +2,7 @@
 import editions { Countdown, Due, Provision, Sunset, Transition, Window }
 import ./helpers { date, events, headline, listed, ruling_on }
 import ./permits { issued_and, permit }
-import ./prices { price_with }
+import ./prices { notice_sunset, price_with }
 
 const noticed: List<Str> = [
   "2021-01-01 signed_up",
@@ -11,8 +11,8 @@ const noticed: List<Str> = [
   "2024-03-01 notice",
 ]
 
-fn after_notice(window: Window? = Window {}) -> Sunset {
-  Sunset { deadline: :after("notice", :days(90)), unless: "elected", window }
+fn waivable_notice(window: Window? = Window {}) -> Sunset {
+  Sunset { ..notice_sunset(window), unless: "elected" }
 }
 
 fn ended_by(sunsets: [Sunset]) -> Provision { price_with(Transition { sunsets }) }
@@ -22,7 +22,7 @@ fn last_reason(provision: Provision, history: [Str], day: Str) -> Text {
 }
 
 test "a ruling and the sunset's reason give the notice that counted" {
-  provision = ended_by([after_notice()])
+  provision = ended_by([waivable_notice()])
   expect headline(provision, noticed, "2024-03-15")
     == "price: A (grandfathered), due to sunset on 2024-05-01, 90 days after notice on 2024-02-01"
   expect last_reason(provision, noticed, "2024-05-01")
@@ -31,12 +31,12 @@ test "a ruling and the sunset's reason give the notice that counted" {
 }
 
 test "the notice and the election are data too" {
-  provision = ended_by([after_notice()])
+  provision = ended_by([waivable_notice()])
   countdown = Countdown { from: events(["2024-02-01 notice"])[0], span: :days(90) }
   expect ruling_on(provision, noticed, "2024-03-15").due
     == Due { date: date("2024-05-01"), cause: :sunset, countdown }
   expect ruling_on(provision, noticed, "2024-05-01").reasons.last()?.finding
-    == :sunset("A", after_notice(), "B", countdown)
+    == :sunset("A", waivable_notice(), "B", countdown)
 
   election = "2024-04-01 elected"
   expect ruling_on(provision, noticed + [election], "2024-05-01").reasons.last()?.finding
@@ -44,24 +44,24 @@ test "the notice and the election are data too" {
 }
 
 test "with no window, the first notice of all counts" {
-  expect last_reason(ended_by([after_notice(none)]), noticed, "2024-01-30")
+  expect last_reason(ended_by([waivable_notice(none)]), noticed, "2024-01-30")
     == "2024-01-30: A sunsets by its deadline of 90 days after notice on 2023-11-01, "
       + "with no elected before then, and gives way to B"
 }
 
 test "the list leaves the notice out of its text" {
-  expect listed(ended_by([after_notice()]), noticed, "2024-03-15").map(entry => "{entry}")
+  expect listed(ended_by([waivable_notice()]), noticed, "2024-03-15").map(entry => "{entry}")
     == ["Ann relies on A of price, due to sunset on 2024-05-01"]
 }
 
 test "a waiver's reason gives the earliest election that counted" {
   history = noticed + ["2024-04-10 elected", "2024-04-01 elected", "2023-12-01 elected"]
-  expect last_reason(ended_by([after_notice()]), history, "2024-05-01")
+  expect last_reason(ended_by([waivable_notice()]), history, "2024-05-01")
     == "2024-05-01: a sunset of A is waived, since elected on 2024-04-01 came in time"
 }
 
 test "of the sunsets that fall together, both go by the first listed that wasn't waived" {
-  notice = Sunset { ..after_notice(), unless: none }
+  notice = notice_sunset()
   reminder = Sunset { deadline: :after("reminder", :months(1)) }
   fixed = Sunset { deadline: :on(date("2024-05-01")) }
   (sunsets, due, deadline) = each(
@@ -71,7 +71,7 @@ test "of the sunsets that fall together, both go by the first listed that wasn't
       "90 days after notice on 2024-02-01",
     ),
     (
-      [after_notice(), reminder],
+      [waivable_notice(), reminder],
       ", 1 month after reminder on 2024-04-01",
       "1 month after reminder on 2024-04-01",
     ),

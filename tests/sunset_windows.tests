@@ -1,17 +1,17 @@
 import editions { Edition, Forfeiture, Provision, Reinstatement, Sunset, Transition, Window }
 import ./helpers { date, edition, explained, headline, listed, periods, timeline_of }
-import ./prices { price, price_with, signed_up }
+import ./prices { notice_sunset, price, price_with, signed_up }
 
 const notice_of_a = "2024-02-01 notice"
 
 fn after_notice(window: Window? = Window {}) -> Transition {
-  Transition { sunsets: [Sunset { deadline: :after("notice", :days(90)), window }] }
+  Transition { sunsets: [notice_sunset(window)] }
 }
 
 // A and B each last until 90 days after a notice that comes once they're replaced.
 fn with_notices() -> Provision { price_with(after_notice(), after_notice()) }
 
-fn with_election() -> Provision {
+fn with_election_under_b() -> Provision {
   sunset = Sunset { deadline: :on(date("2026-07-01")), unless: "elected", window: Window {} }
   price_with(after_notice(), Transition { sunsets: [sunset] })
 }
@@ -92,9 +92,11 @@ test "a window includes both its ends, and the sunset may fall after it has clos
 test "a waiver has to be within the window, and before the deadline" {
   early = "2025-01-15 elected"
   moves = keeps_b + ["2026-07-01 C (current)"]
-  expect periods(with_election(), [signed_up, notice_of_a, early]) == moves
-  expect periods(with_election(), [signed_up, notice_of_a, early, "2026-06-30 elected"]) == keeps_b
-  expect periods(with_election(), [signed_up, notice_of_a, early, "2026-07-01 elected"]) == moves
+  expect periods(with_election_under_b(), [signed_up, notice_of_a, early]) == moves
+  expect periods(with_election_under_b(), [signed_up, notice_of_a, early, "2026-06-30 elected"])
+    == keeps_b
+  expect periods(with_election_under_b(), [signed_up, notice_of_a, early, "2026-07-01 elected"])
+    == moves
 }
 
 test "an event within the window counts even if the case had no edition yet" {
@@ -127,20 +129,20 @@ test "a window may close on the day that it opens" {
 }
 
 // Returns each reason that says that an event doesn't count for a sunset.
-fn dismissals(provision: Provision, history: [Str]) -> List<Text> {
+fn missed_windows(provision: Provision, history: [Str]) -> List<Text> {
   reasons = timeline_of(provision, history).reasons
   reasons.filter(each => each.finding is :outside_sunset_window(_, _)).map(each => "{each}")
 }
 
 test "the reasons say that a notice came before its window opened" {
-  expect dismissals(with_notices(), [signed_up, notice_of_a, "2025-12-31 notice"])
+  expect missed_windows(with_notices(), [signed_up, notice_of_a, "2025-12-31 notice"])
     == ["2025-12-31: notice doesn't count for a sunset of B, being outside its window"]
-  expect dismissals(with_notices(), [signed_up, notice_of_a, "2026-01-01 notice"]) == []
+  expect missed_windows(with_notices(), [signed_up, notice_of_a, "2026-01-01 notice"]) == []
 }
 
 test "the reasons say that a notice came after its window closed, even if it's a repeat" {
   provision = price_with(after_notice(Window { through: date("2024-02-01") }))
-  expect dismissals(provision, [signed_up, notice_of_a, "2024-02-02 notice"])
+  expect missed_windows(provision, [signed_up, notice_of_a, "2024-02-02 notice"])
     == ["2024-02-02: notice doesn't count for a sunset of A, being outside its window"]
 }
 
@@ -148,13 +150,11 @@ test "an event is dismissed once, and only if it misses every sunset that names 
   spring = Window { from: date("2023-03-01"), through: date("2023-05-31") }
   waivable = Sunset { deadline: :on(date("2025-01-01")), unless: "notice", window: spring }
   history = [signed_up, "2023-05-31 notice", "2023-06-01 notice", notice_of_a]
-  expect dismissals(
-    price_with(Transition { sunsets: after_notice().sunsets + [waivable] }),
-    history,
-  ) == ["2023-06-01: notice doesn't count for a sunset of A, being outside its window"]
+  expect missed_windows(price_with(Transition { sunsets: [notice_sunset(), waivable] }), history)
+    == ["2023-06-01: notice doesn't count for a sunset of A, being outside its window"]
 
-  unlimited = Transition { sunsets: [waivable] + after_notice(none).sunsets }
-  expect dismissals(price_with(unlimited), history) == []
+  unlimited = Transition { sunsets: [waivable, notice_sunset(none)] }
+  expect missed_windows(price_with(unlimited), history) == []
 }
 
 test "an event that misses a sunset's window may still count in another role" {
@@ -169,22 +169,22 @@ test "an event that misses a sunset's window may still count in another role" {
 }
 
 test "only the sunsets of the edition that the case holds dismiss an event" {
-  expect dismissals(with_notices(), ["2021-02-28 notice", signed_up]) == []
-  expect dismissals(with_election(), [signed_up, "2023-01-01 elected"]) == []
+  expect missed_windows(with_notices(), ["2021-02-28 notice", signed_up]) == []
+  expect missed_windows(with_election_under_b(), [signed_up, "2023-01-01 elected"]) == []
 
   // On the day of A's sunset, the case already holds B.
-  expect dismissals(with_notices(), [signed_up, notice_of_a, "2024-05-01 notice"])
+  expect missed_windows(with_notices(), [signed_up, notice_of_a, "2024-05-01 notice"])
     == ["2024-05-01: notice doesn't count for a sunset of B, being outside its window"]
 }
 
 test "the newest edition's window hasn't opened, unless it gives a date" {
   open = Window { from: date("2020-01-01") }
   only = edition("A", "2020-01-01")
-  expect dismissals(price([Edition { ..only, transition: after_notice() }]), [
+  expect missed_windows(price([Edition { ..only, transition: after_notice() }]), [
     signed_up,
     notice_of_a,
   ]) == ["2024-02-01: notice doesn't count for a sunset of A, being outside its window"]
-  expect dismissals(price([Edition { ..only, transition: after_notice(open) }]), [
+  expect missed_windows(price([Edition { ..only, transition: after_notice(open) }]), [
     signed_up,
     notice_of_a,
   ]) == []
@@ -196,7 +196,11 @@ test "a sunset with a window says that only events within it counted" {
 }
 
 test "a sunset doesn't deny an election that came outside its window" {
-  expect explained(with_election(), [signed_up, notice_of_a, "2025-01-15 elected"], "2026-07-01")
+  expect explained(
+    with_election_under_b(),
+    [signed_up, notice_of_a, "2025-01-15 elected"],
+    "2026-07-01",
+  )
       .lines()
       .last_items(4)
     == [
