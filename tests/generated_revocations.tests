@@ -1,59 +1,19 @@
-// Few of the random worlds revoke anything at an awkward moment. These histories are crowded with
-// one short clock's events, so that many do.
-import editions { CaseClock, Event, Extension, Provision, Reason, Rulebook, Span }
-import random { Rng }
-import time { Date }
-import ./helpers { date, events }
+// Compares the package with the model, on worlds that are crowded with extensions and revocations.
+import editions { Reason }
+import ./crowded_worlds { crowded_world_count, some_crowded_world }
 import ./model { model_course }
-import ./permits { lapse_clock, permit }
-
-pub const history_count = 2000
-
-const names: List<Text> = [
-  "renewed", "renewed", "extended", "extended", "extended", "revoked", "revoked", "inspection",
-  "appealed", "decided", "completed",
-]
-
-fn calendar() -> List<Date> { date("2025-01-20").through(date("2025-08-31")) }
-
-fn some_span(edit rng: Rng) -> Span {
-  if rng.below(4) == 0 { :months(1) } else { :days(rng.below(15)) }
-}
-
-fn some_permit(edit rng: Rng) -> Provision {
-  extensions = List.filled_by(1 + rng.below(2), _ => Extension {
-    event: "extended",
-    span: some_span(edit rng),
-    limit: 1 + rng.below(2),
-  })
-
-  permit([CaseClock { ..lapse_clock(), span: :days(1 + rng.below(8)), extensions }])
-}
-
-pub fn some_case(seed: Int) -> (Provision, List<Event>) {
-  var rng = random.new(u64(seed))
-  days = calendar()
-  history = events(["2025-01-20 applied", "2025-01-20 issued"]) + List.filled_by(25, _ => Event {
-    name: names[rng.below(names.size)],
-    date: days[rng.below(25)],
-  })
-
-  (some_permit(edit rng), history)
-}
 
 test "crowded histories agree with the model, reasons and all" {
   set_time_limit(120s)
-  days = calendar()
-  for seed in 0..history_count {
-    (provision, history) = some_case(seed)
-    course = model_course(provision, history, days)
-    rulebook = Rulebook.new([provision])
-    timeline = rulebook.timelines(history)[0]
+  for seed in 0..crowded_world_count {
+    world = some_crowded_world(seed)
+    course = model_course(world.provisions[0], world.history, world.calendar)
+    timeline = world.rulebook.timelines(world.history)[0]
     expect (seed, timeline.reasons) == (seed, course.reasons)
-    expect (seed, days.map(day => timeline.on(day))) == (seed, course.answers)
+    expect (seed, world.calendar.map(day => timeline.on(day))) == (seed, course.answers)
 
-    for at, day in days[..25] {
-      ruling = rulebook.decide(history, day)[0]
+    for at, day in world.ruling_days {
+      ruling = world.rulebook.decide(world.history, day)[0]
       expect (seed, day, ruling.governing, ruling.clocks[0].state)
         == (seed, day, course.answers[at], course.states[at][0])
     }
@@ -61,7 +21,7 @@ test "crowded histories agree with the model, reasons and all" {
 }
 
 // Says what a revocation left the clock with, and for no time, what happened next.
-fn outcome(reason: Reason, later: [Reason]) -> Str? {
+fn revocation_outcome(reason: Reason, later: [Reason]) -> Str? {
   :clock(_, :revoked(_, state)) = reason.finding else return none
   if state is :paused(_) { return "paused" }
   if state is :due(_) { return "running" }
@@ -74,11 +34,11 @@ fn outcome(reason: Reason, later: [Reason]) -> Str? {
 
 test "the crowded histories reach each outcome of a revocation" {
   var counts = Map<Text, Int>()
-  for seed in 0..history_count {
-    (provision, history) = some_case(seed)
-    reasons = Rulebook.new([provision]).timelines(history)[0].reasons
+  for seed in 0..crowded_world_count {
+    world = some_crowded_world(seed)
+    reasons = world.rulebook.timelines(world.history)[0].reasons
     for at, reason in reasons {
-      if outcome(reason, reasons[at + 1..]) is some(kind) { counts.increment(kind) }
+      if revocation_outcome(reason, reasons[at + 1..]) is some(kind) { counts.increment(kind) }
     }
   }
 

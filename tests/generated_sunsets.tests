@@ -1,7 +1,6 @@
 // Checks the printed dates behind a sunset as a customer would, without the model.
-import editions { Event, Provision, Reason, Span, Timeline }
+import editions { Event, Provision, Reason, Timeline }
 import time { Date }
-import ./clock_model { plus }
 import ./helpers { date }
 import ./worlds { Scale, some_world }
 
@@ -11,12 +10,20 @@ fn event_after(words: Str, line: Str) -> Event? {
   Event { name, date: date(day.trim_suffix(",")) }
 }
 
-// Reads a span and its event, as in "90 days after notice on 2024-02-01".
-fn countdown_in(line: Str) -> (Span, Event)? {
-  event = try event_after(" after ", line)
+// A deadline as it's printed, as in "90 days after notice on 2024-02-01".
+data PrintedDeadline { count: Size, unit: Text, from: Event }
+
+fn deadline_in(line: Str) -> PrintedDeadline? {
+  from = try event_after(" after ", line)
   [.., number, unit] = line.cut_text(" after ").0.words().list() else return none
-  count = try Size.of(try number.replace(",", "").to_int())
-  (if unit.starts_with("day") { Span.days(count) } else { Span.months(count) }, event)
+  PrintedDeadline { count: try Size.of(try number.replace(",", "").to_int()), unit, from }
+}
+
+// Returns the day that a customer would find on a calendar.
+fn PrintedDeadline.day(self) -> Date {
+  start = @from.date
+  day = if @unit.starts_with("day") { start.plus_days(@count) } else { start.plus_months(@count) }
+  day else panic("a world's spans end within the calendar")
 }
 
 fn has_happened(event: Event, history: [Event], timeline: Timeline) -> Bool {
@@ -41,10 +48,10 @@ test "a sunset counts from an event that happened, and a waiver's came before it
           waiver = event_after(" since ", line) else panic("{line} gives no date")
           expect has_happened(waiver, world.history, timeline) and waiver.date < reason.date
         } else if line.contains(" sunsets ") and line.contains(" after ") {
-          (span, event) = countdown_in(line) else panic("{line} gives no date")
+          deadline = deadline_in(line) else panic("{line} gives no date")
           earliest = replaced(world.provisions[which], line.words().list()[1]) else panic("{line}")
-          expect has_happened(event, world.history, timeline)
-          expect (line, max(plus(event.date, span), earliest)) == (line, reason.date)
+          expect has_happened(deadline.from, world.history, timeline)
+          expect (line, max(deadline.day(), earliest)) == (line, reason.date)
         }
       }
     }
@@ -63,10 +70,10 @@ test "a ruling that's due to sunset counts from the same event as the sunset wil
         due = ruling.sunset else continue
         lines = world.rulebook.timelines(known)[which].reasons.map(reason => "{reason}")
         fallen = lines.filter(line => line.starts_with("{due}") and line.contains(" sunsets "))
-        countdown = countdown_in("{ruling}".lines()[0])
-        expect (seed, fallen.map(line => countdown_in(line))) == (seed, [countdown])
-        if countdown is some((span, event)) {
-          expect plus(event.date, span) == due
+        printed = deadline_in("{ruling}".lines()[0])
+        expect (seed, fallen.map(line => deadline_in(line))) == (seed, [printed])
+        if printed is some(deadline) {
+          expect deadline.day() == due
           count += 1
         }
       }

@@ -1,5 +1,6 @@
-// The proofs and the model stop at a reason's data. This checks its words where they could say more
-// than the data does: one event can have several roles, and may miss one but play another.
+// The proofs and the model stop at a reason's data. This checks its words in random worlds, where
+// they could say more than the data does: one event can have several roles, and may miss one but
+// play another.
 import editions { Event, Provision, Reason, Rulebook }
 import ./worlds { some_world }
 
