@@ -3,20 +3,13 @@ import editions { Due, Event, Provision, Reliance, Rulebook }
 import random
 import time { Date }
 import ./model { Course, model_course, model_flaws, model_mentions }
-import ./worlds { Scale, World, some_draft, some_world }
-
-// The model lives through each day, so there are fewer of the worlds that last for years.
-table world_count(scale: Scale) -> Int {
-  :weeks  => 1500
-  :months => 2000
-  :years  => 1000
-}
+import ./worlds { Kind, World, some_draft, some_world }
 
 test "rulings and timelines agree with the model on every day, reasons and all" {
   set_time_limit(120s)
-  scale = each(Scale.all)
-  for seed in 0..world_count(scale) {
-    world = some_world(scale, seed)
+  kind = each(Kind.all)
+  for seed in kind.seeds() {
+    world = some_world(kind, seed)
     courses = world.provisions.map(each => model_course(each, world.history, world.calendar))
     timelines = world.rulebook.timelines(world.history)
     expect timelines.map(each => each.provision) == world.provisions.map(each => each.name)
@@ -77,12 +70,12 @@ fn move_on(course: Course, date: Date, is_forfeited: Bool) -> Due {
 
 test "a due date is the day that the model moves the case, if nothing more happens" {
   set_time_limit(120s)
-  scale = each(Scale.all)
-  for seed in 0..world_count(scale) {
-    world = some_world(scale, seed)
+  kind = each(Kind.all)
+  for seed in kind.seeds() {
+    world = some_world(kind, seed)
     day = world.day_to_list(seed)
     cases: Map<Text, List<Event>> =
-      Map.of_pairs([("zoe", world.history), ("al", some_world(scale, seed + 1).history)])
+      Map.of_pairs([("zoe", world.history), ("al", some_world(kind, seed + 1).history)])
     var expected = List<Reliance>()
     for case, history in cases {
       entries = world.provisions.map(provision => world.reliance(case, provision, history, day))
@@ -102,9 +95,9 @@ fn printed(rulebook: Rulebook, history: [Event]) -> Text {
 
 test "the order of events and editions makes no difference, and nor do repeats" {
   set_time_limit(120s)
-  scale = each(Scale.all)
-  for seed in 0..world_count(scale) {
-    world = some_world(scale, seed)
+  kind = each(Kind.all)
+  for seed in kind.seeds() {
+    world = some_world(kind, seed)
     var history = world.history + world.history, rng = random.new(u64(seed))
     rng.shuffle(edit history)
     reversed =
@@ -115,9 +108,9 @@ test "the order of events and editions makes no difference, and nor do repeats" 
 
 test "each period differs from the last, and begins with a reason" {
   set_time_limit(120s)
-  scale = each(Scale.all)
-  for seed in 0..world_count(scale) {
-    world = some_world(scale, seed)
+  kind = each(Kind.all)
+  for seed in kind.seeds() {
+    world = some_world(kind, seed)
     for timeline in world.rulebook.timelines(world.history) {
       expect timeline.reasons.map(reason => reason.date).is_sorted()
       for at, period in timeline.periods {
@@ -129,9 +122,9 @@ test "each period differs from the last, and begins with a reason" {
 }
 
 test "rules are refused exactly when they have a flaw, and the refusal names one" {
-  scale = each(Scale.all)
-  for seed in 0..world_count(scale) {
-    draft = some_draft(scale, seed)
+  kind = each(Kind.all)
+  for seed in kind.seeds() {
+    draft = some_draft(kind, seed)
     flaws = model_flaws(draft)
     _ = Rulebook.new([draft]) catch e {
       expect (seed, e.provision, flaws.has(e.flaw)) == (seed, "price", true)
@@ -144,9 +137,9 @@ test "rules are refused exactly when they have a flaw, and the refusal names one
 
 test "the unknown events are those that no provision mentions, and they have no effect" {
   set_time_limit(120s)
-  scale = each(Scale.weeks, Scale.months)
-  for seed in 0..world_count(scale) {
-    world = some_world(scale, seed)
+  kind = each(Kind.weeks, Kind.clocks, Kind.revocations)
+  for seed in kind.seeds() {
+    world = some_world(kind, seed)
     var unknown = List<Text>()
     for event in world.history {
       if not world.provisions.any(each => model_mentions(each, event.name)) {
@@ -162,10 +155,10 @@ test "the unknown events are those that no provision mentions, and they have no 
 
 test "the worlds reach the rare kinds of reason" {
   set_time_limit(120s)
-  scale = each(Scale.weeks, Scale.years)
+  kind = each(Kind.weeks, Kind.years)
   var text = ""
-  for seed in 0..world_count(scale) {
-    world = some_world(scale, seed)
+  for seed in kind.seeds() {
+    world = some_world(kind, seed)
     text.add(printed(world.rulebook, world.history))
   }
 
@@ -180,10 +173,12 @@ test "the worlds reach the rare kinds of reason" {
 test "the worlds with clocks reach each kind of step and of due date" {
   set_time_limit(120s)
   var text = ""
-  for seed in 0..world_count(:months) {
-    world = some_world(:months, seed)
-    for ruling in world.rulebook.decide(world.history, world.day_to_list(seed)) {
-      text.add("{ruling}")
+  for kind in [Kind.clocks, Kind.revocations] {
+    for seed in kind.seeds() {
+      world = some_world(kind, seed)
+      for ruling in world.rulebook.decide(world.history, world.day_to_list(seed)) {
+        text.add("{ruling}")
+      }
     }
   }
 

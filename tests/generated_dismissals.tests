@@ -2,7 +2,7 @@
 // they could say more than the data does: one event can have several roles, and may miss one but
 // play another.
 import editions { Event, Provision, Reason, Rulebook }
-import ./worlds { some_world }
+import ./worlds { Kind, some_world }
 
 // An event can miss one edition's sunset and still count for another's, so each is a role.
 const roles: List<Text> =
@@ -48,7 +48,7 @@ fn dismissed_by(reason: Reason) -> List<Event> {
 
 test "whatever a reason says had no effect can be left out, and every answer stays the same" {
   set_time_limit(120s)
-  for seed in 0..1500 {
+  for seed in Kind.weeks.seeds() {
     world = some_world(:weeks, seed)
     history = world.history.flat_map(event => in_roles(event, roles))
     for which, timeline in world.rulebook.timelines(world.history) {

@@ -2,7 +2,7 @@
 import editions { CaseClock, Reason }
 import time { Date }
 import ./crowded_worlds { crowded_world_count, some_crowded_world }
-import ./worlds { World, some_world }
+import ./worlds { Kind, World, some_world }
 
 fn lines_about(clock: CaseClock, day: Date, reasons: [Reason]) -> List<Text> {
   reasons
@@ -33,7 +33,8 @@ fn expect_starts_are_explained(world: World, seed: Int) {
 
 test "every start either gives the clock its span, or is said not to count, and why" {
   set_time_limit(120s)
-  for seed in 0..2000 { expect_starts_are_explained(some_world(:months, seed), seed) }
+  kind = each(Kind.clocks, Kind.revocations)
+  for seed in kind.seeds() { expect_starts_are_explained(some_world(kind, seed), seed) }
 }
 
 test "every start in a crowded world is explained too" {

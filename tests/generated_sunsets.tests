@@ -2,7 +2,7 @@
 import editions { Event, Provision, Reason, Timeline }
 import time { Date }
 import ./helpers { date }
-import ./worlds { Scale, some_world }
+import ./worlds { Kind, some_world }
 
 // Reads the event that follows these words, as in "after notice on 2024-02-01".
 fn event_after(words: Str, line: Str) -> Event? {
@@ -38,9 +38,9 @@ fn replaced(provision: Provision, name: Str) -> Date? {
 
 test "a sunset counts from an event that happened, and a waiver's came before it" {
   set_time_limit(120s)
-  scale = each(Scale.all)
-  for seed in 0..1000 {
-    world = some_world(scale, seed)
+  kind = each(Kind.all)
+  for seed in kind.seeds() {
+    world = some_world(kind, seed)
     for which, timeline in world.rulebook.timelines(world.history) {
       for reason in timeline.reasons {
         line = "{reason}"
@@ -60,10 +60,10 @@ test "a sunset counts from an event that happened, and a waiver's came before it
 
 test "a ruling that's due to sunset counts from the same event as the sunset will" {
   set_time_limit(120s)
-  scale = each(Scale.all)
+  kind = each(Kind.all)
   var count = 0
-  for seed in 0..1000 {
-    world = some_world(scale, seed)
+  for seed in kind.seeds() {
+    world = some_world(kind, seed)
     for day in world.ruling_days[..16] {
       known = world.history.filter(event => event.date <= day)
       for which, ruling in world.rulebook.decide(world.history, day) {

@@ -8,8 +8,17 @@ import time { Date }
 import ./helpers { date }
 import ./model { model_flaws }
 
-// How long a world lasts. Only those that last for months have clocks.
-pub type Scale = weeks | months | years
+// The kinds of world. Those with clocks last for months, and only the last kind has revocations.
+// The model lives through each day, so there are fewer of the worlds that last for years. Worlds
+// with revocations have their own seeds, so that they repeat none of the others with clocks.
+pub table Kind | count: Size | first_seed: Size | has_clocks: Bool | last_day: Str {
+  weeks        | 1500        | 0                | false            | "2024-03-15"
+  years        | 1000        | 0                | false            | "2033-09-30"
+  clocks       | 1500        | 0                | true             | "2024-09-30"
+  revocations  | 500         | 1500             | true             | "2024-09-30"
+}
+
+pub fn Kind.seeds(self) -> List<Int> { List.filled_by(@count, at => @first_seed + at) }
 
 pub data World {
   provisions: List<Provision>,
@@ -22,7 +31,7 @@ pub data World {
 }
 
 // The dates in rules and histories are drawn from `dates`.
-data Dice { rng: Rng, scale: Scale, dates: List<Date>, has_revocations: Bool }
+data Dice { rng: Rng, kind: Kind, dates: List<Date> }
 
 fn Dice.below(edit self, limit: Size) -> Size { @rng.below(limit) }
 
@@ -34,7 +43,7 @@ fn Dice.plain_name(edit self) -> Text { ["trigger", "p", "q", "r", "s"][@below(5
 
 // Where there are clocks, most clauses name one.
 fn Dice.name(edit self) -> Text {
-  if @scale is :months and @below(3) > 0 { clock_names[@below(3)] } else { @plain_name() }
+  if @kind.has_clocks and @below(3) > 0 { clock_names[@below(3)] } else { @plain_name() }
 }
 
 // Clocks have more names to draw from, or most would be stopped before they ran out. This is seldom
@@ -48,12 +57,16 @@ fn Dice.clock_event(edit self) -> Text {
 }
 
 fn Dice.event(edit self) -> Event {
-  Event { name: if @scale is :months { @clock_event() } else { @name() }, date: @day() }
+  Event { name: if @kind.has_clocks { @clock_event() } else { @name() }, date: @day() }
 }
 
 fn Dice.span(edit self) -> Span {
-  match @scale {
-    :weeks | :months => if @below(4) == 0 { :months(@below(2)) } else { :days(@below(8)) }
+  match @kind {
+    :weeks | :clocks | :revocations => if @below(4) == 0 {
+      :months(@below(2))
+    } else {
+      :days(@below(8))
+    }
     :years => if @below(4) > 0 {
       :months(6 * @below(11))
     } else {
@@ -122,7 +135,11 @@ fn Dice.clock(edit self, name: Str) -> CaseClock {
     restarts: List.filled_by(@below(3), _ => @clock_event()),
     stops: List.filled_by([0, 0, 1, 2][@below(4)], _ => @clock_event()),
     extensions: List.filled_by(@below(3), _ => @extension()),
-    revocations: if @has_revocations { List.filled_by(@below(3), _ => @clock_event()) } else { [] },
+    revocations: if @kind is :revocations {
+      List.filled_by(@below(3), _ => @clock_event())
+    } else {
+      []
+    },
     pauses: List.filled_by(@below(3), _ => Pause { begins: @clock_event(), ends: @clock_event() }),
   }
 }
@@ -133,7 +150,7 @@ fn Dice.draft(edit self, name: Str, edition_count: Size, clock_count: Size) -> P
   trigger: Text = if @below(3) > 0 { "trigger" } else { @name() }
   editions = List.filled_by(edition_count, at => Edition {
     name: "E{if @below(20) == 0 { 0 } else { at }}",
-    effective: if @scale is :months { @dates[@below(12)] } else { @day() },
+    effective: if @kind.has_clocks { @dates[@below(12)] } else { @day() },
     transition: @transition(),
   })
 
@@ -152,54 +169,47 @@ fn Dice.provision(edit self, name: Str) -> Provision {
 }
 
 fn Dice.clock_count(edit self) -> Size {
-  if @scale is :months { @below(4) } else { 0 }
+  if @kind.has_clocks { @below(4) } else { 0 }
 }
 
-// The first 1,500 seeds draw no revocations, and so check the rules that have none.
-fn Dice.new(scale: Scale, seed: Int) -> Dice {
-  Dice { rng: random.new(u64(seed)), scale, dates: dates_for(scale), has_revocations: seed >= 1500 }
+fn Dice.new(kind: Kind, seed: Int) -> Dice {
+  Dice { rng: random.new(u64(seed)), kind, dates: dates_for(kind) }
 }
 
 // Over years, the dates are at the ends of February and August, so that spans often end on an
 // event's day or beside it, and in a short month.
-fn dates_for(scale: Scale) -> List<Date> {
-  if scale is :weeks { return date("2024-01-20").through(date("2024-02-08")) }
-  if scale is :months { return date("2024-01-20").through(date("2024-03-05")) }
+fn dates_for(kind: Kind) -> List<Date> {
+  if kind is :weeks { return date("2024-01-20").through(date("2024-02-08")) }
+  if kind.has_clocks { return date("2024-01-20").through(date("2024-03-05")) }
   [2024, 2025, 2026, 2027, 2028].flat_map(year => {
     date("{year}-02-28").through(date("{year}-03-01")) + [date("{year}-08-31")]
   })
 }
 
-table last_day(scale: Scale) -> Str {
-  :weeks  => "2024-03-15"
-  :months => "2024-09-30"
-  :years  => "2033-09-30"
-}
-
-pub fn some_draft(scale: Scale, seed: Int) -> Provision {
-  var dice = Dice.new(scale, seed)
+pub fn some_draft(kind: Kind, seed: Int) -> Provision {
+  var dice = Dice.new(kind, seed)
   dice.draft("price", seed % 5, dice.clock_count())
 }
 
-pub fn some_world(scale: Scale, seed: Int) -> World {
-  var dice = Dice.new(scale, seed)
+pub fn some_world(kind: Kind, seed: Int) -> World {
+  var dice = Dice.new(kind, seed)
   provisions = List.filled_by(1 + dice.below(3), at => dice.provision(["price", "area", "tax"][at]))
   var history = List.filled_by(dice.below(25), _ => dice.event())
 
   // An early trigger and early editions leave many cases grandfathered while their clocks run.
-  if scale is :months and dice.below(5) > 0 {
+  if kind.has_clocks and dice.below(5) > 0 {
     history.push(Event { name: "trigger", date: dice.dates[dice.below(5)] })
   }
 
-  calendar = date("2024-01-20").through(date(last_day(scale)))
+  calendar = date("2024-01-20").through(date(kind.last_day))
   World {
     provisions,
     rulebook: Rulebook.new(provisions) catch e { panic("{e}") },
     history,
     calendar,
-    ruling_days: match scale {
+    ruling_days: match kind {
       :weeks => calendar
-      :months => calendar[..60]
+      :clocks | :revocations => calendar[..60]
       :years => dice.dates
     },
   }
