@@ -1,5 +1,5 @@
 // Defines what governs a case on a day, as README.md and NOTES.md describe it. The package's
-// answers are proved to be these. Like terms.stet, it's never compiled, and calls none of the code
+// answers are proved to be these. Like terms/, it's never compiled, and calls none of the code
 // that it judges.
 part proofs/definition, proofs/hindsight
 
@@ -8,10 +8,10 @@ import ./history { Event }
 import ./rules { CaseClock, Forfeiture, Window }
 import ./schedule { Schedule }
 import ./standing { Governing }
-import ./terms {
-  agree_through, day_before, deadline, falls_on, forfeits, has_started, is_allowed, is_cured_by,
-  is_reinstated_on, is_replaced, sunsets_on,
-}
+import ./terms/answers { has_started, is_allowed }
+import ./terms/dates { agree_through, day_before, is_replaced }
+import ./terms/forfeitures { forfeits, is_cured_by, is_reinstated_on }
+import ./terms/sunsets { deadline, falls_on, sunsets_on }
 import ./watch { Watch, same_running_out }
 
 // One case under one provision. An edition goes by its position in the schedule. The clocks go by

@@ -11,7 +11,7 @@ import ./rules
 import ./ruling { is_ruling_for, rule_on }
 import ./schedule { Schedule }
 import ./standing
-import ./terms { has_bad_clock, has_flaw, has_self_waiver }
+import ./terms/flaws { has_bad_clock, has_flaw, has_self_waiver }
 import ./timeline { is_timeline_for, lay_out }
 
 pub type Provision = rules.Provision

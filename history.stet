@@ -1,6 +1,6 @@
 // What has happened to a case.
 import time { Date }
-import ./terms { first_date }
+import ./terms/dates { first_date }
 
 pub data Event { name: Text, date: Date }
 

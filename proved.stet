@@ -5,10 +5,9 @@ import ./editions {
   CaseClock, ClockState, Countdown, Event, Forfeiture, Rulebook, Sunset, Timeline, Window,
 }
 import ./ruling { is_exact_ruling }
-import ./terms {
-  deadline, falls_on, first_date, is_cured_by, is_replaced, is_waived, is_zero, span_end,
-  sunsets_on,
-}
+import ./terms/dates { first_date, is_replaced, is_zero, span_end }
+import ./terms/forfeitures { is_cured_by }
+import ./terms/sunsets { deadline, falls_on, is_waived, sunsets_on }
 import ./timeline { agrees_with_timeline, is_exact, reads_as_defined }
 import ./truth { is_ended_by }
 import ./watch {

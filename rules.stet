@@ -1,6 +1,8 @@
 // The rules as their author writes them. editions.stet gives these types to callers.
 import time { Date }
-import ./terms { is_listed_by, is_named_by, span_end }
+import ./terms/dates { span_end }
+import ./terms/sunsets { is_named_by }
+import ./watch { is_listed_by }
 
 // One thing that has had several editions, such as a price or a safety standard.
 pub data Provision {

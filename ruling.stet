@@ -8,7 +8,9 @@ import ./reason { ClockState, Countdown, Reason }
 import ./rules { CaseClock, Sunset }
 import ./schedule { Schedule }
 import ./standing { Governing }
-import ./terms { day_before, has_started, is_allowed, sunsets_on }
+import ./terms/answers { has_started, is_allowed }
+import ./terms/dates { day_before }
+import ./terms/sunsets { sunsets_on }
 import ./timeline {
   Timeline, is_exact, is_sound, is_timeline_for, lay_out, period_lasts_as_defined, reads_as_defined,
 }

@@ -1,7 +1,7 @@
 // Checks a provision, and puts its editions in order.
 import time { Date }
 import ./rules { CaseClock, Edition, Provision }
-import ./terms {
+import ./terms/flaws {
   has_bad_clock, has_clash, has_dead_clause, has_flaw, has_self_waiver, waives_itself,
 }
 

@@ -8,7 +8,10 @@ import ./reason { Finding }
 import ./rules { Forfeiture, Reinstatement, Window }
 import ./schedule { Schedule }
 import ./sunset { dated_sunsets, missed_events }
-import ./terms { cures, day_before, is_cured_on, is_quiet, is_within_limit, sunsets_on }
+import ./terms/answers { is_quiet }
+import ./terms/dates { day_before }
+import ./terms/forfeitures { cures, is_cured_on, is_within_limit }
+import ./terms/sunsets { sunsets_on }
 import ./truth { all_true, has_opted_in_by, is_cure, is_true, was_uncured }
 
 pub type Status =

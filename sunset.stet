@@ -4,7 +4,7 @@ import ./history { Event, History }
 import ./reason { Countdown }
 import ./rules { Sunset }
 import ./schedule { Schedule }
-import ./terms {
+import ./terms/sunsets {
   counts_from, deadline, falls_on, first_heeded, heeds, is_named_by, is_unheeded, is_waiver_of,
   sunsets_on,
 }

@@ -11,9 +11,10 @@ import ./rules { Edition }
 import ./schedule { Schedule }
 import ./standing { Governing, Standing, governs_as_defined, skips_quiet_days, starts_ready }
 import ./sunset { dated_sunsets }
-import ./terms {
-  agree_through, day_before, has_started, is_allowed, is_quiet, is_reinstated_on, sunsets_on,
-}
+import ./terms/answers { has_started, is_allowed, is_quiet }
+import ./terms/dates { agree_through, day_before }
+import ./terms/forfeitures { is_reinstated_on }
+import ./terms/sunsets { sunsets_on }
 import ./timer { Course, follow }
 import ./truth { is_true }
 

@@ -3,11 +3,11 @@ import time { Date, days_between, epoch_day }
 import ./history { Event, History }
 import ./reason { ClockState, ClockStep, Reason }
 import ./rules { CaseClock, Span }
-import ./terms { is_listed_by, is_zero }
+import ./terms/dates { is_zero }
 import ./truth { is_true_step }
 import ./watch as defined {
-  Watch, date_with, has_come, has_time_left, idle_at_first, number_after, over_quiet_days,
-  span_ends_later,
+  Watch, date_with, has_come, has_time_left, idle_at_first, is_listed_by, number_after,
+  over_quiet_days, span_ends_later,
 }
 
 // What a clock has done up to and including some day, and where that leaves it.

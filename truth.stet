@@ -4,10 +4,9 @@ import ./definition { Case }
 import ./history { Event }
 import ./reason { ClockStep, Countdown, Finding }
 import ./rules { Extension, Forfeiture, Sunset }
-import ./terms {
-  counts_from, cures, day_before, falls_on, first_date, is_cured_by, is_cured_on, is_unheeded,
-  is_waiver_of,
-}
+import ./terms/dates { day_before, first_date }
+import ./terms/forfeitures { cures, is_cured_by, is_cured_on }
+import ./terms/sunsets { counts_from, falls_on, is_unheeded, is_waiver_of }
 import ./watch { Watch, is_used_up }
 
 pub spec fn all_true(findings: [Finding], case: Case, day: Date) -> Bool {

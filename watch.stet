@@ -6,7 +6,7 @@ import time { Date, date_of_epoch_day, epoch_day }
 import ./history { Event }
 import ./reason { ClockState }
 import ./rules { CaseClock, Extension, Pause, Span }
-import ./terms { day_before, is_listed_by, is_zero, span_end }
+import ./terms/dates { day_before, is_zero, span_end }
 
 // One clock, and the events that were recorded for one case.
 pub spec data Watch { clock: CaseClock, events: Set<Event> }
@@ -182,6 +182,16 @@ pub spec fn Watch.has(self, name: Str, day: Date) -> Bool {
 
 pub spec fn Watch.has_any(self, names: [Text], day: Date) -> Bool {
   any name in names { @has(name, day) }
+}
+
+// Whether the clock lists the event, in any role.
+pub spec fn is_listed_by(clock: CaseClock, event: Str) -> Bool {
+  clock.starts.has(event)
+    or clock.restarts.has(event)
+    or clock.stops.has(event)
+    or (any extension in clock.extensions { extension.event == event })
+    or clock.revocations.has(event)
+    or any pause in clock.pauses { pause.begins == event or pause.ends == event }
 }
 
 pub spec fn number_after(span: Span, start: Date) -> Int? { epoch_day(try span_end(span, start)) }
