@@ -9,7 +9,7 @@ import ./rules { CaseClock, Forfeiture, Window }
 import ./schedule { Schedule }
 import ./standing { Governing }
 import ./terms/answers { has_started, is_allowed }
-import ./terms/dates { agree_through, day_before, is_replaced }
+import ./terms/dates { agree_through, day_before, first_day, is_replaced }
 import ./terms/forfeitures { forfeits, is_cured_by, is_reinstated_on }
 import ./terms/sunsets { deadline, falls_on, sunsets_on }
 import ./watch { Watch, same_running_out }
@@ -97,11 +97,12 @@ pub spec fn Case.in_force(self, day: Date) -> Int {
 pub spec fn Case.overnight(self, day: Date) -> Hold {
   opaque
 
-  decreases epoch_day(day) - epoch_day(Date { year: 0, month: 1, day: 1 })
+  decreases epoch_day(day) - epoch_day(first_day)
   claim result.edition <= @in_force(day)
   claim if @has_started(day) { 0 <= result.edition }
 
   if day_before(day) is some(yesterday) and @has_started(yesterday) {
+    // This is `evening(yesterday)`, spelled out so that `evening` and `morning` aren't recursive.
     @after_opt_ins(@after_sunsets(@overnight(yesterday), yesterday), yesterday)
   } else {
     Hold { edition: @in_force(day) }

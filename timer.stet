@@ -3,7 +3,7 @@ import time { Date, days_between, epoch_day }
 import ./history { Event, History }
 import ./reason { ClockState, ClockStep, Reason }
 import ./rules { CaseClock, Span }
-import ./terms/dates { is_zero }
+import ./terms/dates { first_day, is_zero }
 import ./truth { is_true_step }
 import ./watch as defined {
   Watch, date_with, has_come, has_time_left, idle_at_first, is_listed_by, number_after,
@@ -438,7 +438,7 @@ spec fn Timer.watch(self, history: History) -> Watch {
 spec fn number_of(today: Date, left: Int?) -> Int? { epoch_day(today) + try left }
 
 spec fn is_before_calendar(today: Date, left: Int?) -> Bool {
-  number_of(today, left) is some(number) and number < epoch_day(Date { year: 0, month: 1, day: 1 })
+  number_of(today, left) is some(number) and number < epoch_day(first_day)
 }
 
 spec fn Timer.defined_run(self) -> defined.Run? {

@@ -6,7 +6,7 @@ import time { Date, date_of_epoch_day, epoch_day }
 import ./history { Event }
 import ./reason { ClockState }
 import ./rules { CaseClock, Extension, Pause, Span }
-import ./terms/dates { day_before, is_zero, span_end }
+import ./terms/dates { day_before, first_day, is_zero, span_end }
 
 // One clock, and the events that were recorded for one case.
 pub spec data Watch { clock: CaseClock, events: Set<Event> }
@@ -34,8 +34,10 @@ pub spec fn has_come(run: Run?, day: Date) -> Bool {
 pub spec fn Watch.overnight(self, day: Date) -> Run? {
   opaque
 
-  decreases epoch_day(day) - epoch_day(Date { year: 0, month: 1, day: 1 })
+  decreases epoch_day(day) - epoch_day(first_day)
 
+  // This is `evening(yesterday)` and then its delay. Calling `evening` would make it, `noon` and
+  // `morning` part of this recursion, and each would then need a proof that it ends.
   yesterday = try day_before(day)
   noon = @after_starts(after_running_out(@overnight(yesterday), yesterday), yesterday)
   @after_delay(@rest_of_day(noon, yesterday), yesterday)
@@ -151,7 +153,7 @@ pub spec fn Watch.is_paused(self, day: Date) -> Bool {
 pub spec fn Watch.is_open(self, pause: Pause, day: Date) -> Bool {
   opaque
 
-  decreases epoch_day(day) - epoch_day(Date { year: 0, month: 1, day: 1 })
+  decreases epoch_day(day) - epoch_day(first_day)
 
   if @has(pause.begins, day) != @has(pause.ends, day) { return @has(pause.begins, day) }
   day_before(day) is some(yesterday) and @is_open(pause, yesterday)
@@ -229,7 +231,7 @@ pub spec fn Watch.was_last_wound(self, wound: Date, day: Date) -> Bool {
 pub spec fn Watch.unpaused_days(self, first: Date, day: Date) -> Int {
   opaque
 
-  decreases epoch_day(day) - epoch_day(Date { year: 0, month: 1, day: 1 })
+  decreases epoch_day(day) - epoch_day(first_day)
 
   yesterday = day_before(day) else return 0
   if yesterday < first { return 0 }

@@ -60,7 +60,7 @@ pub proof fn holds_what_governs(case: Case, at: Int, day: Date) {
 // A case has opted in ahead of time only if an opt-in of the edition that it holds has counted.
 proof fn opt_in_has_a_cause(case: Case, day: Date) {
   require case.has_started(day), case.evening(day).has_opted_in
-  decreases epoch_day(day) - epoch_day(Date { year: 0, month: 1, day: 1 })
+  decreases epoch_day(day) - epoch_day(first_day)
 
   claim any chosen: Date {
     chosen <= day and case.has_started(chosen) and case.opts_in(case.evening(day).edition, chosen)

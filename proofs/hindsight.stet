@@ -52,7 +52,7 @@ proof fn forfeited_in_both(a: Case, b: Case, day: Date) {
 
 proof fn same_hold(a: Case, b: Case, day: Date) {
   require a.agrees_with(b, day)
-  decreases epoch_day(day) - epoch_day(Date { year: 0, month: 1, day: 1 })
+  decreases epoch_day(day) - epoch_day(first_day)
 
   claim a.morning(day) == b.morning(day) and a.evening(day) == b.evening(day)
 

@@ -59,7 +59,7 @@ proof fn next_night(watch: Watch, yesterday: Date, day: Date) {
 // Until its first event, a clock isn't running and has no pause.
 pub proof fn idle_at_first(watch: Watch, day: Date) {
   require every earlier: Date { day <= earlier or watch.is_quiet(earlier) }
-  decreases epoch_day(day) - epoch_day(Date { year: 0, month: 1, day: 1 })
+  decreases epoch_day(day) - epoch_day(first_day)
 
   claim watch.overnight(day) is none
   claim every pause in watch.clock.pauses { not watch.was_open(pause, day) }
@@ -108,7 +108,7 @@ pub spec fn Watch.agrees_with(self, other: Watch, day: Date) -> Bool {
 
 pub proof fn same_overnight(a: Watch, b: Watch, day: Date) {
   require a.agrees_with(b, day)
-  decreases epoch_day(day) - epoch_day(Date { year: 0, month: 1, day: 1 })
+  decreases epoch_day(day) - epoch_day(first_day)
 
   claim a.overnight(day) == b.overnight(day)
   claim every pause in a.clock.pauses { a.was_open(pause, day) == b.was_open(pause, day) }
@@ -189,7 +189,7 @@ spec fn is_no_earlier(run: Run?) -> Bool {
 pub proof fn never_before_unextended(watch: Watch, day: Date) {
   spec count = watch.clock.extensions.size
 
-  decreases epoch_day(day) - epoch_day(Date { year: 0, month: 1, day: 1 })
+  decreases epoch_day(day) - epoch_day(first_day)
 
   claim is_no_earlier(watch.overnight(day)) and is_no_earlier(watch.noon(day))
   claim is_no_earlier(watch.afternoon(count, day))
@@ -244,7 +244,7 @@ spec fn Watch.leaves_span(self, wound: Date, day: Date, due: Int) -> Bool {
 
 // This holds of the unextended date, so no revocation breaks it.
 pub proof fn has_its_span_left(watch: Watch, day: Date) {
-  decreases epoch_day(day) - epoch_day(Date { year: 0, month: 1, day: 1 })
+  decreases epoch_day(day) - epoch_day(first_day)
 
   claim if watch.overnight(day)?.unextended is some(due) {
     any wound: Date { watch.leaves_span(wound, day, due) }

@@ -4,7 +4,10 @@ import time { Date }
 import ../history { Event }
 import ../rules { Edition, Span }
 
-// Returns none for the calendar's first day.
+// The calendar's first day, where each definition that goes back a day at a time ends.
+pub const first_day = Date { year: 0, month: 1, day: 1 }
+
+// Returns none for `first_day`.
 pub spec fn day_before(day: Date) -> Date? {
   opaque
 
