@@ -206,34 +206,3 @@ pub spec fn date_with(number: Int?) -> Date? {
   if epoch_day(Date { year: 9999, month: 12, day: 31 }) < known { return none }
   date_of_epoch_day(known)
 }
-
-// The next terms are only for the law that a clock gives its whole span.
-
-// Whether a start or a restart takes effect on this day.
-pub spec fn Watch.is_wound(self, day: Date) -> Bool {
-  @is_wound_by_noon(day) or (@is_cut_short(day) and @has_any(@clock.starts, day))
-}
-
-// Whether one does before the day's revocation.
-pub spec fn Watch.is_wound_by_noon(self, day: Date) -> Bool {
-  role = if @morning(day) is none { @clock.starts } else { @clock.restarts }
-  @has_any(role, day) and not @has_any(@clock.stops, day)
-}
-
-// Whether `wound` is the last such day before `day`.
-pub spec fn Watch.was_last_wound(self, wound: Date, day: Date) -> Bool {
-  wound < day
-    and @is_wound(wound)
-    and every later: Date { not (wound < later < day and @is_wound(later)) }
-}
-
-// Counts the days from `first` up to but not including `day` that no pause covers.
-pub spec fn Watch.unpaused_days(self, first: Date, day: Date) -> Int {
-  opaque
-
-  decreases epoch_day(day) - epoch_day(first_day)
-
-  yesterday = day_before(day) else return 0
-  if yesterday < first { return 0 }
-  @unpaused_days(first, yesterday) + if @is_paused(yesterday) { 0 } else { 1 }
-}

@@ -50,7 +50,7 @@ pub proof fn has_time_left(watch: Watch, day: Date) {
   extensions_only_add(watch, watch.noon(day), count, day)
 }
 
-proof fn next_night(watch: Watch, yesterday: Date, day: Date) {
+pub proof fn next_night(watch: Watch, yesterday: Date, day: Date) {
   require day_before(day) == yesterday
 
   claim watch.overnight(day) == watch.after_delay(watch.evening(yesterday), yesterday)
@@ -232,41 +232,5 @@ pub proof fn lasts_through_days(watch: Watch, since: Date, day: Date, end: Date)
     lasts_through_days(watch, since, yesterday, end)
     next_night(watch, yesterday, day)
     extensions_only_add(watch, watch.noon(day), clock.extensions.size, day)
-  }
-}
-
-// Whether the unpaused days since `wound` and the days left until `due` make up the whole span.
-spec fn Watch.leaves_span(self, wound: Date, day: Date, due: Int) -> Bool {
-  @was_last_wound(wound, day)
-    and span_end(@clock.span, wound) is some(end)
-    and epoch_day(end) - epoch_day(wound) <= @unpaused_days(wound, day) + due - epoch_day(day)
-}
-
-// This holds of the unextended date, so no revocation breaks it.
-pub proof fn has_its_span_left(watch: Watch, day: Date) {
-  decreases epoch_day(day) - epoch_day(first_day)
-
-  claim if watch.overnight(day)?.unextended is some(due) {
-    any wound: Date { watch.leaves_span(wound, day, due) }
-  }
-
-  if day_before(day) is some(yesterday) and watch.overnight(day)?.unextended is some(due) {
-    has_its_span_left(watch, yesterday)
-    yesterday_is_one_less(day)
-    next_night(watch, yesterday, day)
-    revoked = watch.after_revocation(watch.noon(yesterday), yesterday)
-    extensions_only_add(watch, revoked, watch.clock.extensions.size, yesterday)
-    if watch.is_wound(yesterday) {
-      // A start or a restart gives the whole span afresh.
-      prove watch.unpaused_days(yesterday, yesterday) == 0
-    } else {
-      // Any other day either counts as unpaused, or puts the date back.
-      prove every wound: Date {
-        if watch.overnight(yesterday)?.unextended is some(before)
-            and watch.leaves_span(wound, yesterday, before) {
-          watch.leaves_span(wound, day, due)
-        }
-      }
-    }
   }
 }

@@ -16,7 +16,7 @@ pub data ModelClock {
 }
 
 // A start or a restart has the date that it gives.
-type Move = wound(Date) | paused_day | extension
+type Move = start_or_restart(Date) | paused_day | extension
 
 // Applies a day, all but its delay. `names` has the events that were recorded on it.
 pub fn ModelClock.live(edit self, day: Date, names: [Text]) -> List<ClockStep> {
@@ -48,7 +48,7 @@ pub fn ModelClock.live(edit self, day: Date, names: [Text]) -> List<ClockStep> {
   } else if @date is some(date)
       and @clock.restarts.first_where(each => names.has(each)) is some(event) {
     if fresh > date { @date = fresh }
-    @moves.push(:wound(fresh))
+    @moves.push(:start_or_restart(fresh))
     steps.push(:restarted(event, @state(day)))
   }
 
@@ -80,17 +80,17 @@ fn ModelClock.start(edit self, event: Str, day: Date) -> ClockStep {
   fresh = plus(day, @clock.span)
   @date = fresh
   @used = []
-  @moves = [:wound(fresh)]
+  @moves = [:start_or_restart(fresh)]
   :started(event, @state(day))
 }
 
 fn ModelClock.revoke(edit self, event: Str, day: Date) -> ClockStep {
   if @date is none or not @moves.has(:extension) { return :nothing_to_revoke(event) }
   @moves.retain(move => move is not :extension)
-  :wound(first) = @moves[0] else panic("a run begins with its start")
+  :start_or_restart(first) = @moves[0] else panic("a run begins with its start")
   var date = first
   for move in @moves {
-    date = if move is :wound(fresh) { max(date, fresh) } else { plus(date, :days(1)) }
+    date = if move is :start_or_restart(fresh) { max(date, fresh) } else { plus(date, :days(1)) }
   }
 
   @date = date
