@@ -145,9 +145,10 @@ pub data Reliance {
   case: Text,
   provision: Text,
   edition: Text,
-  // When the case is due to move, if nothing more is recorded.
+  // When the case is due to move, and why, if nothing more is recorded.
   due: Due?,
-  // The same date, but only if it's a sunset.
+  // Use `due` instead. Like a ruling's `sunset`, this is kept for older callers, and is none unless
+  // the cause is a sunset.
   sunset: Date?,
 }
 

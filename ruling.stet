@@ -22,9 +22,10 @@ pub data Ruling {
   provision: Text,
   // This is none until the trigger has happened and the first edition has taken effect.
   governing: Governing?,
-  // When a grandfathered case is due to move, if nothing more is recorded.
+  // When a grandfathered case is due to move, and why, if nothing more is recorded.
   due: Due?,
-  // The same date, but only if it's a sunset.
+  // Use `due` instead. This is kept for callers from before there were clocks. It's `due`'s date
+  // if the cause is a sunset, so it's none for a case that's due to forfeit or to opt in.
   sunset: Date?,
   // One for each of the provision's clocks, in its order.
   clocks: List<ClockReading>,
@@ -43,6 +44,8 @@ pub data Due {
 
 pub type Cause = sunset | opt_in | forfeiture
 
+// This leaves out the countdown, since the list of cases prints a Due too, and gives only the date.
+// A ruling has to explain its date, so it adds the countdown itself.
 pub Due is Shown {
   fn text(self) -> Text {
     match @cause {
@@ -101,6 +104,9 @@ fn read_from(timeline: Timeline, take clocks: List<ClockReading>, day: Date) -> 
 
 // If several things fall on the due date, the cause is the first in the day's order. So a sunset
 // is the cause even if the case goes on to forfeit its new edition.
+//
+// A period doesn't say why it ends, so a sunset is read from its reason, which `Standing.advance`
+// is proved to give. That also keeps the ruling and the reason to the same sunset in a tie.
 fn due_after(timeline: Timeline, day: Date) -> Due? {
   period = try timeline.period_on(day)
   if period.governing.status is not :grandfathered { return none }

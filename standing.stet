@@ -98,6 +98,8 @@ pub fn Standing.advance(edit self, history: History, day: Date) -> List<Finding>
 
   claim identical(@schedule, old @schedule) and @is_done_with(day, history)
   claim all_true(result, case, day)
+
+  // A ruling reads what's due from a sunset's reason, so that one can't be left out.
   claim if case.meets_sunset(day) { has_sunset(result) }
 
   var findings = List<Finding>()
@@ -142,7 +144,7 @@ fn Standing.apply_sunsets(edit self, history: History, day: Date, edit findings:
   proved require @current == case.in_force(day)
   proved require @held == @current or (@hold() == case.overnight(day) and @opt_in is none)
 
-  claim if all_true(old findings, case, day) { all_true(findings, case, day) }
+  claim adds_true_findings(old findings, findings, case, day)
   claim if sunsets_on(@schedule.editions, old @held, history.events, day) { has_sunset(findings) }
   claim identical(self, Standing { ..old self, held: @held })
   claim @held
@@ -178,8 +180,7 @@ fn Standing.note_missed_sunset_windows(
 
   proved require @held == case.morning(day).edition
 
-  claim if all_true(old findings, case, day) { all_true(findings, case, day) }
-  claim if has_sunset(old findings) { has_sunset(findings) }
+  claim adds_true_findings(old findings, findings, case, day)
 
   edition = @schedule.editions[@held]
   for event in missed_events(edition.transition.sunsets, @schedule.replaced(@held), history, day) {
@@ -200,8 +201,7 @@ fn Standing.note_missed_windows(self, history: History, day: Date, edit findings
 
   proved require @held == case.morning(day).edition
 
-  claim if all_true(old findings, case, day) { all_true(findings, case, day) }
-  claim if has_sunset(old findings) { has_sunset(findings) }
+  claim adds_true_findings(old findings, findings, case, day)
 
   edition = @schedule.editions[@held]
   windows = edition.transition.windows()
@@ -243,8 +243,7 @@ fn Standing.apply_forfeitures(
 
   claim identical(self, Standing { ..old self, forfeits: @forfeits })
   claim remembers(@forfeits, case, day, :noon)
-  claim if all_true(old findings, case, day) { all_true(findings, case, day) }
-  claim if has_sunset(old findings) { has_sunset(findings) }
+  claim adds_true_findings(old findings, findings, case, day)
 
   edition = @schedule.editions[@held]
   spec before = @forfeits
@@ -276,8 +275,7 @@ fn Standing.apply_opt_ins(edit self, history: History, day: Date, edit findings:
 
   claim identical(self, Standing { ..old self, held: @held, opt_in: @opt_in })
   claim @hold() == case.evening(day) and @has_real_opt_in(history, day)
-  claim if all_true(old findings, case, day) { all_true(findings, case, day) }
-  claim if has_sunset(old findings) { has_sunset(findings) }
+  claim adds_true_findings(old findings, findings, case, day)
 
   edition = @schedule.editions[@held]
   chosen = edition.transition.opt_ins.first_where(
@@ -307,11 +305,10 @@ fn Standing.apply_reinstatements(
 
   claim identical(self, Standing { ..old self, forfeits: @forfeits })
   claim remembers(@forfeits, case, day, :evening)
-  claim if all_true(old findings, case, day) { all_true(findings, case, day) }
-  claim if has_sunset(old findings) { has_sunset(findings) }
+  claim adds_true_findings(old findings, findings, case, day)
 
   for forfeit in @forfeits {
-    invariant if all_true(old findings, case, day) { all_true(findings, case, day) }
+    invariant adds_true_findings(old findings, findings, case, day)
 
     proof forfeit_is_real(@forfeits, forfeit, case, day)
     if forfeit.cure(history, day) is some(event) {
@@ -371,6 +368,12 @@ fn Standing.explain_cure(self, cured: Forfeit, event: Str, history: History, day
 
 pub spec fn Standing.case(self, history: History) -> Case {
   Case { schedule: @schedule, recorded: history.recorded, events: history.events }
+}
+
+// Whether a step of the day has kept the earlier findings, and added only true ones.
+spec fn adds_true_findings(before: [Finding], after: [Finding], case: Case, day: Date) -> Bool {
+  (every finding in before { after.has(finding) })
+    and if all_true(before, case, day) { all_true(after, case, day) }
 }
 
 spec fn has_sunset(findings: [Finding]) -> Bool {

@@ -49,7 +49,9 @@ test "with no window, the first notice of all counts" {
       + "with no elected before then, and gives way to B"
 }
 
-test "the list leaves the notice out of its text" {
+test "a due date and the list leave the notice out of their text" {
+  due = ruling_on(ended_by([waivable_notice()]), noticed, "2024-03-15").due
+  expect due.map(each => "{each}") == "due to sunset on 2024-05-01"
   expect listed(ended_by([waivable_notice()]), noticed, "2024-03-15").map(entry => "{entry}")
     == ["Ann relies on A of price, due to sunset on 2024-05-01"]
 }
