@@ -37,7 +37,7 @@ These are the ones that neither SPEC.md nor README.md gives.
 ### Clocks
 - A clock runs on the whole history, even before the trigger, and whatever edition the case holds.
 - A clock's day goes in this order: running out; pauses' beginnings and endings; a stop, or else a restart if it's running, or else a start; a revocation; extensions, as listed; running out, if a revocation has left it no time, and then a start; and the day's delay, if it's paused. So a start on the day that one run ends by its date begins the next.
-- A day with both of a pause's events leaves it as it was. Pauses don't nest, so one ending closes a pause however often it began. A pause outlasts a run, and may begin before one.
+- A day with both of a pause's events leaves it as it was. A pause may begin before a run.
 - An extension counts from the clock's date as it then stands, with the paused days so far. Each one in the list has its own count of uses, even if two share an event. Only a new run resets the counts, and an extension that didn't count uses nothing up.
 - A revocation leaves even the restarts and paused days that came while the clock was running only by an extension.
 - An extension is there to be revoked even if it added nothing, or a restart has since overtaken it. One that didn't count isn't, and nor is an earlier run's.

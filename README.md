@@ -1,8 +1,14 @@
 # editions
 
-A Stet package that chooses which edition of each provision governs a case, and says why. You supply the editions, the event whose date selects among them, and the clauses that say how long an old one may be kept. It never reads the time or a file, and keeps nothing about any case.
+When terms change, existing customers or projects often keep some of the old ones. This Stet package works out which terms apply to whom on any day, and says why.
 
-Add it with `stet add DIR policy/editions`, where DIR is this folder.
+A *provision* is one term, such as a price, and its *editions* are the versions that it has had. A *case* is one customer or project, with a history of dated events. The date of one event, the *trigger*, selects the case's edition. A case that keeps its edition after a newer one takes effect is *grandfathered*, and the old edition's clauses say how that can end.
+
+You supply the provisions and the histories. The package never reads the time or a file, and it keeps nothing about any case.
+
+## Getting a ruling
+
+Make a project with `stet new billing tool empty`. In its folder, run `stet add DIR policy/editions`, where DIR is this package's folder. Then put this in src/main.stet, and run `stet run src/main.stet`.
 
 ```stet
 import time { Date }
@@ -41,7 +47,7 @@ price: v1 (grandfathered), due to sunset on 2027-07-01
   2025-01-01: the case is grandfathered on v1
 ```
 
-demo/main.stet goes on to opt-ins, reinstatement, timelines and the list of cases. Build it with `stet build demo/main.stet -o tmp/demo`, and run tmp/demo.
+demo/main.stet goes on to opt-ins, reinstatement, timelines and the list of cases. To see it, run `stet run demo/main.stet` in this folder.
 
 ## Calls
 
@@ -53,15 +59,15 @@ demo/main.stet goes on to opt-ins, reinstatement, timelines and the list of case
 | `still_relying(cases, day)` | A `Reliance` for each case and provision that's grandfathered on that day, with what's `due`. `cases` is a Map from a case's id to its events. |
 | `unknown_events(events)` | The names that no provision mentions. Those events have no effect, so look here for misspellings. |
 
-A status is `:current`, `:grandfathered` or `:forfeited`. `governing` is none until the trigger has happened and the first edition has taken effect. Each reason is a date and a `Finding` that you can match on. Rulings, timelines and reliances print as text.
+A history's events may be in any order, and the same event twice on one day counts once. A status is `:current`, `:grandfathered` or `:forfeited`. `governing` is none until the trigger has happened and the first edition has taken effect. Each reason is a date and a `Finding` that you can match on. Rulings, timelines and reliances print as text.
 
-`due` has the first `date` on which a grandfathered case's answer would change if nothing more were recorded, and its `cause`, which is `:sunset`, `:opt_in` or `:forfeiture`. Only a clock can make one of the last two due. The field `sunset` has the same date if it's a sunset, and otherwise none.
+To learn when a grandfathered case will move, use `due`. It has the first `date` on which the answer would change if nothing more were recorded, and its `cause`, which is `:sunset`, `:opt_in` or `:forfeiture`. Only a clock can make one of the last two due. The field `sunset` is kept for older callers. It has the same date if the cause is a sunset, and is otherwise none, even if the case is about to forfeit.
 
 If a sunset's deadline counts from an event, `due` and the sunset's reason have a `countdown`. That's the `span`, and the occurrence that it counts `from`, which may be a clock's running out that's still to come. A ruling prints it, as in "due to sunset on 2024-05-01, 90 days after notice on 2024-02-01", and the list doesn't. A waiver's reason has the earliest event that waived the sunset, with its date.
 
 ## Transition clauses
 
-A case gets the edition that's in force on its trigger's date. It keeps it for good, unless that edition's `Transition` says otherwise.
+A case gets the edition that's in force on the date of its earliest trigger, or the first edition if the trigger is older than that. It keeps it for good, unless that edition's `Transition` says otherwise.
 
 | To say | Write |
 |-|-|
@@ -76,12 +82,12 @@ A case gets the edition that's in force on its trigger's date. It keeps it for g
 
 - **A sunset or an opt-in** moves the case to the edition that's then in force, and that edition's clause takes over.
 - **A forfeiture** leaves the case following each new edition as it takes effect.
-- **A reinstatement** cures a forfeiture. Once all are cured, the case stands from that day on where it would have without them.
+- **A reinstatement** cures a forfeiture. Once all are cured, the case stands from that day on where it would have without them. So it doesn't undo a sunset or an opt-in.
 - **An opt-in or a forfeiture counts** from the day that the edition is replaced, unless its `Window` gives another `from`.
 
 ### A permit or a notice
 
-Whether a sunset has a `window` decides which of its `after` and `unless` events count.
+A sunset with no `window` counts its `after` and `unless` events throughout the history, and one with a window counts only those within it. Its deadline goes by the first occurrence that counts, and until there is one, it has no deadline.
 
 ```stet
 // A permit is issued once, and counts for every edition. So leave the window out.
@@ -105,42 +111,55 @@ To count a notice that's sent ahead of the replacement, give the window a `from`
 A sunset counts from an event's first occurrence. For a time limit that restarts, pauses or can be extended, give the provision a clock. Running out counts as an event with the clock's name, which that provision's trigger or any of its clauses may name.
 
 ```stet
-// A permit lapses after 180 days without an inspection or a renewal. Time under appeal doesn't
-// count. A renewal is a restart too, or one that came before the lapse would give no time.
-lapsed = CaseClock {
-  name: "lapsed",
-  span: :days(180),
-  starts: ["issued", "renewed"],
-  restarts: ["inspection", "renewed"],
-  stops: ["completed"],
-  extensions: [Extension { event: "extended", span: :days(90), limit: 2 }],
-  revocations: ["revoked"],
-  pauses: [Pause { begins: "appealed", ends: "decided" }],
+import time { Date }
+import policy/editions {
+  CaseClock, Edition, Event, Extension, Forfeiture, Pause, Provision, Reinstatement, Rulebook,
+  Transition,
 }
 
-// A lapse forfeits edition A, unless the permit is renewed within 30 days.
-renewal = Reinstatement { event: "renewed", within: :days(30) }
-transition = Transition { forfeitures: [Forfeiture { event: "lapsed", reinstatements: [renewal] }] }
+fn date(text: Str) -> Date { Date.read(text) else panic("{text} isn't a date") }
 
-permit = Provision {
-  name: "permit",
-  trigger: "applied",
-  editions: [
-    Edition { name: "A", effective: date("2020-01-01"), transition },
-    Edition { name: "B", effective: date("2025-01-01") },
-  ],
-  clocks: [lapsed],
+fn main() {
+  // A permit lapses after 180 days without an inspection or a renewal. Time under appeal doesn't
+  // count. A renewal is a restart too, or one that came before the lapse would give no time.
+  lapsed = CaseClock {
+    name: "lapsed",
+    span: :days(180),
+    starts: ["issued", "renewed"],
+    restarts: ["inspection", "renewed"],
+    stops: ["completed"],
+    extensions: [Extension { event: "extended", span: :days(90), limit: 2 }],
+    revocations: ["revoked"],
+    pauses: [Pause { begins: "appealed", ends: "decided" }],
+  }
+
+  // A lapse forfeits edition A, unless the permit is renewed within 30 days.
+  renewal = Reinstatement { event: "renewed", within: :days(30) }
+  transition = Transition {
+    forfeitures: [Forfeiture { event: "lapsed", reinstatements: [renewal] }],
+  }
+
+  permit = Provision {
+    name: "permit",
+    trigger: "applied",
+    editions: [
+      Edition { name: "A", effective: date("2020-01-01"), transition },
+      Edition { name: "B", effective: date("2025-01-01") },
+    ],
+    clocks: [lapsed],
+  }
+
+  history = [
+    Event { name: "applied", date: date("2024-02-01") },
+    Event { name: "issued", date: date("2024-12-01") },
+    Event { name: "appealed", date: date("2025-05-01") },
+    Event { name: "decided", date: date("2025-08-01") },
+    Event { name: "extended", date: date("2025-08-15") },
+  ]
+
+  rulebook = Rulebook.new([permit])
+  for ruling in rulebook.decide(history, date("2025-09-01")) { Console.print("{ruling}") }
 }
-
-history = [
-  Event { name: "applied", date: date("2024-02-01") },
-  Event { name: "issued", date: date("2024-12-01") },
-  Event { name: "appealed", date: date("2025-05-01") },
-  Event { name: "decided", date: date("2025-08-01") },
-  Event { name: "extended", date: date("2025-08-15") },
-]
-
-Console.print("{Rulebook.new([permit]).decide(history, date("2025-09-01"))[0]}")
 ```
 
 It prints:
@@ -176,68 +195,69 @@ A clock is refused if it has a span of zero, no start, another clock's name, an 
 
 NOTES.md has the finer rules, such as how events on one day are ordered.
 
+## Limits
+
+- **A `from` in a clause that editions share lets one edition's notice or opt-in end the next one too.** The window is then open for both, so give each edition its own `from`.
+- **A repeal needs a sunset on every older edition,** and not just on the last. A case goes only by the clause of the edition that it holds.
+- **A clause that misspells its clock's name is accepted.** It then never sees the clock run out, and `unknown_events` doesn't warn you.
+- **A lapse that a clock counts shouldn't be recorded as well.** A recorded event with the clock's name doesn't affect the clock, but it counts for the trigger and the clauses, so the case can forfeit twice.
+- **Pauses don't nest, and one that's never closed holds up the next run.** One ending closes a pause however often it began, and a stop doesn't close it.
+- **A caller under `must not panic` is refused,** though the calls are proved not to panic.
+- **The list's time grows with the cases times the editions and provisions,** since `still_relying` makes every ruling for every case. A long history under thousands of clauses or provisions is slow too.
+
 ## What's proved
 
-These hold for all rules that `Rulebook.new` accepts, and all histories. Where a trigger or a clause goes by events, a clock's running out counts as one.
+The compiler proves what follows for all rules that `Rulebook.new` accepts, and for all histories. A clock's running out counts as an event here too. The proofs stop at the values that the calls return, so they don't cover printed text, and they rely on Stet's `time` module to add days and months.
+
+### The three promises
+
+1. **At most one edition of a provision governs a case on any day.** A timeline's periods have no overlap and no gap.
+2. **Grandfathered status, once forfeited, returns only through an explicit reinstatement clause.** No sunset, opt-in, new edition or new run of a clock gives it back by itself.
+3. **An event never changes the answer for days before it happened.** Adding later events leaves a ruling exactly as it was, reasons and all, and leaves a timeline's edition and status for those days.
 
 ### The answers follow a definition
 
-definition.stet says what governs a case on a day, by living through one day after another, and watch.stet does the same for a clock. They call none of the package's code.
+definition.stet says what governs a case, by living through one day after another, and watch.stet does the same for a clock. They call none of the package's code.
 
-- Rulings and timelines give the definition's edition and status, for every provision on every day. So they agree with each other.
-- A ruling gives the definition's state for each clock.
-- A ruling's `due` is the first day on which a grandfathered case's answer would change if it had no events after the ruling's day. It's none if there's no such day, or the case isn't grandfathered.
-- The cause of what's due is a sunset if one ends the case's edition that day. If not, it's a forfeiture if the case is then forfeited, and otherwise an opt-in.
-- A sunset's reason has that sunset's countdown, and a ruling that's due to sunset has that of one which ends its edition on the due date. A countdown is from the first occurrence that counts, and its span ends on the sunset's day, unless the sunset had to wait for the replacement. A waiver's reason has the earliest event that waived it.
+- Rulings and timelines give the definition's edition and status on every day, so they agree. Neither the order of the events nor a repeat on the same day changes those.
+- A ruling gives the definition's state for each clock. For a grandfathered case, it gives the day on which the answer is due to change, and the cause. No other case has anything due.
 - `still_relying` lists each grandfathered ruling exactly once, with its edition and what's due, and nothing else.
-- Each reason that's given is true of the case on its date, including the editions, events and clock states that it names. truth.stet says what each kind asserts. A clock's date in a reason is the one that the run then had, and it's called due only if it's still to come.
+- Each reason that's given is true of the case, including the editions, events, dates and clock states that it names, and so is a ruling's countdown. truth.stet says what each kind of reason asserts.
 
-A definition can be wrong too, so the next two lists are proved as well.
+### The definition does no harm
 
-### Editions
+A definition can be wrong too, so these are proved as well. laws/ has the exact conditions of most of them.
 
-- At most one edition of a provision governs a case on any day. A timeline's periods have no overlap and no gap, and there's an answer exactly when the trigger has happened and some edition has taken effect.
+For editions:
+
+- A case has an answer exactly when its trigger has happened and some edition has taken effect. It starts on the edition that its earliest trigger selects.
 - No edition governs before it takes effect, and a case is called grandfathered exactly when its edition has been replaced.
-- An event never changes the edition or the status for days before it happened. Adding later events leaves a ruling exactly as it was, reasons and all.
-- The order of the events changes no edition or status. Nor does listing the same event twice for one day.
-- A case starts on the edition that was in force at its earliest trigger, or on the first edition if the trigger is older.
-- A case loses its edition only by one of that edition's sunsets, or by one of its opt-ins or forfeitures that came within its window, once the case had an edition.
-- A case never has an edition on or after the day of a sunset that it didn't waive. The same goes for an opt-in that came within its window, once the edition was replaced.
-- An event outside a sunset's window never starts, moves or waives that sunset. Within the window, or at any time if there's none, the first `after` event sets the deadline, and any `unless` event before the deadline waives it.
-- An old notice doesn't end an edition whose only clauses are like `notice` above, with no `from`. A case keeps that edition if it has had no notice since the replacement.
-- A case that breaks a forfeiture clause, within the window, is `:forfeited` until a reinstatement in that clause cures that very forfeiture in time. No sunset, opt-in, new edition or cure of something else ends that. This covers an edition that the case starts on, or has kept from an earlier day with no opt-in.
-- A case is `:forfeited` only while it has an uncured forfeiting event that counted under its own edition.
+- A case loses its edition only by one of that edition's clauses. It never has one on or after the day of a sunset that it didn't waive, or of an opt-in that counted once the edition was replaced.
+- A case is called forfeited only while a forfeiture that counted is uncured. If it forfeits an edition that it started on, or kept with no opt-in, only a cure of that very forfeiture ends that. The same goes for any forfeiture by a clock.
+- An event outside a sunset's window never starts, moves or waives that sunset, and one inside it counts. So with a clause like `notice` above, an old notice doesn't end the next edition.
 
-### Clocks and revocations
+For clocks:
 
-- A clock never runs out until it has had its whole span since it last started or restarted, not counting paused days, whatever was revoked. A span of months is as many days as it was on that day. A start while the clock is running doesn't count, so a renewal just before a lapse gives no time unless it's listed as a restart too.
+- A clock never runs out until it has had its whole span since it last started or restarted, not counting paused days. A run with no pause, extension or later event runs out when its span ends.
 - After a day with a start and no stop, the clock is running or paused, with time left.
-- A run with no pause, no extension and no later event does run out when its span ends.
-- A revocation never moves a run's date later.
-- A revocation never takes back an extension from its own day or afterwards: an extension that counts keeps its run going until the date that it gave, unless there's a stop or a revocation on a later day. But on the day of a revocation, that date may already have come, and the extension then gives no time.
-- If a clock's running out breaks a forfeiture clause of the case's edition, within the window, the case is `:forfeited` until a reinstatement in that clause cures it in time.
+- A revocation never moves a run's date later, and never takes back an extension from its own day or afterwards.
 - A recorded event with a clock's name doesn't change when any of that provision's clocks runs out. With no clocks, only the recorded events count.
 
-### Refusals, and where the proofs stop
+### Refusals and panics
 
 `Rulebook.new` refuses only rules that have one of the flaws listed above, and it accepts no sunset that waives itself and no flawed clock. Each of the five calls ends without a panic, given enough memory.
 
-The proofs stop at the values that the calls return, and don't cover their printed text. They take adding days or months to a date from Stet's `time` module.
-
 ## What's only tested
 
-These are tested on 4,500 random sets of rules and histories, each with up to three provisions. 1,500 last for weeks and 1,000 for years, with no clocks. Another 2,000 last for months, with up to three clocks to a provision, and 500 of those have revocations. The results are compared with a plain model that lives through every day, and which checks the proved answers again too. So are 2,000 histories that are crowded with one clock's extensions and revocations.
+The tests draw 4,500 random sets of rules and histories. 2,000 of them have clocks, and 500 of those have revocations. Another 2,000 histories are crowded with one clock's extensions and revocations. The answers to all of them are compared with a plain model that lives through every day. These rules rest on random tests alone:
 
-- That the reasons are all those that the model gives, in its order. The proofs would allow any but a sunset's to be left out, and some events that change nothing get none (NOTES.md, under Reasons). It's also only tested that a later event leaves a *timeline's* earlier reasons as they were.
-- That a start which neither begins a run nor restarts one gets a reason. That the reason is true is proved.
-- That a ruling and the reason go by the same sunset when several fall together.
-- That with no clocks, every due date is a sunset.
-- That the order of the editions makes no difference, and that the order of the events makes none to the reasons.
-- That `still_relying` follows the order of the cases, and then of the provisions.
-- That every provision with any other flaw is refused, and that the refusal names one that it has (on as many drafts).
-- That `unknown_events` lists just the names that no provision mentions, and that those have no effect (on those of weeks and months).
-- That when a line says that an event didn't count in some role, such as one edition's sunset, leaving it out of that role changes no answer (on those of weeks, so not for a clock's events).
+- **No reason is missing or out of order.** The proofs would allow any but a sunset's to be left out, or a later event to change a timeline's earlier reasons. Some events that change nothing get no reason, and NOTES.md says which.
+- **A ruling goes by the same sunset as the reason** when several fall together. With no clocks, every due date is a sunset.
+- **Order doesn't matter.** The order of the editions changes nothing, and that of the events changes no reason. The list follows the order of the cases, and then of the provisions.
+- **Every other flaw is refused,** and the refusal names one that the provision has.
+- **`unknown_events` lists just the names that no provision mentions,** and those have no effect.
+- **The printed reasons don't mislead.** A sunset's dates add up, and on a day that begins no run, each start that doesn't count gets a reason. In rules with no clocks, an event that's said not to count in some role can be left out of that role.
 
-The dates that are printed for a sunset or a waiver are checked against 3,000 of the random histories. The rest of the printed text is tested by examples, and so is the refusal of two provisions with one name. slow/release.sh releases five programs that import the package, including the two examples above that print something, and checks their output. It takes about six minutes, so `stet test --scripts` doesn't run it.
+Examples test the rest of the printed text, and the refusal of two provisions with one name. test/large.stet times inputs such as 400,000 events, 400,000 editions and 50,000 cases, each of which takes a few seconds at most. slow/release.sh releases five programs that import the package, including the two examples above that print something, and checks their output.
 
-test/large.stet runs 400,000 events, 400,000 editions, 400,000 notices under 4,000 editions, 2,000 windows of opt-ins and of sunsets, 80,000 runs of a clock, 100,000 revocations, 400,000 starts, 2,000 clocks, and 50,000 cases with and without clocks, each in about three seconds at most. Each provision visits every day that has an event, an edition or a sunset, and looks at all the clauses of the case's edition then, so a long history under thousands of clauses or provisions is slow. A clock visits only the days that have one of its own events.
+To run the checks, use `stet prove --thorough` and `stet test --thorough --scripts`. slow/release.sh takes about six minutes, so it's run by hand.

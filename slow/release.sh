@@ -29,18 +29,7 @@ release() {
 readme code 1 | release price
 readme output 1 | diff - "$work/price.out"
 
-# The example of a clock is only the body of a main.
-{
-  echo 'import time { Date }'
-  echo 'import policy/editions {'
-  echo '  CaseClock, Edition, Event, Extension, Forfeiture, Pause, Provision, Reinstatement, Rulebook,'
-  echo '  Transition,'
-  echo '}'
-  readme code 1 | grep '^fn date'
-  echo 'fn main() {'
-  readme code 2 | sed 's/^./  &/'
-  echo '}'
-} | release permit
+readme code 2 | release permit
 readme output 2 | diff - "$work/permit.out"
 
 # What's proved depends on what a program calls, so each other call takes the place of `decide`.
