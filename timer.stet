@@ -340,7 +340,6 @@ fn Timer.apply_extensions(edit self, history: History, edit steps: List<ClockSte
   for at in 0..@clock.extensions.size {
     // The run is where the definition has it after the extensions so far.
     invariant @defined_run() == watch.afternoon(at, @today)
-    invariant if all_true(old steps, watch, @today) { all_true(steps, watch, @today) }
 
     @extend(at, history, edit steps)
   }

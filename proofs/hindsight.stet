@@ -59,6 +59,7 @@ proof fn same_hold(a: Case, b: Case, day: Date) {
   same_day(a, b, day)
   if day_before(day) is some(yesterday) { same_hold(a, b, yesterday) }
 
+  // The same evening leaves both cases holding the same edition overnight.
   prove a.overnight(day) == b.overnight(day)
 
   // A sunset that falls in either case falls in the other.
